@@ -25,3 +25,19 @@ test "the admin, and nobody else, gives a member a seat" with scenarios {
     expect seated.body == `{"name":"ann","seat":{"role":"engineer","team":"brakes"}}`
   })
 }
+
+test "the admin lists the seats, which survive a crash, and takes one away" with scenarios {
+  with_server(() => {
+    (admin, ann) = (log_in("admin"), sign_up("ann"))
+    expect admin.put("/people/ann", `{"role":"architect"}`).status() == 200
+    kill()
+    start([])
+    first = admin.get("/people?limit=1")
+    expect first.json_at("people") == `[{"name":"admin","seat":null}]`
+    expect admin.get("/people?from={first.text_at("next")}").json_at("people")
+      == `[{"name":"ann","seat":{"role":"architect"}}]`
+    expect ann.get("/people").status() == 403 and ann.delete("/people/ann").status() == 403
+    expect admin.delete("/people/ann").status() == 204
+    expect admin.get("/people").json_at("people.1.seat") == "null"
+  })
+}

@@ -1,22 +1,45 @@
-// The admin's routes, which say who has a seat on the board.
+// The routes that say who has a seat on the board. Only the admin gives seats or takes them away.
 import error
 import json { Json }
 import server/http { Request, Response, Staff }
 import server/verbs { Verbs }
+import ./paging { Paging }
 import ./seat { Seat }
 import ./state { database }
 
 pub fn add_routes(edit router: http.Router<Text>) {
+  router.read("GET /people", list)
+
   // allow(mass-assignment): the admin chooses the whole seat.
   router.write("PUT /people/:name", give_seat)
+  router.write("DELETE /people/:name", remove_seat)
 }
 
-data Person is Json { name: Text, seat: Seat }
+data Person { name: Text, seat: Seat? }
+data People { people: List<Person>, next: Text? }
+Person is Json { writes_null = true }
+People is Json { writes_null = true }
+
+fn list(_: Staff<Text>, paging: Paging) -> People {
+  page = database.members().list(paging.from, paging.limit)
+  state = database.state()
+  people = page.items.map(member => Person { name: member.name, seat: state.seats.get(member.id) })
+  People { people, next: page.next }
+}
 
 fn give_seat(admin: Staff<Text>, request: Request, name: Str, seat: Seat) -> Response {
   database.write(request, admin, (state, tx) => {
     member = error.found(tx.members.by_name(name))
     state.seats.put(member.id, seat)
     http.json_of(200, Person { name: member.name, seat })
+  })
+}
+
+fn remove_seat(admin: Staff<Text>, request: Request, name: Str) -> Response {
+  database.write(request, admin, (state, tx) => {
+    member = error.found(tx.members.by_name(name))
+    state.seats.remove(member.id)
+    tx.withhold_stored_responses(member.id)
+    http.empty(204)
   })
 }
