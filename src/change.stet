@@ -1,0 +1,73 @@
+// Changes to a list of messages.
+import ./message { Message }
+import ./problem { Problem }
+
+pub const max_messages = 1_000
+
+// Adds, replaces or removes one message. `before` is that message as the request found it.
+pub data Change { before: Message?, after: Message? }
+
+// The highest priority comes first, and no two messages share a priority or a name.
+pub spec fn is_well_formed(messages: [Message]) -> Bool {
+  every j in 0..messages.size {
+    every i in 0..j {
+      messages[i].priority < messages[j].priority and messages[i].name != messages[j].name
+    }
+  }
+}
+
+// `changed` has what the changes add and what they leave alone, and nothing else. Whatever they
+// replace or remove was there, just as they found it.
+pub spec fn is_applied(messages: [Message], changes: [Change], changed: [Message]) -> Bool {
+  every change in changes {
+    if change.before is some(before) { messages.has(before) }
+  }
+    and every change in changes {
+      if change.after is some(after) { changed.has(after) }
+    }
+    and every message in messages { is_replaced(message, changes) or changed.has(message) }
+    and every message in changed {
+      changes.any(change => change.after == message)
+        or (messages.has(message) and not is_replaced(message, changes))
+    }
+}
+
+spec fn is_replaced(message: Message, changes: [Change]) -> Bool {
+  any change in changes { change.before == message }
+}
+
+// The changes take effect at once, so two messages can swap their priorities.
+pub fn apply(messages: [Message], changes: [Change]) -> List<Message> fails Problem {
+  claim if succeeds { is_applied(messages, changes, result) }
+  claim if succeeds and is_well_formed(messages) { is_well_formed(result) }
+
+  for at, change in changes {
+    before = change.before else continue
+    if not messages.has(before) { fail Problem(:outdated, before) }
+    if changes[..at].any(earlier => earlier.before == before) {
+      fail Problem(:changed_twice, before)
+    }
+  }
+
+  var changed = messages.filter(message => not changes.any(change => change.before == message))
+  for change in changes {
+    if change.after is some(after) { insert(edit changed, after) }
+  }
+
+  changed
+}
+
+fn insert(edit messages: List<Message>, new: Message) fails Problem {
+  claim if succeeds and is_well_formed(old messages) { is_well_formed(messages) }
+  claim if succeeds {
+    every message: Message {
+      messages.has(message) == (message == new or (old messages).has(message))
+    }
+  }
+
+  if messages.any(other => other.name == new.name) { fail Problem(:name_taken, new) }
+  if messages.any(other => other.priority == new.priority) { fail Problem(:priority_taken, new) }
+  if messages.size >= max_messages { fail Problem(:catalog_full, new) }
+  at = messages.find_where(other => other.priority > new.priority) else messages.size
+  messages.insert(at, new)
+}

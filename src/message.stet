@@ -1,0 +1,60 @@
+// A message on the wire, and how the figures that a team gives become whole microseconds.
+import json { Json }
+import ./seat { Name }
+import ./timing { Interval, Stream, Transmission }
+
+// As with a CAN identifier, the lower number goes first, and it has up to 29 bits.
+pub type Priority = Int where 0 <= it < 1 << 29
+
+pub data Message {
+  name: Name,
+  team: Name,
+  priority: Priority,
+  transmission_us: Transmission,
+  period_us: Interval,
+  deadline_us: Interval,
+  is_safety: Bool,
+}
+
+pub fn Message.stream(self) -> Stream {
+  claim result.transmission == @transmission_us and result.period == @period_us
+
+  Stream { transmission: @transmission_us, period: @period_us }
+}
+
+pub type Micros = Decimal(9)
+pub type GivenTransmission = Micros where 0 < it <= 1_000_000
+pub type GivenInterval = Micros where 1 <= it <= 3_600_000_000
+
+// A message as a team describes it. `is_safety` has no default, so that it can't be forgotten.
+pub data Draft {
+  name: Name,
+  priority: Priority,
+  transmission_us: GivenTransmission,
+  period_us: GivenInterval,
+  deadline_us: GivenInterval,
+  is_safety: Bool,
+}
+
+pub Draft is Json
+
+const one_us = 1_000_000_000  // in the units of Micros
+
+// Rounds toward the worse case: a message that's longer, more frequent and more urgent.
+pub fn Draft.rounded(self, team: Name) -> Message {
+  claim 0 <= result.transmission_us * one_us - @transmission_us.units < one_us
+  claim 0 <= @period_us.units - result.period_us * one_us < one_us
+  claim 0 <= @deadline_us.units - result.deadline_us * one_us < one_us
+  claim result.name == @name and result.team == team
+  claim result.priority == @priority and result.is_safety == @is_safety
+
+  Message {
+    name: @name,
+    team,
+    priority: @priority,
+    transmission_us: @transmission_us.to_int(:ceiling),
+    period_us: @period_us.to_int(:floor),
+    deadline_us: @deadline_us.to_int(:floor),
+    is_safety: @is_safety,
+  }
+}

@@ -1,0 +1,18 @@
+// What can stand between a request and the catalog.
+import ./message { Message }
+import ./seat { Name }
+
+pub table Kind   | explanation: Str {
+  outdated       | "the message has changed since the request was filed"
+  changed_twice  | "the message is changed more than once"
+  name_taken     | "another message has this name"
+  priority_taken | "another message has this priority"
+  catalog_full   | "the catalog has no room for another message"
+}
+
+// The problem is with the message that has this name, which belongs to this team.
+pub data Problem { kind: Kind, name: Name, team: Name }
+
+pub fn Problem.new(kind: Kind, message: Message) -> Problem {
+  Problem { kind, name: message.name, team: message.team }
+}
