@@ -8,6 +8,10 @@ pub table Kind   | explanation: Str {
   name_taken     | "another message has this name"
   priority_taken | "another message has this priority"
   catalog_full   | "the catalog has no room for another message"
+  overloaded     | "the wire is too full for this message's delay to have a bound"
+  too_complex    | "the wire is so full that this message's delay takes too long to calculate"
+  unsafe         | "a safety message would miss its deadline"
+  late           | "the message would miss its deadline"
 }
 
 // The problem is with the message that has this name, which belongs to this team.

@@ -1,0 +1,41 @@
+// The messages that are on the wire. Only `followed_by` makes a catalog that has any.
+import server/store
+import ./change
+import ./message { Message }
+import ./timing
+
+pub data Entry { message: Message, delay: Size }
+
+// The version counts the merges so far.
+pub type Catalog { pub readonly version: Size = 0, pub readonly entries: List<Entry> = [] }
+  claim is_safe(@entries)
+  claim change.is_well_formed(@entries.map(entry => entry.message))
+
+pub Catalog is store.Row
+pub Catalog is Equal
+
+pub fn Catalog.empty() -> Catalog { Catalog {} }
+
+pub fn Catalog.messages(self) -> List<Message> { @entries.map(entry => entry.message) }
+
+pub fn Catalog.followed_by(self, take entries: List<Entry>) -> Catalog {
+  proved require is_safe(entries) and is_timed(entries)
+  proved require change.is_well_formed(entries.map(entry => entry.message))
+  claim result.version == @version + 1 and result.entries == old entries
+
+  Catalog { version: @version + 1, entries }
+}
+
+// No safety message misses its deadline.
+pub spec fn is_safe(entries: [Entry]) -> Bool {
+  every entry in entries {
+    if entry.message.is_safety { entry.delay <= entry.message.deadline_us }
+  }
+}
+
+// Each delay is a bound for its message, on a wire that has just these messages.
+pub spec fn is_timed(entries: [Entry]) -> Bool {
+  every at in 0..entries.size {
+    timing.is_upper_bound(entries.map(entry => entry.message.stream()), at, entries[at].delay)
+  }
+}

@@ -1,0 +1,55 @@
+// What some changes would do to each message's delay.
+import ./catalog { Catalog, Entry }
+import ./change { Change }
+import ./message { Message }
+import ./problem { Problem }
+import ./timing
+
+// One message as it would be. `before` is its entry now, or none if the message is new or changed.
+pub data Impact { message: Message, delay: Size, before: Entry? }
+
+// Whether the message's team is called in.
+pub fn Impact.is_affected(self) -> Bool {
+  claim result == not (@before is some(entry) and @delay <= entry.delay)
+
+  @delay > (@before else return true).delay
+}
+
+pub fn Impact.is_late(self) -> Bool { @delay > @message.deadline_us }
+
+// Returns an impact for every message that the catalog would have, in order of priority.
+pub fn forecast(current: Catalog, changes: [Change]) -> List<Impact> fails Problem {
+  claim if succeeds { is_forecast(current, changes, result) }
+
+  messages = change.apply(current.messages(), changes)
+  streams = messages.map(message => message.stream())
+  delays = timing.worst_delays(streams) catch e {
+    match e.reason {
+      :overloaded => fail Problem(:overloaded, messages[e.at])
+      :too_complex => fail Problem(:too_complex, messages[e.at])
+    }
+  }
+
+  impacts = List.filled_by(messages.size, at => Impact {
+    message: messages[at],
+    delay: delays[at],
+    before: current.entries.first_where(entry => entry.message == messages[at]),
+  })
+
+  prove impacts.map(impact => impact.message) == messages
+  prove impacts.map(impact => impact.message.stream()) == streams
+  impacts
+}
+
+pub spec fn is_forecast(current: Catalog, changes: [Change], impacts: [Impact]) -> Bool {
+  messages = impacts.map(impact => impact.message)
+  streams = impacts.map(impact => impact.message.stream())
+  change.is_applied(current.entries.map(entry => entry.message), changes, messages)
+    and change.is_well_formed(messages)
+    and every at in 0..impacts.size { timing.is_upper_bound(streams, at, impacts[at].delay) }
+    and every impact in impacts {
+      if impact.before is some(entry) {
+        entry.message == impact.message and current.entries.has(entry)
+      }
+    }
+}

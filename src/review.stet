@@ -1,0 +1,23 @@
+// Whether some changes are fit to merge. A review is never stored, since each merge can change it.
+import ./catalog { Catalog }
+import ./change { Change }
+import ./impact { Impact }
+import ./problem { Problem }
+
+// There are no impacts if the changes don't apply, or if some delay has no bound.
+pub data Review { impacts: List<Impact>, problems: List<Problem> }
+
+pub fn Review.new(current: Catalog, changes: [Change]) -> Review {
+  impacts = impact.forecast(current, changes) catch problem {
+    return Review { impacts: [], problems: [problem] }
+  }
+
+  Review { impacts, problems: impacts.filter_map(each_impact => deadline_problem(each_impact)) }
+}
+
+// A message that's already late is no fault of changes that leave it no worse.
+fn deadline_problem(effect: Impact) -> Problem? {
+  if not effect.is_late() { return none }
+  if effect.message.is_safety { return Problem(:unsafe, effect.message) }
+  if effect.is_affected() { Problem(:late, effect.message) } else { none }
+}
