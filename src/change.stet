@@ -1,11 +1,18 @@
 // Changes to a list of messages.
+import json { Json }
 import ./message { Message }
 import ./problem { Problem }
+import ./seat { Name }
 
 pub const max_messages = 1_000
 
 // Adds, replaces or removes one message. `before` is that message as the request found it.
 pub data Change { before: Message?, after: Message? }
+pub Change is Json { writes_null = true }
+
+pub fn Change.is_within(self, team: Name) -> Bool {
+  (@before is none or @before?.team == team) and (@after is none or @after?.team == team)
+}
 
 // The highest priority comes first, and no two messages share a priority or a name.
 pub spec fn is_well_formed(messages: [Message]) -> Bool {

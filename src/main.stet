@@ -11,11 +11,15 @@ import server/members
 import server/saved_state
 import ./accounts
 import ./people
+import ./requests
 import ./state { admin_role, database }
 
 fn add_routes(edit router: http.Router<Text>) {
   accounts.add_routes(edit router)
   people.add_routes(edit router)
+
+  // A review of the largest catalog takes longer than the usual limit.
+  router.with(http.Options { cpu: 10s }, group => requests.add_routes(edit group))
   router.health("/healthz", () => true)
 }
 

@@ -1,17 +1,9 @@
 // These tests run the real server on a simulated network, disk and clock.
-import server/scenarios { TestClient, anonymous, as_user, kill, start }
+import server/scenarios { anonymous, kill, start }
+import ./clients { add, engineer, file, filed, log_in, sign_up }
 
 fn with_server(scene: fn()) {
   scenarios.run(main, settings: ["ADMIN_NAME=admin", "ADMIN_PASSWORD=admin password"], scene)
-}
-
-fn sign_up(name: Str) -> TestClient {
-  as_user(name).with_login(anonymous().post("/join", "name={name}&password={name}+password", :form))
-}
-
-fn log_in(name: Str) -> TestClient {
-  as_user(name)
-    .with_login(anonymous().post("/login", "name={name}&password={name}+password", :form))
 }
 
 test "the admin, and nobody else, gives a member a seat" with scenarios {
@@ -39,5 +31,62 @@ test "the admin lists the seats, which survive a crash, and takes one away" with
     expect ann.get("/people").status() == 403 and ann.delete("/people/ann").status() == 403
     expect admin.delete("/people/ann").status() == 204
     expect admin.get("/people").json_at("people.1.seat") == "null"
+  })
+}
+
+test "a request is filed in whole microseconds, and shown with its review" with scenarios {
+  with_server(() => {
+    ann = engineer(log_in("admin"), "ann", "chassis")
+    reply = ann.post(
+      "/requests",
+      """
+        \{"title":"Brakes","changes":[\{"action":"add","name":"brake","priority":1,"is_safety":true,
+        "transmission_us":134.2,"period_us":999.9,"deadline_us":134.9}]}
+        """,
+    )
+
+    expect reply.status() == 201 and reply.text_at("filed.by") == "ann"
+    expect reply.int_at("changes.0.after.period_us") == 999
+    expect reply.int_at("review.delays.0.delay_us") == 135
+    expect reply.int_at("review.delays.0.margin_us") == -1
+    expect reply.text_at("review.problems.0.problem") == "unsafe"
+    expect reply.json_at("review.is_approved") == "false"
+    expect ann.get("/requests/{reply.text_at("id")}").body == reply.body
+  })
+}
+
+test "a request that makes no sense isn't filed" with scenarios {
+  with_server(() => {
+    ann = engineer(log_in("admin"), "ann", "body")
+    expect file(ann, []).status() == 400
+    expect file(ann, [add("lock", 1, transmission_us: 0)]).status() == 400
+    clash = file(ann, [add("lock", 1), add("horn", 1)])
+    expect clash.status() == 409 and clash.text_at("problems.0.problem") == "priority_taken"
+    full = file(ann, [add("lock", 1, 600_000), add("horn", 2, 600_000)])
+    expect full.status() == 409 and full.text_at("problems.0.problem") == "overloaded"
+    missing = file(ann, [add("lock", 1), add("horn", 2, action: "change")])
+    expect missing.text_at("error") == "no_such_message"
+    expect missing.text_at("field") == "changes[1].name"
+  })
+}
+
+test "anyone on its team withdraws a request, once" with scenarios {
+  with_server(() => {
+    admin = log_in("admin")
+    (ann, al) = (engineer(admin, "ann", "body"), engineer(admin, "al", "body"))
+    path = "/requests/{filed(ann, [add("lock", 1)])}/withdraw"
+    expect engineer(admin, "bo", "chassis").post(path, "").status() == 403
+    expect al.post(path, "").text_at("status") == "withdrawn"
+    expect ann.post(path, "").text_at("error") == "closed"
+  })
+}
+
+test "a team has at most 200 requests open" with scenarios {
+  with_server(() => {
+    ann = engineer(log_in("admin"), "ann", "body")
+    ids = List.filled_by(200, _ => filed(ann, [add("lock", 1)]))
+    expect file(ann, [add("lock", 1)]).text_at("error") == "over_quota"
+    expect ann.post("/requests/{ids[0]}/withdraw", "").status() == 200
+    expect file(ann, [add("lock", 1)]).status() == 201
   })
 }

@@ -16,6 +16,8 @@ pub data Message {
   is_safety: Bool,
 }
 
+pub Message is Json
+
 pub fn Message.stream(self) -> Stream {
   claim result.transmission == @transmission_us and result.period == @period_us
 

@@ -12,7 +12,11 @@ pub fn Review.new(current: Catalog, changes: [Change]) -> Review {
     return Review { impacts: [], problems: [problem] }
   }
 
-  Review { impacts, problems: impacts.filter_map(each_impact => deadline_problem(each_impact)) }
+  Review.of(impacts)
+}
+
+pub fn Review.of(impacts: [Impact]) -> Review {
+  Review { impacts, problems: impacts.filter_map(deadline_problem) }
 }
 
 // A message that's already late is no fault of changes that leave it no worse.

@@ -1,0 +1,109 @@
+// The routes that file, show and withdraw requests.
+import error
+import json { Json }
+import server/http { Created, Reply, Request, Response, SignedIn }
+import server/verbs { Verbs }
+import ./access
+import ./catalog { Catalog }
+import ./change { Change }
+import ./change_request { ChangeRequest, Sentence }
+import ./impact
+import ./message { Draft, Message }
+import ./review { Review }
+import ./seat { Name }
+import ./state { database, State }
+import ./views { RequestView }
+
+pub const max_open_per_team = 200
+
+pub fn add_routes(edit router: http.Router<Text>) {
+  router.write("POST /requests", file)
+  router.read("GET /requests/:id", show)
+  router.write("POST /requests/:id/withdraw", withdraw)
+}
+
+data Named { name: Name }
+type Wish = add(Draft) | change(Draft) | remove(Named)
+Wish is Json { tag = :member("action") }
+
+type Wishes = List<Wish> where 1 <= it.size <= 200, "must have 1 to 200 changes"
+data NewRequest is Json { title: Sentence, changes: Wishes }
+
+fn file(caller: SignedIn<Text>, request: Request, new: NewRequest) -> Response {
+  database.write(request, caller, (state, tx) => {
+    team = access.team_of(state, tx.user_id)
+    if state.requests.count_by(it => it.open_for_team, team) >= max_open_per_team {
+      fail error.conflict("your team has {max_open_per_team} open requests", code: "over_quota")
+    }
+
+    current = state.catalog()
+    var changes = List<Change>()
+    for at, wish in new.changes {
+      changes.push(change_for(current, team, wish) catch e {
+        fail error.with_field(e, "changes[{at}].name")
+      })
+    }
+
+    // A request is filed whatever its delays are, so long as there are delays to discuss.
+    impacts = impact.forecast(current, changes) catch problem {
+      return views.refusal("the changes don't fit the catalog", [views.problem_view(problem)])
+    }
+
+    id = tx.new_id()
+    asked = ChangeRequest { title: new.title, team, filed: access.stamp(tx), changes }
+    state.requests.insert(id, asked)
+    Created(views.request_view(state, id, asked, Review.of(impacts))).respond()
+  })
+}
+
+fn change_for(current: Catalog, team: Name, wish: Wish) -> Change {
+  claim if succeeds { result.is_within(team) }
+
+  match wish {
+    :add(draft) => Change { before: none, after: draft.rounded(team) }
+    :remove(named) => Change { before: own_message(current, team, named.name), after: none }
+    :change(draft) => {
+      (before, after) = (own_message(current, team, draft.name), draft.rounded(team))
+      if before == after {
+        fail error.conflict("the message is like that already", code: "unchanged")
+      }
+
+      Change { before, after }
+    }
+  }
+}
+
+fn own_message(current: Catalog, team: Name, name: Name) -> Message {
+  entry = current.entries.first_where(it => it.message.name == name)
+    else fail error.conflict("the catalog has no such message", code: "no_such_message")
+  access.require_team(team, entry.message.team)
+  entry.message
+}
+
+fn show(caller: SignedIn<Text>, request: Request, id: Str) -> RequestView {
+  access.read_board(caller, request, state => {
+    asked = error.found(state.requests.get(id))
+    review = if asked.status is :open { Review(state.catalog(), asked.changes) } else { none }
+    views.request_view(state, id, asked, review)
+  })
+}
+
+fn withdraw(caller: SignedIn<Text>, request: Request, id: Str) -> Response {
+  database.write(request, caller, (state, tx) => {
+    team = access.team_of(state, tx.user_id)
+    var asked = open_request(state, id)
+    access.require_team(team, asked.team)
+    asked.status = :withdrawn
+    state.requests.put(id, asked)
+    http.json_of(200, views.request_view(state, id, asked, none))
+  })
+}
+
+pub fn open_request(state: State, id: Str) -> ChangeRequest {
+  asked = error.found(state.requests.get(id))
+  if asked.status is not :open {
+    fail error.conflict("the request is already {asked.status}", code: "closed")
+  }
+
+  asked
+}

@@ -1,0 +1,92 @@
+// How requests and their reviews are shown to clients.
+import json { Json }
+import server/http { Response }
+import ./change { Change }
+import ./change_request { ChangeRequest, Stamp, Status }
+import ./impact { Impact }
+import ./problem { Kind, Problem }
+import ./review { Review }
+import ./state { State }
+
+pub data ProblemView { problem: Kind, name: Text, team: Text, explanation: Text }
+pub ProblemView is Json
+
+pub fn problem_view(problem: Problem) -> ProblemView {
+  Problem { kind, name, team } = problem
+  ProblemView { problem: kind, name, team, explanation: kind.explanation }
+}
+
+data Refusal is Json { error: Text, message: Text, problems: List<ProblemView> }
+
+// A 409 in the shape of the server's other errors, with the problems added.
+pub fn refusal(message: Str, problems: [ProblemView]) -> Response {
+  http.json(409, json.encode(Refusal { error: "refused", message, problems }))
+}
+
+pub data DelayView {
+  name: Text,
+  team: Text,
+  is_safety: Bool,
+  deadline_us: Int,
+  delay_before_us: Int?,
+  delay_us: Int,
+  margin_us: Int,
+}
+
+pub DelayView is Json { writes_null = true }
+
+fn delay_view(effect: Impact) -> DelayView {
+  DelayView {
+    name: effect.message.name,
+    team: effect.message.team,
+    is_safety: effect.message.is_safety,
+    deadline_us: effect.message.deadline_us,
+    delay_before_us: effect.before?.delay,
+    delay_us: effect.delay,
+    margin_us: effect.message.deadline_us - effect.delay,
+  }
+}
+
+pub data ReviewView {
+  catalog_version: Int,
+  is_approved: Bool,
+  problems: List<ProblemView>,
+  delays: List<DelayView>,  // of the messages that are new or changed, or whose delay would change
+}
+
+pub ReviewView is Json
+
+fn review_view(state: State, review: Review) -> ReviewView {
+  ReviewView {
+    catalog_version: state.catalog().version,
+    is_approved: review.problems.is_empty(),
+    problems: review.problems.map(problem_view),
+    delays: review.impacts.filter(it => it.before?.delay != it.delay).map(delay_view),
+  }
+}
+
+// Only an open request has a review.
+pub data RequestView {
+  id: Text,
+  title: Text,
+  team: Text,
+  filed: Stamp,
+  status: Status,
+  changes: List<Change>,
+  review: ReviewView?,
+}
+
+pub RequestView is Json { writes_null = true }
+
+pub fn request_view(state: State, id: Str, asked: ChangeRequest, review: Review?) -> RequestView {
+  ChangeRequest { title, team, filed, status, changes } = asked
+  RequestView {
+    id,
+    title,
+    team,
+    filed,
+    status,
+    changes,
+    review: review.map(it => review_view(state, it)),
+  }
+}
