@@ -90,3 +90,21 @@ test "a team has at most 200 requests open" with scenarios {
     expect file(ann, [add("lock", 1)]).status() == 201
   })
 }
+
+test "requests are listed by status, a page at a time, to those who have a seat" with scenarios {
+  with_server(() => {
+    admin = log_in("admin")
+    ann = engineer(admin, "ann", "body")
+    ids = List.filled_by(3, _ => filed(ann, [add("lock", 1)]))
+    _ = ann.post("/requests/{ids[1]}/withdraw", "")
+    first = ann.get("/requests?limit=1")
+    second = ann.get("/requests?limit=1&from={first.text_at("next")}")
+    expect first.text_at("requests.0.id") == ids[0] and second.text_at("requests.0.id") == ids[2]
+    expect second.json_at("next") == "null"
+    expect ann.get("/requests?status=withdrawn").text_at("requests.0.id") == ids[1]
+    expect ann.get("/requests?status=lost").status() == 400
+
+    _ = admin.delete("/people/ann")
+    expect ann.get("/requests").status() == 403 and admin.get("/requests").status() == 403
+  })
+}

@@ -6,9 +6,10 @@ import server/verbs { Verbs }
 import ./access
 import ./catalog { Catalog }
 import ./change { Change }
-import ./change_request { ChangeRequest, Sentence }
+import ./change_request { ChangeRequest, Sentence, Stamp, Status }
 import ./impact
 import ./message { Draft, Message }
+import ./paging { Paging }
 import ./review { Review }
 import ./seat { Name }
 import ./state { database, State }
@@ -18,6 +19,7 @@ pub const max_open_per_team = 200
 
 pub fn add_routes(edit router: http.Router<Text>) {
   router.write("POST /requests", file)
+  router.read("GET /requests", list)
   router.read("GET /requests/:id", show)
   router.write("POST /requests/:id/withdraw", withdraw)
 }
@@ -78,6 +80,22 @@ fn own_message(current: Catalog, team: Name, name: Name) -> Message {
     else fail error.conflict("the catalog has no such message", code: "no_such_message")
   access.require_team(team, entry.message.team)
   entry.message
+}
+
+data Filter is http.Query { status: Status = :open }
+data Summary is Json { id: Text, title: Text, team: Text, filed: Stamp, status: Status }
+data Summaries { requests: List<Summary>, next: Text? }
+Summaries is Json { writes_null = true }
+
+fn list(caller: SignedIn<Text>, request: Request, filter: Filter, paging: Paging) -> Summaries {
+  access.read_board(caller, request, state => {
+    rows = state.requests.all_with_key(it => it.status, filter.status.name)
+    page = rows.page(paging.from, paging.limit, (id, asked) => {
+      Summary { id, title: asked.title, team: asked.team, filed: asked.filed, status: asked.status }
+    })
+
+    Summaries { requests: page.items, next: page.next }
+  })
 }
 
 fn show(caller: SignedIn<Text>, request: Request, id: Str) -> RequestView {
