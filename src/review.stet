@@ -8,6 +8,11 @@ import ./problem { Problem }
 pub data Review { impacts: List<Impact>, problems: List<Problem> }
 
 pub fn Review.new(current: Catalog, changes: [Change]) -> Review {
+  claim if result.problems.is_empty() { impact.is_forecast(current, changes, result.impacts) }
+  claim if result.problems.is_empty() {
+    every effect in result.impacts { deadline_problem(effect) is none }
+  }
+
   impacts = impact.forecast(current, changes) catch problem {
     return Review { impacts: [], problems: [problem] }
   }

@@ -1,5 +1,8 @@
-// Messages and changes for the other tests.
+// Messages, requests and catalogs for the other tests.
+import ./catalog { Catalog }
 import ./change { Change }
+import ./change_request { ChangeRequest, Stamp }
+import ./merge { Basis }
 import ./message { Message, Priority }
 import ./seat { Name }
 import ./timing { Interval, Transmission }
@@ -20,3 +23,18 @@ pub fn sample(
 pub fn adding(message: Message) -> Change { Change { before: none, after: message } }
 pub fn removing(message: Message) -> Change { Change { before: message, after: none } }
 pub fn replacing(before: Message, after: Message) -> Change { Change { before, after } }
+
+// An open request for this change, by the team whose message it is.
+pub fn asking(change: Change) -> ChangeRequest {
+  message = change.after else change.before else panic("a change has a message")
+  filed = Stamp { by: "ann", at: Moment.epoch() }
+  ChangeRequest { title: "A change", team: message.team, filed, changes: [change] }
+}
+
+// The catalog after a first merge, of these messages.
+pub fn catalog_of(messages: [Message]) -> Catalog {
+  request = ChangeRequest { ..asking(adding(messages[0])), changes: messages.map(adding) }
+  :admitted(first) = merge.judge(Basis { current: Catalog.empty(), requests: [request] })
+    else panic("the messages don't fit")
+  first
+}
