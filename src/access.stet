@@ -27,6 +27,12 @@ pub fn team_of(state: State, member_id: Str) -> Name {
     else fail error.forbidden("only a team's engineers may do this", code: "not_an_engineer")
 }
 
+pub fn require_architect(state: State, member_id: Str) {
+  if not state.is_architect(member_id) {
+    fail error.forbidden("only an architect may do this", code: "not_an_architect")
+  }
+}
+
 pub fn require_team(team: Name, owner: Name) {
   if team != owner {
     fail error.forbidden("this belongs to another team", code: "other_team")

@@ -10,7 +10,7 @@ pub type Sentence = Text
 pub data Stamp { by: Text, at: Moment }
 pub Stamp is Json
 
-pub type Status = open | withdrawn
+pub type Status = open | withdrawn | merged
 
 // Its changes are fixed once it's filed. To amend it, a team withdraws it and files another.
 pub data ChangeRequest {

@@ -48,3 +48,45 @@ pub fn filed(client: TestClient, changes: [Text]) -> Text {
   expect reply.status() == 201
   reply.text_at("id")
 }
+
+pub fn architect(admin: TestClient, name: Str) -> TestClient {
+  client = sign_up(name)
+  expect admin.put("/people/{name}", `{"role":"architect"}`).status() == 200
+  client
+}
+
+pub fn version(client: TestClient) -> Int { client.get("/catalog").int_at("version") }
+
+pub fn plan(catalog_version: Int, ids: [Text]) -> Text {
+  json.object().put("catalog_version", catalog_version).put("requests", copy ids).finish()
+}
+
+pub fn merge(client: TestClient, ids: [Text]) -> Reply {
+  client.post("/merges", plan(version(client), ids))
+}
+
+// A board whose catalog has chassis's safety message "brake", with a delay of 200 and a deadline of
+// 2,200, and below it body's "lock", with a delay of 200 and a deadline of 1,200.
+pub data Board {
+  admin: TestClient,
+  arch: TestClient,
+  chassis: TestClient,
+  body: TestClient,
+  media: TestClient,
+}
+
+pub fn new_board() -> Board {
+  admin = log_in("admin")
+  board = Board {
+    admin,
+    arch: architect(admin, "arch"),
+    chassis: engineer(admin, "cy", "chassis"),
+    body: engineer(admin, "bo", "body"),
+    media: engineer(admin, "mo", "media"),
+  }
+
+  brake = filed(board.chassis, [add("brake", 10, deadline_us: 2_200, is_safety: true)])
+  lock = filed(board.body, [add("lock", 20, deadline_us: 1_200)])
+  expect merge(board.arch, [brake, lock]).status() == 201
+  board
+}

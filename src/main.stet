@@ -10,6 +10,7 @@ import server/http
 import server/members
 import server/saved_state
 import ./accounts
+import ./merges
 import ./people
 import ./requests
 import ./state { admin_role, database }
@@ -19,7 +20,11 @@ fn add_routes(edit router: http.Router<Text>) {
   people.add_routes(edit router)
 
   // A review of the largest catalog takes longer than the usual limit.
-  router.with(http.Options { cpu: 10s }, group => requests.add_routes(edit group))
+  router.with(http.Options { cpu: 10s }, group => {
+    requests.add_routes(edit group)
+    merges.add_routes(edit group)
+  })
+
   router.health("/healthz", () => true)
 }
 

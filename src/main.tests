@@ -1,6 +1,9 @@
 // These tests run the real server on a simulated network, disk and clock.
+import tasks
 import server/scenarios { anonymous, kill, start }
-import ./clients { add, engineer, file, filed, log_in, sign_up }
+import ./clients {
+  Board, add, engineer, file, filed, log_in, merge, new_board, plan, sign_up, version,
+}
 
 fn with_server(scene: fn()) {
   scenarios.run(main, settings: ["ADMIN_NAME=admin", "ADMIN_PASSWORD=admin password"], scene)
@@ -106,5 +109,72 @@ test "requests are listed by status, a page at a time, to those who have a seat"
 
     _ = admin.delete("/people/ann")
     expect ann.get("/requests").status() == 403 and admin.get("/requests").status() == 403
+  })
+}
+
+test "an architect merges a request into the catalog, which survives a crash" with scenarios {
+  with_server(() => {
+    Board { arch, body, admin, .. } = new_board()
+    id = filed(body, [`{"action":"remove","name":"lock"}`, add("horn", 5, transmission_us: 40)])
+    expect merge(body, [id]).status() == 403
+    expect admin.post("/merges", plan(1, [id])).status() == 403
+    expect merge(arch, [id, id]).status() == 400 and merge(arch, ["lost"]).status() == 404
+    expect arch.post("/merges", plan(0, [id])).text_at("error") == "stale_catalog"
+    expect merge(arch, [id]).int_at("catalog_version") == 2
+    expect merge(arch, [id]).text_at("error") == "closed"
+
+    kill()
+    start([])
+    catalog = body.get("/catalog")
+    expect catalog.int_at("messages.size") == 2 and catalog.text_at("messages.0.name") == "horn"
+    expect catalog.int_at("messages.1.delay_us") == 140
+    expect catalog.int_at("messages.1.margin_us") == 2_060
+    expect body.get("/requests/{id}").text_at("status") == "merged"
+    expect body.get("/merges").text_at("merges.0.requests.0") == id
+  })
+}
+
+test "a team can't touch another's message, or overwrite a change to its own" with scenarios {
+  with_server(() => {
+    Board { arch, body, .. } = new_board()
+    expect file(body, [`{"action":"remove","name":"brake"}`]).status() == 403
+    expect file(body, [add("brake", 30, action: "change")]).status() == 403
+    expect file(body, [add("brake", 30)]).text_at("problems.0.problem") == "name_taken"
+    expect file(body, [add("lock", 20, 100, 1_200, action: "change")]).text_at("error")
+      == "unchanged"
+
+    first = filed(body, [add("lock", 21, action: "change")])
+    second = filed(body, [add("lock", 22, action: "change")])
+    expect merge(arch, [first]).status() == 201
+    expect body.get("/requests/{second}").text_at("review.problems.0.problem") == "outdated"
+    expect merge(arch, [second]).text_at("problems.0.problem") == "outdated"
+  })
+}
+
+test "of two merges at once from the same catalog, only one succeeds" with scenarios {
+  with_server(() => {
+    Board { arch, media, .. } = new_board()
+    ids = [filed(media, [add("radio", 30, 1)]), filed(media, [add("clock", 31, 1)])]
+    statuses = simulate(only: [], () => tasks.map_index(2, i => {
+      arch.post("/merges", plan(1, [ids[i]])).status()
+    }))
+
+    expect statuses.sorted() == [201, 409]
+    expect version(arch) == 2 and arch.get("/catalog").int_at("messages.size") == 3
+  })
+}
+
+test "whatever fails, an acknowledged merge is kept, and a retry doesn't repeat it" with scenarios {
+  with_server(() => {
+    Board { arch, media, .. } = new_board()
+    id = filed(media, [add("radio", 30, 1)])
+    retrying = arch.with_header("idempotency-key", "k")
+    reply = simulate(() => retrying.post("/merges", plan(1, [id])))
+    is_merged = arch.get("/requests/{id}").text_at("status") == "merged"
+    expect is_merged == (version(arch) == 2)
+    if reply.end is :status(201) { expect is_merged }
+
+    expect retrying.post("/merges", plan(1, [id])).status() == 201
+    expect version(arch) == 2 and arch.get("/merges").int_at("merges.size") == 2
   })
 }

@@ -48,7 +48,7 @@ fn file(caller: SignedIn<Text>, request: Request, new: NewRequest) -> Response {
 
     // A request is filed whatever its delays are, so long as there are delays to discuss.
     impacts = impact.forecast(current, changes) catch problem {
-      return views.refusal("the changes don't fit the catalog", [views.problem_view(problem)])
+      return views.refusal("the changes don't fit the catalog", [problem])
     }
 
     id = tx.new_id()
@@ -124,4 +124,14 @@ pub fn open_request(state: State, id: Str) -> ChangeRequest {
   }
 
   asked
+}
+
+// A decision is about the figures that its maker saw, and those depend on the catalog.
+pub fn catalog_at(state: State, version: Int) -> Catalog {
+  current = state.catalog()
+  if current.version != version {
+    fail error.conflict("the catalog is at version {current.version}", code: "stale_catalog")
+  }
+
+  current
 }

@@ -2,7 +2,9 @@
 import server/saved_state { Tx }
 import server/store
 import ./catalog { Catalog }
+import ./change
 import ./change_request { ChangeRequest }
+import ./plan { Merge }
 import ./seat { Name, Seat }
 
 // The admin's role in the server library. The admin gives out seats, and has no other say.
@@ -20,13 +22,30 @@ pub RequestIndexes is store.Indexes<Text, ChangeRequest> {
 pub type State {
   pub seats: store.Table<Text, Seat> = store.Table(),  // by member id
   pub requests: store.Table<Text, ChangeRequest, store.InMemory, RequestIndexes> = store.Table(),
+  pub merges: store.Table<Int, Merge> = store.Table(),  // by the catalog version that each made
+
+  // This has one row at most. As a plain field, the catalog would be copied by every change.
+  catalogs: store.Table<Text, Catalog> = store.Table(),
 }
+
+const current_key = "current"
 
 pub State is store.Tables
 
 pub const database = saved_state.Database<State>.new()
 
-pub fn State.catalog(self) -> Catalog { Catalog.empty() }
+pub fn State.catalog(self) -> Catalog { @catalogs.get(current_key) else Catalog.empty() }
+
+pub fn State.record_merge(edit self, record: Merge, next: Catalog) {
+  for id in record.plan.requests {
+    _ = @requests.update(id, request => { request.status = :merged })
+  }
+
+  @merges.insert(next.version, record)
+  @catalogs.put(current_key, next)
+}
+
+pub fn State.is_architect(self, member_id: Str) -> Bool { @seats.get(member_id) == :architect }
 
 pub fn State.team_of(self, member_id: Str) -> Name? {
   claim if @seats.get(member_id) is some(:engineer(engineer)) {
@@ -42,7 +61,8 @@ pub State is saved_state.Stored {
   keeps_members = true
 
   fn rules(before: State, after: State, edit tx: Tx) {
-    State { seats, requests } = after  // A new table won't compile until it's listed here.
+    // A new table won't compile until it's listed here.
+    State { seats, requests, merges, catalogs } = after
     team = before.team_of(tx.user_id)
 
     by_admin = seats.all_changes(before.seats, (_, _, _) => tx.role >= admin_role)
@@ -69,5 +89,40 @@ pub State is saved_state.Stored {
     })
 
     tx.guard_rule("only its team withdraws a request", withdrawn_by_owner)
+
+    by_architect = merges.all_changes(before.merges, (_, was, _) => {
+      was is none and before.is_architect(tx.user_id)
+    })
+
+    tx.guard_rule("only an architect merges, and a merge's record is kept", by_architect)
+
+    is_one_step = merges.all_changes(
+      before.merges,
+      (version, _, _) => is_merge(before, after, version),
+    )
+      and catalogs.all_changes(before.catalogs, (_, _, _) => merges.size() > before.merges.size())
+      and requests.all_changes(before.requests, (id, was, now) => {
+        now?.status != :merged
+          or was?.status == :merged
+          or (merges.get(before.catalog().version + 1) is some(record)
+            and record.plan.requests.has(id))
+      })
+
+    tx.guard_rule("the catalog changes by just what the merged requests asked for", is_one_step)
   }
+}
+
+// Whether the merge that made this version leads from the one State to the other.
+fn is_merge(before: State, after: State, version: Int) -> Bool {
+  record = after.merges.get(version) else return false
+  var changes = List<change.Change>()
+  for id in record.plan.requests {
+    request = before.requests.get(id) else return false
+    if request.status is not :open or after.requests.get(id)?.status != :merged { return false }
+    changes.extend(request.changes)
+  }
+
+  (current, next) = (before.catalog(), after.catalog())
+  asked_for = change.apply(current.messages(), changes) catch _ { return false }
+  version == current.version + 1 and next.version == version and next.messages() == asked_for
 }

@@ -2,7 +2,8 @@
 // would notice if a rule were weakened or removed.
 import ./change { Change }
 import ./change_request { Stamp, Status }
-import ./samples { adding, removing, sample }
+import ./plan { Plan }
+import ./samples { adding, catalog_of, removing, sample }
 import ./seat { Engineer }
 
 // Returns the name of the rule that `user_id` would break by this edit, or none if it's allowed.
@@ -26,6 +27,7 @@ fn board() -> State {
   var state = State {}
   state.seats.put("ann", :engineer(Engineer { team: "body" }))
   state.seats.put("bo", :engineer(Engineer { team: "chassis" }))
+  state.seats.put("arch", :architect)
   state.requests.put("r", by_body(add_lock))
   state
 }
@@ -61,4 +63,36 @@ test "only its team withdraws a request" {
   expect broken_rule(board(), "ann", state => state.requests.put("r", withdrawn)) is none
   expect broken_rule(board(), "bo", state => state.requests.put("r", withdrawn))
     == "only its team withdraws a request"
+}
+
+const lock_catalog: Catalog = catalog_of([sample("lock", "body", 1)])
+
+fn merge_of(id: Text) -> Merge {
+  merged = Stamp { by: "arch", at: Moment.epoch() }
+  Merge { merged, plan: Plan { catalog_version: 0, requests: [id] } }
+}
+
+test "only an architect merges, and a merge's record is kept" {
+  rule = "only an architect merges, and a merge's record is kept"
+  expect broken_rule(board(), "arch", state => state.record_merge(merge_of("r"), lock_catalog))
+    is none
+  for user_id in ["ann", "admin", ""] {
+    expect broken_rule(board(), user_id, state => state.record_merge(merge_of("r"), lock_catalog))
+      == rule
+  }
+
+  var merged = board()
+  merged.record_merge(merge_of("r"), lock_catalog)
+  expect broken_rule(merged, "arch", state => state.merges.remove(1)) == rule
+}
+
+test "the catalog changes by just what the merged requests asked for" {
+  rule = "the catalog changes by just what the merged requests asked for"
+  other = catalog_of([sample("horn", "body", 1)])
+  expect broken_rule(board(), "arch", state => state.record_merge(merge_of("r"), other)) == rule
+  expect broken_rule(board(), "arch", state => state.record_merge(merge_of("s"), lock_catalog))
+    == rule
+  expect broken_rule(board(), "arch", state => state.catalogs.put(current_key, other)) == rule
+  expect broken_rule(board(), "arch", state => state.requests.put("r", by_body(add_lock, :merged)))
+    == rule
 }

@@ -1,17 +1,34 @@
-// How requests and their reviews are shown to clients.
+// How the catalog, requests and their reviews are shown to clients.
+import format
 import json { Json }
 import server/http { Response }
 import ./change { Change }
 import ./change_request { ChangeRequest, Stamp, Status }
 import ./impact { Impact }
+import ./message { Message }
 import ./problem { Kind, Problem }
 import ./review { Review }
 import ./state { State }
 
+pub data EntryView { message: format.Flat<Message>, delay_us: Int, margin_us: Int }
+pub data CatalogView { version: Int, messages: List<EntryView> }
+pub CatalogView is Json
+
+pub fn catalog_view(state: State) -> CatalogView {
+  current = state.catalog()
+  messages = current.entries.map(entry => EntryView {
+    message: format.Flat { value: entry.message },
+    delay_us: entry.delay,
+    margin_us: entry.message.deadline_us - entry.delay,
+  })
+
+  CatalogView { version: current.version, messages }
+}
+
 pub data ProblemView { problem: Kind, name: Text, team: Text, explanation: Text }
 pub ProblemView is Json
 
-pub fn problem_view(problem: Problem) -> ProblemView {
+fn problem_view(problem: Problem) -> ProblemView {
   Problem { kind, name, team } = problem
   ProblemView { problem: kind, name, team, explanation: kind.explanation }
 }
@@ -19,8 +36,9 @@ pub fn problem_view(problem: Problem) -> ProblemView {
 data Refusal is Json { error: Text, message: Text, problems: List<ProblemView> }
 
 // A 409 in the shape of the server's other errors, with the problems added.
-pub fn refusal(message: Str, problems: [ProblemView]) -> Response {
-  http.json(409, json.encode(Refusal { error: "refused", message, problems }))
+pub fn refusal(message: Str, problems: [Problem]) -> Response {
+  body = Refusal { error: "refused", message, problems: problems.map(problem_view) }
+  http.json(409, json.encode(body))
 }
 
 pub data DelayView {

@@ -1,0 +1,75 @@
+// The routes that merge requests, and show the catalog and how it came to be.
+import error
+import json { Json }
+import server/http { Created, Reply, Request, Response, SignedIn }
+import server/verbs { Verbs }
+import ./access
+import ./change_request { Stamp }
+import ./merge { Basis, Verdict }
+import ./paging { Paging }
+import ./plan { Merge, Plan }
+import ./requests
+import ./state { database, State }
+import ./views { CatalogView }
+
+pub fn add_routes(edit router: http.Router<Text>) {
+  router.read("GET /catalog", show_catalog)
+  router.read("GET /merges", list)
+
+  // allow(mass-assignment): the architect chooses the whole plan.
+  router.write("POST /merges", merge_requests)
+}
+
+fn show_catalog(caller: SignedIn<Text>, request: Request) -> CatalogView {
+  access.read_board(caller, request, views.catalog_view)
+}
+
+data MergeView is Json { catalog_version: Int, merged: Stamp, requests: List<Text> }
+data MergesView { merges: List<MergeView>, next: Text? }
+MergesView is Json { writes_null = true }
+
+fn merge_view(version: Int, record: Merge) -> MergeView {
+  MergeView { catalog_version: version, merged: record.merged, requests: record.plan.requests }
+}
+
+fn list(caller: SignedIn<Text>, request: Request, paging: Paging) -> MergesView {
+  access.read_board(caller, request, state => {
+    page = state.merges.all().reversed().page(paging.from, paging.limit, merge_view)
+    MergesView { merges: page.items, next: page.next }
+  })
+}
+
+fn merge_requests(caller: SignedIn<Text>, request: Request, plan: Plan) -> Response {
+  // Judging takes a calculation for each request, which is too long to hold up other writers for.
+  // Refusals are left to the write, which first has to see whether this repeats an earlier call.
+  judged: (Basis, Verdict)? = database.read(request, state => {
+    basis = basis_for(state, caller.id, plan) catch _ { return none }
+    (basis, merge.judge(basis))
+  })
+
+  database.write(request, caller, (state, tx) => {
+    basis = basis_for(state, tx.user_id, plan)
+    if judged is not some((seen, verdict)) or seen != basis {
+      fail error.conflict("the board changed while the merge was checked", code: "try_again")
+    }
+
+    match verdict {
+      :not_approved(at, problems) =>
+        views.refusal("request {plan.requests[at]} isn't approved", problems)
+      :incompatible(problems) => views.refusal("the requests can't be merged together", problems)
+      :admitted(next) => {
+        record = Merge { merged: access.stamp(tx), plan }
+        state.record_merge(record, next)
+        Created(merge_view(next.version, record)).respond()
+      }
+    }
+  })
+}
+
+fn basis_for(state: State, member_id: Str, plan: Plan) -> Basis {
+  access.require_architect(state, member_id)
+  Basis {
+    current: requests.catalog_at(state, plan.catalog_version),
+    requests: plan.requests.map(id => requests.open_request(state, id)),
+  }
+}
