@@ -4,7 +4,9 @@ import ./change
 import ./message { Message }
 import ./timing
 
-pub data Entry { message: Message, delay: Size }
+// `agreed_delay` is what a loss of margin is counted from. It's the delay that the message's team
+// last agreed to, or the shortest that the message has had since.
+pub data Entry { message: Message, delay: Size, agreed_delay: Size? }
 
 // The version counts the merges so far.
 pub type Catalog { pub readonly version: Size = 0, pub readonly entries: List<Entry> = [] }

@@ -1,6 +1,7 @@
 // A team's request to change its messages.
 import json { Json }
 import ./change { Change }
+import ./message { Message }
 import ./seat { Name }
 
 pub type Sentence = Text
@@ -12,6 +13,10 @@ pub Stamp is Json
 
 pub type Status = open | withdrawn | merged
 
+pub data Accepted { message: Message, delay: Size }
+pub type Decision = consent(List<Accepted>) | objection(Sentence)
+pub data Answer { team: Name, given: Stamp, decision: Decision }
+
 // Its changes are fixed once it's filed. To amend it, a team withdraws it and files another.
 pub data ChangeRequest {
   title: Sentence,
@@ -19,4 +24,10 @@ pub data ChangeRequest {
   filed: Stamp,
   changes: List<Change>,
   status: Status = :open,
+  answers: List<Answer> = [],  // each team's latest
+}
+
+pub fn ChangeRequest.set_answer(edit self, take answer: Answer) {
+  @answers.retain(earlier => earlier.team != answer.team)
+  @answers.push(answer)
 }

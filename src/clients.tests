@@ -66,7 +66,8 @@ pub fn merge(client: TestClient, ids: [Text]) -> Reply {
 }
 
 // A board whose catalog has chassis's safety message "brake", with a delay of 200 and a deadline of
-// 2,200, and below it body's "lock", with a delay of 200 and a deadline of 1,200.
+// 2,200, and below it body's "lock", with a delay of 200 and a deadline of 1,200. Each
+// team agreed to a delay of 100, so it's asked if its message's goes past 310 or 210.
 pub data Board {
   admin: TestClient,
   arch: TestClient,

@@ -1,7 +1,9 @@
 // Decides whether some requests may be merged, and works out the catalog that results.
 import ./catalog { Catalog, Entry }
 import ./change { Change }
-import ./change_request { ChangeRequest }
+import ./change_request { Answer, ChangeRequest }
+import ./consent
+import ./impact { Impact }
 import ./problem { Problem }
 import ./review { Review }
 
@@ -9,6 +11,7 @@ import ./review { Review }
 pub data Basis { current: Catalog, requests: List<ChangeRequest> }
 
 pub fn Basis.changes(self) -> List<Change> { @requests.flat_map(request => request.changes) }
+pub fn Basis.answers(self) -> List<Answer> { @requests.flat_map(request => request.answers) }
 
 pub type Verdict =
   | admitted(Catalog)
@@ -21,13 +24,33 @@ pub fn judge(basis: Basis) -> Verdict {
       and change.is_applied(basis.current.messages(), basis.changes(), next.messages())
   }
 
+  claim if result is :admitted(next) {
+    every entry in next.entries {
+      consent.is_respected(basis.current, basis.answers(), entry.message, entry.delay)
+    }
+  }
+
+  // No merge moves the point that losses are counted from past what the team has agreed to.
+  claim if result is :admitted(next) {
+    every entry in next.entries {
+      if entry.agreed_delay is some(agreed) {
+        consent.has_agreed(basis.current, basis.answers(), entry.message, agreed)
+      }
+    }
+  }
+
   for at, request in basis.requests {
-    alone = Review(basis.current, request.changes)
+    alone = Review(basis.current, request.changes, request.answers)
     if not alone.problems.is_empty() { return :not_approved(at, alone.problems) }
   }
 
-  together = Review(basis.current, basis.changes())
+  answers = basis.answers()
+  together = Review(basis.current, basis.changes(), answers)
   if not together.problems.is_empty() { return :incompatible(together.problems) }
-  entries = together.impacts.map(it => Entry { message: it.message, delay: it.delay })
-  :admitted(basis.current.followed_by(entries))
+  :admitted(basis.current.followed_by(together.impacts.map(it => entry_for(it, answers))))
+}
+
+fn entry_for(effect: Impact, answers: [Answer]) -> Entry {
+  agreed_delay = consent.agreed_delay(effect, answers).map(agreed => min(agreed, effect.delay))
+  Entry { message: effect.message, delay: effect.delay, agreed_delay }
 }

@@ -1,17 +1,20 @@
-import ./samples { adding, asking, catalog_of, removing, sample }
+import ./samples {
+  adding, agreed, all_teams, asking, catalog_of, merged, removing, replacing, sample,
+}
 import ./message { Message }
+import ./seat { Name }
 
 const brake: Message = sample("brake", "chassis", 10, deadline_us: 1_000, is_safety: true)
 
 fn verdict(current: Catalog, changes: [Change]) -> Verdict {
-  judge(Basis { current, requests: changes.map(asking) })
+  judge(Basis { current, requests: changes.map(it => agreed(asking(it), current, all_teams)) })
 }
 
 test "a merge makes the next catalog, with every delay worked out again" {
-  lock = sample("lock", "body", 20, transmission_us: 50)
-  :admitted(next) = verdict(catalog_of([brake]), [adding(lock)]) else panic("refused")
+  horn = sample("horn", "body", 20, transmission_us: 50)
+  :admitted(next) = verdict(catalog_of([brake]), [adding(horn)]) else panic("refused")
   expect next.version == 2
-  expect next.entries.map(it => (it.message, it.delay)) == [(brake, 150), (lock, 150)]
+  expect next.entries.map(it => (it.message, it.delay)) == [(brake, 150), (horn, 150)]
 }
 
 test "requests that are each safe may not be safe together" {
@@ -19,13 +22,13 @@ test "requests that are each safe may not be safe together" {
   current = catalog_of([brake])
   expect verdict(current, [adding(each(radar, camera))]) is :admitted(_)
   expect verdict(current, [adding(radar), adding(camera)])
-    == :incompatible([Problem(:unsafe, brake)])
+    == :incompatible([Problem(:unsafe, brake), Problem(:needs_consent, brake)])
 }
 
 test "requests that each fit may clash together" {
-  (lock, horn) = (sample("lock", "body", 20, 1), sample("horn", "cabin", 20, 1))
+  (light, horn) = (sample("light", "body", 20, 1), sample("horn", "cabin", 20, 1))
   current = catalog_of([brake])
-  expect verdict(current, [adding(lock), adding(horn)])
+  expect verdict(current, [adding(light), adding(horn)])
     == :incompatible([Problem(:priority_taken, horn)])
   expect verdict(current, [removing(brake), removing(brake)])
     == :incompatible([Problem(:changed_twice, brake)])
@@ -35,4 +38,63 @@ test "a request that isn't approved can't ride along with another" {
   radar = sample("radar", "assist", 1, 901)
   expect verdict(catalog_of([brake]), [removing(brake), adding(radar)])
     == :not_approved(1, [Problem(:unsafe, brake)])
+}
+
+// By itself, it has a delay of 100 and a margin of 1,000.
+const lock: Message = sample("lock", "body", 50, deadline_us: 1_100)
+
+// Media asks for a message above the lock, and these other teams consent.
+fn above_lock(
+  current: Catalog,
+  priority: Int,
+  transmission_us: Int,
+  teams: [Name] = [],
+) -> ChangeRequest {
+  message = sample("m{priority}", "media", priority, transmission_us)
+  agreed(asking(adding(message)), current, teams + ["media"])
+}
+
+const lock_unasked: List<Problem> = [Problem(:needs_consent, lock)]
+
+fn judge_these(current: Catalog, requests: [ChangeRequest]) -> Verdict {
+  judge(Basis { current, requests })
+}
+
+test "a team is asked once its message loses more than a tenth of its margin" {
+  current = catalog_of([lock])
+  expect judge_these(current, [above_lock(current, 1, 100)]) is :admitted(_)
+  expect judge_these(current, [above_lock(current, 1, 101)]) == :not_approved(0, lock_unasked)
+  expect judge_these(current, [above_lock(current, 1, 101, ["chassis"])])
+    == :not_approved(0, lock_unasked)
+  expect judge_these(current, [above_lock(current, 1, 1_000, ["body"])]) is :admitted(_)
+}
+
+test "small requests add up, whether they're merged together or in turn" {
+  current = catalog_of([lock])
+  (first, second) = (above_lock(current, 1, 60), above_lock(current, 2, 60))
+  expect judge_these(current, [first, second]) == :incompatible(lock_unasked)
+  expect judge_these(merged(current, [first]), [second]) == :not_approved(0, lock_unasked)
+}
+
+test "a consent covers the delay that was shown, and a tenth of the margin that it left" {
+  current = catalog_of([lock])
+  big = above_lock(current, 1, 500, ["body"])
+  expect judge_these(merged(current, [above_lock(current, 2, 50)]), [big]) is :admitted(_)
+  expect judge_these(merged(current, [above_lock(current, 2, 51)]), [big])
+    == :not_approved(0, lock_unasked)
+}
+
+test "a consent lapses when its team changes the message" {
+  current = catalog_of([lock])
+  big = above_lock(current, 1, 500, ["body"])
+  tighter = Message { ..lock, deadline_us: 700 }
+  next = merged(current, [agreed(asking(replacing(lock, tighter)), current, ["body"])])
+  expect judge_these(next, [big]) == :not_approved(0, lock_unasked)
+}
+
+test "margin that a team gets back is its own again" {
+  start = catalog_of([lock])
+  slower = merged(start, [above_lock(start, 1, 500, ["body"])])
+  faster = merged(slower, [asking(removing(slower.entries[0].message))])
+  expect judge_these(faster, [above_lock(faster, 2, 500)]) == :not_approved(0, lock_unasked)
 }

@@ -12,6 +12,7 @@ pub table Kind   | explanation: Str {
   too_complex    | "the wire is so full that this message's delay takes too long to calculate"
   unsafe         | "a safety message would miss its deadline"
   late           | "the message would miss its deadline"
+  needs_consent  | "the message would lose too much margin, and its team hasn't consented to that"
 }
 
 // The problem is with the message that has this name, which belongs to this team.

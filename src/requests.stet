@@ -6,7 +6,8 @@ import server/verbs { Verbs }
 import ./access
 import ./catalog { Catalog }
 import ./change { Change }
-import ./change_request { ChangeRequest, Sentence, Stamp, Status }
+import ./change_request { Answer, ChangeRequest, Sentence, Stamp, Status }
+import ./consent
 import ./impact
 import ./message { Draft, Message }
 import ./paging { Paging }
@@ -52,9 +53,15 @@ fn file(caller: SignedIn<Text>, request: Request, new: NewRequest) -> Response {
     }
 
     id = tx.new_id()
-    asked = ChangeRequest { title: new.title, team, filed: access.stamp(tx), changes }
+    filed = access.stamp(tx)
+
+    // To file a request is to consent to what it does to the team's own messages today.
+    answers = [
+      Answer { team, given: filed, decision: :consent(consent.figures_for(team, impacts)) },
+    ]
+    asked = ChangeRequest { title: new.title, team, filed, changes, answers }
     state.requests.insert(id, asked)
-    Created(views.request_view(state, id, asked, Review.of(impacts))).respond()
+    Created(views.request_view(state, id, asked, Review.of(impacts, asked.answers))).respond()
   })
 }
 
@@ -101,7 +108,12 @@ fn list(caller: SignedIn<Text>, request: Request, filter: Filter, paging: Paging
 fn show(caller: SignedIn<Text>, request: Request, id: Str) -> RequestView {
   access.read_board(caller, request, state => {
     asked = error.found(state.requests.get(id))
-    review = if asked.status is :open { Review(state.catalog(), asked.changes) } else { none }
+    review = if asked.status is :open {
+      Review(state.catalog(), asked.changes, asked.answers)
+    } else {
+      none
+    }
+
     views.request_view(state, id, asked, review)
   })
 }

@@ -1,27 +1,33 @@
 // Whether some changes are fit to merge. A review is never stored, since each merge can change it.
 import ./catalog { Catalog }
 import ./change { Change }
+import ./change_request { Answer }
+import ./consent
 import ./impact { Impact }
 import ./problem { Problem }
 
 // There are no impacts if the changes don't apply, or if some delay has no bound.
 pub data Review { impacts: List<Impact>, problems: List<Problem> }
 
-pub fn Review.new(current: Catalog, changes: [Change]) -> Review {
+pub fn Review.new(current: Catalog, changes: [Change], answers: [Answer]) -> Review {
   claim if result.problems.is_empty() { impact.is_forecast(current, changes, result.impacts) }
   claim if result.problems.is_empty() {
-    every effect in result.impacts { deadline_problem(effect) is none }
+    every effect in result.impacts {
+      deadline_problem(effect) is none and consent_problem(effect, answers) is none
+    }
   }
 
   impacts = impact.forecast(current, changes) catch problem {
     return Review { impacts: [], problems: [problem] }
   }
 
-  Review.of(impacts)
+  Review.of(impacts, answers)
 }
 
-pub fn Review.of(impacts: [Impact]) -> Review {
-  Review { impacts, problems: impacts.filter_map(deadline_problem) }
+pub fn Review.of(impacts: [Impact], answers: [Answer]) -> Review {
+  missed_deadlines = impacts.filter_map(deadline_problem)
+  missing_consents = impacts.filter_map(effect => consent_problem(effect, answers))
+  Review { impacts, problems: missed_deadlines + missing_consents }
 }
 
 // A message that's already late is no fault of changes that leave it no worse.
@@ -29,4 +35,8 @@ fn deadline_problem(effect: Impact) -> Problem? {
   if not effect.is_late() { return none }
   if effect.message.is_safety { return Problem(:unsafe, effect.message) }
   if effect.is_affected() { Problem(:late, effect.message) } else { none }
+}
+
+fn consent_problem(effect: Impact, answers: [Answer]) -> Problem? {
+  if consent.is_missing(effect, answers) { Problem(:needs_consent, effect.message) } else { none }
 }

@@ -1,7 +1,9 @@
 // Messages, requests and catalogs for the other tests.
 import ./catalog { Catalog }
 import ./change { Change }
-import ./change_request { ChangeRequest, Stamp }
+import ./change_request { Answer, ChangeRequest, Stamp }
+import ./consent
+import ./impact
 import ./merge { Basis }
 import ./message { Message, Priority }
 import ./seat { Name }
@@ -24,17 +26,37 @@ pub fn adding(message: Message) -> Change { Change { before: none, after: messag
 pub fn removing(message: Message) -> Change { Change { before: message, after: none } }
 pub fn replacing(before: Message, after: Message) -> Change { Change { before, after } }
 
-// An open request for this change, by the team whose message it is.
+// An open request for this change, with nobody's consent.
 pub fn asking(change: Change) -> ChangeRequest {
   message = change.after else change.before else panic("a change has a message")
   filed = Stamp { by: "ann", at: Moment.epoch() }
   ChangeRequest { title: "A change", team: message.team, filed, changes: [change] }
 }
 
-// The catalog after a first merge, of these messages.
-pub fn catalog_of(messages: [Message]) -> Catalog {
+// The request with these teams' consent to what it would do to this catalog.
+pub fn agreed(take request: ChangeRequest, current: Catalog, teams: [Name]) -> ChangeRequest {
+  impacts = impact.forecast(current, request.changes) catch _ { return request }
+  for team in teams {
+    figures = consent.figures_for(team, impacts)
+    request.set_answer(Answer { team, given: request.filed, decision: :consent(figures) })
+  }
+
+  request
+}
+
+pub const all_teams: List<Name> = ["assist", "body", "cabin", "chassis", "media"]
+
+// A request to add these messages to an empty catalog, with every team's consent.
+pub fn first_request(messages: [Message]) -> ChangeRequest {
   request = ChangeRequest { ..asking(adding(messages[0])), changes: messages.map(adding) }
-  :admitted(first) = merge.judge(Basis { current: Catalog.empty(), requests: [request] })
-    else panic("the messages don't fit")
-  first
+  agreed(request, Catalog.empty(), all_teams)
+}
+
+pub fn merged(current: Catalog, requests: [ChangeRequest]) -> Catalog {
+  :admitted(next) = merge.judge(Basis { current, requests }) else panic("the merge was refused")
+  next
+}
+
+pub fn catalog_of(messages: [Message]) -> Catalog {
+  merged(Catalog.empty(), [first_request(messages)])
 }

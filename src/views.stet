@@ -97,7 +97,7 @@ pub data RequestView {
 pub RequestView is Json { writes_null = true }
 
 pub fn request_view(state: State, id: Str, asked: ChangeRequest, review: Review?) -> RequestView {
-  ChangeRequest { title, team, filed, status, changes } = asked
+  ChangeRequest { title, team, filed, status, changes, .. } = asked
   RequestView {
     id,
     title,

@@ -1,0 +1,84 @@
+// When a team's consent is needed, and what a consent covers.
+//
+// A team consents to figures: to this delay for this message. So a consent outlasts other merges
+// for as long as they don't make that delay much worse, and no longer.
+import ./catalog { Catalog }
+import ./change_request { Accepted, Answer }
+import ./impact { Impact }
+import ./message { Message }
+import ./seat { Name }
+
+const tolerated_loss_percent = 10
+
+// What this team would be consenting to.
+pub fn figures_for(team: Name, impacts: [Impact]) -> List<Accepted> {
+  impacts
+    .filter(it => it.message.team == team and it.is_affected())
+    .map(it => Accepted { message: it.message, delay: it.delay })
+}
+
+// The longest delay that the message's team has agreed to, in the catalog or in these answers.
+pub fn agreed_delay(effect: Impact, answers: [Answer]) -> Size? {
+  claim if result is some(agreed) {
+    effect.before?.agreed_delay == agreed or has_accepted(answers, effect.message, agreed)
+  }
+
+  var longest = effect.before?.agreed_delay
+  for answer in answers {
+    if answer.team != effect.message.team { continue }
+    :consent(figures) = answer.decision else continue
+    accepted = figures.first_where(it => it.message == effect.message) else continue
+    if longest is not some(so_far) or accepted.delay > so_far { longest = accepted.delay }
+  }
+
+  longest
+}
+
+pub fn is_missing(effect: Impact, answers: [Answer]) -> Bool {
+  if not effect.is_affected() { return false }
+  agreed = agreed_delay(effect, answers) else return true
+  loses_too_much(effect, agreed)
+}
+
+// The loss is counted from the agreed delay, and not from today's, or a series of small requests
+// could take the whole margin unasked.
+fn loses_too_much(effect: Impact, agreed: Size) -> Bool {
+  claim result == not is_tolerable(effect.message, agreed, effect.delay)
+
+  loss = effect.delay - agreed
+  margin = effect.message.deadline_us - agreed
+  loss > 0 and loss * 100 > margin * tolerated_loss_percent
+}
+
+// The message keeps nine tenths of the margin that it had at the agreed delay.
+spec fn is_tolerable(message: Message, agreed: Int, delay: Int) -> Bool {
+  delay <= agreed or 10 * (message.deadline_us - delay) >= 9 * (message.deadline_us - agreed)
+}
+
+spec fn has_accepted(answers: [Answer], message: Message, delay: Int) -> Bool {
+  any answer in answers {
+    answer.team == message.team
+      and answer.decision is :consent(figures)
+      and any accepted in figures { accepted.message == message and delay <= accepted.delay }
+  }
+}
+
+// The message's team has agreed to this delay, or to a longer one.
+pub spec fn has_agreed(current: Catalog, answers: [Answer], message: Message, delay: Int) -> Bool {
+  has_accepted(answers, message, delay) or any entry in current.entries {
+    entry.message == message and entry.agreed_delay is some(agreed) and delay <= agreed
+  }
+}
+
+// The message is no slower than it is now, or its delay is close to one that its team agreed to.
+pub spec fn is_respected(
+  current: Catalog,
+  answers: [Answer],
+  message: Message,
+  delay: Int,
+) -> Bool {
+  (any entry in current.entries { entry.message == message and delay <= entry.delay })
+    or any agreed: Int {
+      has_agreed(current, answers, message, agreed) and is_tolerable(message, agreed, delay)
+    }
+}
