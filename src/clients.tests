@@ -91,3 +91,12 @@ pub fn new_board() -> Board {
   expect merge(board.arch, [brake, lock]).status() == 201
   board
 }
+
+pub fn consent(client: TestClient, id: Str) -> Reply {
+  body = json.object().put("catalog_version", version(client)).finish()
+  client.post("/requests/{id}/consent", body)
+}
+
+pub fn object(client: TestClient, id: Str) -> Reply {
+  client.post("/requests/{id}/objection", `{"reason":"Too slow."}`)
+}

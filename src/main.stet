@@ -10,6 +10,7 @@ import server/http
 import server/members
 import server/saved_state
 import ./accounts
+import ./answers
 import ./merges
 import ./people
 import ./requests
@@ -22,6 +23,7 @@ fn add_routes(edit router: http.Router<Text>) {
   // A review of the largest catalog takes longer than the usual limit.
   router.with(http.Options { cpu: 10s }, group => {
     requests.add_routes(edit group)
+    answers.add_routes(edit group)
     merges.add_routes(edit group)
   })
 

@@ -1,8 +1,11 @@
 // These tests run the real server on a simulated network, disk and clock.
+import json
 import tasks
 import server/scenarios { anonymous, kill, start }
+import ./views { CalledIn }
 import ./clients {
-  Board, add, engineer, file, filed, log_in, merge, new_board, plan, sign_up, version,
+  Board, add, consent, object, engineer, file, filed, log_in, merge, new_board, plan, sign_up,
+  version,
 }
 
 fn with_server(scene: fn()) {
@@ -176,5 +179,69 @@ test "whatever fails, an acknowledged merge is kept, and a retry doesn't repeat 
 
     expect retrying.post("/merges", plan(1, [id])).status() == 201
     expect version(arch) == 2 and arch.get("/merges").int_at("merges.size") == 2
+  })
+}
+
+test "every delayed team is called in, and one that loses too much has to consent" with scenarios {
+  with_server(() => {
+    Board { arch, chassis, body, media, .. } = new_board()
+    id = filed(media, [add("radio", 1, transmission_us: 50)])
+    expect arch.get("/requests/{id}").json_at("review.called_in") == json.encode([
+      CalledIn { team: "media", needs_consent: false },
+      CalledIn { team: "chassis", needs_consent: false },
+      CalledIn { team: "body", needs_consent: true },
+    ])
+
+    expect consent(arch, id).status() == 403
+    expect consent(chassis, id).json_at("review.is_approved") == "false"
+    expect merge(arch, [id]).text_at("problems.0.name") == "lock"
+    expect body.post("/requests/{id}/consent", `{"catalog_version":0}`).status() == 409
+    agreed = consent(body, id)
+    expect agreed.json_at("answers.2.consent") == `[{"name":"lock","delay_us":250}]`
+    expect agreed.json_at("review.is_approved") == "true"
+
+    expect object(body, id).text_at("answers.2.objection") == "Too slow."
+    expect merge(arch, [id]).text_at("problems.0.problem") == "needs_consent"
+    _ = consent(body, id)
+
+    // Chassis loses too little to have a veto.
+    expect object(chassis, id).json_at("review.is_approved") == "true"
+    expect merge(arch, [id]).status() == 201
+    expect object(body, id).text_at("error") == "closed"
+  })
+}
+
+test "requests approved separately are checked together, and a team is asked again" with scenarios {
+  with_server(() => {
+    Board { arch, body, media, .. } = new_board()
+    ids = [filed(media, [add("radio", 15, 100)]), filed(media, [add("clock", 16, 100)])]
+    for id in ids {
+      expect consent(body, id).json_at("review.is_approved") == "true"
+    }
+
+    refused = merge(arch, ids)
+    expect refused.text_at("message") == "the requests can't be merged together"
+    expect refused.text_at("problems.0.team") == "body" and version(arch) == 1
+
+    expect merge(arch, [ids[0]]).status() == 201
+    expect merge(arch, [ids[1]]).text_at("problems.0.problem") == "needs_consent"
+    _ = consent(body, ids[1])
+    expect merge(arch, [ids[1]]).status() == 201
+  })
+}
+
+test "a merge that races an objection or a withdrawal never ignores it" with scenarios {
+  with_server(() => {
+    Board { arch, body, media, .. } = new_board()
+    id = filed(media, [add("radio", 15, 100)])
+    _ = consent(body, id)
+    is_objection = each(true, false)
+    statuses = simulate(only: [], () => tasks.map_index(2, i => {
+      if i == 0 { return arch.post("/merges", plan(1, [id])).status() }
+      if is_objection { return object(body, id).status() }
+      media.post("/requests/{id}/withdraw", "").status()
+    }))
+
+    expect statuses == if version(arch) == 2 { [201, 409] } else { [409, 200] }
   })
 }

@@ -108,13 +108,7 @@ fn list(caller: SignedIn<Text>, request: Request, filter: Filter, paging: Paging
 fn show(caller: SignedIn<Text>, request: Request, id: Str) -> RequestView {
   access.read_board(caller, request, state => {
     asked = error.found(state.requests.get(id))
-    review = if asked.status is :open {
-      Review(state.catalog(), asked.changes, asked.answers)
-    } else {
-      none
-    }
-
-    views.request_view(state, id, asked, review)
+    views.request_view(state, id, asked, state.review(asked))
   })
 }
 

@@ -5,6 +5,7 @@ import ./change_request { Answer }
 import ./consent
 import ./impact { Impact }
 import ./problem { Problem }
+import ./seat { Name }
 
 // There are no impacts if the changes don't apply, or if some delay has no bound.
 pub data Review { impacts: List<Impact>, problems: List<Problem> }
@@ -39,4 +40,22 @@ fn deadline_problem(effect: Impact) -> Problem? {
 
 fn consent_problem(effect: Impact, answers: [Answer]) -> Problem? {
   if consent.is_missing(effect, answers) { Problem(:needs_consent, effect.message) } else { none }
+}
+
+// The teams that have a message which would be delayed, added or changed.
+pub fn Review.teams_called_in(self) -> List<Name> {
+  claim every effect in @impacts {
+    if effect.is_affected() { result.has(effect.message.team) }
+  }
+
+  var teams = List<Name>()
+  for effect in @impacts {
+    if effect.is_affected() { teams.push_unique(effect.message.team) }
+  }
+
+  teams
+}
+
+pub fn Review.awaits(self, team: Name) -> Bool {
+  @problems.any(problem => problem.kind is :needs_consent and problem.team == team)
 }

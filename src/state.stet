@@ -3,8 +3,9 @@ import server/saved_state { Tx }
 import server/store
 import ./catalog { Catalog }
 import ./change
-import ./change_request { ChangeRequest }
+import ./change_request { Answer, ChangeRequest }
 import ./plan { Merge }
+import ./review { Review }
 import ./seat { Name, Seat }
 
 // The admin's role in the server library. The admin gives out seats, and has no other say.
@@ -35,6 +36,12 @@ pub State is store.Tables
 pub const database = saved_state.Database<State>.new()
 
 pub fn State.catalog(self) -> Catalog { @catalogs.get(current_key) else Catalog.empty() }
+
+// Only an open request has a review.
+pub fn State.review(self, request: ChangeRequest) -> Review? {
+  if request.status is not :open { return none }
+  Review(@catalog(), request.changes, request.answers)
+}
 
 pub fn State.record_merge(edit self, record: Merge, next: Catalog) {
   for id in record.plan.requests {
@@ -79,7 +86,8 @@ pub State is saved_state.Stored {
       (none, _) => true
       (some(_), none) => false
       (some(earlier), some(later)) => later == earlier
-        or (earlier.status is :open and later == ChangeRequest { ..earlier, status: later.status })
+        or (earlier.status is :open
+          and later == ChangeRequest { ..earlier, status: later.status, answers: later.answers })
     })
 
     tx.guard_rule("a request's changes are fixed, and a closed request stays as it is", is_fixed)
@@ -89,6 +97,12 @@ pub State is saved_state.Stored {
     })
 
     tx.guard_rule("only its team withdraws a request", withdrawn_by_owner)
+
+    own_answers = requests.all_changes(before.requests, (_, was, now) => {
+      others_answers(was, team) == others_answers(now, team)
+    })
+
+    tx.guard_rule("a team answers only for itself", own_answers)
 
     by_architect = merges.all_changes(before.merges, (_, was, _) => {
       was is none and before.is_architect(tx.user_id)
@@ -110,6 +124,10 @@ pub State is saved_state.Stored {
 
     tx.guard_rule("the catalog changes by just what the merged requests asked for", is_one_step)
   }
+}
+
+fn others_answers(request: ChangeRequest?, team: Name?) -> List<Answer> {
+  (request else return []).answers.filter(answer => answer.team != team)
 }
 
 // Whether the merge that made this version leads from the one State to the other.

@@ -96,3 +96,16 @@ test "the catalog changes by just what the merged requests asked for" {
   expect broken_rule(board(), "arch", state => state.requests.put("r", by_body(add_lock, :merged)))
     == rule
 }
+
+test "a team answers only for itself" {
+  rule = "a team answers only for itself"
+  var answered = by_body(add_lock), after_answer = board()
+  answered.set_answer(Answer { team: "chassis", given: answered.filed, decision: :consent([]) })
+  expect broken_rule(board(), "bo", state => state.requests.put("r", answered)) is none
+  expect broken_rule(board(), each("ann", "arch"), state => state.requests.put("r", answered))
+    == rule
+  expect broken_rule(board(), "ann", state => state.requests.put("s", answered)) == rule
+  after_answer.requests.put("r", answered)
+  expect broken_rule(after_answer, "ann", state => state.requests.put("r", by_body(add_lock)))
+    == rule
+}

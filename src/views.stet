@@ -3,7 +3,7 @@ import format
 import json { Json }
 import server/http { Response }
 import ./change { Change }
-import ./change_request { ChangeRequest, Stamp, Status }
+import ./change_request { Answer, ChangeRequest, Stamp, Status }
 import ./impact { Impact }
 import ./message { Message }
 import ./problem { Kind, Problem }
@@ -65,10 +65,14 @@ fn delay_view(effect: Impact) -> DelayView {
   }
 }
 
+pub data CalledIn { team: Text, needs_consent: Bool }
+pub CalledIn is Json
+
 pub data ReviewView {
   catalog_version: Int,
   is_approved: Bool,
   problems: List<ProblemView>,
+  called_in: List<CalledIn>,
   delays: List<DelayView>,  // of the messages that are new or changed, or whose delay would change
 }
 
@@ -79,11 +83,35 @@ fn review_view(state: State, review: Review) -> ReviewView {
     catalog_version: state.catalog().version,
     is_approved: review.problems.is_empty(),
     problems: review.problems.map(problem_view),
+    called_in: review.teams_called_in()
+      .map(team => CalledIn { team, needs_consent: review.awaits(team) }),
     delays: review.impacts.filter(it => it.before?.delay != it.delay).map(delay_view),
   }
 }
 
-// Only an open request has a review.
+pub data AcceptedView { name: Text, delay_us: Int }
+
+// It has one of `consent` and `objection`.
+pub data AnswerView {
+  team: Text,
+  given: Stamp,
+  consent: List<AcceptedView>? = none,
+  objection: Text? = none,
+}
+
+pub AnswerView is Json
+
+pub fn answer_view(answer: Answer) -> AnswerView {
+  Answer { team, given, decision } = answer
+  match decision {
+    :objection(reason) => AnswerView { team, given, objection: reason }
+    :consent(figures) => {
+      consent = figures.map(it => AcceptedView { name: it.message.name, delay_us: it.delay })
+      AnswerView { team, given, consent }
+    }
+  }
+}
+
 pub data RequestView {
   id: Text,
   title: Text,
@@ -91,13 +119,14 @@ pub data RequestView {
   filed: Stamp,
   status: Status,
   changes: List<Change>,
+  answers: List<AnswerView>,
   review: ReviewView?,
 }
 
 pub RequestView is Json { writes_null = true }
 
 pub fn request_view(state: State, id: Str, asked: ChangeRequest, review: Review?) -> RequestView {
-  ChangeRequest { title, team, filed, status, changes, .. } = asked
+  ChangeRequest { title, team, filed, status, changes, answers } = asked
   RequestView {
     id,
     title,
@@ -105,6 +134,7 @@ pub fn request_view(state: State, id: Str, asked: ChangeRequest, review: Review?
     filed,
     status,
     changes,
+    answers: answers.map(answer_view),
     review: review.map(it => review_view(state, it)),
   }
 }
