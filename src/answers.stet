@@ -3,17 +3,65 @@ import json { Json }
 import server/http { Request, Response, SignedIn }
 import server/verbs { Verbs }
 import ./access
-import ./change_request { Answer, Sentence }
+import ./change_request { Answer, ChangeRequest, Sentence }
 import ./consent
 import ./impact
+import ./paging { Paging }
 import ./requests
 import ./review { Review }
-import ./state { database }
-import ./views
+import ./seat { Name }
+import ./state { database, State }
+import ./views { AnswerView, DelayView }
 
 pub fn add_routes(edit router: http.Router<Text>) {
+  router.read("GET /inbox", show_inbox)
   router.write("POST /requests/:id/consent", give_consent)
   router.write("POST /requests/:id/objection", object)
+}
+
+// `answer` and `delays` are those of the team whose inbox it is.
+data Summons {
+  id: Text,
+  title: Text,
+  team: Text,
+  needs_consent: Bool,
+  answer: AnswerView?,
+  delays: List<DelayView>,
+}
+
+data Inbox { catalog_version: Int, requests: List<Summons>, next: Text? }
+Summons is Json { writes_null = true }
+Inbox is Json { writes_null = true }
+
+fn show_inbox(caller: SignedIn<Text>, request: Request, paging: Paging) -> Inbox {
+  access.read_board(caller, request, state => {
+    team = access.team_of(state, caller.id)
+
+    // Each request takes a calculation, so the limit is on those looked at, and not on those found.
+    page = state.requests
+      .all_with_key(it => it.status, "open")
+      .page(paging.from, paging.limit, (id, _) => copy id)
+    found = page.items.filter_map(id => summons(state, team, id, requests.open_request(state, id)))
+    Inbox { catalog_version: state.catalog().version, requests: found, next: page.next }
+  })
+}
+
+fn summons(state: State, team: Name, id: Str, asked: ChangeRequest) -> Summons? {
+  review = try state.review(asked)
+  needs_consent = review.awaits(team)
+  if not review.teams_called_in().has(team) or (asked.team == team and not needs_consent) {
+    return none
+  }
+
+  affected = review.impacts.filter(it => it.message.team == team and it.is_affected())
+  Summons {
+    id,
+    title: asked.title,
+    team: asked.team,
+    needs_consent,
+    answer: asked.answers.first_where(it => it.team == team).map(views.answer_view),
+    delays: affected.map(views.delay_view),
+  }
 }
 
 data Consent is Json { catalog_version: Size }

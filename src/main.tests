@@ -245,3 +245,43 @@ test "a merge that races an objection or a withdrawal never ignores it" with sce
     expect statuses == if version(arch) == 2 { [201, 409] } else { [409, 200] }
   })
 }
+
+test "a team's inbox has the open requests that would delay its messages" with scenarios {
+  with_server(() => {
+    Board { arch, chassis, body, media, .. } = new_board()
+    id = filed(media, [add("radio", 15, transmission_us: 100)])  // It goes between brake and lock.
+    for client in [chassis, media] { expect client.get("/inbox").json_at("requests") == "[]" }
+    expect arch.get("/inbox").status() == 403
+    inbox = body.get("/inbox")
+    expect inbox.text_at("requests.0.id") == id and inbox.int_at("requests.0.delays.size") == 1
+    expect inbox.int_at("requests.0.delays.0.delay_before_us") == 200
+    expect inbox.int_at("requests.0.delays.0.delay_us") == 300
+    expect inbox.json_at("requests.0.needs_consent") == "true"
+
+    _ = consent(body, id)
+    expect body.get("/inbox").json_at("requests.0.needs_consent") == "false"
+    expect body.get("/inbox").text_at("requests.0.answer.given.by") == "bo"
+
+    // The lowest message of all still delays the highest, since it can't be interrupted.
+    long = filed(media, [add("map", 99, transmission_us: 101)])
+    first = chassis.get("/inbox?limit=1")
+    expect first.json_at("requests") == "[]"
+    second = chassis.get("/inbox?limit=1&from={first.text_at("next")}")
+    expect second.text_at("requests.0.id") == long
+    expect second.json_at("requests.0.needs_consent") == "false"
+
+    expect merge(arch, [id]).status() == 201
+    expect body.get("/inbox").int_at("requests.size") == 1
+  })
+}
+
+test "a team is asked about its own request, once other merges have made it worse" with scenarios {
+  with_server(() => {
+    Board { arch, body, media, .. } = new_board()
+    radio = filed(media, [add("radio", 30, transmission_us: 1, deadline_us: 301)])
+    expect merge(arch, [filed(body, [add("horn", 25, transmission_us: 11)])]).status() == 201
+    expect media.get("/inbox").text_at("requests.0.id") == radio
+    expect merge(arch, [radio]).text_at("problems.0.name") == "radio"
+    expect consent(media, radio).json_at("review.is_approved") == "true"
+  })
+}

@@ -53,7 +53,7 @@ pub data DelayView {
 
 pub DelayView is Json { writes_null = true }
 
-fn delay_view(effect: Impact) -> DelayView {
+pub fn delay_view(effect: Impact) -> DelayView {
   DelayView {
     name: effect.message.name,
     team: effect.message.team,
