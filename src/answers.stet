@@ -78,7 +78,7 @@ fn give_consent(caller: SignedIn<Text>, request: Request, id: Str, sent: Consent
     figures = consent.figures_for(team, impacts)
     asked.set_answer(Answer { team, given: access.stamp(tx), decision: :consent(figures) })
     state.requests.put(id, asked)
-    http.json_of(200, views.request_view(state, id, asked, Review.of(impacts, asked.answers)))
+    http.json_of(200, views.request_view(state, id, asked, Review.of(impacts, state.terms(asked))))
   })
 }
 

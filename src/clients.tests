@@ -100,3 +100,11 @@ pub fn consent(client: TestClient, id: Str) -> Reply {
 pub fn object(client: TestClient, id: Str) -> Reply {
   client.post("/requests/{id}/objection", `{"reason":"Too slow."}`)
 }
+
+pub fn overriding(catalog_version: Int, ids: [Text], messages: [Text]) -> Text {
+  json.object()
+    .put("catalog_version", catalog_version)
+    .put("requests", copy ids)
+    .object("override", json.object().put("reason", "Launch date.").put("messages", copy messages))
+    .finish()
+}

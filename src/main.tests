@@ -4,8 +4,8 @@ import tasks
 import server/scenarios { anonymous, kill, start }
 import ./views { CalledIn }
 import ./clients {
-  Board, add, consent, object, engineer, file, filed, log_in, merge, new_board, plan, sign_up,
-  version,
+  Board, add, consent, object, engineer, file, filed, log_in, merge, new_board, overriding, plan,
+  sign_up, version,
 }
 
 fn with_server(scene: fn()) {
@@ -283,5 +283,25 @@ test "a team is asked about its own request, once other merges have made it wors
     expect media.get("/inbox").text_at("requests.0.id") == radio
     expect merge(arch, [radio]).text_at("problems.0.name") == "radio"
     expect consent(media, radio).json_at("review.is_approved") == "true"
+  })
+}
+
+test "an override is recorded, and never makes a safety message late" with scenarios {
+  with_server(() => {
+    Board { arch, chassis, body, media, .. } = new_board()
+    too_long = filed(media, [add("video", 1, transmission_us: 2_001)])
+    for team in [chassis, body] { _ = consent(team, too_long) }
+    refused = arch.post("/merges", overriding(1, [too_long], ["video", "brake", "lock"]))
+    expect refused.int_at("problems.size") == 1
+      and refused.text_at("problems.0.problem") == "unsafe"
+
+    id = filed(media, [add("video", 1, transmission_us: 2_000)])
+    _ = object(body, id)
+    expect arch.post("/merges", overriding(1, [id], [])).status() == 400
+    expect arch.post("/merges", overriding(1, [id], ["lock"])).text_at("problems.0.name") == "brake"
+    expect arch.post("/merges", overriding(1, [id], ["lock", "brake"])).status() == 201
+    expect body.get("/catalog").int_at("messages.1.margin_us") == 0
+    expect body.get("/merges").json_at("merges.0.override")
+      == `{"reason":"Launch date.","messages":["lock","brake"]}`
   })
 }

@@ -5,13 +5,16 @@ import ./change_request { Answer, ChangeRequest }
 import ./consent
 import ./impact { Impact }
 import ./problem { Problem }
-import ./review { Review }
+import ./review { Review, Terms }
+import ./seat { Name }
 
 // Everything that a verdict depends on.
-pub data Basis { current: Catalog, requests: List<ChangeRequest> }
+pub data Basis { current: Catalog, requests: List<ChangeRequest>, waived: List<Name> = [] }
 
 pub fn Basis.changes(self) -> List<Change> { @requests.flat_map(request => request.changes) }
 pub fn Basis.answers(self) -> List<Answer> { @requests.flat_map(request => request.answers) }
+
+fn Basis.terms(self, answers: [Answer]) -> Terms { Terms { answers, waived: @waived } }
 
 pub type Verdict =
   | admitted(Catalog)
@@ -26,7 +29,19 @@ pub fn judge(basis: Basis) -> Verdict {
 
   claim if result is :admitted(next) {
     every entry in next.entries {
-      consent.is_respected(basis.current, basis.answers(), entry.message, entry.delay)
+      basis.waived.has(entry.message.name)
+        or consent.is_respected(basis.current, basis.answers(), entry.message, entry.delay)
+    }
+  }
+
+  // Without an override that names it, no message becomes late, or later.
+  claim if result is :admitted(next) {
+    every entry in next.entries {
+      entry.delay <= entry.message.deadline_us
+        or basis.waived.has(entry.message.name)
+        or any was in basis.current.entries {
+          was.message == entry.message and entry.delay <= was.delay
+        }
     }
   }
 
@@ -40,12 +55,12 @@ pub fn judge(basis: Basis) -> Verdict {
   }
 
   for at, request in basis.requests {
-    alone = Review(basis.current, request.changes, request.answers)
+    alone = Review(basis.current, request.changes, basis.terms(request.answers))
     if not alone.problems.is_empty() { return :not_approved(at, alone.problems) }
   }
 
   answers = basis.answers()
-  together = Review(basis.current, basis.changes(), answers)
+  together = Review(basis.current, basis.changes(), basis.terms(answers))
   if not together.problems.is_empty() { return :incompatible(together.problems) }
   :admitted(basis.current.followed_by(together.impacts.map(it => entry_for(it, answers))))
 }

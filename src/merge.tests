@@ -98,3 +98,36 @@ test "margin that a team gets back is its own again" {
   faster = merged(slower, [asking(removing(slower.entries[0].message))])
   expect judge_these(faster, [above_lock(faster, 2, 500)]) == :not_approved(0, lock_unasked)
 }
+
+fn overriding(current: Catalog, request: ChangeRequest, waived: [Name]) -> Verdict {
+  judge(Basis { current, requests: [request], waived })
+}
+
+test "only an override lets a message be late, and only one that it names" {
+  current = catalog_of([lock])
+  huge = above_lock(current, 1, 1_001, ["body"])
+  expect overriding(current, huge, []) == :not_approved(0, [Problem(:late, lock)])
+  expect overriding(current, huge, ["m1"]) == :not_approved(0, [Problem(:late, lock)])
+  :admitted(late) = overriding(current, huge, ["lock"]) else panic("refused")
+
+  // It may stay late, but each further microsecond needs another override.
+  renumbering = replacing(late.entries[0].message, sample("m1", "media", 2, 1_001))
+  expect verdict(late, [renumbering]) is :admitted(_)
+  expect judge_these(late, [above_lock(late, 2, 1, ["body"])])
+    == :not_approved(0, [Problem(:late, lock)])
+}
+
+test "an overridden team hasn't agreed, so it's asked about any further delay" {
+  current = catalog_of([lock])
+  :admitted(next) = overriding(current, above_lock(current, 1, 500), ["lock"]) else panic("refused")
+  expect judge_these(next, [above_lock(next, 2, 1)]) == :not_approved(0, lock_unasked)
+}
+
+test "no override admits a late safety message, or an overloaded wire" {
+  current = catalog_of([brake])
+  expect overriding(current, above_lock(current, 1, 900), ["brake"]) is :admitted(_)
+  expect overriding(current, above_lock(current, 1, 901, ["chassis"]), ["brake", "m1"])
+    == :not_approved(0, [Problem(:unsafe, brake)])
+  expect overriding(current, above_lock(current, 1, 1_000_000), ["brake", "m1"])
+    is :not_approved(0, [Problem { kind: :overloaded, .. }])
+}

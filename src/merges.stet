@@ -7,7 +7,7 @@ import ./access
 import ./change_request { Stamp }
 import ./merge { Basis, Verdict }
 import ./paging { Paging }
-import ./plan { Merge, Plan }
+import ./plan { Merge, Override, Plan }
 import ./requests
 import ./state { database, State }
 import ./views { CatalogView }
@@ -24,12 +24,14 @@ fn show_catalog(caller: SignedIn<Text>, request: Request) -> CatalogView {
   access.read_board(caller, request, views.catalog_view)
 }
 
-data MergeView is Json { catalog_version: Int, merged: Stamp, requests: List<Text> }
+data MergeView { catalog_version: Int, merged: Stamp, requests: List<Text>, override: Override? }
 data MergesView { merges: List<MergeView>, next: Text? }
+MergeView is Json { writes_null = true }
 MergesView is Json { writes_null = true }
 
 fn merge_view(version: Int, record: Merge) -> MergeView {
-  MergeView { catalog_version: version, merged: record.merged, requests: record.plan.requests }
+  Merge { merged, plan } = record
+  MergeView { catalog_version: version, merged, requests: plan.requests, override: plan.override }
 }
 
 fn list(caller: SignedIn<Text>, request: Request, paging: Paging) -> MergesView {
@@ -71,5 +73,6 @@ fn basis_for(state: State, member_id: Str, plan: Plan) -> Basis {
   Basis {
     current: requests.catalog_at(state, plan.catalog_version),
     requests: plan.requests.map(id => requests.open_request(state, id)),
+    waived: plan.waived(),
   }
 }

@@ -1,12 +1,21 @@
 // What an architect asks to merge, and the record of a merge.
 import json { Json }
-import ./change_request { Stamp }
+import ./change_request { Sentence, Stamp }
+import ./seat { Name }
 
 pub type RequestIds = List<Text>
   where 1 <= it.size <= 20 and Set.of(it).size == it.size, "must have 1 to 20 different ids"
 
+pub type WaivedNames = List<Name> where not it.is_empty(), "must name a message"
+
+// It names its messages, so that it can't waive something that the architect hasn't seen.
+pub data Override { reason: Sentence, messages: WaivedNames }
+pub Override is Json
+
 // `catalog_version` is the one that the architect looked at.
-pub data Plan { catalog_version: Size, requests: RequestIds }
+pub data Plan { catalog_version: Size, requests: RequestIds, override: Override? = none }
 pub Plan is Json
+
+pub fn Plan.waived(self) -> List<Name> { (@override else return []).messages }
 
 pub data Merge { merged: Stamp, plan: Plan }

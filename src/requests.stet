@@ -61,7 +61,7 @@ fn file(caller: SignedIn<Text>, request: Request, new: NewRequest) -> Response {
     ]
     asked = ChangeRequest { title: new.title, team, filed, changes, answers }
     state.requests.insert(id, asked)
-    Created(views.request_view(state, id, asked, Review.of(impacts, asked.answers))).respond()
+    Created(views.request_view(state, id, asked, Review.of(impacts, state.terms(asked)))).respond()
   })
 }
 

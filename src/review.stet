@@ -10,11 +10,14 @@ import ./seat { Name }
 // There are no impacts if the changes don't apply, or if some delay has no bound.
 pub data Review { impacts: List<Impact>, problems: List<Problem> }
 
-pub fn Review.new(current: Catalog, changes: [Change], answers: [Answer]) -> Review {
+// What the changes are judged by. `waived` is the messages that an architect's override names.
+pub data Terms { answers: List<Answer>, waived: List<Name> = [] }
+
+pub fn Review.new(current: Catalog, changes: [Change], terms: Terms) -> Review {
   claim if result.problems.is_empty() { impact.is_forecast(current, changes, result.impacts) }
   claim if result.problems.is_empty() {
     every effect in result.impacts {
-      deadline_problem(effect) is none and consent_problem(effect, answers) is none
+      deadline_problem(effect, terms) is none and consent_problem(effect, terms) is none
     }
   }
 
@@ -22,24 +25,28 @@ pub fn Review.new(current: Catalog, changes: [Change], answers: [Answer]) -> Rev
     return Review { impacts: [], problems: [problem] }
   }
 
-  Review.of(impacts, answers)
+  Review.of(impacts, terms)
 }
 
-pub fn Review.of(impacts: [Impact], answers: [Answer]) -> Review {
-  missed_deadlines = impacts.filter_map(deadline_problem)
-  missing_consents = impacts.filter_map(effect => consent_problem(effect, answers))
+pub fn Review.of(impacts: [Impact], terms: Terms) -> Review {
+  missed_deadlines = impacts.filter_map(effect => deadline_problem(effect, terms))
+  missing_consents = impacts.filter_map(effect => consent_problem(effect, terms))
   Review { impacts, problems: missed_deadlines + missing_consents }
 }
 
-// A message that's already late is no fault of changes that leave it no worse.
-fn deadline_problem(effect: Impact) -> Problem? {
+fn deadline_problem(effect: Impact, terms: Terms) -> Problem? {
   if not effect.is_late() { return none }
   if effect.message.is_safety { return Problem(:unsafe, effect.message) }
-  if effect.is_affected() { Problem(:late, effect.message) } else { none }
+
+  // A message that's already late is no fault of changes that leave it no worse.
+  if not effect.is_affected() or terms.waived.has(effect.message.name) { return none }
+  Problem(:late, effect.message)
 }
 
-fn consent_problem(effect: Impact, answers: [Answer]) -> Problem? {
-  if consent.is_missing(effect, answers) { Problem(:needs_consent, effect.message) } else { none }
+fn consent_problem(effect: Impact, terms: Terms) -> Problem? {
+  if not consent.is_missing(effect, terms.answers) { return none }
+  if terms.waived.has(effect.message.name) { return none }
+  Problem(:needs_consent, effect.message)
 }
 
 // The teams that have a message which would be delayed, added or changed.

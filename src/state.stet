@@ -5,7 +5,7 @@ import ./catalog { Catalog }
 import ./change
 import ./change_request { Answer, ChangeRequest }
 import ./plan { Merge }
-import ./review { Review }
+import ./review { Review, Terms }
 import ./seat { Name, Seat }
 
 // The admin's role in the server library. The admin gives out seats, and has no other say.
@@ -40,8 +40,10 @@ pub fn State.catalog(self) -> Catalog { @catalogs.get(current_key) else Catalog.
 // Only an open request has a review.
 pub fn State.review(self, request: ChangeRequest) -> Review? {
   if request.status is not :open { return none }
-  Review(@catalog(), request.changes, request.answers)
+  Review(@catalog(), request.changes, @terms(request))
 }
+
+pub fn State.terms(self, request: ChangeRequest) -> Terms { Terms { answers: request.answers } }
 
 pub fn State.record_merge(edit self, record: Merge, next: Catalog) {
   for id in record.plan.requests {
