@@ -34,25 +34,27 @@ pub fn agreed_delay(effect: Impact, answers: [Answer]) -> Size? {
   longest
 }
 
-pub fn is_missing(effect: Impact, answers: [Answer]) -> Bool {
+pub fn is_missing(effect: Impact, answers: [Answer], is_frozen: Bool) -> Bool {
   if not effect.is_affected() { return false }
   agreed = agreed_delay(effect, answers) else return true
-  loses_too_much(effect, agreed)
+  loses_too_much(effect, agreed, is_frozen)
 }
 
 // The loss is counted from the agreed delay, and not from today's, or a series of small requests
 // could take the whole margin unasked.
-fn loses_too_much(effect: Impact, agreed: Size) -> Bool {
-  claim result == not is_tolerable(effect.message, agreed, effect.delay)
+fn loses_too_much(effect: Impact, agreed: Size, is_frozen: Bool) -> Bool {
+  claim result == not is_tolerable(effect.message, agreed, effect.delay, is_frozen)
 
   loss = effect.delay - agreed
   margin = effect.message.deadline_us - agreed
-  loss > 0 and loss * 100 > margin * tolerated_loss_percent
+  loss > 0 and (is_frozen or loss * 100 > margin * tolerated_loss_percent)
 }
 
-// The message keeps nine tenths of the margin that it had at the agreed delay.
-spec fn is_tolerable(message: Message, agreed: Int, delay: Int) -> Bool {
-  delay <= agreed or 10 * (message.deadline_us - delay) >= 9 * (message.deadline_us - agreed)
+// The message keeps nine tenths of the margin that it had at the agreed delay, and after the
+// freeze it keeps all of it.
+spec fn is_tolerable(message: Message, agreed: Int, delay: Int, is_frozen: Bool) -> Bool {
+  delay <= agreed
+    or (not is_frozen and 10 * (message.deadline_us - delay) >= 9 * (message.deadline_us - agreed))
 }
 
 spec fn has_accepted(answers: [Answer], message: Message, delay: Int) -> Bool {
@@ -76,9 +78,11 @@ pub spec fn is_respected(
   answers: [Answer],
   message: Message,
   delay: Int,
+  is_frozen: Bool,
 ) -> Bool {
   (any entry in current.entries { entry.message == message and delay <= entry.delay })
     or any agreed: Int {
-      has_agreed(current, answers, message, agreed) and is_tolerable(message, agreed, delay)
+      has_agreed(current, answers, message, agreed)
+        and is_tolerable(message, agreed, delay, is_frozen)
     }
 }

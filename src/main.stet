@@ -11,6 +11,7 @@ import server/members
 import server/saved_state
 import ./accounts
 import ./answers
+import ./freeze
 import ./merges
 import ./people
 import ./requests
@@ -19,6 +20,7 @@ import ./state { admin_role, database }
 fn add_routes(edit router: http.Router<Text>) {
   accounts.add_routes(edit router)
   people.add_routes(edit router)
+  freeze.add_routes(edit router)
 
   // A review of the largest catalog takes longer than the usual limit.
   router.with(http.Options { cpu: 10s }, group => {

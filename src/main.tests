@@ -305,3 +305,17 @@ test "an override is recorded, and never makes a safety message late" with scena
       == `{"reason":"Launch date.","messages":["lock","brake"]}`
   })
 }
+
+test "the freeze calls for consent to a request that was approved without it" with scenarios {
+  with_server(() => {
+    Board { arch, body, media, .. } = new_board()
+    id = filed(media, [add("radio", 15, transmission_us: 1)])
+    expect arch.get("/requests/{id}").json_at("review.is_approved") == "true"
+    expect body.post("/freeze", "").status() == 403
+    expect arch.post("/freeze", "").status() == 201 and arch.post("/freeze", "").status() == 409
+    expect body.get("/catalog").text_at("frozen.by") == "arch"
+    expect body.get("/inbox").json_at("requests.0.needs_consent") == "true"
+    expect merge(arch, [id]).text_at("problems.0.problem") == "needs_consent"
+    expect consent(body, id).json_at("review.is_approved") == "true"
+  })
+}

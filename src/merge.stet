@@ -9,12 +9,19 @@ import ./review { Review, Terms }
 import ./seat { Name }
 
 // Everything that a verdict depends on.
-pub data Basis { current: Catalog, requests: List<ChangeRequest>, waived: List<Name> = [] }
+pub data Basis {
+  current: Catalog,
+  requests: List<ChangeRequest>,
+  is_frozen: Bool,
+  waived: List<Name> = [],
+}
 
 pub fn Basis.changes(self) -> List<Change> { @requests.flat_map(request => request.changes) }
 pub fn Basis.answers(self) -> List<Answer> { @requests.flat_map(request => request.answers) }
 
-fn Basis.terms(self, answers: [Answer]) -> Terms { Terms { answers, waived: @waived } }
+fn Basis.terms(self, answers: [Answer]) -> Terms {
+  Terms { answers, is_frozen: @is_frozen, waived: @waived }
+}
 
 pub type Verdict =
   | admitted(Catalog)
@@ -30,7 +37,13 @@ pub fn judge(basis: Basis) -> Verdict {
   claim if result is :admitted(next) {
     every entry in next.entries {
       basis.waived.has(entry.message.name)
-        or consent.is_respected(basis.current, basis.answers(), entry.message, entry.delay)
+        or consent.is_respected(
+          basis.current,
+          basis.answers(),
+          entry.message,
+          entry.delay,
+          basis.is_frozen,
+        )
     }
   }
 

@@ -7,7 +7,7 @@ import ./seat { Name }
 const brake: Message = sample("brake", "chassis", 10, deadline_us: 1_000, is_safety: true)
 
 fn verdict(current: Catalog, changes: [Change]) -> Verdict {
-  judge(Basis { current, requests: changes.map(it => agreed(asking(it), current, all_teams)) })
+  judge_these(current, changes.map(it => agreed(asking(it), current, all_teams)))
 }
 
 test "a merge makes the next catalog, with every delay worked out again" {
@@ -56,8 +56,8 @@ fn above_lock(
 
 const lock_unasked: List<Problem> = [Problem(:needs_consent, lock)]
 
-fn judge_these(current: Catalog, requests: [ChangeRequest]) -> Verdict {
-  judge(Basis { current, requests })
+fn judge_these(current: Catalog, requests: [ChangeRequest], is_frozen: Bool = false) -> Verdict {
+  judge(Basis { current, requests, is_frozen })
 }
 
 test "a team is asked once its message loses more than a tenth of its margin" {
@@ -100,7 +100,7 @@ test "margin that a team gets back is its own again" {
 }
 
 fn overriding(current: Catalog, request: ChangeRequest, waived: [Name]) -> Verdict {
-  judge(Basis { current, requests: [request], waived })
+  judge(Basis { current, requests: [request], is_frozen: false, waived })
 }
 
 test "only an override lets a message be late, and only one that it names" {
@@ -130,4 +130,21 @@ test "no override admits a late safety message, or an overloaded wire" {
     == :not_approved(0, [Problem(:unsafe, brake)])
   expect overriding(current, above_lock(current, 1, 1_000_000), ["brake", "m1"])
     is :not_approved(0, [Problem { kind: :overloaded, .. }])
+}
+
+test "after the freeze, a team is asked about a single microsecond" {
+  current = catalog_of([lock])
+  expect judge_these(current, [above_lock(current, 1, 1)], is_frozen: true)
+    == :not_approved(0, lock_unasked)
+  (first, second) = (above_lock(current, 1, 1, ["body"]), above_lock(current, 2, 1, ["body"]))
+  expect judge_these(current, [first], is_frozen: true) is :admitted(_)
+  expect judge_these(current, [first, second], is_frozen: true) is :incompatible(_)
+}
+
+test "after the freeze, a team isn't asked about a loss from before it" {
+  start = catalog_of([lock])
+  current = merged(start, [above_lock(start, 1, 50)])
+  renumbering = asking(replacing(current.entries[0].message, sample("m1", "media", 2, 50)))
+  expect judge_these(current, [agreed(renumbering, current, ["media"])], is_frozen: true)
+    is :admitted(_)
 }

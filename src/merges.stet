@@ -73,6 +73,7 @@ fn basis_for(state: State, member_id: Str, plan: Plan) -> Basis {
   Basis {
     current: requests.catalog_at(state, plan.catalog_version),
     requests: plan.requests.map(id => requests.open_request(state, id)),
+    is_frozen: state.is_frozen(),
     waived: plan.waived(),
   }
 }

@@ -11,7 +11,7 @@ import ./seat { Name }
 pub data Review { impacts: List<Impact>, problems: List<Problem> }
 
 // What the changes are judged by. `waived` is the messages that an architect's override names.
-pub data Terms { answers: List<Answer>, waived: List<Name> = [] }
+pub data Terms { answers: List<Answer>, is_frozen: Bool, waived: List<Name> = [] }
 
 pub fn Review.new(current: Catalog, changes: [Change], terms: Terms) -> Review {
   claim if result.problems.is_empty() { impact.is_forecast(current, changes, result.impacts) }
@@ -44,7 +44,7 @@ fn deadline_problem(effect: Impact, terms: Terms) -> Problem? {
 }
 
 fn consent_problem(effect: Impact, terms: Terms) -> Problem? {
-  if not consent.is_missing(effect, terms.answers) { return none }
+  if not consent.is_missing(effect, terms.answers, terms.is_frozen) { return none }
   if terms.waived.has(effect.message.name) { return none }
   Problem(:needs_consent, effect.message)
 }

@@ -3,7 +3,7 @@ import ./samples { first_request, sample }
 
 fn first_review(messages: [Message]) -> Review {
   request = first_request(messages)
-  Review(Catalog.empty(), request.changes, Terms { answers: request.answers })
+  Review(Catalog.empty(), request.changes, Terms { answers: request.answers, is_frozen: false })
 }
 
 test "a review gives every message's delay, in order of priority" {

@@ -53,7 +53,8 @@ pub fn first_request(messages: [Message]) -> ChangeRequest {
 }
 
 pub fn merged(current: Catalog, requests: [ChangeRequest]) -> Catalog {
-  :admitted(next) = merge.judge(Basis { current, requests }) else panic("the merge was refused")
+  :admitted(next) =
+    merge.judge(Basis { current, requests, is_frozen: false }) else panic("the merge was refused")
   next
 }
 

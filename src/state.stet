@@ -3,7 +3,7 @@ import server/saved_state { Tx }
 import server/store
 import ./catalog { Catalog }
 import ./change
-import ./change_request { Answer, ChangeRequest }
+import ./change_request { Answer, ChangeRequest, Stamp }
 import ./plan { Merge }
 import ./review { Review, Terms }
 import ./seat { Name, Seat }
@@ -24,6 +24,7 @@ pub type State {
   pub seats: store.Table<Text, Seat> = store.Table(),  // by member id
   pub requests: store.Table<Text, ChangeRequest, store.InMemory, RequestIndexes> = store.Table(),
   pub merges: store.Table<Int, Merge> = store.Table(),  // by the catalog version that each made
+  pub frozen: Stamp? = none,
 
   // This has one row at most. As a plain field, the catalog would be copied by every change.
   catalogs: store.Table<Text, Catalog> = store.Table(),
@@ -37,13 +38,17 @@ pub const database = saved_state.Database<State>.new()
 
 pub fn State.catalog(self) -> Catalog { @catalogs.get(current_key) else Catalog.empty() }
 
+pub fn State.is_frozen(self) -> Bool { @frozen is not none }
+
 // Only an open request has a review.
 pub fn State.review(self, request: ChangeRequest) -> Review? {
   if request.status is not :open { return none }
   Review(@catalog(), request.changes, @terms(request))
 }
 
-pub fn State.terms(self, request: ChangeRequest) -> Terms { Terms { answers: request.answers } }
+pub fn State.terms(self, request: ChangeRequest) -> Terms {
+  Terms { answers: request.answers, is_frozen: @is_frozen() }
+}
 
 pub fn State.record_merge(edit self, record: Merge, next: Catalog) {
   for id in record.plan.requests {
@@ -71,7 +76,7 @@ pub State is saved_state.Stored {
 
   fn rules(before: State, after: State, edit tx: Tx) {
     // A new table won't compile until it's listed here.
-    State { seats, requests, merges, catalogs } = after
+    State { seats, requests, merges, frozen, catalogs } = after
     team = before.team_of(tx.user_id)
 
     by_admin = seats.all_changes(before.seats, (_, _, _) => tx.role >= admin_role)
@@ -125,6 +130,10 @@ pub State is saved_state.Stored {
       })
 
     tx.guard_rule("the catalog changes by just what the merged requests asked for", is_one_step)
+
+    is_final =
+      frozen == before.frozen or (not before.is_frozen() and before.is_architect(tx.user_id))
+    tx.guard_rule("only an architect freezes the design, and nobody undoes that", is_final)
   }
 }
 

@@ -109,3 +109,13 @@ test "a team answers only for itself" {
   expect broken_rule(after_answer, "ann", state => state.requests.put("r", by_body(add_lock)))
     == rule
 }
+
+const by_arch: Stamp = Stamp { by: "arch", at: Moment.epoch() }
+
+test "only an architect freezes the design, and nobody undoes that" {
+  rule = "only an architect freezes the design, and nobody undoes that"
+  expect broken_rule(board(), "arch", state => state.frozen = by_arch) is none
+  expect broken_rule(board(), "ann", state => state.frozen = by_arch) == rule
+  expect broken_rule(State { ..board(), frozen: by_arch }, "arch", state => state.frozen = none)
+    == rule
+}

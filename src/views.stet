@@ -11,8 +11,8 @@ import ./review { Review }
 import ./state { State }
 
 pub data EntryView { message: format.Flat<Message>, delay_us: Int, margin_us: Int }
-pub data CatalogView { version: Int, messages: List<EntryView> }
-pub CatalogView is Json
+pub data CatalogView { version: Int, frozen: Stamp?, messages: List<EntryView> }
+pub CatalogView is Json { writes_null = true }
 
 pub fn catalog_view(state: State) -> CatalogView {
   current = state.catalog()
@@ -22,7 +22,7 @@ pub fn catalog_view(state: State) -> CatalogView {
     margin_us: entry.message.deadline_us - entry.delay,
   })
 
-  CatalogView { version: current.version, messages }
+  CatalogView { version: current.version, frozen: state.frozen, messages }
 }
 
 pub data ProblemView { problem: Kind, name: Text, team: Text, explanation: Text }
