@@ -1,11 +1,21 @@
-// The design freeze.
+// The design freeze, and the second architect's sign-off that a merge needs after it.
 import error
+import json { Json }
 import server/http { Request, Response, SignedIn }
 import server/verbs { Verbs }
 import ./access
+import ./merges
+import ./plan { Plan, SignOff }
 import ./state { database }
 
-pub fn add_routes(edit router: http.Router<Text>) { router.write("POST /freeze", freeze) }
+pub fn add_routes(edit router: http.Router<Text>) {
+  router.write("POST /freeze", freeze)
+  router.read("GET /sign-offs", list)
+
+  // allow(mass-assignment): the architect chooses the whole plan.
+  router.write("PUT /sign-offs/mine", sign_off)
+  router.write("DELETE /sign-offs/mine", take_back)
+}
 
 fn freeze(caller: SignedIn<Text>, request: Request) -> Response {
   database.write(request, caller, (state, tx) => {
@@ -17,5 +27,35 @@ fn freeze(caller: SignedIn<Text>, request: Request) -> Response {
     frozen = access.stamp(tx)
     state.frozen = frozen
     http.json_of(201, frozen)
+  })
+}
+
+data SignOffs is Json { sign_offs: List<SignOff> }
+
+fn list(caller: SignedIn<Text>, request: Request) -> SignOffs {
+  access.read_board(caller, request, state => SignOffs {
+    sign_offs: state.sign_offs.all().values(),
+  })
+}
+
+// An architect has one sign-off at a time, since the next merge would make any others stale.
+fn sign_off(caller: SignedIn<Text>, request: Request, plan: Plan) -> Response {
+  database.write(request, caller, (state, tx) => {
+    _ = merges.basis_for(state, tx.user_id, plan)  // It refuses whatever a merge would at once.
+    if not state.is_frozen() {
+      fail error.conflict("merges need no sign-off before the freeze", code: "not_frozen")
+    }
+
+    signature = SignOff { signed: access.stamp(tx), plan }
+    state.sign_offs.put(tx.user_id, signature)
+    http.json_of(200, signature)
+  })
+}
+
+fn take_back(caller: SignedIn<Text>, request: Request) -> Response {
+  database.write(request, caller, (state, tx) => {
+    access.require_architect(state, tx.user_id)
+    state.sign_offs.remove(tx.user_id)
+    http.empty(204)
   })
 }

@@ -4,8 +4,8 @@ import tasks
 import server/scenarios { anonymous, kill, start }
 import ./views { CalledIn }
 import ./clients {
-  Board, add, consent, object, engineer, file, filed, log_in, merge, new_board, overriding, plan,
-  sign_up, version,
+  Board, add, architect, consent, object, engineer, file, filed, log_in, merge, new_board,
+  overriding, plan, sign_up, version,
 }
 
 fn with_server(scene: fn()) {
@@ -317,5 +317,49 @@ test "the freeze calls for consent to a request that was approved without it" wi
     expect body.get("/inbox").json_at("requests.0.needs_consent") == "true"
     expect merge(arch, [id]).text_at("problems.0.problem") == "needs_consent"
     expect consent(body, id).json_at("review.is_approved") == "true"
+  })
+}
+
+test "after the freeze, a second architect has to sign off the exact merge" with scenarios {
+  with_server(() => {
+    Board { admin, arch, body, media, .. } = new_board()
+    ada = architect(admin, "ada")
+    id = filed(media, [add("radio", 15, transmission_us: 1)])
+    expect ada.put("/sign-offs/mine", plan(1, [id])).text_at("error") == "not_frozen"
+    _ = arch.post("/freeze", "")
+    _ = consent(body, id)
+    expect body.put("/sign-offs/mine", plan(1, [id])).status() == 403
+    expect arch.put("/sign-offs/mine", plan(1, [id])).status() == 200
+    expect merge(arch, [id]).text_at("error") == "needs_sign_off"
+
+    // A sign-off for a plain merge doesn't cover an override.
+    _ = ada.put("/sign-offs/mine", plan(1, [id]))
+    _ = object(body, id)
+    expect merge(arch, [id]).text_at("problems.0.problem") == "needs_consent"
+    forced = overriding(1, [id], ["lock"])
+    expect arch.post("/merges", forced).text_at("error") == "needs_sign_off"
+
+    _ = ada.put("/sign-offs/mine", forced)
+    expect body.get("/sign-offs").json_at("sign_offs.1.plan") == forced
+    expect arch.post("/merges", forced).text_at("signed_off.by") == "ada"
+    expect body.get("/sign-offs").json_at("sign_offs") == "[]"
+  })
+}
+
+test "a sign-off ends when it's taken back, or its architect loses the seat" with scenarios {
+  with_server(() => {
+    Board { admin, arch, body, .. } = new_board()
+    ada = architect(admin, "ada")
+    id = filed(body, [`{"action":"remove","name":"lock"}`])
+    _ = arch.post("/freeze", "")
+    expect ada.put("/sign-offs/mine", plan(1, [id])).status() == 200
+    _ = match each(0..3) {
+      0 => ada.delete("/sign-offs/mine")
+      1 => admin.delete("/people/ada")
+      else => admin.put("/people/ada", `{"role":"engineer","team":"body"}`)
+    }
+
+    _ = admin.put("/people/ada", `{"role":"architect"}`)
+    expect merge(arch, [id]).text_at("error") == "needs_sign_off"
   })
 }

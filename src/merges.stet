@@ -24,14 +24,27 @@ fn show_catalog(caller: SignedIn<Text>, request: Request) -> CatalogView {
   access.read_board(caller, request, views.catalog_view)
 }
 
-data MergeView { catalog_version: Int, merged: Stamp, requests: List<Text>, override: Override? }
+data MergeView {
+  catalog_version: Int,
+  merged: Stamp,
+  signed_off: Stamp?,
+  requests: List<Text>,
+  override: Override?,
+}
+
 data MergesView { merges: List<MergeView>, next: Text? }
 MergeView is Json { writes_null = true }
 MergesView is Json { writes_null = true }
 
 fn merge_view(version: Int, record: Merge) -> MergeView {
-  Merge { merged, plan } = record
-  MergeView { catalog_version: version, merged, requests: plan.requests, override: plan.override }
+  Merge { merged, plan, signed_off } = record
+  MergeView {
+    catalog_version: version,
+    merged,
+    signed_off,
+    requests: plan.requests,
+    override: plan.override,
+  }
 }
 
 fn list(caller: SignedIn<Text>, request: Request, paging: Paging) -> MergesView {
@@ -60,7 +73,15 @@ fn merge_requests(caller: SignedIn<Text>, request: Request, plan: Plan) -> Respo
         views.refusal("request {plan.requests[at]} isn't approved", problems)
       :incompatible(problems) => views.refusal("the requests can't be merged together", problems)
       :admitted(next) => {
-        record = Merge { merged: access.stamp(tx), plan }
+        signed_off = state.second_sign_off(tx.user_id, plan)
+        if state.is_frozen() and signed_off is none {
+          fail error.conflict(
+            "another architect has to sign off exactly this merge",
+            code: "needs_sign_off",
+          )
+        }
+
+        record = Merge { merged: access.stamp(tx), plan, signed_off }
         state.record_merge(record, next)
         Created(merge_view(next.version, record)).respond()
       }
@@ -68,7 +89,8 @@ fn merge_requests(caller: SignedIn<Text>, request: Request, plan: Plan) -> Respo
   })
 }
 
-fn basis_for(state: State, member_id: Str, plan: Plan) -> Basis {
+// Fails unless this is an architect, and the plan is for open requests and the current catalog.
+pub fn basis_for(state: State, member_id: Str, plan: Plan) -> Basis {
   access.require_architect(state, member_id)
   Basis {
     current: requests.catalog_at(state, plan.catalog_version),

@@ -31,6 +31,7 @@ fn give_seat(admin: Staff<Text>, request: Request, name: Str, seat: Seat) -> Res
   database.write(request, admin, (state, tx) => {
     member = error.found(tx.members.by_name(name))
     state.seats.put(member.id, seat)
+    if seat is not :architect { state.sign_offs.remove(member.id) }
     http.json_of(200, Person { name: member.name, seat })
   })
 }
@@ -39,6 +40,7 @@ fn remove_seat(admin: Staff<Text>, request: Request, name: Str) -> Response {
   database.write(request, admin, (state, tx) => {
     member = error.found(tx.members.by_name(name))
     state.seats.remove(member.id)
+    state.sign_offs.remove(member.id)
     tx.withhold_stored_responses(member.id)
     http.empty(204)
   })

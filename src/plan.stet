@@ -1,4 +1,4 @@
-// What an architect asks to merge, and the record of a merge.
+// What an architect asks to merge, a second architect's sign-off, and the record of a merge.
 import json { Json }
 import ./change_request { Sentence, Stamp }
 import ./seat { Name }
@@ -18,4 +18,7 @@ pub Plan is Json
 
 pub fn Plan.waived(self) -> List<Name> { (@override else return []).messages }
 
-pub data Merge { merged: Stamp, plan: Plan }
+pub data SignOff { signed: Stamp, plan: Plan }
+pub SignOff is Json
+
+pub data Merge { merged: Stamp, plan: Plan, signed_off: Stamp? = none }

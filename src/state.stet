@@ -4,7 +4,7 @@ import server/store
 import ./catalog { Catalog }
 import ./change
 import ./change_request { Answer, ChangeRequest, Stamp }
-import ./plan { Merge }
+import ./plan { Merge, Plan, SignOff }
 import ./review { Review, Terms }
 import ./seat { Name, Seat }
 
@@ -25,6 +25,7 @@ pub type State {
   pub requests: store.Table<Text, ChangeRequest, store.InMemory, RequestIndexes> = store.Table(),
   pub merges: store.Table<Int, Merge> = store.Table(),  // by the catalog version that each made
   pub frozen: Stamp? = none,
+  pub sign_offs: store.Table<Text, SignOff> = store.Table(),  // by the architect's member id
 
   // This has one row at most. As a plain field, the catalog would be copied by every change.
   catalogs: store.Table<Text, Catalog> = store.Table(),
@@ -57,6 +58,24 @@ pub fn State.record_merge(edit self, record: Merge, next: Catalog) {
 
   @merges.insert(next.version, record)
   @catalogs.put(current_key, next)
+  _ = @sign_offs.remove_range(:all)
+}
+
+// Finds a sign-off of this plan by someone other than the merger, who is an architect still.
+pub fn State.second_sign_off(self, merger_id: Str, plan: Plan) -> Stamp? {
+  claim if result is not none {
+    any id: Text {
+      id != merger_id and @seats.row(id) == :architect and @sign_offs.row(id)?.plan == plan
+    }
+  }
+
+  for row in @sign_offs.all() {
+    if row.key() != merger_id and @is_architect(row.key()) and row.value().plan == plan {
+      return row.value().signed
+    }
+  }
+
+  none
 }
 
 pub fn State.is_architect(self, member_id: Str) -> Bool { @seats.get(member_id) == :architect }
@@ -76,7 +95,7 @@ pub State is saved_state.Stored {
 
   fn rules(before: State, after: State, edit tx: Tx) {
     // A new table won't compile until it's listed here.
-    State { seats, requests, merges, frozen, catalogs } = after
+    State { seats, requests, merges, frozen, sign_offs, catalogs } = after
     team = before.team_of(tx.user_id)
 
     by_admin = seats.all_changes(before.seats, (_, _, _) => tx.role >= admin_role)
@@ -134,6 +153,21 @@ pub State is saved_state.Stored {
     is_final =
       frozen == before.frozen or (not before.is_frozen() and before.is_architect(tx.user_id))
     tx.guard_rule("only an architect freezes the design, and nobody undoes that", is_final)
+
+    own_sign_off = sign_offs.all_changes(before.sign_offs, (id, _, now) => {
+      now is none or (id == tx.user_id and before.is_architect(id))
+    })
+
+    tx.guard_rule("an architect signs off only in their own name", own_sign_off)
+
+    by_two = not before.is_frozen()
+      or merges.all_new_values(
+        before.merges,
+        record => record.plan,
+        plan => before.second_sign_off(tx.user_id, plan) is not none,
+      )
+
+    tx.guard_rule("after the freeze, a merge takes two architects", by_two)
   }
 }
 

@@ -2,7 +2,6 @@
 // would notice if a rule were weakened or removed.
 import ./change { Change }
 import ./change_request { Stamp, Status }
-import ./plan { Plan }
 import ./samples { adding, catalog_of, removing, sample }
 import ./seat { Engineer }
 
@@ -118,4 +117,26 @@ test "only an architect freezes the design, and nobody undoes that" {
   expect broken_rule(board(), "ann", state => state.frozen = by_arch) == rule
   expect broken_rule(State { ..board(), frozen: by_arch }, "arch", state => state.frozen = none)
     == rule
+}
+
+fn signing(id: Text) -> SignOff { SignOff { signed: by_arch, plan: merge_of(id).plan } }
+
+test "an architect signs off only in their own name" {
+  rule = "an architect signs off only in their own name"
+  expect broken_rule(board(), "arch", state => state.sign_offs.put("arch", signing("r"))) is none
+  expect broken_rule(board(), "arch", state => state.sign_offs.put("ada", signing("r"))) == rule
+  expect broken_rule(board(), "ann", state => state.sign_offs.put("ann", signing("r"))) == rule
+}
+
+test "after the freeze, a merge takes two architects" {
+  (signer, signed_request) = (each("ada", "arch", "ann"), each("r", "s"))
+  var frozen = State { ..board(), frozen: by_arch }
+  frozen.seats.put("ada", :architect)
+  frozen.sign_offs.put(signer, signing(signed_request))
+  broken = broken_rule(frozen, "arch", state => state.record_merge(merge_of("r"), lock_catalog))
+  if signer == "ada" and signed_request == "r" {
+    expect broken is none
+  } else {
+    expect broken == "after the freeze, a merge takes two architects"
+  }
 }
