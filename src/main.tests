@@ -1,6 +1,8 @@
 // These tests run the real server on a simulated network, disk and clock.
 import json
 import tasks
+import server/access_test { Customer }
+import server/request_search
 import server/scenarios { anonymous, kill, start }
 import ./views { CalledIn }
 import ./clients {
@@ -362,4 +364,63 @@ test "a sign-off ends when it's taken back, or its architect loses the seat" wit
     _ = admin.put("/people/ada", `{"role":"architect"}`)
     expect merge(arch, [id]).text_at("error") == "needs_sign_off"
   })
+}
+
+// Both of the tests' customers share the one board. Each is a team, with an architect beside it.
+fn set_up_customer(name: Str) -> Customer {
+  admin = log_in("admin")
+  (arch, ada) = (architect(admin, "{name}-arch"), architect(admin, "{name}-ada"))
+  (member, outsider) = (engineer(admin, name, name), sign_up("{name}-outsider"))
+  former = engineer(admin, "{name}-former", name)
+  _ = admin.delete("/people/{name}-former")
+
+  priority = 10 * version(arch)
+  merged = filed(member, [add(name, priority, deadline_us: 5_000, is_safety: true)])
+  forced = overriding(version(arch), [merged], access_test.names.map(it => copy it))
+  _ = ada.put("/sign-offs/mine", forced)
+  expect arch.post("/merges", forced).status() == 201
+  _ = member.post("/requests/{filed(member, [add("{name}-old", priority + 1)])}/withdraw", "")
+  open = filed(member, [add("{name}-new", priority + 2)])
+  _ = object(member, open)
+  _ = consent(member, open)
+  other = filed(member, [add("{name}-next", priority + 3)])
+  _ = ada.put("/sign-offs/mine", plan(version(arch), [open, other]))
+
+  board_routes = "/* except /join /login /logout /healthz"
+  Customer {
+    people: [arch, ada, member, outsider, former],
+    staff: [admin],
+    staff_only: ["/people/*"],
+    refused: [
+      (outsider, board_routes),
+      (former, board_routes),
+      (member, "POST PUT DELETE /merges /freeze /sign-offs/*"),
+      (arch, "POST /requests/*"),
+    ],
+  }
+}
+
+fn with_frozen_server(scene: fn()) {
+  with_server(() => {
+    expect architect(log_in("admin"), "chief").post("/freeze", "").status() == 201
+    scene()
+  })
+}
+
+// This finds every route by itself, including any that's added later.
+test "each route refuses those whose seat doesn't allow it" with scenarios {
+  set_time_limit(5m)
+  access_test.run(with_frozen_server, set_up_customer, [:shared("/*")])
+}
+
+// This sends thousands of generated requests, and fails if one breaks a rule in state.stet, causes
+// a panic or gets a 500.
+test "no sequence of requests breaks a rule" (seed: request_search.Seed) with scenarios {
+  set_time_limit(5m)
+  request_search.run(with_server, seed, set_up_customer)
+}
+
+test "nor does one after the freeze" (seed: request_search.Seed) with scenarios {
+  set_time_limit(5m)
+  request_search.run(with_frozen_server, seed, set_up_customer)
 }

@@ -148,3 +148,72 @@ test "after the freeze, a team isn't asked about a loss from before it" {
   expect judge_these(current, [agreed(renumbering, current, ["media"])], is_frozen: true)
     is :admitted(_)
 }
+
+type Slot = Int where 0 <= it < 5
+type Small = Int where 1 <= it <= 40
+
+data Step {
+  slot: Slot,
+  transmission: Small,
+  slack: Small,
+  is_safety: Bool,
+  is_asked: Bool,
+  is_frozen: Bool,
+}
+
+// What a plain model of the board knows of a message. Each has a team of its own.
+data Modeled { step: Step, agreed: Int }
+
+// The periods are long, so a message waits for all above it and for the longest below it.
+fn plain_delay(model: Map<Int, Modeled>, slot: Int) -> Int {
+  var above = 0, below = 0
+  for other, it in model {
+    if other <= slot {
+      above += it.step.transmission
+    } else {
+      below = max(below, it.step.transmission)
+    }
+  }
+
+  above + below
+}
+
+// Returns none if the board should refuse the step. `is_asked` is whether the other teams consent.
+fn plain_merge(model: Map<Int, Modeled>, step: Step) -> Map<Int, Modeled>? {
+  var changed = copy model, next = Map<Int, Modeled>()
+  changed[step.slot] = Modeled { step, agreed: 0 }
+  for slot, it in changed {
+    (delay, deadline) = (plain_delay(changed, slot), 60 + 5 * it.step.slack)
+    if delay > deadline { return none }
+    is_worse = slot == step.slot or delay > plain_delay(model, slot)
+    baseline = if is_worse and (slot == step.slot or step.is_asked) { delay } else { it.agreed }
+    allowance = if step.is_frozen { 0 } else { (deadline - baseline) / 10 }
+    if is_worse and delay > baseline + allowance { return none }
+    next[slot] = Modeled { ..it, agreed: min(baseline, delay) }
+  }
+
+  next
+}
+
+// The claims on `judge` would hold if it refused everything. This shows that it doesn't.
+test "the board admits just what a plain model does" (steps: List<Step>) {
+  var current = Catalog.empty(), model = Map<Int, Modeled>()
+  for step in steps {
+    team = all_teams[step.slot]
+    after = sample(team, team, step.slot, step.transmission, 60 + 5 * step.slack, step.is_safety)
+    before = current.messages().first_where(it => it.name == team)
+    if before == after { continue }
+    teams: List<Name> = if step.is_asked { all_teams } else { [team] }
+    request = agreed(asking(Change { before, after }), current, teams)
+    outcome = judge_these(current, [request], step.is_frozen)
+    expected = plain_merge(model, step)
+    expect (outcome is :admitted(_)) == (expected is not none)
+    if outcome is :admitted(next) and expected is some(next_model) {
+      (current, model) = (next, next_model)
+    }
+
+    for entry in current.entries {
+      expect entry.delay == plain_delay(model, entry.message.priority)
+    }
+  }
+}
