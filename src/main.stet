@@ -22,8 +22,8 @@ fn add_routes(edit router: http.Router<Text>) {
   people.add_routes(edit router)
   freeze.add_routes(edit router)
 
-  // A review of the largest catalog takes longer than the usual limit.
-  router.with(http.Options { cpu: 10s }, group => {
+  // A merge or an inbox reviews many requests, which on the fullest wire takes seconds.
+  router.with(http.Options { cpu: 30s }, group => {
     requests.add_routes(edit group)
     answers.add_routes(edit group)
     merges.add_routes(edit group)
@@ -40,7 +40,7 @@ fn main() {
   system.private_file_modes()  // so that this machine's other users can't read what it saves
   host = settings.host("HOST") else "127.0.0.1"
   port = settings.port("PORT") else 8080
-  http_config = http.Config { max_body: 65_536, staff_role: admin_role, logged_params: ["id"] }
+  http_config = http.Config { max_body: 128 << 10, staff_role: admin_role, logged_params: ["id"] }
 
   // Check the settings first, since opening the data may upgrade it, and that can't be undone.
   http_config.validate(host)

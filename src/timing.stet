@@ -17,8 +17,8 @@ pub data Stream { transmission: Transmission, period: Interval }
 const horizon = hour
 
 // On a wire that's almost full the search converges slowly, so it's given this much work at most.
-// A step is one stream's share of one estimate.
-pub const max_steps = 100_000_000
+// A step is one stream's share of one estimate, and all of them take about 0.15 s.
+pub const max_steps = 50_000_000
 
 // No bound was found for the stream at this position.
 pub data NoBound { at: Size, reason: Reason }

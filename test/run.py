@@ -1,0 +1,109 @@
+#!/usr/bin/env python3
+"""Runs the built server at its largest sizes, and checks that a kill loses nothing.
+
+It starts in an empty folder, with the program's path in PROGRAM and its address in URL.
+"""
+import json
+import os
+import subprocess
+import time
+import urllib.error
+import urllib.request
+
+PASSWORD = "a long password"
+
+
+def start():
+    settings = dict(os.environ, ADMIN_NAME="admin", ADMIN_PASSWORD=PASSWORD)
+    process = subprocess.Popen([os.environ["PROGRAM"]], env=settings, stdout=subprocess.PIPE)
+    assert process.stdout.readline(), "the server didn't start"
+    return process
+
+
+def call(token, method, path, body=None, status=200):
+    headers = {"content-type": "application/json"}
+    if token:
+        headers["authorization"] = f"Bearer {token}"
+    data = None if body is None else json.dumps(body).encode()
+    request = urllib.request.Request(os.environ["URL"] + path, data, headers, method=method)
+    began = time.monotonic()
+    try:
+        reply = urllib.request.urlopen(request, timeout=120)
+    except urllib.error.HTTPError as error:
+        reply = error
+    text = reply.read()
+    if time.monotonic() - began > 0.5:
+        print(f"{method} {path} took {time.monotonic() - began:.1f} s")
+    assert reply.status == status, (method, path, reply.status, text[:500])
+    return json.loads(text)
+
+
+def seated(admin, name, seat):
+    token = call(None, "POST", "/join", {"name": name, "password": PASSWORD})["token"]
+    call(admin, "PUT", f"/people/{name}", seat)
+    return token
+
+
+def message(action, number, transmission_us=135):
+    """A thousand of these, all with different periods, fill 94% of the wire."""
+    return {
+        "action": action,
+        "name": f"{number:064}",
+        "priority": number,
+        "transmission_us": transmission_us,
+        "period_us": 100_000 + 100 * number,
+        "deadline_us": 3_600_000_000,
+        "is_safety": True,
+    }
+
+
+def file(token, changes, status=201):
+    return call(token, "POST", "/requests", {"title": "t" * 2000, "changes": changes}, status)
+
+
+def try_largest_sizes():
+    admin = call(None, "POST", "/login", {"name": "admin", "password": PASSWORD})["token"]
+    arch, ada = (seated(admin, name, {"role": "architect"}) for name in ["arch", "ada"])
+    ann = seated(admin, "ann", {"role": "engineer", "team": "body"})
+
+    ids = [file(ann, [message("add", i + n) for i in range(200)])["id"] for n in range(0, 1000, 200)]
+    call(arch, "POST", "/merges", {"catalog_version": 0, "requests": ids}, 201)
+    assert file(ann, [message("add", 1000)], 409)["problems"][0]["problem"] == "catalog_full"
+
+    # A wire that's all but full uses up the calculation's steps, and is refused in good time.
+    refused = file(ann, [message("change", 0, 6_570)], 409)
+    assert refused["problems"][0]["problem"] == "too_complex", refused
+
+    # Each of these leaves the wire so full that its calculation takes most of those steps.
+    ids = [file(ann, [message("change", 0, 4_000 - i)])["id"] for i in range(100)]
+    assert call(ann, "GET", "/inbox?limit=100")["requests"] == []
+    call(ann, "POST", f"/requests/{ids[0]}/consent", {"catalog_version": 1})
+    call(ann, "POST", f"/requests/{ids[0]}/objection", {"reason": "r" * 2000})
+    assert len(call(arch, "GET", f"/requests/{ids[0]}")["review"]["delays"]) == 1000
+
+    # The largest merge changes every message, after the freeze.
+    call(arch, "POST", "/freeze", status=201)
+    ids = [
+        file(ann, [message("change", i + n, 136) for i in range(50)])["id"]
+        for n in range(0, 1000, 50)
+    ]
+    override = {"reason": "r" * 2000, "messages": [f"{i:064}" for i in range(1000)]}
+    plan = {"catalog_version": 1, "requests": ids, "override": override}
+    call(ada, "PUT", "/sign-offs/mine", plan)
+    call(arch, "POST", "/merges", plan, 201)
+    catalog = call(ann, "GET", "/catalog")
+    assert [each["transmission_us"] for each in catalog["messages"]] == [136] * 1000
+    return ann, catalog
+
+
+server = start()
+try:
+    member, saved = try_largest_sizes()
+    server.kill()
+    server.wait()
+    server = start()
+    assert call(member, "GET", "/catalog") == saved, "the catalog didn't survive a kill"
+    server.terminate()
+    assert server.wait(20) == 0, "the server didn't stop cleanly"
+finally:
+    server.kill()
