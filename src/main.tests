@@ -26,6 +26,15 @@ test "the admin, and nobody else, gives a member a seat" with scenarios {
   })
 }
 
+test "a member whose name is an email address can have a seat" with scenarios {
+  with_server(() => {
+    admin = log_in("admin")
+    ann = engineer(admin, "ann@example.com", "body")
+    expect ann.get("/catalog").status() == 200
+    expect admin.delete("/people/ann@example.com").status() == 204
+  })
+}
+
 test "the admin lists the seats, which survive a crash, and takes one away" with scenarios {
   with_server(() => {
     (admin, ann) = (log_in("admin"), sign_up("ann"))

@@ -29,7 +29,7 @@ fn list(_: Staff<Text>, paging: Paging) -> People {
 
 fn give_seat(admin: Staff<Text>, request: Request, name: Str, seat: Seat) -> Response {
   database.write(request, admin, (state, tx) => {
-    member = error.found(tx.members.by_name(name))
+    member = error.found(tx.members.any_by_name(name))
     state.seats.put(member.id, seat)
     if seat is not :architect { state.sign_offs.remove(member.id) }
     http.json_of(200, Person { name: member.name, seat })
@@ -38,7 +38,7 @@ fn give_seat(admin: Staff<Text>, request: Request, name: Str, seat: Seat) -> Res
 
 fn remove_seat(admin: Staff<Text>, request: Request, name: Str) -> Response {
   database.write(request, admin, (state, tx) => {
-    member = error.found(tx.members.by_name(name))
+    member = error.found(tx.members.any_by_name(name))
     state.seats.remove(member.id)
     state.sign_offs.remove(member.id)
     tx.withhold_stored_responses(member.id)
