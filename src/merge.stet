@@ -16,8 +16,25 @@ pub data Basis {
   waived: List<Name> = [],
 }
 
-pub fn Basis.changes(self) -> List<Change> { @requests.flat_map(request => request.changes) }
-pub fn Basis.answers(self) -> List<Answer> { @requests.flat_map(request => request.answers) }
+pub fn Basis.changes(self) -> List<Change> {
+  claim every request in @requests {
+    every asked in request.changes { result.has(asked) }
+  }
+
+  claim every asked in result {
+    any request in @requests { request.changes.has(asked) }
+  }
+
+  @requests.flat_map(request => request.changes)
+}
+
+pub fn Basis.answers(self) -> List<Answer> {
+  claim every answer in result {
+    any request in @requests { request.answers.has(answer) }
+  }
+
+  @requests.flat_map(request => request.answers)
+}
 
 fn Basis.terms(self, answers: [Answer]) -> Terms {
   Terms { answers, is_frozen: @is_frozen, waived: @waived }
@@ -29,11 +46,13 @@ pub type Verdict =
   | incompatible(List<Problem>)                      // Each is approved, but not all together.
 
 pub fn judge(basis: Basis) -> Verdict {
+  // Catalog's own claims say that no safety message is late. These are about the step to it.
   claim if result is :admitted(next) {
     next.version == basis.current.version + 1
       and change.is_applied(basis.current.messages(), basis.changes(), next.messages())
   }
 
+  // Without an override that names it, no message loses more margin than its team has allowed.
   claim if result is :admitted(next) {
     every entry in next.entries {
       basis.waived.has(entry.message.name)
