@@ -28,3 +28,27 @@ SPEC.md is a brief, so these were decided without the owner.
    request is merged at most once, and never over a change that it didn't know of.
 6. After the freeze, no architect changes the catalog alone.
 7. Someone without a seat on the board sees nothing of it.
+
+## Other rules
+- The admin is trusted: by giving out seats, they decide who counts as a second architect. The admin
+  sees the board only if they have a seat too.
+- A team exists as soon as someone has a seat in it. Any of its engineers speaks for it, and its
+  answers stand after that person has left.
+- Accounts can't be deleted or renamed, and passwords can't be changed. Someone who loses theirs
+  signs up under a new name, and the admin moves the seat.
+- A request can't be edited. Its team withdraws it and files another.
+- Filing a request counts as the team's consent to what it then does to its own messages. If other
+  merges make that much worse, the team is asked like any other.
+- A request that clashes with the catalog or overloads the wire isn't filed. One that comes to do so
+  later stays open, with that problem and no delays, and is in nobody's inbox.
+- A request that only misses deadlines is filed, so that its figures can be discussed.
+- A consent lapses for a message that its team has since changed.
+- An objection takes back a consent, and is shown. It blocks a request only where consent is needed.
+- A team whose consent was overridden hasn't agreed, so it's asked about any further delay.
+- If a message's delay gets shorter, later losses are counted from the shorter one.
+- A delay equal to the deadline is in time. A deadline may be longer than the period.
+- A message that an override made late may stay so, but needs another to be changed or made later.
+- A message can't move between teams. One team removes it, and then the other adds it.
+- An architect has one sign-off at a time. It ends with the next merge, or with their seat.
+- A wire that can stay busy for over an hour counts as overloaded. One so near to full that the
+  calculation takes over 50 million steps is refused too, as `too_complex`.
