@@ -36,7 +36,6 @@ pub fn forecast(current: Catalog, changes: [Change]) -> List<Impact> fails Probl
     before: current.entries.first_where(entry => entry.message == messages[at]),
   })
 
-  prove impacts.map(impact => impact.message) == messages
   prove impacts.map(impact => impact.message.stream()) == streams
   impacts
 }

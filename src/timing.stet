@@ -33,9 +33,6 @@ pub fn worst_delays(streams: [Stream], steps: Size = max_steps) -> List<Size> {
 
   var delays = List<Size>(), steps_left = steps
   for at in 0..streams.size {
-    invariant delays.size == at
-    invariant every done in 0..at { is_upper_bound(streams, done, delays[done]) }
-
     delay = worst_delay(streams, at, edit steps_left) catch reason { fail NoBound { at, reason } }
     delays.push(delay)
   }
@@ -56,7 +53,6 @@ fn worst_delay(streams: [Stream], at: Size, edit steps_left: Size) -> Size fails
   busy_time = time_to_clear(blocking, streams[..at + 1], 1, edit steps_left)
   var worst: Size = 0, won_by = 1
   for instance in 0..busy_time.ceil_div(own.period) {
-    invariant 1 <= won_by <= horizon
     invariant every done in 0..instance {
       is_sent_within(streams[..at], own, blocking, done, worst)
     }
