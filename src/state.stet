@@ -78,7 +78,12 @@ pub fn State.second_sign_off(self, merger_id: Str, plan: Plan) -> Stamp? {
   none
 }
 
-pub fn State.is_architect(self, member_id: Str) -> Bool { @seats.get(member_id) == :architect }
+pub fn State.is_architect(self, member_id: Str) -> Bool {
+  // The rules and the routes both call this, so only this claim would notice a mistake in it.
+  claim result == (@seats.row(member_id) is some(:architect))
+
+  @seats.get(member_id) == :architect
+}
 
 pub fn State.team_of(self, member_id: Str) -> Name? {
   claim if @seats.get(member_id) is some(:engineer(engineer)) {
@@ -99,14 +104,17 @@ pub State is saved_state.Stored {
     team = before.team_of(tx.user_id)
 
     by_admin = seats.all_changes(before.seats, (_, _, _) => tx.role >= admin_role)
-    tx.guard_rule("only the admin gives out seats", by_admin)
+    kept_by_admin = tx.keeps_rule("only the admin gives out seats", by_admin)
+    proved require kept_by_admin
 
     filed_by_owner = requests.all_changes(before.requests, (_, was, now) => match (was, now) {
       (none, some(new)) => new.team == team and new.changes.all(it => it.is_within(new.team))
       else => true
     })
 
-    tx.guard_rule("a team asks to change only its own messages", filed_by_owner)
+    kept_filed_by_owner =
+      tx.keeps_rule("a team asks to change only its own messages", filed_by_owner)
+    proved require kept_filed_by_owner
 
     is_fixed = requests.all_changes(before.requests, (_, was, now) => match (was, now) {
       (none, _) => true
@@ -122,19 +130,23 @@ pub State is saved_state.Stored {
       now?.status != :withdrawn or was?.status == :withdrawn or now?.team == team
     })
 
-    tx.guard_rule("only its team withdraws a request", withdrawn_by_owner)
+    kept_withdrawn_by_owner = tx.keeps_rule("only its team withdraws a request", withdrawn_by_owner)
+    proved require kept_withdrawn_by_owner
 
     own_answers = requests.all_changes(before.requests, (_, was, now) => {
       others_answers(was, team) == others_answers(now, team)
     })
 
-    tx.guard_rule("a team answers only for itself", own_answers)
+    kept_own_answers = tx.keeps_rule("a team answers only for itself", own_answers)
+    proved require kept_own_answers
 
     by_architect = merges.all_changes(before.merges, (_, was, _) => {
       was is none and before.is_architect(tx.user_id)
     })
 
-    tx.guard_rule("only an architect merges, and a merge's record is kept", by_architect)
+    kept_by_architect =
+      tx.keeps_rule("only an architect merges, and a merge's record is kept", by_architect)
+    proved require kept_by_architect
 
     is_one_step = merges.all_changes(
       before.merges,
@@ -151,23 +163,27 @@ pub State is saved_state.Stored {
     tx.guard_rule("the catalog changes by just what the merged requests asked for", is_one_step)
 
     is_final =
-      frozen == before.frozen or (not before.is_frozen() and before.is_architect(tx.user_id))
-    tx.guard_rule("only an architect freezes the design, and nobody undoes that", is_final)
+      frozen == before.frozen or (before.frozen is none and before.is_architect(tx.user_id))
+    kept_is_final =
+      tx.keeps_rule("only an architect freezes the design, and nobody undoes that", is_final)
+    proved require kept_is_final
 
     own_sign_off = sign_offs.all_changes(before.sign_offs, (id, _, now) => {
       now is none or (id == tx.user_id and before.is_architect(id))
     })
 
-    tx.guard_rule("an architect signs off only in their own name", own_sign_off)
+    kept_own_sign_off = tx.keeps_rule("an architect signs off only in their own name", own_sign_off)
+    proved require kept_own_sign_off
 
-    by_two = not before.is_frozen()
+    by_two = before.frozen is none
       or merges.all_new_values(
         before.merges,
         record => record.plan,
         plan => before.second_sign_off(tx.user_id, plan) is not none,
       )
 
-    tx.guard_rule("after the freeze, a merge takes two architects", by_two)
+    kept_by_two = tx.keeps_rule("after the freeze, a merge takes two architects", by_two)
+    proved require kept_by_two
   }
 }
 
