@@ -4,6 +4,7 @@ import ./change { Change }
 import ./change_request { Answer, ChangeRequest }
 import ./consent
 import ./impact { Impact }
+import ./message { Message }
 import ./problem { Problem }
 import ./review { Review, Terms }
 import ./seat { Name }
@@ -45,46 +46,67 @@ pub type Verdict =
   | not_approved(at: Size, problems: List<Problem>)  // the request at this position, by itself
   | incompatible(List<Problem>)                      // Each is approved, but not all together.
 
-pub fn judge(basis: Basis) -> Verdict {
-  // Catalog's own claims say that no safety message is late. These are about the step to it.
-  claim if result is :admitted(next) {
-    next.version == basis.current.version + 1
-      and change.is_applied(basis.current.messages(), basis.changes(), next.messages())
-  }
+// A verdict, and what it was reached on. Only `judge` can have made it.
+pub type Judgment { pub readonly basis: Basis, pub readonly verdict: Verdict }
+  claim if @verdict is :admitted(next) { is_admissible(@basis, next) }
 
-  // Without an override that names it, no message loses more margin than its team has allowed.
-  claim if result is :admitted(next) {
-    every entry in next.entries {
-      basis.waived.has(entry.message.name)
-        or consent.is_respected(
-          basis.current,
-          basis.answers(),
-          entry.message,
-          entry.delay,
-          basis.is_frozen,
-        )
-    }
-  }
+pub fn Judgment.new(take basis: Basis) -> Judgment {
+  claim result.basis == old basis
 
-  // Without an override that names it, no message becomes late, or later.
-  claim if result is :admitted(next) {
-    every entry in next.entries {
-      entry.delay <= entry.message.deadline_us
-        or basis.waived.has(entry.message.name)
-        or any was in basis.current.entries {
-          was.message == entry.message and entry.delay <= was.delay
-        }
-    }
-  }
+  verdict = judge(basis)
+  Judgment { basis, verdict }
+}
 
-  // No merge moves the point that losses are counted from past what the team has agreed to.
-  claim if result is :admitted(next) {
-    every entry in next.entries {
-      if entry.agreed_delay is some(agreed) {
-        consent.has_agreed(basis.current, basis.answers(), entry.message, agreed)
+// Catalog's own claims say that no safety message is late. This is about the step to it.
+pub spec fn is_admissible(basis: Basis, next: Catalog) -> Bool {
+  changes = basis.requests.flat_map(request => request.changes)
+  next.version == basis.current.version + 1
+    and change.is_applied(messages_in(basis.current), changes, messages_in(next))
+    and catalog.is_timed(next.entries)
+    and keeps_margins(basis, next)
+    and keeps_deadlines(basis, next)
+    and keeps_agreements(basis, next)
+}
+
+// Without an override that names it, no message loses more margin than its team has allowed.
+spec fn keeps_margins(basis: Basis, next: Catalog) -> Bool {
+  every entry in next.entries {
+    basis.waived.has(entry.message.name)
+      or consent.is_respected(
+        basis.current,
+        answers_in(basis),
+        entry.message,
+        entry.delay,
+        basis.is_frozen,
+      )
+  }
+}
+
+// Without an override that names it, no message becomes late, or later.
+spec fn keeps_deadlines(basis: Basis, next: Catalog) -> Bool {
+  every entry in next.entries {
+    entry.delay <= entry.message.deadline_us
+      or basis.waived.has(entry.message.name)
+      or any was in basis.current.entries {
+        was.message == entry.message and entry.delay <= was.delay
       }
+  }
+}
+
+// No merge moves the point that losses are counted from past what the team has agreed to.
+spec fn keeps_agreements(basis: Basis, next: Catalog) -> Bool {
+  every entry in next.entries {
+    if entry.agreed_delay is some(agreed) {
+      consent.has_agreed(basis.current, answers_in(basis), entry.message, agreed)
     }
   }
+}
+
+spec fn messages_in(listed: Catalog) -> [Message] { listed.entries.map(entry => entry.message) }
+spec fn answers_in(basis: Basis) -> [Answer] { basis.requests.flat_map(request => request.answers) }
+
+pub fn judge(basis: Basis) -> Verdict {
+  claim if result is :admitted(next) { is_admissible(basis, next) }
 
   for at, request in basis.requests {
     alone = Review(basis.current, request.changes, basis.terms(request.answers))
@@ -94,7 +116,12 @@ pub fn judge(basis: Basis) -> Verdict {
   answers = basis.answers()
   together = Review(basis.current, basis.changes(), basis.terms(answers))
   if not together.problems.is_empty() { return :incompatible(together.problems) }
-  :admitted(basis.current.followed_by(together.impacts.map(it => entry_for(it, answers))))
+  next = basis.current.followed_by(together.impacts.map(it => entry_for(it, answers)))
+  prove messages_in(next) == together.impacts.map(it => it.message)
+  prove keeps_margins(basis, next)
+  prove keeps_deadlines(basis, next)
+  prove keeps_agreements(basis, next)
+  :admitted(next)
 }
 
 fn entry_for(effect: Impact, answers: [Answer]) -> Entry {

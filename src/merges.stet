@@ -5,7 +5,7 @@ import server/http { Created, Reply, Request, Response, SignedIn }
 import server/verbs { Verbs }
 import ./access
 import ./change_request { Stamp }
-import ./merge { Basis, Verdict }
+import ./merge { Basis, Judgment }
 import ./paging { Paging }
 import ./plan { Merge, Override, Plan }
 import ./requests
@@ -57,18 +57,18 @@ fn list(caller: SignedIn<Text>, request: Request, paging: Paging) -> MergesView 
 fn merge_requests(caller: SignedIn<Text>, request: Request, plan: Plan) -> Response {
   // Judging takes a calculation for each request, which is too long to hold up other writers for.
   // Refusals are left to the write, which first has to see whether this repeats an earlier call.
-  judged: (Basis, Verdict)? = database.read(request, state => {
+  judged: Judgment? = database.read(request, state => {
     basis = basis_for(state, caller.id, plan) catch _ { return none }
-    (basis, merge.judge(basis))
+    Judgment(basis)
   })
 
   database.write(request, caller, (state, tx) => {
     basis = basis_for(state, tx.user_id, plan)
-    if judged is not some((seen, verdict)) or seen != basis {
+    if judged is not some(judgment) or judgment.basis != basis {
       fail error.conflict("the board changed while the merge was checked", code: "try_again")
     }
 
-    match verdict {
+    match judgment.verdict {
       :not_approved(at, problems) =>
         views.refusal("request {plan.requests[at]} isn't approved", problems)
       :incompatible(problems) => views.refusal("the requests can't be merged together", problems)
@@ -91,6 +91,10 @@ fn merge_requests(caller: SignedIn<Text>, request: Request, plan: Plan) -> Respo
 
 // Fails unless this is an architect, and the plan is for open requests and the current catalog.
 pub fn basis_for(state: State, member_id: Str, plan: Plan) -> Basis {
+  claim if succeeds {
+    state.is_architect(member_id) and state.is_basis(plan, result)
+  }
+
   access.require_architect(state, member_id)
   Basis {
     current: requests.catalog_at(state, plan.catalog_version),

@@ -4,6 +4,7 @@ import server/store
 import ./catalog { Catalog }
 import ./change
 import ./change_request { Answer, ChangeRequest, Stamp }
+import ./merge { Basis }
 import ./plan { Merge, Plan, SignOff }
 import ./review { Review, Terms }
 import ./seat { Name, Seat }
@@ -52,6 +53,15 @@ pub fn State.terms(self, request: ChangeRequest) -> Terms {
 }
 
 pub fn State.record_merge(edit self, record: Merge, next: Catalog) {
+  claim @catalogs.row(current_key) == next and @merges.row(next.version) == record
+  claim every id: Text {
+    if record.plan.requests.has(id) and (old @requests).row(id) is some(request) {
+      @requests.row(id) == ChangeRequest { ..request, status: :merged }
+    } else {
+      @requests.row(id) == (old @requests).row(id)
+    }
+  }
+
   for id in record.plan.requests {
     _ = @requests.update(id, request => { request.status = :merged })
   }
@@ -124,7 +134,9 @@ pub State is saved_state.Stored {
           and later == ChangeRequest { ..earlier, status: later.status, answers: later.answers })
     })
 
-    tx.guard_rule("a request's changes are fixed, and a closed request stays as it is", is_fixed)
+    kept_is_fixed =
+      tx.keeps_rule("a request's changes are fixed, and a closed request stays as it is", is_fixed)
+    proved require kept_is_fixed
 
     withdrawn_by_owner = requests.all_changes(before.requests, (_, was, now) => {
       now?.status != :withdrawn or was?.status == :withdrawn or now?.team == team
@@ -160,6 +172,7 @@ pub State is saved_state.Stored {
             and record.plan.requests.has(id))
       })
 
+    // `is_judged` says this too, in the form that's proved.
     tx.guard_rule("the catalog changes by just what the merged requests asked for", is_one_step)
 
     is_final =
@@ -184,6 +197,11 @@ pub State is saved_state.Stored {
 
     kept_by_two = tx.keeps_rule("after the freeze, a merge takes two architects", by_two)
     proved require kept_by_two
+
+    // This is only proved, since checking it would take a second calculation while writers wait.
+    if not tx.skips_proof {
+      proved require is_judged(before, after)
+    }
   }
 }
 
@@ -204,4 +222,41 @@ fn is_merge(before: State, after: State, version: Int) -> Bool {
   (current, next) = (before.catalog(), after.catalog())
   asked_for = change.apply(current.messages(), changes) catch _ { return false }
   version == current.version + 1 and next.version == version and next.messages() == asked_for
+}
+
+// The basis is what's saved: the catalog that the plan was made for, each of the plan's requests
+// with its answers, and the freeze. It waives just what the plan's override names.
+pub spec fn State.is_basis(self, plan: Plan, basis: Basis) -> Bool {
+  basis.current == @catalog()
+    and basis.current.version == plan.catalog_version
+    and basis.requests.size == plan.requests.size
+    and every at, request in basis.requests {
+      @requests.row(plan.requests[at]) == request and request.status is :open
+    }
+    and basis.is_frozen == (@frozen is not none)
+    and basis.waived == if plan.override is some(named) { named.messages } else { [] }
+}
+
+// Either nothing was merged, or there's one new record of a merge. That closed just the requests in
+// its plan, and its catalog is admissible by what was saved before.
+spec fn is_judged(before: State, after: State) -> Bool {
+  next = after.catalog()
+  if next == before.catalog() {
+    return every version: Int { after.merges.row(version) == before.merges.row(version) }
+      and every id: Text { not is_newly_merged(before, after, id) }
+  }
+
+  record = after.merges.row(next.version) else return false
+  before.merges.row(next.version) is none
+    and after.merges.differs_only_at(before.merges, next.version)
+    and every id: Text {
+      is_newly_merged(before, after, id) == record.plan.requests.has(id)
+    }
+    and any basis: Basis {
+      before.is_basis(record.plan, basis) and merge.is_admissible(basis, next)
+    }
+}
+
+spec fn is_newly_merged(before: State, after: State, id: Str) -> Bool {
+  after.requests.row(id)?.status == :merged and before.requests.row(id)?.status != :merged
 }
