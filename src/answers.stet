@@ -67,6 +67,9 @@ fn summons(state: State, team: Name, id: Str, asked: ChangeRequest) -> Summons? 
 data Consent is Json { catalog_version: Size }
 
 fn give_consent(caller: SignedIn<Text>, request: Request, id: Str, sent: Consent) -> Response {
+  // The figures come from the version of the catalog that the team says it looked at.
+  claim before impact.forecast(current, _) { current.version == sent.catalog_version }
+
   database.write(request, caller, (state, tx) => {
     team = access.team_of(state, tx.user_id)
     var asked = requests.open_request(state, id)

@@ -28,6 +28,10 @@ pub data ChangeRequest {
 }
 
 pub fn ChangeRequest.set_answer(edit self, take answer: Answer) {
+  // The team's earlier answer is gone, so a consent doesn't outlast an objection.
+  claim @answers.has(old answer)
+  claim every kept in @answers { kept.team != old answer.team or kept == old answer }
+
   @answers.retain(earlier => earlier.team != answer.team)
   @answers.push(answer)
 }

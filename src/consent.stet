@@ -12,6 +12,8 @@ const tolerated_loss_percent = 10
 
 // What this team would be consenting to.
 pub fn figures_for(team: Name, impacts: [Impact]) -> List<Accepted> {
+  claim are_figures_for(team, impacts, result)
+
   impacts
     .filter(it => it.message.team == team and it.is_affected())
     .map(it => Accepted { message: it.message, delay: it.delay })
@@ -84,5 +86,23 @@ pub spec fn is_respected(
     or any agreed: Int {
       has_agreed(current, answers, message, agreed)
         and is_tolerable(message, agreed, delay, is_frozen)
+    }
+}
+
+// The figures are the delays of the team's messages that are new, changed or slower, and no others.
+pub spec fn are_figures_for(team: Name, impacts: [Impact], figures: [Accepted]) -> Bool {
+  every effect in impacts {
+    if effect.message.team == team and effect.is_affected() {
+      any accepted in figures {
+        accepted.message == effect.message and accepted.delay == effect.delay
+      }
+    }
+  }
+    and every accepted in figures {
+      accepted.message.team == team and any effect in impacts {
+        effect.is_affected()
+          and accepted.message == effect.message
+          and accepted.delay == effect.delay
+      }
     }
 }

@@ -134,6 +134,9 @@ pub fn open_request(state: State, id: Str) -> ChangeRequest {
 
 // A decision is about the figures that its maker saw, and those depend on the catalog.
 pub fn catalog_at(state: State, version: Int) -> Catalog {
+  claim succeeds == (state.catalog().version == version)
+  claim if succeeds { result == state.catalog() }
+
   current = state.catalog()
   if current.version != version {
     fail error.conflict("the catalog is at version {current.version}", code: "stale_catalog")

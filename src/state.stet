@@ -4,6 +4,8 @@ import server/store
 import ./catalog { Catalog }
 import ./change
 import ./change_request { Answer, ChangeRequest, Stamp }
+import ./consent
+import ./impact
 import ./merge { Basis }
 import ./plan { Merge, Plan, SignOff }
 import ./review { Review, Terms }
@@ -198,9 +200,11 @@ pub State is saved_state.Stored {
     kept_by_two = tx.keeps_rule("after the freeze, a merge takes two architects", by_two)
     proved require kept_by_two
 
-    // This is only proved, since checking it would take a second calculation while writers wait.
+    // These are only proved, since checking them would take a second calculation while writers
+    // wait.
     if not tx.skips_proof {
       proved require is_judged(before, after)
+      proved require are_consents_informed(before, after)
     }
   }
 }
@@ -259,4 +263,19 @@ spec fn is_judged(before: State, after: State) -> Bool {
 
 spec fn is_newly_merged(before: State, after: State, id: Str) -> Bool {
   after.requests.row(id)?.status == :merged and before.requests.row(id)?.status != :merged
+}
+
+// Each new consent holds the figures that its team is shown for the request, at today's catalog.
+spec fn are_consents_informed(before: State, after: State) -> Bool {
+  every id: Text {
+    if after.requests.row(id) is some(request) {
+      every answer in request.answers {
+        if answer.decision is :consent(figures) {
+          (before.requests.row(id) is some(earlier) and earlier.answers.has(answer))
+            or (impact.forecast(before.catalog(), request.changes) returns impacts
+              and consent.are_figures_for(answer.team, impacts, figures))
+        }
+      }
+    }
+  }
 }
