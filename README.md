@@ -66,11 +66,12 @@ call $mo GET /catalog
   [revised analysis of CAN](src/timing.stet). Its margin is what's left of its deadline.
 - **A plan** has `catalog_version` and `requests`, and may have
   `"override": {"reason": "…", "messages": ["volume"]}`. Each request has to pass by itself, and then
-  all of them together. If they only lack a consent together, merge one, and the team is asked again
-  about the rest. After the freeze, another architect must have signed off the very same plan.
+  all of them together. If they only lack a consent together, or only delay a team together, merge
+  one, and the team is called in about the rest. After the freeze, another architect must have
+  signed off the very same plan.
 - **A review's `problems`** each name a message. An override can waive `needs_consent` and `late`.
   Nothing waives `unsafe`, `overloaded`, `too_complex`, `outdated`, `changed_twice`, `name_taken`,
-  `priority_taken` or `catalog_full`.
+  `priority_taken`, `catalog_full` or `not_called_in`.
 - **An error** has `error` and `message`, and `problems` if a review refused it. A write that repeats
   an `idempotency-key` header isn't done twice.
 - **People, requests, merges and the inbox come in pages.** Pass a page's `next` as `?from=` until

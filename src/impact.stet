@@ -3,6 +3,7 @@ import ./catalog { Catalog, Entry }
 import ./change { Change }
 import ./message { Message }
 import ./problem { Problem }
+import ./seat { Name }
 import ./timing
 
 // One message as it would be. `before` is its entry now, or none if the message is new or changed.
@@ -38,6 +39,12 @@ pub fn forecast(current: Catalog, changes: [Change]) -> List<Impact> fails Probl
 
   prove impacts.map(impact => impact.message.stream()) == streams
   impacts
+}
+
+// These changes would delay, add or change one of the team's messages.
+pub spec fn calls_in(current: Catalog, changes: [Change], team: Name) -> Bool {
+  forecast(current, changes) returns impacts
+    and any effect in impacts { effect.message.team == team and effect.is_affected() }
 }
 
 pub spec fn is_forecast(current: Catalog, changes: [Change], impacts: [Impact]) -> Bool {

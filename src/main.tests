@@ -241,6 +241,28 @@ test "requests approved separately are checked together, and a team is asked aga
   })
 }
 
+test "requests aren't merged together if that delays a team that none calls in" with scenarios {
+  with_server(() => {
+    admin = log_in("admin")
+    (arch, chassis) = (architect(admin, "arch"), engineer(admin, "cy", "chassis"))
+    media = engineer(admin, "mo", "media")
+    _ = merge(arch, [filed(chassis, [add("brake", 10)]), filed(media, [add("map", 90, 300)])])
+
+    // The brake waits once for the map, above it or below. With both changes it waits twice.
+    raised = filed(media, [add("map", 5, 300, action: "change")])
+    added = filed(media, [add("video", 95, 300)])
+    expect chassis.get("/inbox").json_at("requests") == "[]"
+    waived = overriding(1, [raised, added], ["brake"])
+    refused = arch.post("/merges", each(plan(1, [raised, added]), waived))
+    expect refused.status() == 409 and refused.text_at("problems.0.problem") == "not_called_in"
+    expect refused.text_at("problems.0.name") == "brake"
+
+    expect merge(arch, [raised]).status() == 201
+    expect chassis.get("/inbox").int_at("requests.0.delays.0.delay_us") == 700
+    expect merge(arch, [added]).status() == 201
+  })
+}
+
 test "a merge that races an objection or a withdrawal never ignores it" with scenarios {
   with_server(() => {
     Board { arch, body, media, .. } = new_board()

@@ -63,9 +63,19 @@ pub spec fn is_admissible(basis: Basis, next: Catalog) -> Bool {
   next.version == basis.current.version + 1
     and change.is_applied(messages_in(basis.current), changes, messages_in(next))
     and catalog.is_timed(next.entries)
+    and calls_in_the_delayed(basis, next)
     and keeps_margins(basis, next)
     and keeps_deadlines(basis, next)
     and keeps_agreements(basis, next)
+}
+
+// Whatever the override, no message gets slower unless one of the requests calls in its team.
+spec fn calls_in_the_delayed(basis: Basis, next: Catalog) -> Bool {
+  every entry in next.entries {
+    is_no_slower(basis.current, entry) or any request in basis.requests {
+      impact.calls_in(basis.current, request.changes, entry.message.team)
+    }
+  }
 }
 
 // Without an override that names it, no message loses more margin than its team has allowed.
@@ -87,9 +97,7 @@ spec fn keeps_deadlines(basis: Basis, next: Catalog) -> Bool {
   every entry in next.entries {
     entry.delay <= entry.message.deadline_us
       or basis.waived.has(entry.message.name)
-      or any was in basis.current.entries {
-        was.message == entry.message and entry.delay <= was.delay
-      }
+      or is_no_slower(basis.current, entry)
   }
 }
 
@@ -102,22 +110,40 @@ spec fn keeps_agreements(basis: Basis, next: Catalog) -> Bool {
   }
 }
 
+spec fn is_no_slower(current: Catalog, entry: Entry) -> Bool {
+  any was in current.entries { was.message == entry.message and entry.delay <= was.delay }
+}
+
 spec fn messages_in(listed: Catalog) -> [Message] { listed.entries.map(entry => entry.message) }
 spec fn answers_in(basis: Basis) -> [Answer] { basis.requests.flat_map(request => request.answers) }
 
 pub fn judge(basis: Basis) -> Verdict {
   claim if result is :admitted(next) { is_admissible(basis, next) }
 
+  var called_in = List<Name>()
   for at, request in basis.requests {
+    invariant every team in called_in {
+      any asked in basis.requests { impact.calls_in(basis.current, asked.changes, team) }
+    }
+
     alone = Review(basis.current, request.changes, basis.terms(request.answers))
     if not alone.problems.is_empty() { return :not_approved(at, alone.problems) }
+    called_in.extend(alone.teams_called_in())
   }
 
   answers = basis.answers()
   together = Review(basis.current, basis.changes(), basis.terms(answers))
   if not together.problems.is_empty() { return :incompatible(together.problems) }
+
+  // An inbox shows each request by itself, and two may delay a message that neither does alone.
+  unseen = together.impacts.filter(it => it.is_affected() and not called_in.has(it.message.team))
+  if not unseen.is_empty() {
+    return :incompatible(unseen.map(it => Problem(:not_called_in, it.message)))
+  }
+
   next = basis.current.followed_by(together.impacts.map(it => entry_for(it, answers)))
   prove messages_in(next) == together.impacts.map(it => it.message)
+  prove calls_in_the_delayed(basis, next)
   prove keeps_margins(basis, next)
   prove keeps_deadlines(basis, next)
   prove keeps_agreements(basis, next)

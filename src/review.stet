@@ -14,6 +14,12 @@ pub data Review { impacts: List<Impact>, problems: List<Problem> }
 pub data Terms { answers: List<Answer>, is_frozen: Bool, waived: List<Name> = [] }
 
 pub fn Review.new(current: Catalog, changes: [Change], terms: Terms) -> Review {
+  claim if impact.forecast(current, changes) returns impacts {
+    result.impacts == impacts
+  } else {
+    result.impacts.is_empty() and not result.problems.is_empty()
+  }
+
   claim if result.problems.is_empty() { impact.is_forecast(current, changes, result.impacts) }
   claim if result.problems.is_empty() {
     every effect in result.impacts {
@@ -53,6 +59,10 @@ fn consent_problem(effect: Impact, terms: Terms) -> Problem? {
 pub fn Review.teams_called_in(self) -> List<Name> {
   claim every effect in @impacts {
     if effect.is_affected() { result.has(effect.message.team) }
+  }
+
+  claim every team in result {
+    any effect in @impacts { effect.message.team == team and effect.is_affected() }
   }
 
   var teams = List<Name>()
