@@ -15,6 +15,10 @@ pub data CatalogView { version: Int, frozen: Stamp?, messages: List<EntryView> }
 pub CatalogView is Json { writes_null = true }
 
 pub fn catalog_view(state: State) -> CatalogView {
+  claim result.version == state.catalog().version
+  claim result.messages.map(it => (it.message.value, it.delay_us))
+    == state.catalog().entries.map(entry => (entry.message, Int(entry.delay)))
+
   current = state.catalog()
   messages = current.entries.map(entry => EntryView {
     message: format.Flat { value: entry.message },
@@ -53,7 +57,16 @@ pub data DelayView {
 
 pub DelayView is Json { writes_null = true }
 
+pub spec fn DelayView.is_of(self, effect: Impact) -> Bool {
+  @name == effect.message.name
+    and @team == effect.message.team
+    and @delay_us == effect.delay
+    and @margin_us == effect.message.deadline_us - effect.delay
+}
+
 pub fn delay_view(effect: Impact) -> DelayView {
+  claim result.is_of(effect)
+
   DelayView {
     name: effect.message.name,
     team: effect.message.team,
@@ -78,7 +91,22 @@ pub data ReviewView {
 
 pub ReviewView is Json
 
+// Each message that's new, changed or slower is listed with its delay, and its team is called in.
+spec fn ReviewView.shows(self, impacts: [Impact]) -> Bool {
+  every effect in impacts {
+    if effect.is_affected() {
+      (any shown in @delays { shown.is_of(effect) })
+        and any called in @called_in { called.team == effect.message.team }
+    }
+  }
+    and every shown in @delays {
+      any effect in impacts { shown.is_of(effect) }
+    }
+}
+
 fn review_view(state: State, review: Review) -> ReviewView {
+  claim result.catalog_version == state.catalog().version and result.shows(review.impacts)
+
   ReviewView {
     catalog_version: state.catalog().version,
     is_approved: review.problems.is_empty(),
@@ -126,6 +154,21 @@ pub data RequestView {
 pub RequestView is Json { writes_null = true }
 
 pub fn request_view(state: State, id: Str, asked: ChangeRequest, review: Review?) -> RequestView {
+  // Callers pass the review so that it's only calculated once, and it has to be this request's.
+  proved require if asked.status is :open {
+    review is some(given)
+      and if impact.forecast(state.catalog(), asked.changes) returns impacts {
+        given.impacts == impacts
+      }
+  }
+
+  claim if asked.status is :open
+      and impact.forecast(state.catalog(), asked.changes) returns impacts {
+    result.review is some(shown)
+      and shown.catalog_version == state.catalog().version
+      and shown.shows(impacts)
+  }
+
   ChangeRequest { title, team, filed, status, changes, answers } = asked
   RequestView {
     id,
