@@ -8,3 +8,5 @@ limits src/main.stet
   may edit ($DATA or data) including $MORE_DATA
   // It would leave a route out of the proofs of the rules in src/state.stet.
   nobody may use saved_state.Tx.skip_proof
+  // The board's routes go through src/access, which refuses anyone who has no seat.
+  only src/main, src/access, src/accounts, src/people may use saved_state.Store

@@ -1,36 +1,73 @@
 // Who may do what. Everyone with a seat sees the whole board, and nobody else sees any of it.
 import error
-import server/http { Request, SignedIn }
+import server/http { Request, Response, SignedIn }
 import server/saved_state { Tx }
 import ./change_request { Stamp }
 import ./seat { Name }
 import ./state { database, State }
 
-// Every read of the board goes through this.
+// The board's routes reach the data only through these three functions, as package.stet requires.
+// Each claims that someone with no seat gets one fixed refusal, whatever the route would have done.
 pub fn read_board<T: Copy + Owned>(
   caller: SignedIn<Text>,
   request: Request,
   look: pure fn(State) -> T fails error.Error,
 ) -> T {
   database.read(request, state => {
-    if not state.seats.has(caller.id) {
-      fail error.forbidden("you have no seat on the board", code: "no_seat")
+    claim if not state.seats.has(caller.id) { fails refusal and identical(refusal, no_seat()) }
+
+    if not state.seats.has(caller.id) { fail no_seat() }
+    look(state)
+  })
+}
+
+// `change` is also given the caller's team.
+pub fn write_as_engineer(
+  caller: SignedIn<Text>,
+  request: Request,
+  change: saved_state.EditWith<State, Name, Response>,
+) -> Response {
+  database.write(request, caller, (state, tx) => {
+    claim if not old state.seats.has(tx.user_id) {
+      fails refusal and identical(refusal, not_an_engineer())
     }
 
-    look(state)
+    team = team_of(state, tx.user_id)
+    change(edit state, edit tx, team)
+  })
+}
+
+pub fn write_as_architect(
+  caller: SignedIn<Text>,
+  request: Request,
+  change: saved_state.Edit<State, Response>,
+) -> Response {
+  database.write(request, caller, (state, tx) => {
+    claim if not old state.seats.has(tx.user_id) {
+      fails refusal and identical(refusal, not_an_architect())
+    }
+
+    if not state.is_architect(tx.user_id) { fail not_an_architect() }
+    change(edit state, edit tx)
   })
 }
 
 // The team that this member speaks for.
 pub fn team_of(state: State, member_id: Str) -> Name {
-  state.team_of(member_id)
-    else fail error.forbidden("only a team's engineers may do this", code: "not_an_engineer")
+  state.team_of(member_id) else fail not_an_engineer()
 }
 
-pub fn require_architect(state: State, member_id: Str) {
-  if not state.is_architect(member_id) {
-    fail error.forbidden("only an architect may do this", code: "not_an_architect")
-  }
+// These take no arguments, so they can't give anything away.
+fn no_seat() -> error.Error {
+  error.forbidden("you have no seat on the board", code: "no_seat")
+}
+
+fn not_an_engineer() -> error.Error {
+  error.forbidden("only a team's engineers may do this", code: "not_an_engineer")
+}
+
+fn not_an_architect() -> error.Error {
+  error.forbidden("only an architect may do this", code: "not_an_architect")
 }
 
 pub fn require_team(team: Name, owner: Name) {

@@ -11,7 +11,7 @@ import ./paging { Paging }
 import ./requests
 import ./review { Review }
 import ./seat { Name }
-import ./state { database, State }
+import ./state { State }
 import ./views { AnswerView, DelayView }
 
 pub fn add_routes(edit router: http.Router<Text>) {
@@ -134,8 +134,7 @@ fn give_consent(caller: SignedIn<Text>, request: Request, id: Str, sent: Consent
   // The figures come from the version of the catalog that the team says it looked at.
   claim before impact.forecast(current, _) { current.version == sent.catalog_version }
 
-  database.write(request, caller, (state, tx) => {
-    team = access.team_of(state, tx.user_id)
+  access.write_as_engineer(caller, request, (state, tx, team) => {
     var asked = requests.open_request(state, id)
     current = requests.catalog_at(state, sent.catalog_version)
     impacts = impact.forecast(current, asked.changes) catch problem {
@@ -153,8 +152,7 @@ data Objection is Json { reason: Sentence }
 
 // An objection takes back the team's consent. It needs no catalog version, so it's never too stale.
 fn object(caller: SignedIn<Text>, request: Request, id: Str, sent: Objection) -> Response {
-  database.write(request, caller, (state, tx) => {
-    team = access.team_of(state, tx.user_id)
+  access.write_as_engineer(caller, request, (state, tx, team) => {
     var asked = requests.open_request(state, id)
     asked.set_answer(Answer { team, given: access.stamp(tx), decision: :objection(sent.reason) })
     state.requests.put(id, asked)

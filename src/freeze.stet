@@ -6,7 +6,6 @@ import server/verbs { Verbs }
 import ./access
 import ./merges
 import ./plan { Plan, SignOff }
-import ./state { database }
 
 pub fn add_routes(edit router: http.Router<Text>) {
   router.write("POST /freeze", freeze)
@@ -18,8 +17,7 @@ pub fn add_routes(edit router: http.Router<Text>) {
 }
 
 fn freeze(caller: SignedIn<Text>, request: Request) -> Response {
-  database.write(request, caller, (state, tx) => {
-    access.require_architect(state, tx.user_id)
+  access.write_as_architect(caller, request, (state, tx) => {
     if state.is_frozen() {
       fail error.conflict("the design is frozen already", code: "frozen")
     }
@@ -40,8 +38,8 @@ fn list(caller: SignedIn<Text>, request: Request) -> SignOffs {
 
 // An architect has one sign-off at a time, since the next merge would make any others stale.
 fn sign_off(caller: SignedIn<Text>, request: Request, plan: Plan) -> Response {
-  database.write(request, caller, (state, tx) => {
-    _ = merges.basis_for(state, tx.user_id, plan)  // It refuses whatever a merge would at once.
+  access.write_as_architect(caller, request, (state, tx) => {
+    _ = merges.basis_for(state, plan)  // It refuses whatever a merge would at once.
     if not state.is_frozen() {
       fail error.conflict("merges need no sign-off before the freeze", code: "not_frozen")
     }
@@ -53,8 +51,7 @@ fn sign_off(caller: SignedIn<Text>, request: Request, plan: Plan) -> Response {
 }
 
 fn take_back(caller: SignedIn<Text>, request: Request) -> Response {
-  database.write(request, caller, (state, tx) => {
-    access.require_architect(state, tx.user_id)
+  access.write_as_architect(caller, request, (state, tx) => {
     state.sign_offs.remove(tx.user_id)
     http.empty(204)
   })

@@ -4,6 +4,7 @@ import tasks
 import server/access_test { Customer }
 import server/request_search
 import server/scenarios { anonymous, kill, start }
+import server/two_worlds
 import ./views { CalledIn }
 import ./clients {
   Board, add, architect, consent, object, engineer, file, filed, log_in, merge, new_board,
@@ -394,6 +395,38 @@ test "a sign-off ends when it's taken back, or its architect loses the seat" wit
 
     _ = admin.put("/people/ada", `{"role":"architect"}`)
     expect merge(arch, [id]).text_at("error") == "needs_sign_off"
+  })
+}
+
+// In one of two worlds the board is busy, and in the other nothing more happens.
+fn use_board_secretly(edit worlds: two_worlds.Worlds) {
+  Board { admin, arch, body, media, .. } = new_board()
+  (stranger, former) = (sign_up("stranger"), architect(admin, "former"))
+  _ = admin.delete("/people/former")
+  id = filed(media, [add("radio", 30, transmission_us: 1)])
+  _ = worlds.secretly(owner: arch, outsiders: [stranger, former, admin, anonymous()], () => {
+    expect merge(arch, [filed(body, [add("horn", 25, transmission_us: 1)])]).status() == 201
+    expect arch.post("/freeze", "").status() == 201
+    _ = consent(body, id)
+    _ = media.post("/requests/{id}/withdraw", "")
+    arch.put("/sign-offs/mine", plan(2, [filed(body, [`{"action":"remove","name":"lock"}`])]))
+  })
+}
+
+test "nobody without a seat can tell what has happened on the board" with scenarios {
+  // The admin may take a seat, and then sees the board like anyone who has one.
+  two_worlds.run(with_server, use_board_secretly, except: ["PUT /people/:name"])
+}
+
+test "someone who has lost their seat isn't sent an earlier reply again" with scenarios {
+  with_server(() => {
+    Board { admin, media, .. } = new_board()
+    retrying = media.with_header("idempotency-key", "k")
+    id = filed(retrying, [add("radio", 1)])
+    expect filed(retrying, [add("radio", 1)]) == id
+    _ = admin.delete("/people/mo")
+    repeat = file(retrying, [add("radio", 1)])
+    expect repeat.text_at("error") == "already_done" and not repeat.contains("brake")
   })
 }
 

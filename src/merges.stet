@@ -9,7 +9,7 @@ import ./merge { Basis, Judgment }
 import ./paging { Paging }
 import ./plan { Merge, Override, Plan }
 import ./requests
-import ./state { database, State }
+import ./state { State }
 import ./views { CatalogView }
 
 pub fn add_routes(edit router: http.Router<Text>) {
@@ -57,13 +57,16 @@ fn list(caller: SignedIn<Text>, request: Request, paging: Paging) -> MergesView 
 fn merge_requests(caller: SignedIn<Text>, request: Request, plan: Plan) -> Response {
   // Judging takes a calculation for each request, which is too long to hold up other writers for.
   // Refusals are left to the write, which first has to see whether this repeats an earlier call.
-  judged: Judgment? = database.read(request, state => {
-    basis = basis_for(state, caller.id, plan) catch _ { return none }
+  judged: Judgment? = access.read_board(caller, request, state => {
+    if not state.is_architect(caller.id) { return none }
+    basis = basis_for(state, plan) catch _ { return none }
     Judgment(basis)
-  })
+  }) catch error.Error { status: 403, .. } {
+    none
+  }
 
-  database.write(request, caller, (state, tx) => {
-    basis = basis_for(state, tx.user_id, plan)
+  access.write_as_architect(caller, request, (state, tx) => {
+    basis = basis_for(state, plan)
     if judged is not some(judgment) or judgment.basis != basis {
       fail error.conflict("the board changed while the merge was checked", code: "try_again")
     }
@@ -89,13 +92,10 @@ fn merge_requests(caller: SignedIn<Text>, request: Request, plan: Plan) -> Respo
   })
 }
 
-// Fails unless this is an architect, and the plan is for open requests and the current catalog.
-pub fn basis_for(state: State, member_id: Str, plan: Plan) -> Basis {
-  claim if succeeds {
-    state.is_architect(member_id) and state.is_basis(plan, result)
-  }
+// Fails unless the plan is for open requests and the current catalog.
+pub fn basis_for(state: State, plan: Plan) -> Basis {
+  claim if succeeds { state.is_basis(plan, result) }
 
-  access.require_architect(state, member_id)
   Basis {
     current: requests.catalog_at(state, plan.catalog_version),
     requests: plan.requests.map(id => requests.open_request(state, id)),

@@ -13,7 +13,7 @@ import ./message { Draft, Message }
 import ./paging { Paging }
 import ./review { Review }
 import ./seat { Name }
-import ./state { database, State }
+import ./state { State }
 import ./views { RequestView }
 
 pub const max_open_per_team = 200
@@ -33,8 +33,7 @@ type Wishes = List<Wish> where 1 <= it.size <= 200, "must have 1 to 200 changes"
 data NewRequest is Json { title: Sentence, changes: Wishes }
 
 fn file(caller: SignedIn<Text>, request: Request, new: NewRequest) -> Response {
-  database.write(request, caller, (state, tx) => {
-    team = access.team_of(state, tx.user_id)
+  access.write_as_engineer(caller, request, (state, tx, team) => {
     if state.requests.count_by(it => it.open_for_team, team) >= max_open_per_team {
       fail error.conflict("your team has {max_open_per_team} open requests", code: "over_quota")
     }
@@ -113,8 +112,7 @@ fn show(caller: SignedIn<Text>, request: Request, id: Str) -> RequestView {
 }
 
 fn withdraw(caller: SignedIn<Text>, request: Request, id: Str) -> Response {
-  database.write(request, caller, (state, tx) => {
-    team = access.team_of(state, tx.user_id)
+  access.write_as_engineer(caller, request, (state, _, team) => {
     var asked = open_request(state, id)
     access.require_team(team, asked.team)
     asked.status = :withdrawn
