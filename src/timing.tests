@@ -39,52 +39,89 @@ test "a search that runs out of steps gives no bound" {
   expect worst_delays(streams, steps: 100) fails NoBound { at: 0, reason: :too_complex }
 }
 
+// One transmission, by the stream at this position.
+data Sent { at: Size, queued: Int, start: Int, end: Int }
+
 // A plain model of the wire, a microsecond at a time, which shares nothing with the calculation.
-// `queued` has the times at which each stream is queued, in order. Returns the worst delays seen.
-fn run_wire(streams: [Stream], queued: [List<Int>], free_from: Int) -> List<Int> {
-  var sent = List.filled(streams.size, 0), worst = List.filled(streams.size, 0), now = free_from
-  while any at in 0..streams.size { sent[at] < queued[at].size } {
+// `queued` has the times at which each stream is queued, in order.
+fn run_wire(streams: [Stream], queued: [List<Int>], free_from: Int) -> List<Sent> {
+  var counts = List.filled(streams.size, 0), run = List<Sent>(), now = free_from
+  while any at in 0..streams.size { counts[at] < queued[at].size } {
     var winner: Int? = none
     for at in reverse 0..streams.size {
-      if queued[at].get(sent[at]) is some(time) and time <= now { winner = at }
+      if queued[at].get(counts[at]) is some(time) and time <= now { winner = at }
     }
 
     if winner is some(at) {
-      now += streams[at].transmission
-      worst[at] = max(worst[at], now - queued[at][sent[at]])
-      sent[at] += 1
+      end = now + streams[at].transmission
+      run.push(Sent { at, queued: queued[at][counts[at]], start: now, end })
+      counts[at] += 1
+      now = end
     } else {
       now += 1
     }
   }
 
-  worst
+  run
 }
 
-// Every period divides 120, so a wire's load is a whole number of 120ths.
-type SmallTransmission = Int where 1 <= it <= 6
-type SmallPeriod = Int where 0 <= it < 8
-const periods = [5, 8, 10, 12, 15, 24, 30, 40]
+// The time after which the streams' periods all line up again.
+fn cycle_of(streams: [Stream]) -> Int {
+  var cycle = 1
+  for it in streams { cycle *= it.period / cycle.gcd(it.period) }
+  cycle
+}
 
-// Keeps as many of the drawn streams as leave the wire less than full.
-fn small_wire(drawn: [(SmallTransmission, SmallPeriod)]) -> List<Stream> {
-  var streams = List<Stream>(), load = 0
-  for (transmission, choice) in drawn {
-    share = transmission * 120 / periods[choice]
-    if load + share < 120 {
-      load += share
-      streams.push(stream(transmission, periods[choice]))
-    }
+// How much of each cycle the streams leave free, which is negative if they overload the wire.
+fn spare_time(streams: [Stream]) -> Int {
+  cycle = cycle_of(streams)
+  cycle - streams.sum(it => cycle / it.period * it.transmission)
+}
+
+// The worst delay on the model if the longest lower message has just started, and this stream and
+// the higher ones are then queued as often as they may be, until the wire has caught up.
+fn staged_delay(streams: [Stream], at: Size) -> Int {
+  contending = streams[..at + 1]
+  blocking = streams[at + 1..].map(lower => Int(lower.transmission)).max() else 0
+  cycles = if blocking == 0 { 1 } else { blocking.ceil_div(spare_time(contending)) }
+  length = (cycles + 1) * cycle_of(contending)
+  queued = contending.map(it => List.filled_by(length / it.period, i => i * it.period))
+  own = run_wire(contending, queued, blocking).filter(sent => sent.at == at)
+  own.map(sent => sent.end - sent.queued).max() else panic("the stream was queued")
+}
+
+type SmallTransmission = Int where 1 <= it <= 12
+type SmallPeriod = Int where 1 <= it <= 60
+type Drawn = List<(SmallTransmission, SmallPeriod)>
+
+// It keeps a run of the model short, and still allows periods such as 11, 13 and 17 together.
+const max_cycle = 3_000
+
+// Keeps as many of the drawn streams as fit. Given `filler_at`, it adds one more near that
+// position, which leaves the wire exactly full.
+fn small_wire(drawn: Drawn, filler_at: u8?) -> List<Stream> {
+  var streams = List<Stream>()
+  for (transmission, period) in drawn {
+    more = streams + [stream(transmission, period)]
+    if cycle_of(more) <= max_cycle and spare_time(more) >= 0 { streams = more }
+  }
+
+  (spare, cycle) = (spare_time(streams), cycle_of(streams))
+  if filler_at is some(at) and spare > 0 {
+    common = spare.gcd(cycle)
+    streams.insert(Int(at) % (streams.size + 1), stream(spare / common, cycle / common))
+    expect spare_time(streams) == 0
   }
 
   streams
 }
 
-test "no message is ever later than calculated" (drawn: List<(SmallTransmission, SmallPeriod)>) {
-  streams = small_wire(drawn)
+test "no message is ever later than calculated" (drawn: Drawn, filler_at: u8?) {
+  streams = small_wire(drawn, filler_at)
+  length = cycle_of(streams) + 240
   queued = streams.map(each_stream => {
-    var times = List<Int>(), time = Sim.below(8)
-    while time < 240 {
+    var times = List<Int>(), time = Sim.below(each_stream.period + 8)
+    while time < length {
       times.push(time)
       time += each_stream.period + if Sim.below(8) == 0 { Sim.below(4) } else { 0 }
     }
@@ -92,22 +129,30 @@ test "no message is ever later than calculated" (drawn: List<(SmallTransmission,
     times
   })
 
-  (seen, calculated) = (run_wire(streams, queued, 0), worst_delays(streams))
-  for at in 0..streams.size { expect seen[at] <= calculated[at] }
+  calculated = worst_delays(streams)
+  for sent in run_wire(streams, queued, 0) { expect sent.end - sent.queued <= calculated[sent.at] }
 }
 
-test "each calculated delay can really happen" (drawn: List<(SmallTransmission, SmallPeriod)>) {
-  streams = small_wire(drawn)
-  calculated = worst_delays(streams)
+test "each calculated delay can really happen" (drawn: Drawn, filler_at: u8?) {
+  streams = small_wire(drawn, filler_at)
+  expect worst_delays(streams) == List.filled_by(streams.size, at => staged_delay(streams, at))
+}
 
-  // At least a 120th of the wire is spare, so it has caught up with any lower message by 720.
-  queued = streams.map(each_stream => List.filled_by(840 / each_stream.period, i => {
-    i * each_stream.period
-  }))
-
-  for at in 0..streams.size {
-    var lower_ends = 0
-    for lower in streams[at + 1..] { lower_ends = max(lower_ends, lower.transmission) }
-    expect run_wire(streams[..at + 1], queued[..at + 1], lower_ends)[at] == calculated[at]
+test "every wire of three streams with periods up to 12 has just the model's delays" {
+  var choices = List<Stream>(), exactly_full = 0
+  for period in 1..=12 {
+    for transmission in 1..=period { choices.push(stream(transmission, period)) }
   }
+
+  for high in choices {
+    for middle in choices.filter(it => spare_time([high, it]) > 0) {
+      for low in choices.filter(it => spare_time([high, middle, it]) >= 0) {
+        streams = [high, middle, low]
+        expect worst_delays(streams) == List.filled_by(3, at => staged_delay(streams, at))
+        if spare_time(streams) == 0 { exactly_full += 1 }
+      }
+    }
+  }
+
+  expect exactly_full > 500
 }
