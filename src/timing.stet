@@ -4,6 +4,8 @@
 //
 // A delay runs from the moment that a message is queued to the end of its transmission.
 
+part wire, wire_proof
+
 const second = 1_000_000
 const hour = 3_600 * second
 
@@ -125,15 +127,19 @@ spec fn is_sent_within(
   }
 }
 
-// After the longest lower message there's a time by which the wire is clear, and every instance
-// that's queued before then is sent within `delay`.
+// After the longest lower message the wire is clear by `busy_time`, and every instance that's
+// queued before then is sent within `delay`.
+spec fn is_bound_by(streams: [Stream], at: Int, delay: Int, blocking: Int, busy_time: Int) -> Bool {
+  0 <= at < streams.size
+    and blocking >= 0
+    and every lower in streams[at + 1..] { lower.transmission <= blocking }
+    and is_clear_by(blocking, streams[..at + 1], busy_time)
+    and every instance in 0..busy_time.ceil_div(streams[at].period) {
+      is_sent_within(streams[..at], streams[at], blocking, instance, delay)
+    }
+}
+
+// wire.stet proves that no run of the wire exceeds such a delay.
 pub spec fn is_upper_bound(streams: [Stream], at: Int, delay: Int) -> Bool {
-  0 <= at < streams.size and any blocking: Int, busy_time: Int {
-    blocking >= 0
-      and every lower in streams[at + 1..] { lower.transmission <= blocking }
-      and is_clear_by(blocking, streams[..at + 1], busy_time)
-      and every instance in 0..busy_time.ceil_div(streams[at].period) {
-        is_sent_within(streams[..at], streams[at], blocking, instance, delay)
-      }
-  }
+  any blocking: Int, busy_time: Int { is_bound_by(streams, at, delay, blocking, busy_time) }
 }

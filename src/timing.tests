@@ -133,6 +133,33 @@ test "no message is ever later than calculated" (drawn: Drawn, filler_at: u8?) {
   for sent in run_wire(streams, queued, 0) { expect sent.end - sent.queued <= calculated[sent.at] }
 }
 
+spec fn in_ticks(sent: Sent) -> Send {
+  Send {
+    at: sent.at,
+    queued: sent.queued * ticks_per_us,
+    start: sent.start * ticks_per_us,
+    end: sent.end * ticks_per_us,
+  }
+}
+
+// The first sends, when each stream is queued once a period from its offset on.
+fn first_sends(drawn: Drawn, filler_at: u8?, offsets: [u8]) -> (List<Stream>, List<Sent>) {
+  tested claim is_run(result.0, result.1.map(in_ticks))
+
+  streams = small_wire(drawn, filler_at)
+  queued = List.filled_by(streams.size, at => {
+    List.filled_by(6, i => Int(offsets.get(at) else 0) % 20 + i * streams[at].period)
+  })
+
+  (streams, run_wire(streams, queued, 0))
+}
+
+// The proof in wire.stet would be empty if `is_run` ruled out what really happens.
+test "what the model does is a run to the proof" (drawn: Drawn, filler_at: u8?, offsets: [u8]) {
+  (streams, run) = first_sends(drawn, filler_at, offsets)
+  expect run.size == 6 * streams.size
+}
+
 test "each calculated delay can really happen" (drawn: Drawn, filler_at: u8?) {
   streams = small_wire(drawn, filler_at)
   expect worst_delays(streams) == List.filled_by(streams.size, at => staged_delay(streams, at))
