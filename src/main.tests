@@ -5,6 +5,7 @@ import server/access_test { Customer }
 import server/request_search
 import server/scenarios { anonymous, kill, start }
 import server/two_worlds
+import ./play { play }
 import ./views { CalledIn }
 import ./clients {
   Board, add, architect, consent, object, engineer, file, filed, log_in, merge, new_board,
@@ -396,6 +397,34 @@ test "a sign-off ends when it's taken back, or its architect loses the seat" wit
     _ = admin.put("/people/ada", `{"role":"architect"}`)
     expect merge(arch, [id]).text_at("error") == "needs_sign_off"
   })
+}
+
+// The proofs would hold if the board refused everything. This shows that it doesn't.
+test "the server merges and calls in just as a plain model does" (seed: u64) with scenarios {
+  set_time_limit(2m)
+  with_server(() => { _ = play(seed) })
+}
+
+// The rarest endings come up in few plays, so if the steps change, look for seeds that have them.
+test "those plays reach each way that a merge can end" with scenarios {
+  set_time_limit(2m)
+  var seen = Set<Text>()
+  for seed in [0, 1, 2, 3, 30] { with_server(() => seen.add_all(play(u64(seed)))) }
+  expect seen.keys().sorted() == [
+    "late alone",
+    "late together",
+    "merged after the freeze",
+    "merged by an override",
+    "merged together",
+    "needs_consent alone",
+    "needs_consent together",
+    "not_called_in together",
+    "removed",
+    "unfit alone",
+    "unfit together",
+    "unsafe alone",
+    "unsafe together",
+  ]
 }
 
 // In one of two worlds the board is busy, and in the other nothing more happens.

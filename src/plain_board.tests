@@ -1,0 +1,106 @@
+// A plain model of the board, written from NOTES.md. It shares only the Message, Change and Stream
+// records with the server, and takes its delays from the model of the wire.
+import ./change { Change }
+import ./message { Message }
+import ./plain_wire { spare_time, staged_delay }
+import ./timing { Stream }
+
+pub data Timed { message: Message, delay: Int }
+
+// `consents` has the figures that each team accepts now.
+pub data Asked { team: Text, changes: List<Change>, consents: Map<Text, List<Timed>> = Map() }
+
+pub data PlainBoard {
+  version: Int = 0,
+  catalog: List<Timed> = [],
+  agreed: List<Timed> = [],        // the delays that losses are counted from
+  open: Map<Text, Asked> = Map(),  // by id, oldest first
+  is_frozen: Bool = false,
+}
+
+// The catalog after these changes, or none if they clash with it or overload the wire.
+pub fn PlainBoard.outcome(self, changes: [Change]) -> List<Timed>? {
+  var messages = @catalog.map(it => it.message)
+  for before in changes.filter_map(it => it.before) {
+    _ = messages.remove(try messages.find(before))
+  }
+
+  for after in changes.filter_map(it => it.after) {
+    if messages.any(it => it.name == after.name or it.priority == after.priority) { return none }
+    messages.push(after)
+  }
+
+  messages.sort_by(it => it.priority)
+  streams = messages.map(it => Stream { transmission: it.transmission_us, period: it.period_us })
+  if spare_time(streams) < 0 { return none }
+  List.filled_by(messages.size, at => Timed {
+    message: messages[at],
+    delay: staged_delay(streams, at),
+  })
+}
+
+// Those that are new, changed or slower.
+fn PlainBoard.worse(self, outcome: [Timed]) -> List<Timed> {
+  outcome.filter(it => not @catalog.any(was => was.message == it.message and was.delay >= it.delay))
+}
+
+// What this team is shown of a request, and would consent to.
+pub fn PlainBoard.figures(self, asked: Asked, team: Str) -> List<Timed> {
+  @worse(@outcome(asked.changes) else []).filter(it => it.message.team == team)
+}
+
+fn PlainBoard.longest_agreed(self, requests: [Asked], message: Message) -> Int? {
+  consented = requests.flat_map(asked => asked.consents.get(message.team) else [])
+  (@agreed + consented).filter(it => it.message == message).map(it => it.delay).max()
+}
+
+pub fn PlainBoard.lacks_consent(self, requests: [Asked], worse: Timed) -> Bool {
+  agreed = @longest_agreed(requests, worse.message) else return true
+  allowance = if @is_frozen { 0 } else { max(worse.message.deadline_us - agreed, 0) / 10 }
+  worse.delay > agreed + allowance
+}
+
+// Each is a kind of problem and a message's name, or just "unfit" if there's no outcome.
+fn PlainBoard.problems(self, requests: [Asked], waived: [Text]) -> List<Text> {
+  outcome = @outcome(requests.flat_map(asked => asked.changes)) else return ["unfit"]
+  var found = List<Text>()
+  for it in @worse(outcome) {
+    (name, is_late) = (it.message.name, it.delay > it.message.deadline_us)
+    if is_late and it.message.is_safety { found.push("unsafe {name}") }
+    if waived.has(name) { continue }
+    if is_late and not it.message.is_safety { found.push("late {name}") }
+    if @lacks_consent(requests, it) { found.push("needs_consent {name}") }
+  }
+
+  found.sorted()
+}
+
+// Why these requests can't be merged, or nothing if they can.
+pub fn PlainBoard.refusal(self, ids: [Text], waived: [Text]) -> List<Text> {
+  requests = ids.map(id => @open[id])
+  for group in requests.map(asked => List.filled(1, asked)) + [requests] {
+    problems = @problems(group, waived)
+    if not problems.is_empty() { return problems }
+  }
+
+  @worse(@joint_outcome(requests))
+    .filter(it => requests.all(asked => @figures(asked, it.message.team).is_empty()))
+    .map(it => "not_called_in {it.message.name}")
+    .sorted()
+}
+
+fn PlainBoard.joint_outcome(self, requests: [Asked]) -> List<Timed> {
+  @outcome(requests.flat_map(asked => asked.changes)) else panic("they were found to fit")
+}
+
+pub fn PlainBoard.merge(edit self, ids: [Text]) {
+  requests = ids.map(id => @open[id])
+  outcome = @joint_outcome(requests)
+  @agreed = outcome.filter_map(it => {
+    Timed { ..it, delay: min(it.delay, try @longest_agreed(requests, it.message)) }
+  })
+
+  @catalog = outcome
+  @version += 1
+  @open.retain((id, _) => not ids.has(id))
+}

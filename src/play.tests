@@ -1,0 +1,207 @@
+// Takes random steps on the real server and on the plain model, and compares them after each one.
+import json
+import random { Rng }
+import server/scenarios { Reply, TestClient }
+import ./change { Change }
+import ./clients { architect, consent, engineer, file, log_in, object, overriding, plan }
+import ./message { Message }
+import ./plain_board { Asked, PlainBoard }
+import ./seat { Name }
+
+const teams: List<Name> = ["body", "chassis", "media"]
+
+// These are short enough for a message to wait for another several times, or to overload the wire.
+const periods = [20, 30, 48, 80, 240]
+
+// `seen` has each way in which a merge has ended, so that a test can tell how far the steps got.
+type Play {
+  rng: Rng,
+  arch: TestClient,
+  ada: TestClient,
+  engineers: Map<Text, TestClient>,
+  model: PlainBoard = PlainBoard {},
+  seen: Set<Text> = Set(),
+}
+
+pub fn play(seed: u64) -> Set<Text> {
+  admin = log_in("admin")
+  var game = Play {
+    rng: random.new(seed),
+    arch: architect(admin, "arch"),
+    ada: architect(admin, "ada"),
+    engineers: Map.of(teams, team => (copy team, engineer(admin, team, team))),
+  }
+
+  for step in 0..120 {
+    if step == 90 { game.freeze() }
+    team = game.pick(teams)
+    ids = game.model.open.keys()
+    match if ids.size < 2 { 0 } else { game.rng.below(10) } {
+      0 | 1 if ids.size < 5 => game.file(team)
+      0..=2 => game.withdraw(ids[0])
+      3 => game.object(game.pick(ids), team)
+      4 | 5 => game.consent(game.pick(ids), team)
+      else => game.merge(ids)
+    }
+
+    game.compare(game.pick(teams))
+  }
+
+  game.seen
+}
+
+fn Play.pick<T: Copy>(edit self, choices: [T]) -> T { choices[@rng.below(choices.size)] }
+fn Play.one_in(edit self, n: Int) -> Bool { @rng.below(n) == 0 }
+
+// Adds, changes or removes one of the team's two messages.
+fn Play.some_change(edit self, team: Name) -> Change {
+  name: Name = "{team}{@rng.below(2)}"
+  fresh = Message {
+    name,
+    team,
+    priority: @rng.below(30),
+    transmission_us: 1 + @rng.below(if @one_in(2) { 3 } else { 16 }),
+    period_us: @pick(periods),
+    deadline_us: 10 + @rng.below(120),
+    is_safety: @one_in(3),
+  }
+
+  before = @model.catalog.first_where(it => it.message.name == name)?.message
+  was = before else return Change { before, after: fresh }
+  match @rng.below(4) {
+    0 => Change { before, after: none }
+    1 => Change { before, after: Message { ..was, priority: fresh.priority } }
+    2 => Change { before, after: Message { ..was, transmission_us: fresh.transmission_us } }
+    else => Change { before, after: fresh }
+  }
+}
+
+fn wish_for(change: Change) -> Text {
+  after = change.after
+    else return json.object().put("action", "remove").put("name", change.before?.name).finish()
+  json.object()
+    .put("action", if change.before is none { "add" } else { "change" })
+    .put("name", after.name)
+    .put("priority", after.priority)
+    .put("transmission_us", after.transmission_us)
+    .put("period_us", after.period_us)
+    .put("deadline_us", after.deadline_us)
+    .put("is_safety", after.is_safety)
+    .finish()
+}
+
+fn Play.file(edit self, team: Name) {
+  var asked = Asked { team, changes: [@some_change(team)] }
+  if @one_in(3) { asked.changes.push(@some_change(team)) }
+  reply = file(@engineers[team], asked.changes.map(wish_for))
+  fits =
+    asked.changes.all(it => it.before != it.after) and @model.outcome(asked.changes) is not none
+  expect reply.status() == if fits { 201 } else { 409 }
+  if not fits { return }
+
+  id = reply.text_at("id")
+  asked.consents[team] = @model.figures(asked, team)
+  @model.open[id] = asked
+  if @one_in(2) {
+    for other in teams { @consent(id, other) }
+  }
+}
+
+fn Play.consent(edit self, id: Text, team: Name) {
+  asked = @model.open[id]
+  fits = @model.outcome(asked.changes) is not none
+  expect consent(@engineers[team], id).status() == if fits { 200 } else { 409 }
+  figures = @model.figures(asked, team)
+  if fits { @model.open[id].consents[team] = figures }
+}
+
+fn Play.object(edit self, id: Text, team: Name) {
+  expect object(@engineers[team], id).status() == 200
+  @model.open[id].consents[team] = []
+}
+
+fn Play.withdraw(edit self, id: Text) {
+  expect @engineers[@model.open[id].team].post("/requests/{id}/withdraw", "").status() == 200
+  @model.open.retain((other, _) => other != id)
+}
+
+fn Play.freeze(edit self) {
+  expect @arch.post("/freeze", "").status() == 201
+  @model.is_frozen = true
+}
+
+// Tries up to three of the open requests together, sometimes with an override.
+fn Play.merge(edit self, take ids: List<Text>) {
+  // Most tries are of requests that pass alone, or few would get as far as being checked together.
+  approved = ids.filter(id => @model.refusal([id], []).is_empty())
+  if not approved.is_empty() and not @one_in(3) { ids = approved }
+  @rng.shuffle(edit ids)
+  ids.truncate(1 + @rng.below(3))
+
+  var waived = List<Text>()
+  if @one_in(3) {
+    for name in teams.flat_map(team => ["{team}0", "{team}1"]) {
+      if not @one_in(4) { waived.push(name) }
+    }
+  }
+
+  version = @model.version
+  body = if waived.is_empty() { plan(version, ids) } else { overriding(version, ids, waived) }
+  if @model.is_frozen { expect @ada.put("/sign-offs/mine", body).status() == 200 }
+  (reply, expected) = (@arch.post("/merges", body), @model.refusal(ids, waived))
+  if not expected.is_empty() {
+    expect reply.status() == 409 and problems_in(reply) == expected
+    how = if ids.all(id => @model.refusal([id], waived).is_empty()) { "together" } else { "alone" }
+    for problem in expected { @seen.add("{problem.cut(' ').0} {how}") }
+    return
+  }
+
+  expect reply.status() == 201
+  if ids.size > 1 { @seen.add("merged together") }
+  if @model.is_frozen { @seen.add("merged after the freeze") }
+  if not @model.refusal(ids, []).is_empty() { @seen.add("merged by an override") }
+  if ids.any(id => @model.open[id].changes.any(it => it.after is none)) { @seen.add("removed") }
+  @model.merge(ids)
+}
+
+// The model doesn't tell apart the ways in which changes can fail to fit.
+fn problems_in(reply: Reply) -> List<Text> {
+  problems = List.filled_by(reply.int_at("problems.size"), at => {
+    kind = reply.text_at("problems.{at}.problem")
+    if not ["unsafe", "late", "needs_consent", "not_called_in"].has(kind) { return "unfit" }
+    "{kind} {reply.text_at("problems.{at}.name")}"
+  })
+
+  problems.sorted()
+}
+
+fn delays_at(reply: Reply, path: Str) -> List<(Text, Int)> {
+  List.filled_by(reply.int_at("{path}.size"), at => {
+    (reply.text_at("{path}.{at}.name"), reply.int_at("{path}.{at}.delay_us"))
+  })
+}
+
+fn delays_of(listed: [plain_board.Timed]) -> List<(Text, Int)> {
+  listed.map(it => (copy it.message.name, it.delay))
+}
+
+// Compares the catalog, and this team's inbox.
+fn Play.compare(self, team: Name) {
+  catalog = @arch.get("/catalog")
+  expect catalog.int_at("version") == @model.version
+  expect delays_at(catalog, "messages") == delays_of(@model.catalog)
+
+  inbox = @engineers[team].get("/inbox")
+  var at = 0
+  for id, asked in @model.open {
+    figures = @model.figures(asked, team)
+    needs_consent = figures.any(it => @model.lacks_consent([asked], it))
+    if figures.is_empty() or (asked.team == team and not needs_consent) { continue }
+    expect inbox.text_at("requests.{at}.id") == id
+    expect inbox.json_at("requests.{at}.needs_consent") == "{needs_consent}"
+    expect delays_at(inbox, "requests.{at}.delays") == delays_of(figures)
+    at += 1
+  }
+
+  expect inbox.int_at("requests.size") == at
+}
