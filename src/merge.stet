@@ -38,6 +38,8 @@ pub fn Basis.answers(self) -> List<Answer> {
 }
 
 fn Basis.terms(self, answers: [Answer]) -> Terms {
+  claim result.answers == answers and result.is_frozen == @is_frozen and result.waived == @waived
+
   Terms { answers, is_frozen: @is_frozen, waived: @waived }
 }
 
@@ -101,11 +103,13 @@ spec fn keeps_deadlines(basis: Basis, next: Catalog) -> Bool {
   }
 }
 
-// No merge moves the point that losses are counted from past what the team has agreed to.
+// No merge moves the point that losses are counted from past what the team has agreed to, or
+// past the message's delay.
 spec fn keeps_agreements(basis: Basis, next: Catalog) -> Bool {
   every entry in next.entries {
     if entry.agreed_delay is some(agreed) {
-      consent.has_agreed(basis.current, answers_in(basis), entry.message, agreed)
+      agreed <= entry.delay
+        and consent.has_agreed(basis.current, answers_in(basis), entry.message, agreed)
     }
   }
 }
@@ -119,6 +123,13 @@ spec fn answers_in(basis: Basis) -> [Answer] { basis.requests.flat_map(request =
 
 pub fn judge(basis: Basis) -> Verdict {
   claim if result is :admitted(next) { is_admissible(basis, next) }
+
+  // No request rides along on another's consents, or on the room that another makes.
+  claim if result is :admitted(_) {
+    every request in basis.requests {
+      Review(basis.current, request.changes, basis.terms(request.answers)).problems.is_empty()
+    }
+  }
 
   var called_in = List<Name>()
   for at, request in basis.requests {

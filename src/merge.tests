@@ -38,6 +38,9 @@ test "a request that isn't approved can't ride along with another" {
   radar = sample("radar", "assist", 1, 901)
   expect verdict(catalog_of([brake]), [removing(brake), adding(radar)])
     == :not_approved(1, [Problem(:unsafe, brake)])
+  horn = sample("horn", "body", 20, 1)
+  expect verdict(catalog_of([brake]), [removing(brake), adding(horn), adding(radar)])
+    == :not_approved(2, [Problem(:unsafe, brake)])
 }
 
 // By itself, it has a delay of 100 and a margin of 1,000.

@@ -66,6 +66,13 @@ fn file(caller: SignedIn<Text>, request: Request, new: NewRequest) -> Response {
 
 fn change_for(current: Catalog, team: Name, wish: Wish) -> Change {
   claim if succeeds { result.is_within(team) }
+  claim if succeeds {
+    match wish {
+      :add(draft) => result.before is none and result.after == draft.rounded(team)
+      :change(draft) => result.before?.name == draft.name and result.after == draft.rounded(team)
+      :remove(named) => result.before?.name == named.name and result.after is none
+    }
+  }
 
   match wish {
     :add(draft) => Change { before: none, after: draft.rounded(team) }
