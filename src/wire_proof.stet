@@ -28,7 +28,6 @@ proof fn trace_back(
   if first == 0 or run[first].start != run[first - 1].end {
     window_bound(streams, delay, blocking, busy_time, run, first, last, run[first].start)
   } else if run[first - 1].at > at {
-    prove streams[at + 1..][run[first - 1].at - at - 1] == streams[run[first - 1].at]
     window_bound(streams, delay, blocking, busy_time, run, first, last, run[first - 1].start)
   } else {
     trace_back(streams, delay, blocking, busy_time, run, first - 1, last)
@@ -119,12 +118,8 @@ proof fn sent_no_more_than_queued(
   decreases count
 
   if count > 0 {
-    (it, sends) = (streams[count - 1], sends_by(run, first, end, count - 1))
     sent_no_more_than_queued(streams, count - 1, run, first, end, began, time)
     spaced_out(streams, run, first, end, count - 1, began, began + (time - 1) * ticks_per_us)
-    prove (sends - 1) * it.period < time
-    prove sends <= time.ceil_div(it.period)
-    prove sends * it.transmission <= time.ceil_div(it.period) * it.transmission
   }
 }
 
@@ -157,15 +152,9 @@ proof fn starts_in_time(
   if now > first {
     starts_in_time(streams, blocking, run, first, last, began, won_by, instance, now - 1)
     one_more_send(streams, at + 1, run, first, now - 1)
-  } else {
-    one_more_send(streams, at + 1, run, first, first)
   }
 
   sent_no_more_than_queued(streams, at, run, first, now, began, won_by)
-  prove sends_by(run, first, now, at) * streams[at].transmission
-    <= instance * streams[at].transmission
-  prove time_sent(streams, at + 1, run, first, now)
-    <= queued_work(streams[..at], won_by) + instance * streams[at].transmission
 }
 
 proof fn work_adds_up(streams: [Stream], a: Int, b: Int) {
@@ -175,11 +164,10 @@ proof fn work_adds_up(streams: [Stream], a: Int, b: Int) {
   if streams.last() is some(it) {
     work_adds_up(streams[..streams.size - 1], a, b)
     prove (a + b).ceil_div(it.period) <= a.ceil_div(it.period) + b.ceil_div(it.period)
-    prove (a + b).ceil_div(it.period) * it.transmission
-      <= (a.ceil_div(it.period) + b.ceil_div(it.period)) * it.transmission
   }
 }
 
+// An `any` over a plain Int would only cover 64 bits.
 spec data Time { us: Int }
 
 // The calculation stops at the end of the busy time, since no later instance is slower.
@@ -196,17 +184,7 @@ proof fn covers_every_instance(
   decreases instance
 
   checked = busy_time.ceil_div(streams[at].period)
-  if instance < checked {
-    prove is_sent_within(streams[..at], streams[at], blocking, instance, delay)
-    prove every won_by: Int {
-      if is_clear_by(blocking + instance * streams[at].transmission + 1, streams[..at], won_by)
-          and won_by - 1 + streams[at].transmission <= instance * streams[at].period + delay {
-        any time: Time { is_won_by(streams, at, delay, blocking, instance, time) }
-      }
-    } by {
-      prove is_won_by(streams, at, delay, blocking, instance, Time { us: won_by })
-    }
-  } else {
+  if instance >= checked {
     covers_every_instance(streams, at, delay, blocking, busy_time, instance - checked)
     prove every earlier: Time {
       if is_won_by(streams, at, delay, blocking, instance - checked, earlier) {
@@ -214,9 +192,8 @@ proof fn covers_every_instance(
       }
     } by {
       work_adds_up(streams[..at], earlier.us, busy_time)
-      prove queued_work(streams[..at + 1], busy_time)
-        == queued_work(streams[..at], busy_time) + checked * streams[at].transmission
-      prove busy_time <= checked * streams[at].period
+
+      // It wins at most one busy time after the instance that's `checked` places before it.
       prove is_won_by(streams, at, delay, blocking, instance, Time { us: earlier.us + busy_time })
     }
   }
@@ -235,6 +212,7 @@ spec fn is_won_by(
     and won_by.us - 1 + streams[at].transmission <= instance * streams[at].period + delay
 }
 
+// The last send in a window is one of the instances that the equations cover.
 proof fn window_bound(
   streams: [Stream],
   delay: Int,
@@ -252,6 +230,8 @@ proof fn window_bound(
   at = run[last].at
   instance = sends_by(run, first, last, at)
   spaced_out(streams, run, first, last + 1, at, began, run[last].queued)
+
+  // It was queued at least a period for each forerunner after the window began.
   prove began + instance * streams[at].period * ticks_per_us <= run[last].queued
   covers_every_instance(streams, at, delay, blocking, busy_time, instance)
   prove every won_by: Time {
