@@ -43,6 +43,7 @@ SPEC.md is a brief, so these were decided without the owner.
 - A request can't be edited. Its team withdraws it and files another.
 - Filing a request counts as the team's consent to what it then does to its own messages. If other
   merges make that much worse, the team is asked like any other.
+- A team's own request is in its inbox only while it needs that team's consent.
 - A request that clashes with the catalog or overloads the wire isn't filed. One that comes to do so
   later stays open, with that problem and no delays, and is in nobody's inbox.
 - A request that only misses deadlines is filed, so that its figures can be discussed.

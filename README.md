@@ -82,24 +82,56 @@ call $mo GET /catalog
 
 ## How sure it is
 
-**Proved,** for all inputs:
+The numbers are those of the rules in NOTES.md. The proofs take the server library's word for who is
+signed in, and for storing rows and sending JSON.
+
+**Proved of the timing** (1, 2):
 - No catalog can be made in which a safety message's calculated delay exceeds its deadline, or two
   messages share a name or a priority.
-- Each delay in a new catalog is an upper bound by the analysis's equations, for just that catalog's
-  messages. A team's figures are rounded toward the worse case, by less than a microsecond.
-- A merge that's admitted makes exactly the changes of its requests, and the messages that they
-  replace or remove are still as the requests found them.
-- In such a merge, a message that the override doesn't name is either unchanged and no slower than
-  before, or meets its deadline and keeps 90% of the margin that its team agreed to. After the
-  freeze it keeps all of that margin.
+- No message in a merged catalog takes longer on the wire than its calculated delay, however the
+  messages are queued. That's for the ideal wire in [src/wire.stet](src/wire.stet), with no jitter or
+  retransmissions. `GET /catalog` shows those delays.
+- A team's figures are rounded toward the worse case, by less than a microsecond.
 
-**Checked on every change to the data,** which is refused otherwise: only the admin gives seats; a
-team files, withdraws and answers only for itself; a closed request never changes; only an architect
-merges or freezes; the saved catalog has just the merged requests' changes; the freeze is final; and
-after it a merge has a second architect's sign-off.
+**Proved of every change that any route can save** (3 to 6, 8), in [src/state.stet](src/state.stet):
+- Only the admin gives seats. A team files, withdraws and answers only for itself, and asks to change
+  only its own messages. A request's changes are fixed, and a closed request never changes.
+- A new consent holds just the delays that the request would give its team's new, changed or slower
+  messages, at today's catalog. The consent route takes them only from the version that it was sent.
+- Only an architect merges or freezes, and the freeze is final. After it, a merge needs another
+  architect's sign-off of the same plan.
+- The catalog changes only by a recorded merge of open requests, which closes them. It makes exactly
+  their changes, and the messages that they replace or remove are still as the requests found them.
+- A merge is judged by the saved answers and freeze, and the override in its record. A message that
+  the override doesn't name is either unchanged and no slower than before, or meets its deadline and
+  keeps 90% of the margin that its team agreed to. After the freeze it keeps all of that margin.
+- Whatever the override, a merge delays no team that isn't called in by one of its requests.
 
-**Only tested:** that the equations describe the wire, neither under nor over (against a simulated
-one); that acceptable requests are admitted (against a plain model); that the routes record the
-right figures with a consent, and judge a merge by the current answers; who may read what; the inbox
-and the other replies; and races, crashes and retries. test/run.py runs the largest sizes. With
-1,000 messages on a wire that's 94% full, the largest merge takes under 2 s.
+**Proved of the replies** (7, 8):
+- A request's review lists every message that would be new, changed or slower, with its delay, and
+  has that message's team in `called_in`.
+- Of the open requests that an inbox page looks at, it has each one of another team's that would
+  delay a message of this team's. It shows the same figures that a consent would save. That the pages
+  reach every open request is only tested, and nothing makes a merge wait until a team has looked.
+- Someone with no seat gets one fixed refusal, whatever is on the board, from each of the three
+  functions in [src/access.stet](src/access.stet). The compiler keeps the board's routes from
+  reaching the data in any other way. That the account and admin routes show nothing of the board is
+  only tested, and so is the repeat of a write by someone who has since lost their seat. How long a
+  reply takes isn't covered.
+
+**Also checked as each change is saved,** which is refused otherwise: the rules above on who may do
+what, and that a merge makes just its requests' changes. The ones on consents, margins and calling in
+are only proved, since checking them would repeat the calculation.
+
+**Only tested:**
+- That the board accepts what it should, and asks for no more consent than it needs. The proofs
+  would hold if it refused every request. The real server plays against a
+  [plain model](src/plain_board.tests), with removals, objections, overrides, joint merges and the
+  freeze, and its refusals, catalog and inboxes have to match.
+- That no delay is longer than it need be, and that a wire which fits gets delays at all. They equal
+  those of a [simulated wire](src/plain_wire.tests) with periods of any short length, even when it's
+  exactly full. Its runs are also checked to be among those that the proof is about.
+- That a route saves what it was sent, the names and times in the records, and the other replies.
+- Races, crashes and retries.
+- The largest sizes, by test/run.py. With 1,000 messages on a wire that's 94% full, the largest merge
+  takes under 2 s.
