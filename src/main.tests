@@ -265,6 +265,32 @@ test "requests aren't merged together if that delays a team that none calls in" 
   })
 }
 
+test "a request that calls a team in is no cover for others that don't" with scenarios {
+  with_server(() => {
+    admin = log_in("admin")
+    (arch, chassis) = (architect(admin, "arch"), engineer(admin, "cy", "chassis"))
+    media = engineer(admin, "mo", "media")
+    _ = merge(arch, [filed(chassis, [add("brake", 10)]), filed(media, [add("map", 90, 300)])])
+
+    // As above, these two take the brake from 400 to 700, and neither is in chassis's inbox.
+    raised = filed(media, [add("map", 5, 300, action: "change")])
+    added = filed(media, [add("video", 95, 300)])
+    cover = match each(0..3) {
+      0 => filed(chassis, [add("tyre", 99, 1)])
+      1 => filed(chassis, [add("brake", 10, deadline_us: 90_000, action: "change")])
+      else => filed(media, [add("clock", 7, 1)])
+    }
+
+    refused = merge(arch, [raised, added, cover])
+    expect refused.status() == 409 and refused.text_at("problems.0.problem") == "not_called_in"
+    expect refused.text_at("problems.0.name") == "brake"
+
+    for id in [cover, raised] { expect merge(arch, [id]).status() == 201 }
+    expect chassis.get("/inbox").text_at("requests.0.id") == added
+    expect merge(arch, [added]).status() == 201
+  })
+}
+
 test "a merge that races an objection or a withdrawal never ignores it" with scenarios {
   with_server(() => {
     Board { arch, body, media, .. } = new_board()
