@@ -47,6 +47,13 @@ pub spec fn calls_in(current: Catalog, changes: [Change], team: Name) -> Bool {
     and any effect in impacts { effect.message.team == team and effect.is_affected() }
 }
 
+// After these changes, the message would have this delay or a longer one.
+pub spec fn would_take(current: Catalog, changes: [Change], message: Message, delay: Int) -> Bool {
+  changes.size <= Size.max_items()
+    and forecast(current, changes) returns impacts
+    and any effect in impacts { effect.message == message and delay <= effect.delay }
+}
+
 pub spec fn is_forecast(current: Catalog, changes: [Change], impacts: [Impact]) -> Bool {
   messages = impacts.map(impact => impact.message)
   streams = impacts.map(impact => impact.message.stream())

@@ -61,9 +61,8 @@ pub fn Judgment.new(take basis: Basis) -> Judgment {
 
 // Catalog's own claims say that no safety message is late. This is about the step to it.
 pub spec fn is_admissible(basis: Basis, next: Catalog) -> Bool {
-  changes = basis.requests.flat_map(request => request.changes)
   next.version == basis.current.version + 1
-    and change.is_applied(messages_in(basis.current), changes, messages_in(next))
+    and change.is_applied(messages_in(basis.current), changes_in(basis.requests), messages_in(next))
     and catalog.is_timed(next.entries)
     and calls_in_the_delayed(basis, next)
     and keeps_margins(basis, next)
@@ -71,13 +70,34 @@ pub spec fn is_admissible(basis: Basis, next: Catalog) -> Bool {
     and keeps_agreements(basis, next)
 }
 
-// Whatever the override, no message gets slower unless one of the requests calls in its team.
+// Whatever the override, a message gets slower only by what its team has been called in about. It
+// goes by name, so that a message is covered even if its own team changes it in the same merge.
 spec fn calls_in_the_delayed(basis: Basis, next: Catalog) -> Bool {
   every entry in next.entries {
-    is_no_slower(basis.current, entry) or any request in basis.requests {
-      impact.calls_in(basis.current, request.changes, entry.message.team)
+    every was in basis.current.entries {
+      if was.message.name == entry.message.name and entry.delay > was.delay {
+        is_announced(basis, entry.message, entry.delay)
+      }
     }
   }
+}
+
+spec fn is_announced(basis: Basis, message: Message, delay: Int) -> Bool {
+  any shown: List<ChangeRequest> { is_announced_by(basis, shown, message, delay) }
+}
+
+// These requests each call in the message's team, and would make it this slow without the rest.
+spec fn is_announced_by(
+  basis: Basis,
+  shown: [ChangeRequest],
+  message: Message,
+  delay: Int,
+) -> Bool {
+  not shown.is_empty()
+    and every request in shown {
+      basis.requests.has(request) and impact.calls_in(basis.current, request.changes, message.team)
+    }
+    and impact.would_take(basis.current, changes_in(shown), message, delay)
 }
 
 // Without an override that names it, no message loses more margin than its team has allowed.
@@ -119,6 +139,7 @@ spec fn is_no_slower(current: Catalog, entry: Entry) -> Bool {
 }
 
 spec fn messages_in(listed: Catalog) -> [Message] { listed.entries.map(entry => entry.message) }
+spec fn changes_in(requests: [ChangeRequest]) -> [Change] { requests.flat_map(it => it.changes) }
 spec fn answers_in(basis: Basis) -> [Answer] { basis.requests.flat_map(request => request.answers) }
 
 pub fn judge(basis: Basis) -> Verdict {

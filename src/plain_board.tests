@@ -84,9 +84,18 @@ pub fn PlainBoard.refusal(self, ids: [Text], waived: [Text]) -> List<Text> {
   }
 
   @worse(@joint_outcome(requests))
-    .filter(it => requests.all(asked => @figures(asked, it.message.team).is_empty()))
+    .filter(it => @is_surprise(requests, it))
     .map(it => "not_called_in {it.message.name}")
     .sorted()
+}
+
+// It's slower than now, and than it would be by just the requests that call in its team.
+fn PlainBoard.is_surprise(self, requests: [Asked], worse: Timed) -> Bool {
+  name = worse.message.name
+  shown = requests.filter(asked => not @figures(asked, worse.message.team).is_empty())
+  expected = @outcome(shown.flat_map(asked => asked.changes)) else []
+  @catalog.any(was => was.message.name == name and was.delay < worse.delay)
+    and expected.all(it => it.message.name != name or it.delay < worse.delay)
 }
 
 fn PlainBoard.joint_outcome(self, requests: [Asked]) -> List<Timed> {
