@@ -15,9 +15,9 @@ SPEC.md is a brief, so these were decided without the owner.
   calculation has none. Teams have to allow for those in their figures.
 - **Who says that a message is a safety message?** Its own team, which can also ask to drop the mark
   or relax the deadline. That is shown in the request, and merged like any other change.
-- **How is a team "called in"?** The request appears in its inbox. No mail is sent. Requests that
-  would only delay a team together can't be merged together, even by an override. Once one is
-  merged, the rest are in that team's inbox.
+- **How is a team "called in"?** The request appears in its inbox. No mail is sent. Requests can't
+  be merged together, even by an override, if one that didn't call a team in would add to its delay.
+  They can be merged in turn, and each is in that team's inbox once it would delay the team.
 
 ## Rules that must always hold
 1. No safety message in the catalog can miss its deadline, whoever overrides what.
@@ -30,8 +30,8 @@ SPEC.md is a brief, so these were decided without the owner.
    request is merged at most once, and never over a change that it didn't know of.
 6. After the freeze, no architect changes the catalog alone.
 7. Someone without a seat on the board sees nothing of it.
-8. My team is called in by every open request that would delay one of our messages, and no merge
-   delays one unless a request in it called us in.
+8. My team is called in by every open request that would delay one of our messages. No merge delays
+   one by more than the requests in it that called us in would, counting our own.
 
 ## Other rules
 - The admin is trusted: by giving out seats, they decide who counts as a second architect. The admin

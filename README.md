@@ -66,9 +66,9 @@ call $mo GET /catalog
   [revised analysis of CAN](src/timing.stet). Its margin is what's left of its deadline.
 - **A plan** has `catalog_version` and `requests`, and may have
   `"override": {"reason": "…", "messages": ["volume"]}`. Each request has to pass by itself, and then
-  all of them together. If they only lack a consent together, or only delay a team together, merge
-  one, and the team is called in about the rest. After the freeze, another architect must have
-  signed off the very same plan.
+  all of them together. If they only lack a consent together, or one delays a team only with the
+  others, merge them in turn, and the team is called in about the rest. After the freeze, another
+  architect must have signed off the very same plan.
 - **A review's `problems`** each name a message. An override can waive `needs_consent` and `late`.
   Nothing waives `unsafe`, `overloaded`, `too_complex`, `outdated`, `changed_twice`, `name_taken`,
   `priority_taken`, `catalog_full` or `not_called_in`.
@@ -105,7 +105,8 @@ signed in, and for storing rows and sending JSON.
 - A merge is judged by the saved answers and freeze, and the override in its record. A message that
   the override doesn't name is either unchanged and no slower than before, or meets its deadline and
   keeps 90% of the margin that its team agreed to. After the freeze it keeps all of that margin.
-- Whatever the override, a merge delays no team that isn't called in by one of its requests.
+- Whatever the override, a merge makes a message slower only as far as requests in it that call in
+  the message's team would by themselves. A team's own requests count among those.
 
 **Proved of the replies** (7, 8):
 - A request's review lists every message that would be new, changed or slower, with its delay, and

@@ -152,26 +152,21 @@ pub fn judge(basis: Basis) -> Verdict {
     }
   }
 
-  var called_in = List<Name>()
+  var called_in = List<List<Name>>()
   for at, request in basis.requests {
-    invariant every team in called_in {
-      any asked in basis.requests { impact.calls_in(basis.current, asked.changes, team) }
-    }
+    invariant called_in.size == at and are_called_in(basis, called_in)
 
     alone = Review(basis.current, request.changes, basis.terms(request.answers))
     if not alone.problems.is_empty() { return :not_approved(at, alone.problems) }
-    called_in.extend(alone.teams_called_in())
+    called_in.push(alone.teams_called_in())
   }
 
   answers = basis.answers()
   together = Review(basis.current, basis.changes(), basis.terms(answers))
   if not together.problems.is_empty() { return :incompatible(together.problems) }
 
-  // An inbox shows each request by itself, and two may delay a message that neither does alone.
-  unseen = together.impacts.filter(it => it.is_affected() and not called_in.has(it.message.team))
-  if not unseen.is_empty() {
-    return :incompatible(unseen.map(it => Problem(:not_called_in, it.message)))
-  }
+  unseen = unseen_delays(basis, called_in, together.impacts)
+  if not unseen.is_empty() { return :incompatible(unseen) }
 
   next = basis.current.followed_by(together.impacts.map(it => entry_for(it, answers)))
   prove messages_in(next) == together.impacts.map(it => it.message)
@@ -180,6 +175,73 @@ pub fn judge(basis: Basis) -> Verdict {
   prove keeps_deadlines(basis, next)
   prove keeps_agreements(basis, next)
   :admitted(next)
+}
+
+// Each list has teams that are called in by the request at its position.
+spec fn are_called_in(basis: Basis, called_in: [List<Name>]) -> Bool {
+  called_in.size <= basis.requests.size and every at, teams in called_in {
+    every team in teams {
+      impact.calls_in(basis.current, basis.requests[at].changes, team)
+    }
+  }
+}
+
+// An inbox shows each request by itself, and one that leaves a message alone may still delay it
+// when it's merged with others.
+fn unseen_delays(basis: Basis, called_in: [List<Name>], together: [Impact]) -> List<Problem> {
+  proved require called_in.size == basis.requests.size and are_called_in(basis, called_in)
+  proved require every effect in together {
+    impact.would_take(basis.current, changes_in(basis.requests), effect.message, effect.delay)
+  }
+
+  claim if result.is_empty() {
+    every effect in together {
+      if is_slower(basis.current, effect) { is_announced(basis, effect.message, effect.delay) }
+    }
+  }
+
+  // Many teams are called in by the same requests, and share a calculation.
+  var problems = List<Problem>(), forecasts = Map<List<Int>, List<Impact>>()
+  for done, effect in together {
+    invariant every shown, impacts in forecasts { impacts == impacts_of(basis, shown) }
+    invariant if problems.is_empty() {
+      every earlier in together[..done] {
+        if is_slower(basis.current, earlier) { is_announced(basis, earlier.message, earlier.delay) }
+      }
+    }
+
+    if not is_slower(basis.current, effect) { continue }
+    team = effect.message.team
+    if not called_in.is_empty() and called_in.all(teams => teams.has(team)) {
+      prove is_announced_by(basis, basis.requests, effect.message, effect.delay)
+      continue
+    }
+
+    shown = List.filled_by(called_in.size, at => at).filter(at => called_in[at].has(team))
+    expected = forecasts.get_or_insert_by(shown, () => impacts_of(basis, shown))
+    if expected.any(it => it.message == effect.message and effect.delay <= it.delay) {
+      prove is_announced_by(basis, requests_at(basis, shown), effect.message, effect.delay)
+    } else {
+      problems.push(Problem(:not_called_in, effect.message))
+    }
+  }
+
+  problems
+}
+
+fn is_slower(current: Catalog, effect: Impact) -> Bool {
+  current.entries.any(was => was.message.name == effect.message.name and effect.delay > was.delay)
+}
+
+fn requests_at(basis: Basis, positions: [Int]) -> List<ChangeRequest> {
+  positions.map(at => basis.requests[at])
+}
+
+// What just the requests at these positions would do, or nothing if they don't fit by themselves.
+fn impacts_of(basis: Basis, positions: [Int]) -> List<Impact> {
+  if positions.is_empty() { return [] }
+  changes = requests_at(basis, positions).flat_map(it => it.changes)
+  impact.forecast(basis.current, changes) catch _ { [] }
 }
 
 fn entry_for(effect: Impact, answers: [Answer]) -> Entry {

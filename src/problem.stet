@@ -13,7 +13,7 @@ pub table Kind   | explanation: Str {
   unsafe         | "a safety message would miss its deadline"
   late           | "the message would miss its deadline"
   needs_consent  | "the message would lose too much margin, and its team hasn't consented to that"
-  not_called_in  | "only the requests together delay the message, so its team hasn't been called in"
+  not_called_in  | "a request that hasn't called in the message's team would delay it in this merge"
 }
 
 // The problem is with the message that has this name, which belongs to this team.
