@@ -102,6 +102,19 @@ test "margin that a team gets back is its own again" {
   expect judge_these(faster, [above_lock(faster, 2, 500)]) == :not_approved(0, lock_unasked)
 }
 
+test "a consent from before the team got margin back isn't spent on other requests" {
+  start = catalog_of([lock])
+  slower = merged(start, [above_lock(start, 1, 800, ["body"])])
+  tiny = above_lock(slower, 2, 1, ["body"])  // Body accepts 901, for one more microsecond.
+  faster = merged(slower, [asking(removing(slower.entries[0].message))])
+
+  // Each takes a tenth of the margin, so body isn't asked about any one of them.
+  others = List.filled_by(8, i => above_lock(faster, 10 + i, 100))
+  expect judge_these(faster, others) == :incompatible(lock_unasked)
+  expect judge_these(faster, others + [tiny]) == :incompatible(lock_unasked)
+  expect judge_these(faster, [tiny]) is :admitted(_)
+}
+
 fn overriding(current: Catalog, request: ChangeRequest, waived: [Name]) -> Verdict {
   judge(Basis { current, requests: [request], is_frozen: false, waived })
 }
