@@ -3,7 +3,7 @@
 // A team consents to figures: to this delay for this message. So a consent outlasts other merges
 // for as long as they don't make that delay much worse, and no longer.
 import ./catalog { Catalog }
-import ./change_request { Accepted, Answer }
+import ./change_request { Accepted, Answer, ChangeRequest }
 import ./impact { Impact }
 import ./message { Message }
 import ./seat { Name }
@@ -67,24 +67,34 @@ spec fn has_accepted(answers: [Answer], message: Message, delay: Int) -> Bool {
   }
 }
 
-// The message's team has agreed to this delay, or to a longer one.
-pub spec fn has_agreed(current: Catalog, answers: [Answer], message: Message, delay: Int) -> Bool {
-  has_accepted(answers, message, delay) or any entry in current.entries {
-    entry.message == message and entry.agreed_delay is some(agreed) and delay <= agreed
-  }
+// The message's team has agreed to this delay, or to a longer one. A consent to a request counts
+// only as far as that request would delay the message today.
+pub spec fn has_agreed(
+  current: Catalog,
+  requests: [ChangeRequest],
+  message: Message,
+  delay: Int,
+) -> Bool {
+  (any request in requests {
+    has_accepted(request.answers, message, delay)
+      and impact.would_take(current, request.changes, message, delay)
+  })
+    or any entry in current.entries {
+      entry.message == message and entry.agreed_delay is some(agreed) and delay <= agreed
+    }
 }
 
 // The message is no slower than it is now, or its delay is close to one that its team agreed to.
 pub spec fn is_respected(
   current: Catalog,
-  answers: [Answer],
+  requests: [ChangeRequest],
   message: Message,
   delay: Int,
   is_frozen: Bool,
 ) -> Bool {
   (any entry in current.entries { entry.message == message and delay <= entry.delay })
     or any agreed: Int {
-      has_agreed(current, answers, message, agreed)
+      has_agreed(current, requests, message, agreed)
         and is_tolerable(message, agreed, delay, is_frozen)
     }
 }

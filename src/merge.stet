@@ -105,11 +105,7 @@ spec fn keeps_margins(basis: Basis, next: Catalog) -> Bool {
   every entry in next.entries {
     basis.waived.has(entry.message.name)
       or consent.is_respected(
-        basis.current,
-        answers_in(basis),
-        entry.message,
-        entry.delay,
-        basis.is_frozen,
+        basis.current, basis.requests, entry.message, entry.delay, basis.is_frozen,
       )
   }
 }
@@ -129,7 +125,7 @@ spec fn keeps_agreements(basis: Basis, next: Catalog) -> Bool {
   every entry in next.entries {
     if entry.agreed_delay is some(agreed) {
       agreed <= entry.delay
-        and consent.has_agreed(basis.current, answers_in(basis), entry.message, agreed)
+        and consent.has_agreed(basis.current, basis.requests, entry.message, agreed)
     }
   }
 }
@@ -140,7 +136,6 @@ spec fn is_no_slower(current: Catalog, entry: Entry) -> Bool {
 
 spec fn messages_in(listed: Catalog) -> [Message] { listed.entries.map(entry => entry.message) }
 spec fn changes_in(requests: [ChangeRequest]) -> [Change] { requests.flat_map(it => it.changes) }
-spec fn answers_in(basis: Basis) -> [Answer] { basis.requests.flat_map(request => request.answers) }
 
 pub fn judge(basis: Basis) -> Verdict {
   claim if result is :admitted(next) { is_admissible(basis, next) }

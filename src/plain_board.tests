@@ -50,8 +50,16 @@ pub fn PlainBoard.figures(self, asked: Asked, team: Str) -> List<Timed> {
 }
 
 fn PlainBoard.longest_agreed(self, requests: [Asked], message: Message) -> Int? {
-  consented = requests.flat_map(asked => asked.consents.get(message.team) else [])
-  (@agreed + consented).filter(it => it.message == message).map(it => it.delay).max()
+  consented = requests.filter_map(asked => {
+    accepted = try delay_in(try asked.consents.get(message.team), message)
+    min(accepted, try delay_in(try @outcome(asked.changes), message))
+  })
+
+  (consented + @agreed.filter(it => it.message == message).map(it => it.delay)).max()
+}
+
+fn delay_in(listed: [Timed], message: Message) -> Int? {
+  listed.first_where(it => it.message == message)?.delay
 }
 
 pub fn PlainBoard.lacks_consent(self, requests: [Asked], worse: Timed) -> Bool {
