@@ -50,7 +50,8 @@ SPEC.md is a brief, so these were decided without the owner.
 - A consent lapses for a message that its team has since changed.
 - An objection takes back a consent, and is shown. It blocks a request only where consent is needed.
 - A team whose consent was overridden hasn't agreed, so it's asked about any further delay.
-- If a message's delay gets shorter, later losses are counted from the shorter one.
+- If a message's delay gets shorter, later losses are counted from the shorter one. A consent from
+  before then still stands, but only for the delay that its own request would now give.
 - A delay equal to the deadline is in time. A deadline may be longer than the period.
 - A message that an override made late may stay so, but needs another to be changed or made later.
 - A message can't move between teams. One team removes it, and then the other adds it.

@@ -105,6 +105,7 @@ signed in, and for storing rows and sending JSON.
 - A merge is judged by the saved answers and freeze, and the override in its record. A message that
   the override doesn't name is either unchanged and no slower than before, or meets its deadline and
   keeps 90% of the margin that its team agreed to. After the freeze it keeps all of that margin.
+  A consent counts only as far as its own request would delay the message.
 - Whatever the override, a merge makes a message slower only as far as requests in it that call in
   the message's team would by themselves. A team's own requests count among those.
 

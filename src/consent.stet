@@ -19,6 +19,27 @@ pub fn figures_for(team: Name, impacts: [Impact]) -> List<Accepted> {
     .map(it => Accepted { message: it.message, delay: it.delay })
 }
 
+// A request's consents, cut down to the delays that it would give today. If it has come to cost a
+// team less than the team accepted, the difference isn't there for other requests to use.
+pub fn still_needed(answers: [Answer], impacts: [Impact]) -> List<Answer> {
+  claim every message: Message, delay: Int {
+    if has_accepted(result, message, delay) {
+      has_accepted(answers, message, delay)
+        and any effect in impacts { effect.message == message and delay <= effect.delay }
+    }
+  }
+
+  answers.filter_map(answer => {
+    :consent(figures) = answer.decision else return none
+    Answer { ..answer, decision: :consent(figures.filter_map(it => cut_down(it, impacts))) }
+  })
+}
+
+fn cut_down(accepted: Accepted, impacts: [Impact]) -> Accepted? {
+  effect = try impacts.first_where(it => it.message == accepted.message)
+  Accepted { ..accepted, delay: min(accepted.delay, effect.delay) }
+}
+
 // The longest delay that the message's team has agreed to, in the catalog or in these answers.
 pub fn agreed_delay(effect: Impact, answers: [Answer]) -> Size? {
   claim if result is some(agreed) {
@@ -59,7 +80,7 @@ spec fn is_tolerable(message: Message, agreed: Int, delay: Int, is_frozen: Bool)
     or (not is_frozen and 10 * (message.deadline_us - delay) >= 9 * (message.deadline_us - agreed))
 }
 
-spec fn has_accepted(answers: [Answer], message: Message, delay: Int) -> Bool {
+pub spec fn has_accepted(answers: [Answer], message: Message, delay: Int) -> Bool {
   any answer in answers {
     answer.team == message.team
       and answer.decision is :consent(figures)

@@ -29,14 +29,6 @@ pub fn Basis.changes(self) -> List<Change> {
   @requests.flat_map(request => request.changes)
 }
 
-pub fn Basis.answers(self) -> List<Answer> {
-  claim every answer in result {
-    any request in @requests { request.answers.has(answer) }
-  }
-
-  @requests.flat_map(request => request.answers)
-}
-
 fn Basis.terms(self, answers: [Answer]) -> Terms {
   claim result.answers == answers and result.is_frozen == @is_frozen and result.waived == @waived
 
@@ -147,23 +139,28 @@ pub fn judge(basis: Basis) -> Verdict {
     }
   }
 
-  var called_in = List<List<Name>>()
+  var called_in = List<List<Name>>(), consents = List<Answer>()
   for at, request in basis.requests {
     invariant called_in.size == at and are_called_in(basis, called_in)
+    invariant every message: Message, delay: Int {
+      if consent.has_accepted(consents, message, delay) {
+        consent.has_agreed(basis.current, basis.requests, message, delay)
+      }
+    }
 
     alone = Review(basis.current, request.changes, basis.terms(request.answers))
     if not alone.problems.is_empty() { return :not_approved(at, alone.problems) }
     called_in.push(alone.teams_called_in())
+    consents.append(consent.still_needed(request.answers, alone.impacts))
   }
 
-  answers = basis.answers()
-  together = Review(basis.current, basis.changes(), basis.terms(answers))
+  together = Review(basis.current, basis.changes(), basis.terms(consents))
   if not together.problems.is_empty() { return :incompatible(together.problems) }
 
   unseen = unseen_delays(basis, called_in, together.impacts)
   if not unseen.is_empty() { return :incompatible(unseen) }
 
-  next = basis.current.followed_by(together.impacts.map(it => entry_for(it, answers)))
+  next = basis.current.followed_by(together.impacts.map(it => entry_for(it, consents)))
   prove messages_in(next) == together.impacts.map(it => it.message)
   prove calls_in_the_delayed(basis, next)
   prove keeps_margins(basis, next)
