@@ -307,6 +307,19 @@ test "a merge that races an objection or a withdrawal never ignores it" with sce
   })
 }
 
+test "a team whose consent isn't needed can't hold up a merge by objecting" with scenarios {
+  with_server(() => {
+    Board { arch, chassis, media, .. } = new_board()
+    id = filed(media, [add("radio", 30, 1)])
+    statuses = simulate(only: [], () => tasks.map_index(2, i => {
+      if i == 0 { return object(chassis, id).status() }
+      arch.post("/merges", plan(1, [id])).status()
+    }))
+
+    expect statuses[1] == 201
+  })
+}
+
 test "a team's inbox has the open requests that would delay its messages" with scenarios {
   with_server(() => {
     Board { arch, chassis, body, media, .. } = new_board()
