@@ -42,6 +42,7 @@ pub type Verdict =
 
 // A verdict, and what it was reached on. Only `judge` can have made it.
 pub type Judgment { pub readonly basis: Basis, pub readonly verdict: Verdict }
+  claim @verdict == judge(@basis)
   claim if @verdict is :admitted(next) { is_admissible(@basis, next) }
 
 pub fn Judgment.new(take basis: Basis) -> Judgment {

@@ -66,6 +66,13 @@ fn merge_requests(caller: SignedIn<Text>, request: Request, plan: Plan) -> Respo
   }
 
   access.write_as_architect(caller, request, (state, tx) => {
+    // Whatever happened in the meantime, a plan that the board now allows is merged.
+    claim if basis_for(old state, plan) returns saved
+        and merge.judge(saved) is :admitted(next)
+        and (not saved.is_frozen or (old state).second_sign_off(old tx.user_id, plan) is not none) {
+      succeeds and result.status == 201 and state.catalog() == next
+    }
+
     basis = basis_for(state, plan)
     if judged is not some(judgment) or judgment.basis != basis {
       fail error.conflict("the board changed while the merge was checked", code: "try_again")
