@@ -55,6 +55,8 @@ SPEC.md is a brief, so these were decided without the owner.
 - A delay equal to the deadline is in time. A deadline may be longer than the period.
 - A message that an override made late may stay so, but needs another to be changed or made later.
 - A message can't move between teams. One team removes it, and then the other adds it.
+- A merge is judged by the answers as they are when it's saved. If one arrives while it's being
+  checked, it's checked again, and other writes wait for that.
 - An architect has one sign-off at a time. It ends with the next merge, or with their seat.
 - A wire that can stay busy for over an hour counts as overloaded. One so near to full that the
   calculation takes over 50 million steps is refused too, as `too_complex`.

@@ -115,6 +115,8 @@ signed in, and for storing rows and sending JSON.
 - Of the open requests that an inbox page looks at, it has each one of another team's that would
   delay a message of this team's. It shows the same figures that a consent would save. That the pages
   reach every open request is only tested, and nothing makes a merge wait until a team has looked.
+- An architect's merge goes through if the review of the saved board admits it and it has any
+  sign-off that it needs, whatever other calls arrive while it's being checked.
 - Someone with no seat gets one fixed refusal, whatever is on the board, from each of the three
   functions in [src/access.stet](src/access.stet). The compiler keeps the board's routes from
   reaching the data in any other way. That the account and admin routes show nothing of the board is
@@ -126,7 +128,7 @@ what, and that a merge makes just its requests' changes. The ones on consents, m
 are only proved, since checking them would repeat the calculation.
 
 **Only tested:**
-- That the board accepts what it should, and asks for no more consent than it needs. The proofs
+- That the review admits what it should, and asks for no more consent than it needs. The proofs
   would hold if it refused every request. The real server plays against a
   [plain model](src/plain_board.tests), with removals, objections, overrides, joint merges and the
   freeze, and its refusals, catalog and inboxes have to match.
@@ -136,4 +138,4 @@ are only proved, since checking them would repeat the calculation.
 - That a route saves what it was sent, the names and times in the records, and the other replies.
 - Races, crashes and retries.
 - The largest sizes, by test/run.py. With 1,000 messages on a wire that's 94% full, the largest merge
-  takes under 2 s.
+  by one team takes under 2 s.

@@ -55,7 +55,7 @@ fn list(caller: SignedIn<Text>, request: Request, paging: Paging) -> MergesView 
 }
 
 fn merge_requests(caller: SignedIn<Text>, request: Request, plan: Plan) -> Response {
-  // Judging takes a calculation for each request, which is too long to hold up other writers for.
+  // Judging takes a calculation for each request, so it's done first, while other writers go on.
   // Refusals are left to the write, which first has to see whether this repeats an earlier call.
   judged: Judgment? = access.read_board(caller, request, state => {
     if not state.is_architect(caller.id) { return none }
@@ -74,10 +74,9 @@ fn merge_requests(caller: SignedIn<Text>, request: Request, plan: Plan) -> Respo
     }
 
     basis = basis_for(state, plan)
-    if judged is not some(judgment) or judgment.basis != basis {
-      fail error.conflict("the board changed while the merge was checked", code: "try_again")
-    }
 
+    // To refuse if the basis has changed would let any team block the merge, by answering often.
+    judgment = if judged is some(early) and early.basis == basis { early } else { Judgment(basis) }
     match judgment.verdict {
       :not_approved(at, problems) =>
         views.refusal("request {plan.requests[at]} isn't approved", problems)
