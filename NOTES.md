@@ -47,7 +47,10 @@ SPEC.md is a brief, so these were decided without the owner.
 - A request that clashes with the catalog or overloads the wire isn't filed. One that comes to do so
   later stays open, with that problem and no delays, and is in nobody's inbox.
 - A request that only misses deadlines is filed, so that its figures can be discussed.
-- A consent lapses for a message that its team has since changed.
+- In a joint merge that delays a team, the requests that call it in have to fit on the wire without
+  the rest. If they need room that another makes, that one is merged first.
+- A consent lapses for a message that its team has since changed. Messages are compared by their
+  figures, so if one is changed back, earlier consents and requests apply to it again.
 - An objection takes back a consent, and is shown. It blocks a request only where consent is needed.
 - A team whose consent was overridden hasn't agreed, so it's asked about any further delay.
 - If a message's delay gets shorter, later losses are counted from the shorter one. A consent from

@@ -349,6 +349,27 @@ test "a team's inbox has the open requests that would delay its messages" with s
   })
 }
 
+test "the inbox's pages reach every request, even as earlier ones are closed" with scenarios {
+  with_server(() => {
+    Board { body, media, .. } = new_board()
+    ids = List.filled_by(7, _ => filed(media, [add("radio", 15)]))
+    var seen = List<Text>(), from = ""
+    loop {
+      page = body.get("/inbox?limit=2&from={from}")
+      for at in 0..page.int_at("requests.size") {
+        id = page.text_at("requests.{at}.id")
+        expect media.post("/requests/{id}/withdraw", "").status() == 200
+        seen.push(id)
+      }
+
+      if page.json_at("next") == "null" { break }
+      from = page.text_at("next")
+    }
+
+    expect seen == ids
+  })
+}
+
 test "a team is asked about its own request, once other merges have made it worse" with scenarios {
   with_server(() => {
     Board { arch, body, media, .. } = new_board()

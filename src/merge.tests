@@ -43,6 +43,15 @@ test "a request that isn't approved can't ride along with another" {
     == :not_approved(2, [Problem(:unsafe, brake)])
 }
 
+test "requests that call a team in have to fit without those that don't" {
+  old_map = sample("map", "media", 1, 400_000, 1_000_000)
+  current = catalog_of([old_map, sample("horn", "body", 9, 1, 1_000_000)])
+  additions = [2, 3].map(at => adding(sample("m{at}", "media", at, 350_000, 1_000_000)))
+  expect verdict(current, additions + [removing(old_map)])
+    == :incompatible([Problem { kind: :not_called_in, name: "horn", team: "body" }])
+  expect verdict(merged(current, [asking(removing(old_map))]), additions[..1]) is :admitted(_)
+}
+
 // By itself, it has a delay of 100 and a margin of 1,000.
 const lock: Message = sample("lock", "body", 50, deadline_us: 1_100)
 
