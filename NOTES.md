@@ -14,10 +14,22 @@ SPEC.md is a brief, so these were decided without the owner.
 - **Is the wire ideal?** The spec gives no bit rate, queuing jitter or retransmissions, so the
   calculation has none. Teams have to allow for those in their figures.
 - **Who says that a message is a safety message?** Its own team, which can also ask to drop the mark
-  or relax the deadline. That is shown in the request, and merged like any other change.
+  or relax the deadline. That is shown in the request, and merged like any other change. So one
+  merge with an override can both drop the mark and make the message late. The alternative is a
+  second sign-off for dropping a mark.
 - **How is a team "called in"?** The request appears in its inbox. No mail is sent. Requests can't
   be merged together, even by an override, if one that didn't call a team in would add to its delay.
   They can be merged in turn, and each is in that team's inbox once it would delay the team.
+- **Must a merge wait for a team that's called in?** Only if its consent is needed. Otherwise a
+  request can be merged before the team has looked, and it then leaves the inbox and shows no delays.
+  The alternatives are an acknowledgment, a waiting time, or keeping merged requests in the inbox.
+- **Should a consent lapse when its message gets faster?** It doesn't. If its request is merged
+  within the figure, that delay counts as agreed, and the next 10% is counted from there. The
+  alternative is to ask the team again after every such change.
+- **How far is a seated engineer trusted with the server?** Fully, apart from the limits in
+  README.md. Closed requests are kept for good, at up to about 150 KB each for a team with 1,000
+  messages, so filing and withdrawing in a loop can fill the memory. Requests that nearly fill the
+  wire can slow every team's inbox to about 7 s a page. The alternative is a daily quota.
 
 ## Rules that must always hold
 1. No safety message in the catalog can miss its deadline, whoever overrides what.

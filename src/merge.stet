@@ -205,6 +205,8 @@ fn unseen_delays(basis: Basis, called_in: [List<Name>], together: [Impact]) -> L
 
     if not is_slower(basis.current, effect) { continue }
     team = effect.message.team
+
+    // If every request calls the team in, there's nothing to compare.
     if not called_in.is_empty() and called_in.all(teams => teams.has(team)) {
       prove is_announced_by(basis, basis.requests, effect.message, effect.delay)
       continue
@@ -222,6 +224,7 @@ fn unseen_delays(basis: Basis, called_in: [List<Name>], together: [Impact]) -> L
   problems
 }
 
+// Whether the delay is longer than that of the catalog's message of the same name.
 fn is_slower(current: Catalog, effect: Impact) -> Bool {
   current.entries.any(was => was.message.name == effect.message.name and effect.delay > was.delay)
 }
