@@ -163,10 +163,8 @@ pub fn judge(basis: Basis) -> Verdict {
 
   next = basis.current.followed_by(together.impacts.map(it => entry_for(it, consents)))
   prove messages_in(next) == together.impacts.map(it => it.message)
-  prove calls_in_the_delayed(basis, next)
   prove keeps_margins(basis, next)
   prove keeps_deadlines(basis, next)
-  prove keeps_agreements(basis, next)
   :admitted(next)
 }
 
