@@ -18,8 +18,8 @@ SPEC.md is a brief, so these were decided without the owner.
   merge with an override can both drop the mark and make the message late. The alternative is a
   second sign-off for dropping a mark.
 - **How is a team "called in"?** The request appears in its inbox. No mail is sent. Requests can't
-  be merged together, even by an override, if one that didn't call a team in would add to its delay.
-  They can be merged in turn, and each is in that team's inbox once it would delay the team.
+  be merged together, even by an override, if one that didn't call a team in would add to its
+  delay. They can be merged in turn, and each is in that team's inbox once it would delay the team.
 - **Must a merge wait for a team that's called in?** Only if its consent is needed. Otherwise a
   request can be merged before the team has looked, and it then leaves the inbox and shows no delays.
   The alternatives are an acknowledgment, a waiting time, or keeping merged requests in the inbox.

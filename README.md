@@ -115,8 +115,9 @@ signed in, and for storing rows and sending JSON.
 - Of the open requests that an inbox page looks at, it has each one of another team's that would
   delay a message of this team's. It shows the same figures that a consent would save. That the pages
   reach every open request is only tested, and nothing makes a merge wait until a team has looked.
-- An architect's merge goes through if the review of the saved board admits it and it has any
-  sign-off that it needs, whatever other calls arrive while it's being checked.
+- The merge route accepts a plan if the review of the saved board admits it and it has any sign-off
+  that it needs, whatever other calls arrive while it's being checked. That an architect is let into
+  the route is only tested.
 - Someone with no seat gets one fixed refusal, whatever is on the board, from each of the three
   functions in [src/access.stet](src/access.stet). The compiler keeps the board's routes from
   reaching the data in any other way. That the account and admin routes show nothing of the board is
