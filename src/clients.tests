@@ -26,13 +26,14 @@ pub fn add(
   deadline_us: Int = 100_000,
   is_safety: Bool = false,
   action: Str = "add",
+  period_us: Int = 1_000_000,
 ) -> Text {
   json.object()
     .put("action", action)
     .put("name", name)
     .put("priority", priority)
     .put("transmission_us", transmission_us)
-    .put("period_us", 1_000_000)
+    .put("period_us", period_us)
     .put("deadline_us", deadline_us)
     .put("is_safety", is_safety)
     .finish()
@@ -65,9 +66,6 @@ pub fn merge(client: TestClient, ids: [Text]) -> Reply {
   client.post("/merges", plan(version(client), ids))
 }
 
-// A board whose catalog has chassis's safety message "brake", with a delay of 200 and a deadline of
-// 2,200, and below it body's "lock", with a delay of 200 and a deadline of 1,200. Each
-// team agreed to a delay of 100, so it's asked if its message's goes past 310 or 210.
 pub data Board {
   admin: TestClient,
   arch: TestClient,
@@ -76,19 +74,52 @@ pub data Board {
   media: TestClient,
 }
 
-pub fn new_board() -> Board {
+fn empty_board() -> Board {
   admin = log_in("admin")
-  board = Board {
+  Board {
     admin,
     arch: architect(admin, "arch"),
     chassis: engineer(admin, "cy", "chassis"),
     body: engineer(admin, "bo", "body"),
     media: engineer(admin, "mo", "media"),
   }
+}
 
+// A board whose catalog has chassis's safety message "brake", with a delay of 200 and a deadline of
+// 2,200, and below it body's "lock", with a delay of 200 and a deadline of 1,200. Each
+// team agreed to a delay of 100, so it's asked if its message's goes past 310 or 210.
+pub fn new_board() -> Board {
+  board = empty_board()
   brake = filed(board.chassis, [add("brake", 10, deadline_us: 2_200, is_safety: true)])
   lock = filed(board.body, [add("lock", 20, deadline_us: 1_200)])
   expect merge(board.arch, [brake, lock]).status() == 201
+  board
+}
+
+// A change to the brake of `brake_board`. The defaults are its figures there.
+pub fn brake_with(
+  priority: Int = 10,
+  transmission_us: Int = 100,
+  deadline_us: Int = 2_000,
+  is_safety: Bool = true,
+  action: Str = "change",
+) -> Text {
+  add("brake", priority, transmission_us, deadline_us, is_safety, action, period_us: 10_000)
+}
+
+// Media's message, which adds its length to the brake's delay.
+pub fn volume(transmission_us: Int = 150, action: Str = "add") -> Text {
+  add("volume", 900, transmission_us, 50_000, action: action, period_us: 50_000)
+}
+
+pub fn remove(name: Str) -> Text {
+  json.object().put("action", "remove").put("name", name).finish()
+}
+
+// A board at version 1, whose catalog has only chassis's safety message "brake".
+pub fn brake_board() -> Board {
+  board = empty_board()
+  expect merge(board.arch, [filed(board.chassis, [brake_with(action: "add")])]).status() == 201
   board
 }
 

@@ -8,8 +8,8 @@ import server/two_worlds
 import ./play { play }
 import ./views { CalledIn }
 import ./clients {
-  Board, add, architect, consent, object, engineer, file, filed, log_in, merge, new_board,
-  overriding, plan, sign_up, version,
+  Board, add, architect, brake_board, brake_with, consent, object, engineer, file, filed, log_in,
+  merge, new_board, overriding, plan, remove, sign_up, version, volume,
 }
 
 fn with_server(scene: fn()) {
@@ -398,6 +398,24 @@ test "an override is recorded, and never makes a safety message late" with scena
     expect body.get("/catalog").int_at("messages.1.margin_us") == 0
     expect body.get("/merges").json_at("merges.0.override")
       == `{"reason":"Launch date.","messages":["lock","brake"]}`
+  })
+}
+
+test "a safety message isn't made late by a request that drops its mark" with scenarios {
+  with_server(() => {
+    Board { arch, chassis, media, .. } = brake_board()
+    expect merge(arch, [filed(media, [volume()])]).status() == 201
+    action = each("change", "add")
+    long = brake_with(transmission_us: 1_900, is_safety: false, action: action)
+    id = filed(chassis, if action == "add" { [remove("brake"), long] } else { [long] })
+    forced = overriding(2, [id], ["brake", "volume"])
+    refused = arch.post("/merges", forced)
+    expect refused.status() == 409 and refused.text_at("problems.0.problem") == "unsafe"
+
+    review = arch.get("/requests/{id}")
+    expect review.int_at("review.problems.size") == 1
+    expect review.text_at("review.problems.0.problem") == "unsafe"
+    expect review.text_at("review.problems.0.name") == "brake"
   })
 }
 

@@ -157,6 +157,14 @@ test "no override admits a late safety message, or an overloaded wire" {
     is :not_approved(0, [Problem { kind: :overloaded, .. }])
 }
 
+test "a safety message isn't made late by one request while another drops its mark" {
+  current = catalog_of([brake])
+  unmarked = Message { ..brake, transmission_us: 200, is_safety: false }
+  requests = [asking(replacing(brake, unmarked)), above_lock(current, 1, 801)]
+  expect judge(Basis { current, requests, is_frozen: false, waived: ["brake"] })
+    == :incompatible([Problem(:unsafe, brake)])
+}
+
 test "after the freeze, a team is asked about a single microsecond" {
   current = catalog_of([lock])
   expect judge_these(current, [above_lock(current, 1, 1)], is_frozen: true)
