@@ -57,10 +57,22 @@ pub spec fn is_admissible(basis: Basis, next: Catalog) -> Bool {
   next.version == basis.current.version + 1
     and change.is_applied(messages_in(basis.current), changes_in(basis.requests), messages_in(next))
     and catalog.is_timed(next.entries)
+    and keeps_safety_in_time(basis.current, next)
     and calls_in_the_delayed(basis, next)
     and keeps_margins(basis, next)
     and keeps_deadlines(basis, next)
     and keeps_agreements(basis, next)
+}
+
+// Whatever the override, what was a safety message before the merge is in time after it.
+spec fn keeps_safety_in_time(current: Catalog, next: Catalog) -> Bool {
+  every entry in next.entries {
+    every was in current.entries {
+      if was.message.name == entry.message.name and was.message.is_safety {
+        entry.delay <= entry.message.deadline_us
+      }
+    }
+  }
 }
 
 // Whatever the override, a message gets slower only by what its team has been called in about. It

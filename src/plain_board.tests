@@ -74,9 +74,11 @@ fn PlainBoard.problems(self, requests: [Asked], waived: [Text]) -> List<Text> {
   var found = List<Text>()
   for it in @worse(outcome) {
     (name, is_late) = (it.message.name, it.delay > it.message.deadline_us)
-    if is_late and it.message.is_safety { found.push("unsafe {name}") }
+    is_safety = it.message.is_safety
+      or @catalog.any(was => was.message.name == name and was.message.is_safety)
+    if is_late and is_safety { found.push("unsafe {name}") }
     if waived.has(name) { continue }
-    if is_late and not it.message.is_safety { found.push("late {name}") }
+    if is_late and not is_safety { found.push("late {name}") }
     if @lacks_consent(requests, it) { found.push("needs_consent {name}") }
   }
 
