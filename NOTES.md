@@ -14,9 +14,7 @@ SPEC.md is a brief, so these were decided without the owner.
 - **Is the wire ideal?** The spec gives no bit rate, queuing jitter or retransmissions, so the
   calculation has none. Teams have to allow for those in their figures.
 - **Who says that a message is a safety message?** Its own team, which can also ask to drop the mark
-  or relax the deadline. That is shown in the request, and merged like any other change. So one
-  merge with an override can both drop the mark and make the message late. The alternative is a
-  second sign-off for dropping a mark.
+  or relax the deadline. That is shown in the request, and merged like any other change.
 - **How is a team "called in"?** The request appears in its inbox. No mail is sent. Requests can't
   be merged together, even by an override, if one that didn't call a team in would add to its
   delay. They can be merged in turn, and each is in that team's inbox once it would delay the team.
@@ -32,7 +30,9 @@ SPEC.md is a brief, so these were decided without the owner.
   wire can slow every team's inbox to about 7 s a page. The alternative is a daily quota.
 
 ## Rules that must always hold
-1. No safety message in the catalog can miss its deadline, whoever overrides what.
+1. No safety message in the catalog can miss its deadline, whoever overrides what. No merge makes
+   one late, even one that drops its mark, or removes its name and adds it again. Once a merge has
+   dropped the mark, it's an ordinary message.
 2. The delay that the board shows is never less than the wire can really produce. Every rounding
    goes toward the worse case.
 3. My team's message never loses too much margin without our consent, unless an architect's

@@ -2,6 +2,7 @@
 import server/store
 import ./change
 import ./message { Message }
+import ./seat { Name }
 import ./timing
 
 // `agreed_delay` is what a loss of margin is counted from. It's the delay that the message's team
@@ -20,6 +21,15 @@ pub fn Catalog.empty() -> Catalog { Catalog {} }
 
 pub fn Catalog.messages(self) -> List<Message> { @entries.map(entry => entry.message) }
 
+pub fn Catalog.named(self, name: Name) -> read Entry? {
+  claim if result is some(found) { @entries.has(found) and found.message.name == name }
+  claim every entry in @entries {
+    if entry.message.name == name { result == entry }
+  }
+
+  @entries.first_where(entry => entry.message.name == name)
+}
+
 pub fn Catalog.followed_by(self, take entries: List<Entry>) -> Catalog {
   proved require is_safe(entries) and is_timed(entries)
   proved require change.is_well_formed(entries.map(entry => entry.message))
@@ -33,6 +43,10 @@ pub spec fn is_safe(entries: [Entry]) -> Bool {
   every entry in entries {
     if entry.message.is_safety { entry.delay <= entry.message.deadline_us }
   }
+}
+
+pub spec fn Catalog.has_safety(self, name: Name) -> Bool {
+  any entry in @entries { entry.message.name == name and entry.message.is_safety }
 }
 
 // Each delay is a bound for its message, on a wire that has just these messages.

@@ -7,7 +7,8 @@ import ./seat { Name }
 import ./timing
 
 // One message as it would be. `before` is its entry now, or none if the message is new or changed.
-pub data Impact { message: Message, delay: Size, before: Entry? }
+// `was_safety` is whether the catalog now has a safety message of this name.
+pub data Impact { message: Message, delay: Size, before: Entry?, was_safety: Bool }
 
 // Whether the message's team is called in.
 pub fn Impact.is_affected(self) -> Bool {
@@ -31,14 +32,19 @@ pub fn forecast(current: Catalog, changes: [Change]) -> List<Impact> fails Probl
     }
   }
 
-  impacts = List.filled_by(messages.size, at => Impact {
-    message: messages[at],
-    delay: delays[at],
-    before: current.entries.first_where(entry => entry.message == messages[at]),
-  })
-
+  impacts = List.filled_by(messages.size, at => impact_on(current, messages[at], delays[at]))
   prove impacts.map(impact => impact.message.stream()) == streams
   impacts
+}
+
+fn impact_on(current: Catalog, message: Message, delay: Size) -> Impact {
+  namesake = current.named(message.name)
+  Impact {
+    message,
+    delay,
+    before: if namesake?.message == message { namesake } else { none },
+    was_safety: namesake is some(entry) and entry.message.is_safety,
+  }
 }
 
 // These changes would delay, add or change one of the team's messages.
@@ -65,4 +71,5 @@ pub spec fn is_forecast(current: Catalog, changes: [Change], impacts: [Impact]) 
         entry.message == impact.message and current.entries.has(entry)
       }
     }
+    and every impact in impacts { impact.was_safety == current.has_safety(impact.message.name) }
 }

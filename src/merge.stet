@@ -67,11 +67,7 @@ pub spec fn is_admissible(basis: Basis, next: Catalog) -> Bool {
 // Whatever the override, what was a safety message before the merge is in time after it.
 spec fn keeps_safety_in_time(current: Catalog, next: Catalog) -> Bool {
   every entry in next.entries {
-    every was in current.entries {
-      if was.message.name == entry.message.name and was.message.is_safety {
-        entry.delay <= entry.message.deadline_us
-      }
-    }
+    if current.has_safety(entry.message.name) { entry.delay <= entry.message.deadline_us }
   }
 }
 
@@ -173,7 +169,9 @@ pub fn judge(basis: Basis) -> Verdict {
   unseen = unseen_delays(basis, called_in, together.impacts)
   if not unseen.is_empty() { return :incompatible(unseen) }
 
-  next = basis.current.followed_by(together.impacts.map(it => entry_for(it, consents)))
+  entries = together.impacts.map(it => entry_for(it, consents))
+  prove entries.map(it => it.message.stream()) == together.impacts.map(it => it.message.stream())
+  next = basis.current.followed_by(entries)
   prove messages_in(next) == together.impacts.map(it => it.message)
   prove keeps_margins(basis, next)
   prove keeps_deadlines(basis, next)

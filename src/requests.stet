@@ -89,7 +89,7 @@ fn change_for(current: Catalog, team: Name, wish: Wish) -> Change {
 }
 
 fn own_message(current: Catalog, team: Name, name: Name) -> Message {
-  entry = current.entries.first_where(it => it.message.name == name)
+  entry = current.named(name)
     else fail error.conflict("the catalog has no such message", code: "no_such_message")
   access.require_team(team, entry.message.team)
   entry.message

@@ -27,6 +27,13 @@ pub fn Review.new(current: Catalog, changes: [Change], terms: Terms) -> Review {
     }
   }
 
+  // A message that's a safety message now is reported if it would be late, whatever its new mark.
+  claim every effect in result.impacts {
+    if current.has_safety(effect.message.name) and effect.delay > effect.message.deadline_us {
+      any found in result.problems { found.kind is :unsafe and found.name == effect.message.name }
+    }
+  }
+
   impacts = impact.forecast(current, changes) catch problem {
     return Review { impacts: [], problems: [problem] }
   }
@@ -42,7 +49,7 @@ pub fn Review.of(impacts: [Impact], terms: Terms) -> Review {
 
 fn deadline_problem(effect: Impact, terms: Terms) -> Problem? {
   if not effect.is_late() { return none }
-  if effect.message.is_safety { return Problem(:unsafe, effect.message) }
+  if effect.message.is_safety or effect.was_safety { return Problem(:unsafe, effect.message) }
 
   // A message that's already late is no fault of changes that leave it no worse.
   if not effect.is_affected() or terms.waived.has(effect.message.name) { return none }
