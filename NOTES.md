@@ -1,33 +1,7 @@
 # Notes
 
 ## Open questions about the spec
-SPEC.md is a brief, so these were decided without the owner.
-
-- **How much margin is "too much"?** More than 10% of a message's margin, counted from the delay
-  that its team last agreed to, so that small changes can't add up unnoticed. Every delayed team is
-  called in, but only those past that line have to consent.
-- **What is "stricter sign-off"?** After the freeze, any added delay needs its team's consent, and a
-  second architect has to sign off the exact merge. The freeze can't be lifted, or one architect
-  could get round it.
-- **What may an override do?** For the messages that it names, it waives a missing consent, and a
-  missed deadline unless that's a safety message's. It never admits an overloaded wire.
-- **Is the wire ideal?** The spec gives no bit rate, queuing jitter or retransmissions, so the
-  calculation has none. Teams have to allow for those in their figures.
-- **Who says that a message is a safety message?** Its own team, which can also ask to drop the mark
-  or relax the deadline. That is shown in the request, and merged like any other change.
-- **How is a team "called in"?** The request appears in its inbox. No mail is sent. Requests can't
-  be merged together, even by an override, if one that didn't call a team in would add to its
-  delay. They can be merged in turn, and each is in that team's inbox once it would delay the team.
-- **Must a merge wait for a team that's called in?** Only if its consent is needed. Otherwise a
-  request can be merged before the team has looked, and it then leaves the inbox and shows no delays.
-  The alternatives are an acknowledgment, a waiting time, or keeping merged requests in the inbox.
-- **Should a consent lapse when its message gets faster?** It doesn't. If its request is merged
-  within the figure, that delay counts as agreed, and the next 10% is counted from there. The
-  alternative is to ask the team again after every such change.
-- **How far is a seated engineer trusted with the server?** Fully, apart from the limits in
-  README.md. Closed requests are kept for good, at up to about 150 KB each for a team with 1,000
-  messages, so filing and withdrawing in a loop can fill the memory. Requests that nearly fill the
-  wire can slow every team's inbox to about 7 s a page. The alternative is a daily quota.
+None.
 
 ## Rules that must always hold
 1. No safety message in the catalog can miss its deadline, whoever overrides what. No merge makes
@@ -44,10 +18,39 @@ SPEC.md is a brief, so these were decided without the owner.
 7. Someone without a seat on the board sees nothing of it.
 8. My team is called in by every open request that would delay one of our messages. No merge delays
    one by more than the requests in it that called us in would, counting our own.
+9. No architect alone can remove a safety message, drop its mark or lengthen its deadline.
+10. Every merge that slows one of my team's messages is in our list, with the delays before and
+    after, and those never change. Only merges that were saved without their delays are left out.
 
 ## Other rules
+- "Too much" is more than 10% of a message's margin, counted from the delay that its team last
+  agreed to, so that small changes can't add up unnoticed. Every delayed team is called in, but only
+  those past that line have to consent.
+- After the freeze, any added delay needs its team's consent, and a second architect has to sign off
+  the exact merge. The freeze can't be lifted.
+- For the messages that it names, an override waives a missing consent, and a missed deadline unless
+  that's a safety message's. It never waives an overloaded wire, `not_called_in` or a sign-off.
+- The wire is ideal, with no bit rate, queuing jitter or retransmissions. Teams have to allow for
+  those in their figures.
+- A message's own team says whether it's a safety message. A request weakens one if it changes or
+  removes it, and doesn't leave a safety message of that name whose deadline, after rounding, is the
+  same or shorter. That isn't one of a review's problems, but a plan with such a request needs
+  another architect's sign-off. Before the freeze, no other plan can be signed off.
+- What a request weakens goes by the messages as it found them, even once it's outdated.
+- A team is called in through its inbox, and no mail is sent. Requests can't be merged together if
+  one that didn't call a team in would add to its delay. They can be merged in turn, and each is in
+  that team's inbox once it would delay the team.
+- A merge waits for a team only if its consent is needed. The team finds the others afterwards, in
+  its list of merges. That has each merge that slowed one of its messages, whoever asked for it.
+- A merge's delays compare the catalogs before and after the whole plan, by name. So a changed
+  message has a delay before, and a new one has none and puts the merge in nobody's list. A message
+  that's removed and added again with the same figures hasn't changed.
 - The admin is trusted: by giving out seats, they decide who counts as a second architect. The admin
   sees the board only if they have a seat too.
+- A seated engineer is trusted with the server, apart from the limits in README.md, and there's no
+  daily quota. Closed requests are kept for good, at up to about 150 KB each for a team with 1,000
+  messages, so filing and withdrawing in a loop can fill the memory. Requests that nearly fill the
+  wire can slow every team's inbox to about 7 s a page.
 - A team exists as soon as someone has a seat in it. Any of its engineers speaks for it, and its
   answers stand after that person has left.
 - Accounts can't be deleted or renamed, and passwords can't be changed. Someone who loses theirs
@@ -66,12 +69,15 @@ SPEC.md is a brief, so these were decided without the owner.
 - An objection takes back a consent, and is shown. It blocks a request only where consent is needed.
 - A team whose consent was overridden hasn't agreed, so it's asked about any further delay.
 - If a message's delay gets shorter, later losses are counted from the shorter one. A consent from
-  before then still stands, but only for the delay that its own request would now give.
+  before then still stands, but only for the delay that its own request would now give. If that
+  request is merged within the figure, its delay counts as agreed, and the next 10% is counted from
+  there.
 - A delay equal to the deadline is in time. A deadline may be longer than the period.
 - A message that an override made late may stay so, but needs another to be changed or made later.
 - A message can't move between teams. One team removes it, and then the other adds it.
 - A merge is judged by the answers as they are when it's saved. If one arrives while it's being
   checked, it's checked again, and other writes wait for that.
-- An architect has one sign-off at a time. It ends with the next merge, or with their seat.
+- An architect has one sign-off at a time. It ends with the next merge, or with their seat, but not
+  with the freeze.
 - A wire that can stay busy for over an hour counts as overloaded. One so near to full that the
   calculation takes over 50 million steps is refused too, as `too_complex`.
