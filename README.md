@@ -72,6 +72,8 @@ call $mo GET /catalog
 - **A review's `problems`** each name a message. An override can waive `needs_consent` and `late`.
   Nothing waives `unsafe`, `overloaded`, `too_complex`, `outdated`, `changed_twice`, `name_taken`,
   `priority_taken`, `catalog_full` or `not_called_in`.
+- **A review's `weakens_safety`** names the safety messages that the request would remove, unmark or
+  give a longer deadline. It isn't one of the `problems`, and doesn't affect `is_approved`.
 - **An error** has `error` and `message`, and `problems` if a review refused it. A write that repeats
   an `idempotency-key` header isn't done twice.
 - **People, requests, merges and the inbox come in pages.** Pass a page's `next` as `?from=` until

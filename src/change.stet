@@ -14,6 +14,16 @@ pub fn Change.is_within(self, team: Name) -> Bool {
   (@before is none or @before?.team == team) and (@after is none or @after?.team == team)
 }
 
+// The names of the safety messages that these changes remove, unmark or give a longer deadline. A
+// name that's removed and added again counts as changed.
+pub fn weakened(changes: [Change]) -> List<Name> {
+  changes.filter_map(change => {
+    before = try change.before
+    is_kept = changes.any(other => other.after is some(after) and after.is_as_strict_as(before))
+    if before.is_safety and not is_kept { before.name } else { none }
+  })
+}
+
 // The highest priority comes first, and no two messages share a priority or a name.
 pub spec fn is_well_formed(messages: [Message]) -> Bool {
   every j in 0..messages.size {

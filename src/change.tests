@@ -45,3 +45,25 @@ test "a full catalog takes a message only in place of another" {
   expect apply(full, [adding(lock)]) fails Problem { kind: :catalog_full, .. }
   expect apply(full, [adding(lock), removing(full[7])]).size == max_messages
 }
+
+const brake: Message = sample("brake", "chassis", 1, deadline_us: 2_000, is_safety: true)
+
+test "a safety message is weakened unless its name keeps the mark and no longer a deadline" {
+  (name, is_safety) = (each<Name>("brake", "brake2"), each(true, false))
+  deadline_us = each(1_999, 2_000, 2_001)
+  after = sample(name, "chassis", 2, 500, deadline_us, is_safety)
+  changes: List<Change> = match each(0..3) {
+    0 => [replacing(brake, after)]
+    1 => [removing(brake), adding(after)]
+    else => [adding(after), removing(brake)]
+  }
+
+  is_kept = name == "brake" and is_safety and deadline_us != 2_001
+  expect weakened(changes) == if is_kept { [] } else { ["brake"] }
+}
+
+test "only safety messages are weakened, and they're named in the order of the changes" {
+  airbag = sample("airbag", "body", 0, is_safety: true)
+  expect weakened([removing(brake), removing(lock), removing(airbag)]) == ["brake", "airbag"]
+  expect weakened([adding(brake), replacing(lock, Message { ..lock, deadline_us: 200_000 })]) == []
+}

@@ -416,6 +416,34 @@ test "a safety message isn't made late by a request that drops its mark" with sc
     expect review.int_at("review.problems.size") == 1
     expect review.text_at("review.problems.0.problem") == "unsafe"
     expect review.text_at("review.problems.0.name") == "brake"
+    expect review.json_at("review.weakens_safety") == `["brake"]`
+  })
+}
+
+test "removing a safety message or lengthening its deadline weakens it" with scenarios {
+  with_server(() => {
+    Board { arch, chassis, .. } = brake_board()
+    changes: List<Text> = match each(0..3) {
+      0 => [remove("brake")]
+      1 => [brake_with(deadline_us: 2_001)]
+      else => [remove("brake"), brake_with(action: "add").replace("brake", "brake2")]
+    }
+
+    id = filed(chassis, changes)
+    review = arch.get("/requests/{id}")
+    expect review.json_at("review.weakens_safety") == `["brake"]`
+    expect review.json_at("review.is_approved") == "true"
+  })
+}
+
+test "a deadline that's no longer after rounding weakens nothing" with scenarios {
+  with_server(() => {
+    Board { arch, chassis, .. } = brake_board()
+    change = each(brake_with(deadline_us: 1_999), brake_with(11).replace("2000", "2000.9"))
+    id = filed(chassis, [change])
+    expect arch.get("/requests/{id}").json_at("review.weakens_safety") == "[]"
+    expect arch.put("/sign-offs/mine", plan(1, [id])).text_at("error") == "not_frozen"
+    expect merge(arch, [id]).status() == 201
   })
 }
 

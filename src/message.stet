@@ -24,6 +24,11 @@ pub fn Message.stream(self) -> Stream {
   Stream { transmission: @transmission_us, period: @period_us }
 }
 
+// Whether this is a safety message of the same name, with the same deadline or a shorter one.
+pub fn Message.is_as_strict_as(self, earlier: Message) -> Bool {
+  @name == earlier.name and @is_safety and @deadline_us <= earlier.deadline_us
+}
+
 pub type Micros = Decimal(9)
 pub type GivenTransmission = Micros where 0 < it <= 1_000_000
 pub type GivenInterval = Micros where 1 <= it <= 3_600_000_000

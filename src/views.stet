@@ -8,6 +8,7 @@ import ./impact { Impact }
 import ./message { Message }
 import ./problem { Kind, Problem }
 import ./review { Review }
+import ./seat { Name }
 import ./state { State }
 
 pub data EntryView { message: format.Flat<Message>, delay_us: Int, margin_us: Int }
@@ -85,6 +86,7 @@ pub data ReviewView {
   catalog_version: Int,
   is_approved: Bool,
   problems: List<ProblemView>,
+  weakens_safety: List<Name>,
   called_in: List<CalledIn>,
   delays: List<DelayView>,  // of the messages that are new or changed, or whose delay would change
 }
@@ -104,13 +106,14 @@ spec fn ReviewView.shows(self, impacts: [Impact]) -> Bool {
     }
 }
 
-fn review_view(state: State, review: Review) -> ReviewView {
+fn review_view(state: State, changes: [Change], review: Review) -> ReviewView {
   claim result.catalog_version == state.catalog().version and result.shows(review.impacts)
 
   ReviewView {
     catalog_version: state.catalog().version,
     is_approved: review.problems.is_empty(),
     problems: review.problems.map(problem_view),
+    weakens_safety: change.weakened(changes),
     called_in: review.teams_called_in()
       .map(team => CalledIn { team, needs_consent: review.awaits(team) }),
     delays: review.impacts.filter(it => it.before?.delay != it.delay).map(delay_view),
@@ -178,6 +181,6 @@ pub fn request_view(state: State, id: Str, asked: ChangeRequest, review: Review?
     status,
     changes,
     answers: answers.map(answer_view),
-    review: review.map(it => review_view(state, it)),
+    review: review.map(it => review_view(state, changes, it)),
   }
 }
