@@ -55,7 +55,7 @@ call $mo GET /catalog
 | `POST /merges` | architect | Merges a plan, all of it or none |
 | `GET /merges` | any seat | Who merged, signed off and overrode what, newest first |
 | `POST /freeze` | architect | Freezes the design, for good |
-| `PUT` or `DELETE /sign-offs/mine` | architect | After the freeze, signs off a plan for another architect to merge |
+| `PUT` or `DELETE /sign-offs/mine` | architect | Signs off a plan that needs it, for another architect to merge |
 | `GET /sign-offs` | any seat | The plans that are signed off |
 | `GET /healthz` | anyone | Whether the server is up |
 
@@ -67,8 +67,8 @@ call $mo GET /catalog
 - **A plan** has `catalog_version` and `requests`, and may have
   `"override": {"reason": "…", "messages": ["volume"]}`. Each request has to pass by itself, and then
   all of them together. If they only lack a consent together, or one delays a team only with the
-  others, merge them in turn, and the team is called in about the rest. After the freeze, another
-  architect must have signed off the very same plan.
+  others, merge them in turn, and the team is called in about the rest. After the freeze, or if one of
+  the requests weakens a safety message, another architect must have signed off the very same plan.
 - **A review's `problems`** each name a message. An override can waive `needs_consent` and `late`.
   Nothing waives `unsafe`, `overloaded`, `too_complex`, `outdated`, `changed_twice`, `name_taken`,
   `priority_taken`, `catalog_full` or `not_called_in`.

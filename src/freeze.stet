@@ -1,4 +1,5 @@
-// The design freeze, and the second architect's sign-off that a merge needs after it.
+// The design freeze, and the second architect's sign-off that a merge needs after it, or to weaken
+// a safety message.
 import error
 import json { Json }
 import server/http { Request, Response, SignedIn }
@@ -39,9 +40,9 @@ fn list(caller: SignedIn<Text>, request: Request) -> SignOffs {
 // An architect has one sign-off at a time, since the next merge would make any others stale.
 fn sign_off(caller: SignedIn<Text>, request: Request, plan: Plan) -> Response {
   access.write_as_architect(caller, request, (state, tx) => {
-    _ = merges.basis_for(state, plan)  // It refuses whatever a merge would at once.
-    if not state.is_frozen() {
-      fail error.conflict("merges need no sign-off before the freeze", code: "not_frozen")
+    basis = merges.basis_for(state, plan)  // It refuses whatever a merge would at once.
+    if not basis.needs_sign_off() {
+      fail error.conflict("this merge needs no sign-off before the freeze", code: "not_frozen")
     }
 
     signature = SignOff { signed: access.stamp(tx), plan }

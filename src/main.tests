@@ -403,12 +403,13 @@ test "an override is recorded, and never makes a safety message late" with scena
 
 test "a safety message isn't made late by a request that drops its mark" with scenarios {
   with_server(() => {
-    Board { arch, chassis, media, .. } = brake_board()
+    Board { admin, arch, chassis, media, .. } = brake_board()
     expect merge(arch, [filed(media, [volume()])]).status() == 201
     action = each("change", "add")
     long = brake_with(transmission_us: 1_900, is_safety: false, action: action)
     id = filed(chassis, if action == "add" { [remove("brake"), long] } else { [long] })
     forced = overriding(2, [id], ["brake", "volume"])
+    expect architect(admin, "ada").put("/sign-offs/mine", forced).status() == 200
     refused = arch.post("/merges", forced)
     expect refused.status() == 409 and refused.text_at("problems.0.problem") == "unsafe"
 
@@ -420,9 +421,9 @@ test "a safety message isn't made late by a request that drops its mark" with sc
   })
 }
 
-test "removing a safety message or lengthening its deadline weakens it" with scenarios {
+test "removing a safety message or lengthening its deadline takes two architects" with scenarios {
   with_server(() => {
-    Board { arch, chassis, .. } = brake_board()
+    Board { admin, arch, chassis, .. } = brake_board()
     changes: List<Text> = match each(0..3) {
       0 => [remove("brake")]
       1 => [brake_with(deadline_us: 2_001)]
@@ -433,6 +434,61 @@ test "removing a safety message or lengthening its deadline weakens it" with sce
     review = arch.get("/requests/{id}")
     expect review.json_at("review.weakens_safety") == `["brake"]`
     expect review.json_at("review.is_approved") == "true"
+    expect merge(arch, [id]).text_at("error") == "needs_sign_off"
+    expect architect(admin, "ada").put("/sign-offs/mine", plan(1, [id])).status() == 200
+    expect merge(arch, [id]).status() == 201
+  })
+}
+
+test "dropping the mark takes two architects, and leaves an ordinary message" with scenarios {
+  with_server(() => {
+    Board { admin, arch, chassis, media, .. } = brake_board()
+    expect merge(arch, [filed(media, [volume()])]).status() == 201
+    id = filed(chassis, [brake_with(is_safety: false)])
+    review = arch.get("/requests/{id}")
+    expect review.json_at("review.is_approved") == "true"
+    expect review.json_at("review.weakens_safety") == `["brake"]`
+    expect merge(arch, [id]).text_at("error") == "needs_sign_off"
+    expect arch.post("/merges", overriding(2, [id], ["brake"])).text_at("error") == "needs_sign_off"
+    expect arch.put("/sign-offs/mine", plan(2, [id])).status() == 200
+    expect merge(arch, [id]).text_at("error") == "needs_sign_off"
+    expect architect(admin, "ada").put("/sign-offs/mine", plan(2, [id])).status() == 200
+    merged = merge(arch, [id])
+    expect merged.status() == 201 and merged.text_at("signed_off.by") == "ada"
+
+    long = file(chassis, [brake_with(transmission_us: 1_900, is_safety: false)])
+    expect long.int_at("review.problems.size") == 1
+    expect long.text_at("review.problems.0.problem") == "late"
+    expect arch.post("/merges", overriding(3, [long.text_at("id")], ["brake"])).status() == 201
+  })
+}
+
+test "a sign-off of a weakening request doesn't cover a plan that has others" with scenarios {
+  with_server(() => {
+    Board { admin, arch, chassis, media, .. } = brake_board()
+    ada = architect(admin, "ada")
+    ids = [filed(media, [volume()]), filed(chassis, [brake_with(deadline_us: 3_000)])]
+    expect ada.put("/sign-offs/mine", plan(1, [ids[1]])).status() == 200
+    expect merge(arch, ids).text_at("error") == "needs_sign_off"
+    expect ada.put("/sign-offs/mine", plan(1, ids)).status() == 200
+    expect merge(arch, ids).status() == 201
+  })
+}
+
+test "a sign-off from before the freeze ends with the next merge, and not with the freeze"
+    with scenarios {
+  with_server(() => {
+    Board { admin, arch, chassis, media, .. } = brake_board()
+    id = filed(chassis, [remove("brake")])
+    expect architect(admin, "ada").put("/sign-offs/mine", plan(1, [id])).status() == 200
+    if each(true, false) {
+      expect arch.post("/freeze", "").status() == 201
+      expect merge(arch, [id]).text_at("signed_off.by") == "ada"
+    } else {
+      expect merge(arch, [filed(media, [volume()])]).status() == 201
+      expect arch.get("/sign-offs").json_at("sign_offs") == "[]"
+      expect merge(arch, [id]).text_at("error") == "needs_sign_off"
+    }
   })
 }
 
@@ -524,6 +580,8 @@ test "those plays reach each way that a merge can end" with scenarios {
     "merged together",
     "needs_consent alone",
     "needs_consent together",
+    "needs_sign_off after the freeze",
+    "needs_sign_off before the freeze",
     "not_called_in together",
     "removed",
     "unfit alone",
@@ -584,6 +642,8 @@ fn set_up_customer(name: Str) -> Customer {
   _ = consent(member, open)
   other = filed(member, [add("{name}-next", priority + 3)])
   _ = ada.put("/sign-offs/mine", plan(version(arch), [open, other]))
+  weaker = filed(member, [add(name, priority, deadline_us: 6_000, action: "change")])
+  expect arch.put("/sign-offs/mine", plan(version(arch), [weaker])).status() == 200
 
   board_routes = "/* except /join /login /logout /healthz"
   Customer {

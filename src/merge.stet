@@ -29,6 +29,11 @@ pub fn Basis.changes(self) -> List<Change> {
   @requests.flat_map(request => request.changes)
 }
 
+// Whether a second architect has to sign off the plan. No override waives that.
+pub fn Basis.needs_sign_off(self) -> Bool {
+  @is_frozen or @requests.any(request => not change.weakened(request.changes).is_empty())
+}
+
 fn Basis.terms(self, answers: [Answer]) -> Terms {
   claim result.answers == answers and result.is_frozen == @is_frozen and result.waived == @waived
 

@@ -69,7 +69,8 @@ fn merge_requests(caller: SignedIn<Text>, request: Request, plan: Plan) -> Respo
     // Whatever happened in the meantime, a plan that the board now allows is merged.
     claim if basis_for(old state, plan) returns saved
         and merge.judge(saved) is :admitted(next)
-        and (not saved.is_frozen or (old state).second_sign_off(old tx.user_id, plan) is not none) {
+        and (not saved.needs_sign_off()
+          or (old state).second_sign_off(old tx.user_id, plan) is not none) {
       succeeds and result.status == 201 and state.catalog() == next
     }
 
@@ -83,7 +84,7 @@ fn merge_requests(caller: SignedIn<Text>, request: Request, plan: Plan) -> Respo
       :incompatible(problems) => views.refusal("the requests can't be merged together", problems)
       :admitted(next) => {
         signed_off = state.second_sign_off(tx.user_id, plan)
-        if state.is_frozen() and signed_off is none {
+        if basis.needs_sign_off() and signed_off is none {
           fail error.conflict(
             "another architect has to sign off exactly this merge",
             code: "needs_sign_off",

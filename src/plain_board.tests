@@ -18,6 +18,20 @@ pub data PlainBoard {
   is_frozen: Bool = false,
 }
 
+// The safety messages that it changes or removes, without leaving one that's at least as urgent.
+pub fn Asked.weakens(self) -> List<Text> {
+  left = @changes.filter_map(it => it.after).filter(it => it.is_safety)
+  @changes
+    .filter_map(it => it.before)
+    .filter(was => was.is_safety)
+    .filter(was => left.all(it => it.name != was.name or it.deadline_us > was.deadline_us))
+    .map(was => copy was.name)
+}
+
+pub fn PlainBoard.needs_sign_off(self, ids: [Text]) -> Bool {
+  @is_frozen or ids.any(id => not @open[id].weakens().is_empty())
+}
+
 // The catalog after these changes, or none if they clash with it or overload the wire.
 pub fn PlainBoard.outcome(self, changes: [Change]) -> List<Timed>? {
   var messages = @catalog.map(it => it.message)

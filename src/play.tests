@@ -99,6 +99,7 @@ fn Play.file(edit self, team: Name) {
   expect reply.status() == if fits { 201 } else { 409 }
   if not fits { return }
 
+  expect reply.json_at("review.weakens_safety") == json.encode(asked.weakens())
   id = reply.text_at("id")
   asked.consents[team] = @model.figures(asked, team)
   @model.open[id] = asked
@@ -147,8 +148,15 @@ fn Play.merge(edit self, take ids: List<Text>) {
 
   version = @model.version
   body = if waived.is_empty() { plan(version, ids) } else { overriding(version, ids, waived) }
-  if @model.is_frozen { expect @ada.put("/sign-offs/mine", body).status() == 200 }
-  (reply, expected) = (@arch.post("/merges", body), @model.refusal(ids, waived))
+  (expected, needs_sign_off) = (@model.refusal(ids, waived), @model.needs_sign_off(ids))
+  if needs_sign_off and expected.is_empty() {
+    expect @ada.delete("/sign-offs/mine").status() == 204
+    expect @arch.post("/merges", body).text_at("error") == "needs_sign_off"
+    @seen.add("needs_sign_off {if @model.is_frozen { "after" } else { "before" }} the freeze")
+  }
+
+  expect @ada.put("/sign-offs/mine", body).status() == if needs_sign_off { 200 } else { 409 }
+  reply = @arch.post("/merges", body)
   if not expected.is_empty() {
     expect reply.status() == 409 and problems_in(reply) == expected
     how = if ids.all(id => @model.refusal([id], waived).is_empty()) { "together" } else { "alone" }

@@ -200,6 +200,19 @@ pub State is saved_state.Stored {
     kept_by_two = tx.keeps_rule("after the freeze, a merge takes two architects", by_two)
     proved require kept_by_two
 
+    weakened_by_two = merges.all_new_values(
+      before.merges,
+      record => record.plan,
+      plan => {
+        keeps_safety(before.catalog(), after.catalog())
+          or before.second_sign_off(tx.user_id, plan) is not none
+      },
+    )
+
+    kept_weakened_by_two =
+      tx.keeps_rule("weakening a safety message takes two architects", weakened_by_two)
+    proved require kept_weakened_by_two
+
     // These are only proved, since checking them would take a second calculation while writers
     // wait.
     if not tx.skips_proof {
@@ -211,6 +224,18 @@ pub State is saved_state.Stored {
 
 fn others_answers(request: ChangeRequest?, team: Name?) -> List<Answer> {
   (request else return []).answers.filter(answer => answer.team != team)
+}
+
+// Each safety message is still there, with its mark and no longer a deadline. This looks at the
+// catalogs and not at the requests, so that it shares no mistake with `change.weakened`.
+fn keeps_safety(current: Catalog, next: Catalog) -> Bool {
+  current.entries.all(
+    was => not was.message.is_safety or next.entries.any(now => {
+      now.message.name == was.message.name
+        and now.message.is_safety
+        and now.message.deadline_us <= was.message.deadline_us
+    })
+  )
 }
 
 // Whether the merge that made this version leads from the one State to the other.

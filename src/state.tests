@@ -2,6 +2,7 @@
 // would notice if a rule were weakened or removed.
 import ./change { Change }
 import ./change_request { Stamp, Status }
+import ./message { Message }
 import ./samples { adding, catalog_of, removing, sample }
 import ./seat { Engineer }
 
@@ -138,5 +139,31 @@ test "after the freeze, a merge takes two architects" {
     expect broken is none
   } else {
     expect broken == "after the freeze, a merge takes two architects"
+  }
+}
+
+test "weakening a safety message takes two architects" {
+  lock = sample("lock", "body", 1, deadline_us: 500, is_safety: true)
+  after: Message? = match each(0..3) {
+    0 => none
+    1 => Message { ..lock, is_safety: false }
+    else => Message { ..lock, deadline_us: 501 }
+  }
+
+  current = catalog_of([lock])
+  request = samples.agreed(by_body(Change { before: lock, after }), current, ["body"])
+  record = Merge { ..merge_of("r"), plan: Plan { catalog_version: 1, requests: ["r"] } }
+  signer = each("ada", "arch", "ann")
+  var start = board()
+  start.seats.put("ada", :architect)
+  start.catalogs.put(current_key, current)
+  start.requests.put("r", request)
+  start.sign_offs.put(signer, SignOff { signed: by_arch, plan: record.plan })
+  next = samples.merged(current, [request])
+  broken = broken_rule(start, "arch", state => state.record_merge(record, next))
+  if signer == "ada" {
+    expect broken is none
+  } else {
+    expect broken == "weakening a safety message takes two architects"
   }
 }
