@@ -123,6 +123,20 @@ pub fn brake_board() -> Board {
   board
 }
 
+// The name, the delays before and after, and the margin of each message in this merge's `delays`.
+pub fn merged_delays(client: TestClient, catalog_version: Int) -> List<(Text, Int?, Int, Int)> {
+  shown = client.get("/merges/{catalog_version}")
+  List.filled_by(
+    shown.int_at("delays.size"),
+    at => (
+      shown.text_at("delays.{at}.name"),
+      shown.json_at("delays.{at}.delay_before_us").to_int(),
+      shown.int_at("delays.{at}.delay_us"),
+      shown.int_at("delays.{at}.margin_us"),
+    ),
+  )
+}
+
 pub fn consent(client: TestClient, id: Str) -> Reply {
   body = json.object().put("catalog_version", version(client)).finish()
   client.post("/requests/{id}/consent", body)

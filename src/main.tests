@@ -9,7 +9,7 @@ import ./play { play }
 import ./views { CalledIn }
 import ./clients {
   Board, add, architect, brake_board, brake_with, consent, object, engineer, file, filed, log_in,
-  merge, new_board, overriding, plan, remove, sign_up, version, volume,
+  merge, merged_delays, new_board, overriding, plan, remove, sign_up, version, volume,
 }
 
 fn with_server(scene: fn()) {
@@ -177,6 +177,8 @@ test "of two merges at once from the same catalog, only one succeeds" with scena
 
     expect statuses.sorted() == [201, 409]
     expect version(arch) == 2 and arch.get("/catalog").int_at("messages.size") == 3
+    added = if statuses[0] == 201 { "radio" } else { "clock" }
+    expect merged_delays(arch, 2) == [("lock", 200, 201, 999), (added, none, 201, 99_799)]
   })
 }
 
@@ -472,6 +474,7 @@ test "a sign-off of a weakening request doesn't cover a plan that has others" wi
     expect merge(arch, ids).text_at("error") == "needs_sign_off"
     expect ada.put("/sign-offs/mine", plan(1, ids)).status() == 200
     expect merge(arch, ids).status() == 201
+    expect merged_delays(chassis, 2) == [("brake", 100, 250, 2_750), ("volume", none, 250, 49_750)]
   })
 }
 
@@ -558,6 +561,40 @@ test "a sign-off ends when it's taken back, or its architect loses the seat" wit
 
     _ = admin.put("/people/ada", `{"role":"architect"}`)
     expect merge(arch, [id]).text_at("error") == "needs_sign_off"
+  })
+}
+
+test "a merge keeps the delays that it changed, through later merges and a crash" with scenarios {
+  with_server(() => {
+    Board { arch, chassis, media, .. } = brake_board()
+    expect merge(arch, [filed(media, [volume()])]).status() == 201
+    expect merged_delays(chassis, 2) == [("brake", 100, 250, 1_750), ("volume", none, 250, 49_750)]
+    shown = chassis.get("/merges/2")
+    listed = chassis.get("/merges").json_at("merges.0")
+    expect shown.body == "{listed.trim_suffix("}")},\"delays\":{shown.json_at("delays")}}"
+    expect shown.json_at("delays.0")
+      == `{"name":"brake","team":"chassis","is_safety":true,`
+        + `"deadline_us":2000,"delay_before_us":100,"delay_us":250,"margin_us":1750}`
+
+    expect merge(arch, [filed(media, [remove("volume")])]).status() == 201
+    expect merged_delays(media, 3) == [("brake", 250, 100, 1_900)]
+    kill()
+    start([])
+    expect chassis.get("/merges/2").body == shown.body
+  })
+}
+
+test "only a version that a merge made is shown, and only to those with a seat" with scenarios {
+  with_server(() => {
+    Board { admin, arch, .. } = brake_board()
+    expect arch.get("/merges/1").status() == 200
+    for absent in ["0", "2", "4", "-1", "one"] {
+      expect arch.get("/merges/{absent}").status() == 404
+    }
+
+    for path in ["/merges/1", "/merges/2"] {
+      expect admin.get(path).text_at("error") == "no_seat" and anonymous().get(path).status() == 401
+    }
   })
 }
 

@@ -1,20 +1,23 @@
 // The routes that merge requests, and show the catalog and how it came to be.
 import error
+import format
 import json { Json }
 import server/http { Created, Reply, Request, Response, SignedIn }
 import server/verbs { Verbs }
 import ./access
 import ./change_request { Stamp }
+import ./history
 import ./merge { Basis, Judgment }
 import ./paging { Paging }
 import ./plan { Merge, Override, Plan }
 import ./requests
 import ./state { State }
-import ./views { CatalogView }
+import ./views { CatalogView, DelayView }
 
 pub fn add_routes(edit router: http.Router<Text>) {
   router.read("GET /catalog", show_catalog)
   router.read("GET /merges", list)
+  router.read("GET /merges/:catalog_version", show)
 
   // allow(mass-assignment): the architect chooses the whole plan.
   router.write("POST /merges", merge_requests)
@@ -37,7 +40,7 @@ MergeView is Json { writes_null = true }
 MergesView is Json { writes_null = true }
 
 fn merge_view(version: Int, record: Merge) -> MergeView {
-  Merge { merged, plan, signed_off } = record
+  Merge { merged, plan, signed_off, .. } = record
   MergeView {
     catalog_version: version,
     merged,
@@ -51,6 +54,19 @@ fn list(caller: SignedIn<Text>, request: Request, paging: Paging) -> MergesView 
   access.read_board(caller, request, state => {
     page = state.merges.all().reversed().page(paging.from, paging.limit, merge_view)
     MergesView { merges: page.items, next: page.next }
+  })
+}
+
+data MergeWithDelays { merge: format.Flat<MergeView>, delays: List<DelayView>? }
+MergeWithDelays is Json { writes_null = true }
+
+fn show(caller: SignedIn<Text>, request: Request, catalog_version: Int) -> MergeWithDelays {
+  access.read_board(caller, request, state => {
+    record = error.found(state.merges.get(catalog_version))
+    MergeWithDelays {
+      merge: format.Flat { value: merge_view(catalog_version, record) },
+      delays: record.delays.map(kept => kept.map(views.merged_delay_view)),
+    }
   })
 }
 
@@ -91,7 +107,8 @@ fn merge_requests(caller: SignedIn<Text>, request: Request, plan: Plan) -> Respo
           )
         }
 
-        record = Merge { merged: access.stamp(tx), plan, signed_off }
+        delays = history.delay_changes(basis.current, next)
+        record = Merge { merged: access.stamp(tx), plan, signed_off, delays }
         state.record_merge(record, next)
         Created(merge_view(next.version, record)).respond()
       }

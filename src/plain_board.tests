@@ -13,8 +13,9 @@ pub data Asked { team: Text, changes: List<Change>, consents: Map<Text, List<Tim
 pub data PlainBoard {
   version: Int = 0,
   catalog: List<Timed> = [],
-  agreed: List<Timed> = [],        // the delays that losses are counted from
-  open: Map<Text, Asked> = Map(),  // by id, oldest first
+  earlier: List<List<Timed>> = [],  // the catalogs before it, by version
+  agreed: List<Timed> = [],         // the delays that losses are counted from
+  open: Map<Text, Asked> = Map(),   // by id, oldest first
   is_frozen: Bool = false,
 }
 
@@ -129,6 +130,7 @@ fn PlainBoard.joint_outcome(self, requests: [Asked]) -> List<Timed> {
 pub fn PlainBoard.merge(edit self, ids: [Text]) {
   requests = ids.map(id => @open[id])
   outcome = @joint_outcome(requests)
+  @earlier.push(@catalog)
   @agreed = outcome.filter_map(it => {
     Timed { ..it, delay: min(it.delay, try @longest_agreed(requests, it.message)) }
   })
@@ -136,4 +138,12 @@ pub fn PlainBoard.merge(edit self, ids: [Text]) {
   @catalog = outcome
   @version += 1
   @open.retain((id, _) => not ids.has(id))
+}
+
+// Each message that differs after the merge that made this version, and its name's delay before.
+pub fn PlainBoard.merged_delays(self, version: Int) -> List<(Timed, Int?)> {
+  (before, after) = (@earlier[version - 1], @earlier.get(version) else @catalog)
+  after
+    .filter(it => not before.has(it))
+    .map(it => (it, before.first_where(was => was.message.name == it.message.name)?.delay))
 }

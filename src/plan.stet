@@ -1,6 +1,7 @@
 // What an architect asks to merge, a second architect's sign-off, and the record of a merge.
 import json { Json }
 import ./change_request { Sentence, Stamp }
+import ./history { DelayChange }
 import ./seat { Name }
 
 pub type RequestIds = List<Text>
@@ -21,4 +22,9 @@ pub fn Plan.waived(self) -> List<Name> { (@override else return []).messages }
 pub data SignOff { signed: Stamp, plan: Plan }
 pub SignOff is Json
 
-pub data Merge { merged: Stamp, plan: Plan, signed_off: Stamp? = none }
+pub data Merge {
+  merged: Stamp,
+  plan: Plan,
+  signed_off: Stamp? = none,
+  delays: List<DelayChange>? = none,  // none only if it was saved before merges kept them
+}

@@ -3,7 +3,9 @@ import json
 import random { Rng }
 import server/scenarios { Reply, TestClient }
 import ./change { Change }
-import ./clients { architect, consent, engineer, file, log_in, object, overriding, plan }
+import ./clients {
+  architect, consent, engineer, file, log_in, merged_delays, object, overriding, plan,
+}
 import ./message { Message }
 import ./plain_board { Asked, PlainBoard }
 import ./seat { Name }
@@ -47,6 +49,7 @@ pub fn play(seed: u64) -> Set<Text> {
     game.compare(game.pick(teams))
   }
 
+  game.compare_merges()
   game.seen
 }
 
@@ -212,4 +215,13 @@ fn Play.compare(self, team: Name) {
   }
 
   expect inbox.int_at("requests.size") == at
+}
+
+// Compares what each merge so far is said to have done.
+fn Play.compare_merges(self) {
+  for version in 1..=@model.version {
+    expect merged_delays(@arch, version) == @model.merged_delays(version).map(((it, before)) => {
+      ("{it.message.name}", before, it.delay, it.message.deadline_us - it.delay)
+    })
+  }
 }

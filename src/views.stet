@@ -4,6 +4,7 @@ import json { Json }
 import server/http { Response }
 import ./change { Change }
 import ./change_request { Answer, ChangeRequest, Stamp, Status }
+import ./history { DelayChange }
 import ./impact { Impact }
 import ./message { Message }
 import ./problem { Kind, Problem }
@@ -58,6 +59,18 @@ pub data DelayView {
 
 pub DelayView is Json { writes_null = true }
 
+fn DelayView.new(message: Message, before: Size?, after: Size) -> DelayView {
+  DelayView {
+    name: message.name,
+    team: message.team,
+    is_safety: message.is_safety,
+    deadline_us: message.deadline_us,
+    delay_before_us: before,
+    delay_us: after,
+    margin_us: message.deadline_us - after,
+  }
+}
+
 pub spec fn DelayView.is_of(self, effect: Impact) -> Bool {
   @name == effect.message.name
     and @team == effect.message.team
@@ -68,15 +81,11 @@ pub spec fn DelayView.is_of(self, effect: Impact) -> Bool {
 pub fn delay_view(effect: Impact) -> DelayView {
   claim result.is_of(effect)
 
-  DelayView {
-    name: effect.message.name,
-    team: effect.message.team,
-    is_safety: effect.message.is_safety,
-    deadline_us: effect.message.deadline_us,
-    delay_before_us: effect.before?.delay,
-    delay_us: effect.delay,
-    margin_us: effect.message.deadline_us - effect.delay,
-  }
+  DelayView(effect.message, effect.before?.delay, effect.delay)
+}
+
+pub fn merged_delay_view(kept: DelayChange) -> DelayView {
+  DelayView(kept.message, kept.before, kept.after)
 }
 
 pub data CalledIn { team: Text, needs_consent: Bool }
