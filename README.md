@@ -54,6 +54,7 @@ call $mo GET /catalog
 | `POST /requests/:id/objection` | engineer | Gives a `reason`, and takes back any consent |
 | `POST /merges` | architect | Merges a plan, all of it or none |
 | `GET /merges` | any seat | Who merged, signed off and overrode what, newest first |
+| `GET /merges?delayed=` | any seat | Just the merges that slowed one of this team's messages |
 | `GET /merges/:catalog_version` | any seat | The merge that made this version, with its `delays` |
 | `POST /freeze` | architect | Freezes the design, for good |
 | `PUT` or `DELETE /sign-offs/mine` | architect | Signs off a plan that needs it, for another architect to merge |
@@ -77,7 +78,7 @@ call $mo GET /catalog
   give a longer deadline. It isn't one of the `problems`, and doesn't affect `is_approved`.
 - **A merge's `delays`** have each message that it added, changed, slowed or sped up, in order of
   priority, with the fields of a review's. `delay_before_us` is null only if the name is new. Merges
-  that were saved before the board kept these have `delays` null.
+  that were saved before the board kept these have `delays` null, and are in no team's list.
 - **An error** has `error` and `message`, and `problems` if a review refused it. A write that repeats
   an `idempotency-key` header isn't done twice.
 - **People, requests, merges and the inbox come in pages.** Pass a page's `next` as `?from=` until

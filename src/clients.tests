@@ -137,6 +137,21 @@ pub fn merged_delays(client: TestClient, catalog_version: Int) -> List<(Text, In
   )
 }
 
+// The versions in this team's list of merges, from all of its pages.
+pub fn merges_delaying(client: TestClient, team: Str) -> List<Int> {
+  var versions = List<Int>(), from = ""
+  loop {
+    page = client.get("/merges?delayed={team}&limit=2&from={from}")
+    for at in 0..page.int_at("merges.size") {
+      versions.push(page.int_at("merges.{at}.catalog_version"))
+    }
+
+    if page.json_at("next") == "null" { return versions }
+    expect page.int_at("merges.size") == 2
+    from = page.text_at("next")
+  }
+}
+
 pub fn consent(client: TestClient, id: Str) -> Reply {
   body = json.object().put("catalog_version", version(client)).finish()
   client.post("/requests/{id}/consent", body)

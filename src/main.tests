@@ -9,7 +9,8 @@ import ./play { play }
 import ./views { CalledIn }
 import ./clients {
   Board, add, architect, brake_board, brake_with, consent, object, engineer, file, filed, log_in,
-  merge, merged_delays, new_board, overriding, plan, remove, sign_up, version, volume,
+  merge, merged_delays, merges_delaying, new_board, overriding, plan, remove, sign_up, version,
+  volume,
 }
 
 fn with_server(scene: fn()) {
@@ -475,6 +476,7 @@ test "a sign-off of a weakening request doesn't cover a plan that has others" wi
     expect ada.put("/sign-offs/mine", plan(1, ids)).status() == 200
     expect merge(arch, ids).status() == 201
     expect merged_delays(chassis, 2) == [("brake", 100, 250, 2_750), ("volume", none, 250, 49_750)]
+    expect merges_delaying(chassis, "chassis") == [2]
   })
 }
 
@@ -571,6 +573,9 @@ test "a merge keeps the delays that it changed, through later merges and a crash
     expect merged_delays(chassis, 2) == [("brake", 100, 250, 1_750), ("volume", none, 250, 49_750)]
     shown = chassis.get("/merges/2")
     listed = chassis.get("/merges").json_at("merges.0")
+    delaying = chassis.get("/merges?delayed=chassis")
+    expect delaying.body == "\{\"merges\":[{listed}],\"next\":null}"
+    expect merges_delaying(chassis, "media") == []
     expect shown.body == "{listed.trim_suffix("}")},\"delays\":{shown.json_at("delays")}}"
     expect shown.json_at("delays.0")
       == `{"name":"brake","team":"chassis","is_safety":true,`
@@ -581,6 +586,26 @@ test "a merge keeps the delays that it changed, through later merges and a crash
     kill()
     start([])
     expect chassis.get("/merges/2").body == shown.body
+    expect chassis.get("/merges?delayed=chassis").body == delaying.body
+  })
+}
+
+test "a team's list has each merge that slowed it once, even its own, newest first" with scenarios {
+  with_server(() => {
+    Board { arch, chassis, media, .. } = brake_board()
+    for (team, change) in [
+      (chassis, add("tyre", 20, 10)),
+      (media, volume(20)),  // It slows both of chassis's messages.
+      (media, volume(15, "change")),
+      (chassis, brake_with(transmission_us: 101)),
+    ] {
+      expect merge(arch, [filed(team, [change])]).status() == 201
+    }
+
+    expect merges_delaying(arch, "chassis") == [5, 3, 2] and merges_delaying(arch, "media") == [5]
+    for unknown in ["body", "chas", "Chassis", "", "x".repeat(9_000)] {
+      expect merges_delaying(arch, unknown) == []
+    }
   })
 }
 
@@ -592,7 +617,7 @@ test "only a version that a merge made is shown, and only to those with a seat" 
       expect arch.get("/merges/{absent}").status() == 404
     }
 
-    for path in ["/merges/1", "/merges/2"] {
+    for path in ["/merges/1", "/merges/2", "/merges?delayed=chassis"] {
       expect admin.get(path).text_at("error") == "no_seat" and anonymous().get(path).status() == 401
     }
   })

@@ -50,9 +50,21 @@ fn merge_view(version: Int, record: Merge) -> MergeView {
   }
 }
 
-fn list(caller: SignedIn<Text>, request: Request, paging: Paging) -> MergesView {
+// Any text will do, even an empty one, since an unknown team just has no merges.
+data Filter { delayed: Text? }
+Filter is http.Query { null_is_none = false }
+
+fn list(caller: SignedIn<Text>, request: Request, filter: Filter, paging: Paging) -> MergesView {
   access.read_board(caller, request, state => {
-    page = state.merges.all().reversed().page(paging.from, paging.limit, merge_view)
+    page = if filter.delayed is some(team) {
+      state.merges
+        .all_with_key(it => it.delayed, team)
+        .reversed()
+        .page(paging.from, paging.limit, merge_view)
+    } else {
+      state.merges.all().reversed().page(paging.from, paging.limit, merge_view)
+    }
+
     MergesView { merges: page.items, next: page.next }
   })
 }

@@ -147,3 +147,12 @@ pub fn PlainBoard.merged_delays(self, version: Int) -> List<(Timed, Int?)> {
     .filter(it => not before.has(it))
     .map(it => (it, before.first_where(was => was.message.name == it.message.name)?.delay))
 }
+
+// The versions whose merges slowed one of the team's messages, newest first.
+pub fn PlainBoard.merges_delaying(self, team: Str) -> List<Int> {
+  List.filled_by(@version, age => @version - age).filter(version => {
+    @merged_delays(version).any(((it, before)) => {
+      it.message.team == team and it.delay > (before else it.delay)
+    })
+  })
+}

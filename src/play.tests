@@ -4,7 +4,8 @@ import random { Rng }
 import server/scenarios { Reply, TestClient }
 import ./change { Change }
 import ./clients {
-  architect, consent, engineer, file, log_in, merged_delays, object, overriding, plan,
+  architect, consent, engineer, file, log_in, merged_delays, merges_delaying, object, overriding,
+  plan,
 }
 import ./message { Message }
 import ./plain_board { Asked, PlainBoard }
@@ -223,5 +224,9 @@ fn Play.compare_merges(self) {
     expect merged_delays(@arch, version) == @model.merged_delays(version).map(((it, before)) => {
       ("{it.message.name}", before, it.delay, it.message.deadline_us - it.delay)
     })
+  }
+
+  for team in teams {
+    expect merges_delaying(@arch, team) == @model.merges_delaying(team)
   }
 }

@@ -23,10 +23,22 @@ pub RequestIndexes is store.Indexes<Text, ChangeRequest> {
   }
 }
 
+pub data MergeIndexes { delayed: store.Index<Text> }  // the teams whose messages it slowed
+
+pub MergeIndexes is store.Indexes<Int, Merge> {
+  fn add_keys(edit self, _version: Int, record: Merge) {
+    for delay in record.delays else [] {
+      if delay.is_slower() { @delayed.add(delay.message.team) }
+    }
+  }
+}
+
 pub type State {
   pub seats: store.Table<Text, Seat> = store.Table(),  // by member id
   pub requests: store.Table<Text, ChangeRequest, store.InMemory, RequestIndexes> = store.Table(),
-  pub merges: store.Table<Int, Merge> = store.Table(),  // by the catalog version that each made
+
+  // A merge's key is the catalog version that it made.
+  pub merges: store.Table<Int, Merge, store.InMemory, MergeIndexes> = store.Table(),
   pub frozen: Stamp? = none,
   pub sign_offs: store.Table<Text, SignOff> = store.Table(),  // by the architect's member id
 
