@@ -1,10 +1,12 @@
 #!/usr/bin/env python3
-"""Runs the built server at its largest sizes, and checks that a kill loses nothing.
+"""Runs the built server at its largest sizes, and checks that a kill loses nothing, and that an
+earlier build's data still opens.
 
 It starts in an empty folder, with the program's path in PROGRAM and its address in URL.
 """
 import json
 import os
+import shutil
 import subprocess
 import time
 import urllib.error
@@ -13,8 +15,8 @@ import urllib.request
 PASSWORD = "a long password"
 
 
-def start():
-    settings = dict(os.environ, ADMIN_NAME="admin", ADMIN_PASSWORD=PASSWORD)
+def start(data="data"):
+    settings = dict(os.environ, DATA=data, ADMIN_NAME="admin", ADMIN_PASSWORD=PASSWORD)
     process = subprocess.Popen([os.environ["PROGRAM"]], env=settings, stdout=subprocess.PIPE)
     assert process.stdout.readline(), "the server didn't start"
     return process
@@ -36,6 +38,10 @@ def call(token, method, path, body=None, status=200):
         print(f"{method} {path} took {time.monotonic() - began:.1f} s")
     assert reply.status == status, (method, path, reply.status, text[:500])
     return json.loads(text)
+
+
+def log_in(name):
+    return call(None, "POST", "/login", {"name": name, "password": PASSWORD})["token"]
 
 
 def seated(admin, name, seat):
@@ -62,7 +68,7 @@ def file(token, changes, status=201):
 
 
 def try_largest_sizes():
-    admin = call(None, "POST", "/login", {"name": "admin", "password": PASSWORD})["token"]
+    admin = log_in("admin")
     arch, ada = (seated(admin, name, {"role": "architect"}) for name in ["arch", "ada"])
     ann = seated(admin, "ann", {"role": "engineer", "team": "body"})
 
@@ -96,6 +102,36 @@ def try_largest_sizes():
     return ann, catalog
 
 
+def versions_delaying(token, team):
+    page = call(token, "GET", f"/merges?delayed={team}")
+    return [merge["catalog_version"] for merge in page["merges"]]
+
+
+def try_data_without_delays():
+    """The last build whose merges kept no delays wrote before_delays/. Version 1 added chassis's
+    brake, and version 2 media's volume, which is 150 us long. A scene can't log in to this data,
+    since its password hashes are real."""
+    arch, media = log_in("arch"), log_in("mo")
+    assert call(arch, "GET", "/merges/2")["delays"] is None
+    assert versions_delaying(arch, "chassis") == []
+
+    longer = {
+        "action": "change",
+        "name": "volume",
+        "priority": 900,
+        "transmission_us": 160,
+        "period_us": 50_000,
+        "deadline_us": 50_000,
+        "is_safety": False,
+    }
+    plan = {"catalog_version": 2, "requests": [file(media, [longer])["id"]]}
+    call(arch, "POST", "/merges", plan, 201)
+    delays = call(arch, "GET", "/merges/3")["delays"]
+    figures = [(each["name"], each["delay_before_us"], each["delay_us"]) for each in delays]
+    assert figures == [("brake", 250, 260), ("volume", 250, 260)], figures
+    assert versions_delaying(arch, "chassis") == versions_delaying(arch, "media") == [3]
+
+
 server = start()
 try:
     member, saved = try_largest_sizes()
@@ -105,5 +141,9 @@ try:
     assert call(member, "GET", "/catalog") == saved, "the catalog didn't survive a kill"
     server.terminate()
     assert server.wait(20) == 0, "the server didn't stop cleanly"
+
+    shutil.copytree(os.path.join(os.path.dirname(__file__), "before_delays"), "earlier")
+    server = start("earlier")
+    try_data_without_delays()
 finally:
     server.kill()

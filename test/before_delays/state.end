@@ -1,0 +1,2 @@
+
+2308538161 9764 19 2 4376
