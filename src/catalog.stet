@@ -30,6 +30,18 @@ pub fn Catalog.named(self, name: Name) -> read Entry? {
   @entries.first_where(entry => entry.message.name == name)
 }
 
+// Each safety message of the earlier catalog is still here, with its mark and no longer a deadline.
+// This looks at catalogs and not at requests, so that it shares no mistake with `change.weakened`.
+pub fn Catalog.keeps_safety_of(self, earlier: Catalog) -> Bool {
+  earlier.entries.all(was => {
+    not was.message.is_safety or @entries.any(now => {
+      now.message.name == was.message.name
+        and now.message.is_safety
+        and now.message.deadline_us <= was.message.deadline_us
+    })
+  })
+}
+
 pub fn Catalog.followed_by(self, take entries: List<Entry>) -> Catalog {
   proved require is_safe(entries) and is_timed(entries)
   proved require change.is_well_formed(entries.map(entry => entry.message))

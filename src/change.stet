@@ -17,6 +17,12 @@ pub fn Change.is_within(self, team: Name) -> Bool {
 // The names of the safety messages that these changes remove, unmark or give a longer deadline. A
 // name that's removed and added again counts as changed.
 pub fn weakened(changes: [Change]) -> List<Name> {
+  claim result.is_empty() == every change in changes {
+    if change.before is some(before) and before.is_safety {
+      any other in changes { other.after is some(after) and after.is_as_strict_as(before) }
+    }
+  }
+
   changes.filter_map(change => {
     before = try change.before
     is_kept = changes.any(other => other.after is some(after) and after.is_as_strict_as(before))

@@ -49,12 +49,40 @@ pub type Verdict =
 pub type Judgment { pub readonly basis: Basis, pub readonly verdict: Verdict }
   claim @verdict == judge(@basis)
   claim if @verdict is :admitted(next) { is_admissible(@basis, next) }
+  claim if @verdict is :admitted(next) {
+    @basis.needs_sign_off() or next.keeps_safety_of(@basis.current)
+  }
 
 pub fn Judgment.new(take basis: Basis) -> Judgment {
   claim result.basis == old basis
 
   verdict = judge(basis)
+  if verdict is :admitted(next) {
+    proof needs_two_to_weaken(basis, next)
+  }
+
   Judgment { basis, verdict }
+}
+
+// A plan that one architect may merge alone leaves every safety message as well protected as it
+// was.
+proof fn needs_two_to_weaken(basis: Basis, next: Catalog) {
+  require is_admissible(basis, next)
+  claim basis.needs_sign_off() or next.keeps_safety_of(basis.current)
+
+  if basis.needs_sign_off() { return }
+  spec changes = changes_in(basis.requests)
+  prove every asked in changes {
+    if asked.before is some(before) and before.is_safety {
+      any other in changes { other.after is some(after) and after.is_as_strict_as(before) }
+    }
+  }
+
+  prove every was in messages_in(basis.current) {
+    if was.is_safety {
+      any now in messages_in(next) { now.is_as_strict_as(was) }
+    }
+  }
 }
 
 // Catalog's own claims say that no safety message is late. This is about the step to it.

@@ -1,5 +1,6 @@
 // What an architect asks to merge, a second architect's sign-off, and the record of a merge.
 import json { Json }
+import ./catalog { Catalog }
 import ./change_request { Sentence, Stamp }
 import ./history { DelayChange }
 import ./seat { Name }
@@ -27,4 +28,18 @@ pub data Merge {
   plan: Plan,
   signed_off: Stamp? = none,
   delays: List<DelayChange>? = none,  // none only if it was saved before merges kept them
+}
+
+pub spec fn Merge.has_slowed(self, team: Str) -> Bool {
+  @delays is some(delays) and any kept in delays { kept.message.team == team and kept.is_slower() }
+}
+
+// Such a record shows a team slowed just if one of its messages takes longer than its name did.
+pub proof fn shows_each_slowed_team(record: Merge, current: Catalog, next: Catalog, team: Text) {
+  require record.delays is some(delays) and history.are_delay_changes(current, next, delays)
+  claim record.has_slowed(team) == any entry in next.entries {
+    entry.message.team == team and any was in current.entries {
+      was.message.name == entry.message.name and entry.delay > was.delay
+    }
+  }
 }

@@ -5,6 +5,7 @@ import ./catalog { Catalog }
 import ./change
 import ./change_request { Answer, ChangeRequest, Stamp }
 import ./consent
+import ./history
 import ./impact
 import ./merge { Basis }
 import ./plan { Merge, Plan, SignOff }
@@ -27,6 +28,10 @@ pub data MergeIndexes { delayed: store.Index<Text> }  // the teams whose message
 
 pub MergeIndexes is store.Indexes<Int, Merge> {
   fn add_keys(edit self, _version: Int, record: Merge) {
+    claim every team: Text {
+      @delayed.has(team) == ((old @delayed).has(team) or record.has_slowed(team))
+    }
+
     for delay in record.delays else [] {
       if delay.is_slower() { @delayed.add(delay.message.team) }
     }
@@ -202,25 +207,18 @@ pub State is saved_state.Stored {
     kept_own_sign_off = tx.keeps_rule("an architect signs off only in their own name", own_sign_off)
     proved require kept_own_sign_off
 
-    by_two = before.frozen is none
-      or merges.all_new_values(
-        before.merges,
-        record => record.plan,
-        plan => before.second_sign_off(tx.user_id, plan) is not none,
-      )
+    // This is also true of a change that merges nothing.
+    is_signed_off = merges.all_new_values(
+      before.merges,
+      record => record.plan,
+      plan => before.second_sign_off(tx.user_id, plan) is not none,
+    )
 
+    by_two = before.frozen is none or is_signed_off
     kept_by_two = tx.keeps_rule("after the freeze, a merge takes two architects", by_two)
     proved require kept_by_two
 
-    weakened_by_two = merges.all_new_values(
-      before.merges,
-      record => record.plan,
-      plan => {
-        keeps_safety(before.catalog(), after.catalog())
-          or before.second_sign_off(tx.user_id, plan) is not none
-      },
-    )
-
+    weakened_by_two = is_signed_off or after.catalog().keeps_safety_of(before.catalog())
     kept_weakened_by_two =
       tx.keeps_rule("weakening a safety message takes two architects", weakened_by_two)
     proved require kept_weakened_by_two
@@ -236,18 +234,6 @@ pub State is saved_state.Stored {
 
 fn others_answers(request: ChangeRequest?, team: Name?) -> List<Answer> {
   (request else return []).answers.filter(answer => answer.team != team)
-}
-
-// Each safety message is still there, with its mark and no longer a deadline. This looks at the
-// catalogs and not at the requests, so that it shares no mistake with `change.weakened`.
-fn keeps_safety(current: Catalog, next: Catalog) -> Bool {
-  current.entries.all(
-    was => not was.message.is_safety or next.entries.any(now => {
-      now.message.name == was.message.name
-        and now.message.is_safety
-        and now.message.deadline_us <= was.message.deadline_us
-    })
-  )
 }
 
 // Whether the merge that made this version leads from the one State to the other.
@@ -279,7 +265,8 @@ pub spec fn State.is_basis(self, plan: Plan, basis: Basis) -> Bool {
 }
 
 // Either nothing was merged, or there's one new record of a merge. That closed just the requests in
-// its plan, and its catalog is admissible by what was saved before.
+// its plan, and its catalog is admissible by what was saved before. It has the delays that it
+// changed.
 spec fn is_judged(before: State, after: State) -> Bool {
   next = after.catalog()
   if next == before.catalog() {
@@ -293,6 +280,8 @@ spec fn is_judged(before: State, after: State) -> Bool {
     and every id: Text {
       is_newly_merged(before, after, id) == record.plan.requests.has(id)
     }
+    and record.delays is some(delays)
+    and history.are_delay_changes(before.catalog(), next, delays)
     and any basis: Basis {
       before.is_basis(record.plan, basis) and merge.is_admissible(basis, next)
     }

@@ -84,6 +84,8 @@ test "only an architect merges, and a merge's record is kept" {
   var merged = board()
   merged.record_merge(merge_of("r"), lock_catalog)
   expect broken_rule(merged, "arch", state => state.merges.remove(1)) == rule
+  rewritten = Merge { ..merge_of("r"), delays: some([]) }
+  expect broken_rule(merged, "arch", state => state.merges.put(1, rewritten)) == rule
 }
 
 test "the catalog changes by just what the merged requests asked for" {
