@@ -633,7 +633,7 @@ test "the server merges and calls in just as a plain model does" (seed: u64) wit
 test "those plays reach each way that a merge can end" with scenarios {
   set_time_limit(2m)
   var seen = Set<Text>()
-  for seed in [0, 1, 2, 3, 30] { with_server(() => seen.add_all(play(u64(seed)))) }
+  for seed in [0, 1, 2, 3, 5, 30] { with_server(() => seen.add_all(play(u64(seed)))) }
   expect seen.keys().sorted() == [
     "late alone",
     "late together",
@@ -650,6 +650,7 @@ test "those plays reach each way that a merge can end" with scenarios {
     "unfit together",
     "unsafe alone",
     "unsafe together",
+    "unsafe without its mark",
   ]
 }
 

@@ -165,6 +165,11 @@ fn Play.merge(edit self, take ids: List<Text>) {
     expect reply.status() == 409 and problems_in(reply) == expected
     how = if ids.all(id => @model.refusal([id], waived).is_empty()) { "together" } else { "alone" }
     for problem in expected { @seen.add("{problem.cut(' ').0} {how}") }
+    asked_for = ids.flat_map(id => @model.open[id].changes).filter_map(it => it.after)
+    if asked_for.any(it => not it.is_safety and expected.has("unsafe {it.name}")) {
+      @seen.add("unsafe without its mark")
+    }
+
     return
   }
 
