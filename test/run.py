@@ -87,6 +87,14 @@ def try_largest_sizes():
     call(ann, "POST", f"/requests/{ids[0]}/objection", {"reason": "r" * 2000})
     assert len(call(arch, "GET", f"/requests/{ids[0]}")["review"]["delays"]) == 1000
 
+    # This plan weakens every message, so it needs a sign-off before the freeze.
+    weaker = [dict(message("change", i), is_safety=False) for i in range(1000)]
+    filed = [file(ann, weaker[n : n + 50]) for n in range(0, 1000, 50)]
+    assert all(len(each["review"]["weakens_safety"]) == 50 for each in filed)
+    plan = {"catalog_version": 1, "requests": [each["id"] for each in filed]}
+    assert call(arch, "POST", "/merges", plan, 409)["error"] == "needs_sign_off"
+    call(ada, "PUT", "/sign-offs/mine", plan)
+
     # The largest merge changes every message, after the freeze.
     call(arch, "POST", "/freeze", status=201)
     ids = [
@@ -99,7 +107,10 @@ def try_largest_sizes():
     call(arch, "POST", "/merges", plan, 201)
     catalog = call(ann, "GET", "/catalog")
     assert [each["transmission_us"] for each in catalog["messages"]] == [136] * 1000
-    return ann, catalog
+    merge = call(ann, "GET", "/merges/2")
+    delays = [each["delay_us"] for each in merge["delays"]]
+    assert delays == [each["delay_us"] for each in catalog["messages"]]
+    return ann, catalog, merge
 
 
 def versions_delaying(token, team):
@@ -134,11 +145,13 @@ def try_data_without_delays():
 
 server = start()
 try:
-    member, saved = try_largest_sizes()
+    member, saved, last_merge = try_largest_sizes()
     server.kill()
     server.wait()
     server = start()
     assert call(member, "GET", "/catalog") == saved, "the catalog didn't survive a kill"
+    assert call(member, "GET", "/merges/2") == last_merge, "the delays didn't survive a kill"
+    assert versions_delaying(member, "body") == [2]
     server.terminate()
     assert server.wait(20) == 0, "the server didn't stop cleanly"
 
