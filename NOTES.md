@@ -45,6 +45,8 @@ None.
 - A merge's delays compare the catalogs before and after the whole plan, by name. So a changed
   message has a delay before, and a new one has none and puts the merge in nobody's list. A message
   that's removed and added again with the same figures hasn't changed.
+- A merge's delays are kept for good, at about 200 KB if it changes those of 1,000 messages.
+- `?delayed=` with an empty or misspelled name is an unknown team, and doesn't give the full list.
 - The admin is trusted: by giving out seats, they decide who counts as a second architect. The admin
   sees the board only if they have a seat too.
 - A seated engineer is trusted with the server, apart from the limits in README.md, and there's no

@@ -36,6 +36,8 @@ call $cy GET /inbox
 call $cy POST /requests/$id/consent '{"catalog_version": 1}'
 call $arch POST /merges '{"catalog_version": 1, "requests": ["'$id'"]}'
 call $mo GET /catalog
+call $cy GET '/merges?delayed=chassis'
+call $cy GET /merges/2
 ```
 
 ## Routes
@@ -79,6 +81,7 @@ call $mo GET /catalog
 - **A merge's `delays`** have each message that it added, changed, slowed or sped up, in order of
   priority, with the fields of a review's. `delay_before_us` is null only if the name is new. Merges
   that were saved before the board kept these have `delays` null, and are in no team's list.
+  Once this build has saved a merge, an earlier one refuses the data.
 - **An error** has `error` and `message`, and `problems` if a review refused it. A write that repeats
   an `idempotency-key` header isn't done twice.
 - **People, requests, merges and the inbox come in pages.** Pass a page's `next` as `?from=` until
@@ -100,13 +103,16 @@ signed in, and for storing rows and sending JSON.
   retransmissions. `GET /catalog` shows those delays.
 - A team's figures are rounded toward the worse case, by less than a microsecond.
 
-**Proved of every change that any route can save** (3 to 6, 8), in [src/state.stet](src/state.stet):
+**Proved of every change that any route can save** (1, 3 to 6, 8 to 10), in [src/state.stet](src/state.stet):
 - Only the admin gives seats. A team files, withdraws and answers only for itself, and asks to change
   only its own messages. A request's changes are fixed, and a closed request never changes.
 - A new consent holds just the delays that the request would give its team's new, changed or slower
   messages, at today's catalog. The consent route takes them only from the version that it was sent.
 - Only an architect merges or freezes, and the freeze is final. After it, a merge needs another
-  architect's sign-off of the same plan.
+  architect's sign-off of the same plan. So, at any time, does one that removes a safety message,
+  drops its mark or lengthens its deadline.
+- Whatever the override, a message that has the name of a safety message before a merge meets its
+  deadline after it, with or without the mark.
 - The catalog changes only by a recorded merge of open requests, which closes them. It makes exactly
   their changes, and the messages that they replace or remove are still as the requests found them.
 - A merge is judged by the saved answers and freeze, and the override in its record. A message that
@@ -115,10 +121,16 @@ signed in, and for storing rows and sending JSON.
   A consent counts only as far as its own request would delay the message.
 - Whatever the override, a merge makes a message slower only as far as requests in it that call in
   the message's team would by themselves. A team's own requests count among those.
+- A new merge's record has just the messages that it added, changed, slowed or sped up, each with its
+  delay afterwards and its name's delay before. It's indexed under just the teams that it slowed, and
+  no record ever changes. Their order, and that the routes show them and page through that index,
+  are only tested.
 
-**Proved of the replies** (7, 8):
+**Proved of the replies** (1, 7, 8):
 - A request's review lists every message that would be new, changed or slower, with its delay, and
   has that message's team in `called_in`.
+- A review finds a message `unsafe` if it would be late and has the name of a safety message in the
+  catalog. That the reply shows the problems that were found is only tested.
 - Of the open requests that an inbox page looks at, it has each one of another team's that would
   delay a message of this team's. It shows the same figures that a consent would save. That the pages
   reach every open request is only tested, and nothing makes a merge wait until a team has looked.
@@ -132,18 +144,21 @@ signed in, and for storing rows and sending JSON.
   reply takes isn't covered.
 
 **Also checked as each change is saved,** which is refused otherwise: the rules above on who may do
-what, and that a merge makes just its requests' changes. The ones on consents, margins and calling in
-are only proved, since checking them would repeat the calculation.
+what, including the sign-offs, and that a merge makes just its requests' changes. The ones on
+consents, margins, deadlines, calling in and a merge's delays are only proved, since checking them
+would repeat the calculation.
 
 **Only tested:**
 - That the review admits what it should, and asks for no more consent than it needs. The proofs
   would hold if it refused every request. The real server plays against a
-  [plain model](src/plain_board.tests), with removals, objections, overrides, joint merges and the
-  freeze, and its refusals, catalog and inboxes have to match.
+  [plain model](src/plain_board.tests), with removals, objections, overrides, joint merges,
+  sign-offs and the freeze. Its refusals, catalog, inboxes, `weakens_safety`, merges' delays and
+  teams' lists have to match.
 - That no delay is longer than it need be, and that a wire which fits gets delays at all. They equal
   those of a [simulated wire](src/plain_wire.tests) with periods of any short length, even when it's
   exactly full. Its runs are also checked to be among those that the proof is about.
 - That a route saves what it was sent, the names and times in the records, and the other replies.
 - Races, crashes and retries.
+- That data from before merges kept their delays still opens, by test/run.py.
 - The largest sizes, by test/run.py. With 1,000 messages on a wire that's 94% full, the largest merge
   by one team takes under 2 s.
