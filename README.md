@@ -71,8 +71,8 @@ call $cy GET /merges/2
 - **A plan** has `catalog_version` and `requests`, and may have
   `"override": {"reason": "…", "messages": ["volume"]}`. Each request has to pass by itself, and then
   all of them together. If they only lack a consent together, or one delays a team only with the
-  others, merge them in turn, and the team is called in about the rest. After the freeze, or if one of
-  the requests weakens a safety message, another architect must have signed off the very same plan.
+  others, merge them in turn, and the team is called in about the rest. After the freeze, or if a
+  request weakens a safety message, another architect must have signed off the very same plan.
 - **A review's `problems`** each name a message. An override can waive `needs_consent` and `late`.
   Nothing waives `unsafe`, `overloaded`, `too_complex`, `outdated`, `changed_twice`, `name_taken`,
   `priority_taken`, `catalog_full` or `not_called_in`.
@@ -103,7 +103,8 @@ signed in, and for storing rows and sending JSON.
   retransmissions. `GET /catalog` shows those delays.
 - A team's figures are rounded toward the worse case, by less than a microsecond.
 
-**Proved of every change that any route can save** (1, 3 to 6, 8 to 10), in [src/state.stet](src/state.stet):
+**Proved of every change that any route can save** (1, 3 to 6, 8 to 10), in
+[src/state.stet](src/state.stet):
 - Only the admin gives seats. A team files, withdraws and answers only for itself, and asks to change
   only its own messages. A request's changes are fixed, and a closed request never changes.
 - A new consent holds just the delays that the request would give its team's new, changed or slower
@@ -121,10 +122,10 @@ signed in, and for storing rows and sending JSON.
   A consent counts only as far as its own request would delay the message.
 - Whatever the override, a merge makes a message slower only as far as requests in it that call in
   the message's team would by themselves. A team's own requests count among those.
-- A new merge's record has just the messages that it added, changed, slowed or sped up, each with its
-  delay afterwards and its name's delay before. It's indexed under just the teams that it slowed, and
-  no record ever changes. Their order, and that the routes show them and page through that index,
-  are only tested.
+- A new merge's record has just the messages that it added, changed, slowed or sped up, each with
+  its delay afterwards and its name's delay before. It's indexed under just the teams that it
+  slowed, and no record ever changes. The messages' order, and that the routes show them and page
+  through that index, are only tested.
 
 **Proved of the replies** (1, 7, 8):
 - A request's review lists every message that would be new, changed or slower, with its delay, and

@@ -587,6 +587,7 @@ test "a merge keeps the delays that it changed, through later merges and a crash
     start([])
     expect chassis.get("/merges/2").body == shown.body
     expect chassis.get("/merges?delayed=chassis").body == delaying.body
+    expect chassis.get("/merges/4").status() == 404
   })
 }
 
