@@ -7,20 +7,23 @@ None.
 1. No safety message in the catalog can miss its deadline, whoever overrides what. No merge makes
    one late, even one that drops its mark, or removes its name and adds it again. Once a merge has
    dropped the mark, it's an ordinary message.
-2. The delay that the board shows is never less than the wire can really produce. Every rounding
-   goes toward the worse case.
+2. While jitter and errors stay within the catalog's figures, no message takes longer than the delay
+   that the board shows, and no safety message is late. Every rounding goes toward the worse case.
 3. My team's message never loses too much margin without our consent, unless an architect's
    recorded override names it. That holds for requests merged together, and for many small ones.
 4. Only my team can ask to change our messages, or answer for them.
-5. Only an architect changes the catalog, and only by exactly what the merged requests asked for. A
-   request is merged at most once, and never over a change that it didn't know of.
+5. Only an architect changes the catalog, including its allowance for errors, and only by exactly
+   what the merged requests asked for. A request is merged at most once, and never over a change
+   that it didn't know of.
 6. After the freeze, no architect changes the catalog alone.
 7. Someone without a seat on the board sees nothing of it.
-8. My team is called in by every open request that would delay one of our messages. No merge delays
-   one by more than the requests in it that called us in would, counting our own.
+8. My team is called in by every open request that would delay one of our messages, even by a jitter
+   or an allowance for errors. No merge delays one by more than the requests in it that called us in
+   would, counting our own.
 9. No architect alone can remove a safety message, drop its mark or lengthen its deadline.
 10. Every merge that slows one of my team's messages is in our list, with the delays before and
     after, and those never change. Only merges that were saved without their delays are left out.
+11. No architect alone can relax the allowance for errors.
 
 ## Other rules
 - "Too much" is more than 10% of a message's margin, counted from the delay that its team last
@@ -30,13 +33,22 @@ None.
   the exact merge. The freeze can't be lifted.
 - For the messages that it names, an override waives a missing consent, and a missed deadline unless
   that's a safety message's. It never waives an overloaded wire, `not_called_in` or a sign-off.
-- The wire is ideal, with no bit rate, queuing jitter or retransmissions. Teams have to allow for
-  those in their figures.
+- The wire has no bit rate. Teams have to allow for that in their figures.
+- Jitter is one of a message's figures, so changing it lapses consents and outdates requests as a
+  new period would. It doesn't weaken a safety message. A `jitter_us` of null gets 400, since it
+  could mean either 0 or as it was.
+- The allowance for errors belongs to no team, and any may ask to change it. A request relaxes it if
+  it clears it, lowers `count` or `recovery_us`, or lengthens `interval_us`, after rounding and
+  whatever else it tightens. A plan with such a request needs another architect's sign-off.
+- A change to the allowance is `outdated` only while the allowance differs from the one that it
+  found. Its `unchanged` has the `field` `changes[N]`, since it has no name.
 - A message's own team says whether it's a safety message. A request weakens one if it changes or
   removes it, and doesn't leave a safety message of that name whose deadline, after rounding, is the
   same or shorter. That isn't one of a review's problems, but a plan with such a request needs
-  another architect's sign-off. Before the freeze, no other plan can be signed off.
-- What a request weakens goes by the messages as it found them, even once it's outdated.
+  another architect's sign-off.
+- Before the freeze, only a plan that weakens a safety message or relaxes the allowance can be signed
+  off.
+- What a request weakens or relaxes goes by the catalog as it found it, even once it's outdated.
 - A team is called in through its inbox, and no mail is sent. Requests can't be merged together if
   one that didn't call a team in would add to its delay. They can be merged in turn, and each is in
   that team's inbox once it would delay the team.
@@ -82,4 +94,6 @@ None.
 - An architect has one sign-off at a time. It ends with the next merge, or with their seat, but not
   with the freeze.
 - A wire that can stay busy for over an hour counts as overloaded. One so near to full that the
-  calculation takes over 50 million steps is refused too, as `too_complex`.
+  calculation takes over 50 million steps is refused too, as `too_complex`. Jitter and errors count
+  toward both. So a wire that's exactly full has no room for any jitter, and a jitter of millions of
+  periods may be refused on a wire that's far from full.
