@@ -74,7 +74,7 @@ pub proof fn holds_on_wire(saved: Catalog, run: [timing.Send], last: Int) {
   require timing.is_run(saved.entries.map(entry => entry.message.stream()), run)
 
   spec entry = saved.entries[run[last].at]
-  spec took = run[last].end - run[last].queued
+  spec took = run[last].end - run[last].due
   claim took <= entry.delay * timing.ticks_per_us
   claim if entry.message.is_safety { took <= entry.message.deadline_us * timing.ticks_per_us }
 

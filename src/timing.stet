@@ -1,8 +1,8 @@
 // Worst-case delays on a wire where the highest priority goes first, and a message that has started
 // can't be interrupted. This is the revised analysis of CAN by Davis, Burns, Bril and Lukkien
-// (2007), in whole microseconds, with no jitter.
+// (2007), in whole microseconds.
 //
-// A delay runs from the moment that a message is queued to the end of its transmission.
+// A delay runs from the moment that a message falls due to the end of its transmission.
 
 part wire, wire_proof
 
@@ -11,9 +11,11 @@ const hour = 3_600 * second
 
 pub type Transmission = Int where 1 <= it <= second
 pub type Interval = Int where 1 <= it <= hour  // a period or a deadline
+pub type Jitter = Int where 0 <= it <= hour
 
-// A message, as far as the wire is concerned. It's queued at most once in each period.
-pub data Stream { transmission: Transmission, period: Interval }
+// A message, as far as the wire is concerned. It falls due at most once in each period, and is
+// queued up to `jitter` later.
+pub data Stream { transmission: Transmission, period: Interval, jitter: Jitter = 0 }
 
 // If the wire can stay busy for longer than this, it counts as overloaded.
 const horizon = hour
@@ -43,9 +45,9 @@ pub fn worst_delays(streams: [Stream], steps: Size = max_steps) -> List<Size> {
 }
 
 // The worst case begins when a lower stream's longest message has just started, and this stream and
-// all the higher ones are queued at once. Any instance in the busy time that follows may be the
-// slowest, and not just the first, because each one holds up higher streams that then delay the
-// next.
+// all the higher ones are queued at once, as late as they may be, and then as early. Any instance
+// in the busy time that follows may be the slowest, and not just the first, because each one holds
+// up higher streams that then delay the next.
 fn worst_delay(streams: [Stream], at: Size, edit steps_left: Size) -> Size fails Reason {
   require at < streams.size
   claim if succeeds { is_upper_bound(streams, at, result) }
@@ -54,7 +56,7 @@ fn worst_delay(streams: [Stream], at: Size, edit steps_left: Size) -> Size fails
   blocking = longest_transmission(streams[at + 1..])
   busy_time = time_to_clear(blocking, streams[..at + 1], 1, edit steps_left)
   var worst: Size = 0, won_by = 1
-  for instance in 0..busy_time.ceil_div(own.period) {
+  for instance in 0..(busy_time + own.jitter).ceil_div(own.period) {
     invariant every done in 0..instance {
       is_sent_within(streams[..at], own, blocking, done, worst)
     }
@@ -62,7 +64,7 @@ fn worst_delay(streams: [Stream], at: Size, edit steps_left: Size) -> Size fails
     // The extra microsecond lets a higher message win if it's queued just as the wire falls free.
     backlog = blocking + instance * own.transmission + 1
     won_by = time_to_clear(backlog, streams[..at], won_by, edit steps_left)
-    worst = max(worst, won_by - 1 + own.transmission - instance * own.period)
+    worst = max(worst, own.jitter + won_by - 1 + own.transmission - instance * own.period)
   }
 
   worst
@@ -94,7 +96,7 @@ fn time_to_clear(backlog: Int, streams: [Stream], earliest: Int, edit steps_left
       invariant work == backlog + queued_work(streams[..done], time)
 
       if work > horizon { fail Reason.overloaded }
-      work += time.ceil_div(stream.period) * stream.transmission
+      work += (time + stream.jitter).ceil_div(stream.period) * stream.transmission
     }
 
     if work <= time { return time }
@@ -107,7 +109,7 @@ fn time_to_clear(backlog: Int, streams: [Stream], earliest: Int, edit steps_left
 
 // The most transmission time that the streams can queue within `time`.
 spec fn queued_work(streams: [Stream], time: Int) -> Int {
-  streams.sum(stream => time.ceil_div(stream.period) * stream.transmission)
+  streams.sum(stream => (time + stream.jitter).ceil_div(stream.period) * stream.transmission)
 }
 
 spec fn is_clear_by(backlog: Int, streams: [Stream], time: Int) -> Bool {
@@ -123,7 +125,7 @@ spec fn is_sent_within(
 ) -> Bool {
   any won_by: Int {
     is_clear_by(blocking + instance * own.transmission + 1, higher, won_by)
-      and won_by - 1 + own.transmission <= instance * own.period + delay
+      and own.jitter + won_by - 1 + own.transmission <= instance * own.period + delay
   }
 }
 
@@ -134,7 +136,7 @@ spec fn is_bound_by(streams: [Stream], at: Int, delay: Int, blocking: Int, busy_
     and blocking >= 0
     and every lower in streams[at + 1..] { lower.transmission <= blocking }
     and is_clear_by(blocking, streams[..at + 1], busy_time)
-    and every instance in 0..busy_time.ceil_div(streams[at].period) {
+    and every instance in 0..(busy_time + streams[at].jitter).ceil_div(streams[at].period) {
       is_sent_within(streams[..at], streams[at], blocking, instance, delay)
     }
 }

@@ -1,8 +1,8 @@
 import sim
-import ./plain_wire { Sent, cycle_of, run_wire, spare_time, staged_delay }
+import ./plain_wire { Instance, Sent, cycle_of, run_wire, spare_time, staged_delay }
 
-fn stream(transmission: Transmission, period: Interval) -> Stream {
-  Stream { transmission, period }
+fn stream(transmission: Transmission, period: Interval, jitter: Jitter = 0) -> Stream {
+  Stream { transmission, period, jitter }
 }
 
 expect worst_delays([]) == []
@@ -40,6 +40,22 @@ test "a search that runs out of steps gives no bound" {
   expect worst_delays(streams, steps: 100) fails NoBound { at: 0, reason: :too_complex }
 }
 
+test "a delay includes the message's own jitter, which may bunch it in front of a lower one" {
+  expect worst_delays([stream(100, 1_000, 899), stream(150, 50_000)]) == [1_149, 250]
+  expect worst_delays([stream(100, 1_000, 900), stream(150, 50_000)]) == [1_150, 350]
+  expect worst_delays([stream(100, 1_000), stream(150, 50_000, 50_000)]) == [250, 50_250]
+  expect worst_delays([stream(1, hour, hour), stream(1, hour, hour)]) == [hour + 2, hour + 3]
+}
+
+test "a full wire never catches up with jitter" {
+  expect worst_delays([stream(second, 2 * second, 1), stream(second, 2 * second)]) fails NoBound {
+    at: 1,
+    reason: :overloaded,
+  }
+
+  expect worst_delays([stream(second, 1, hour)]) fails NoBound { at: 0, reason: :overloaded }
+}
+
 type SmallTransmission = Int where 1 <= it <= 12
 type SmallPeriod = Int where 1 <= it <= 60
 type Drawn = List<(SmallTransmission, SmallPeriod)>
@@ -66,52 +82,89 @@ fn small_wire(drawn: Drawn, filler_at: u8?) -> List<Stream> {
   streams
 }
 
-test "no message is ever later than calculated" (drawn: Drawn, filler_at: u8?) {
-  streams = small_wire(drawn, filler_at)
-  length = cycle_of(streams) + 240
-  queued = streams.map(each_stream => {
-    var times = List<Int>(), time = Sim.below(each_stream.period + 8)
-    while time < length {
-      times.push(time)
-      time += each_stream.period + if Sim.below(8) == 0 { Sim.below(4) } else { 0 }
-    }
+type SmallJitter = Int where 0 <= it <= 130
 
-    times
-  })
+// Gives the first streams these jitters, unless the wire is full and so has no bound with any.
+fn with_jitters(take streams: List<Stream>, jitters: [SmallJitter]) -> List<Stream> {
+  if spare_time(streams) > 0 {
+    for at, jitter in jitters.first_items(streams.size) { streams[at].jitter = jitter }
+  }
 
+  streams
+}
+
+// The stream's instances until `length`. Most are queued as early or as late as they may be.
+fn some_instances(own: Stream, length: Int) -> List<Instance> {
+  var instances = List<Instance>(), due = Sim.below(own.period + 8)
+  while due < length {
+    lag = [0, own.jitter, Sim.below(own.jitter + 1)][Sim.below(3)]
+    instances.push(Instance { due, queued: max(due + lag, instances.last()?.queued else 0) })
+    due += own.period + if Sim.below(8) == 0 { Sim.below(4) } else { 0 }
+  }
+
+  instances
+}
+
+test "no message is ever later than calculated" (
+  drawn: Drawn,
+  filler_at: u8?,
+  jitters: List<SmallJitter>,
+) {
+  streams = with_jitters(small_wire(drawn, filler_at), jitters)
+  queued = streams.map(it => some_instances(it, cycle_of(streams) + 240))
   calculated = worst_delays(streams)
-  for sent in run_wire(streams, queued, 0) { expect sent.end - sent.queued <= calculated[sent.at] }
+  for sent in run_wire(streams, queued, 0) { expect sent.end - sent.due <= calculated[sent.at] }
 }
 
 spec fn in_ticks(sent: Sent) -> Send {
   Send {
     at: sent.at,
+    due: sent.due * ticks_per_us,
     queued: sent.queued * ticks_per_us,
     start: sent.start * ticks_per_us,
     end: sent.end * ticks_per_us,
   }
 }
 
-// The first sends, when each stream is queued once a period from its offset on.
-fn first_sends(drawn: Drawn, filler_at: u8?, offsets: [u8]) -> (List<Stream>, List<Sent>) {
+// The first sends, when each stream falls due once a period from its offset on, and its first
+// instance is queued as late as it may be.
+fn first_sends(
+  drawn: Drawn,
+  filler_at: u8?,
+  jitters: [SmallJitter],
+  offsets: [u8],
+) -> (List<Stream>, List<Sent>) {
   tested claim is_run(result.0, result.1.map(in_ticks))
 
-  streams = small_wire(drawn, filler_at)
+  streams = with_jitters(small_wire(drawn, filler_at), jitters)
   queued = List.filled_by(streams.size, at => {
-    List.filled_by(6, i => Int(offsets.get(at) else 0) % 20 + i * streams[at].period)
+    offset = Int(offsets.get(at) else 0) % 20
+    List.filled_by(6, i => {
+      due = offset + i * streams[at].period
+      Instance { due, queued: max(due, offset + streams[at].jitter) }
+    })
   })
 
   (streams, run_wire(streams, queued, 0))
 }
 
 // The proof in wire.stet would be empty if `is_run` ruled out what really happens.
-test "what the model does is a run to the proof" (drawn: Drawn, filler_at: u8?, offsets: [u8]) {
-  (streams, run) = first_sends(drawn, filler_at, offsets)
+test "what the model does is a run to the proof" (
+  drawn: Drawn,
+  filler_at: u8?,
+  jitters: List<SmallJitter>,
+  offsets: [u8],
+) {
+  (streams, run) = first_sends(drawn, filler_at, jitters, offsets)
   expect run.size == 6 * streams.size
 }
 
-test "each calculated delay can really happen" (drawn: Drawn, filler_at: u8?) {
-  streams = small_wire(drawn, filler_at)
+test "each calculated delay can really happen" (
+  drawn: Drawn,
+  filler_at: u8?,
+  jitters: List<SmallJitter>,
+) {
+  streams = with_jitters(small_wire(drawn, filler_at), jitters)
   expect worst_delays(streams) == List.filled_by(streams.size, at => staged_delay(streams, at))
 }
 
