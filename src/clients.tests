@@ -123,6 +123,40 @@ pub fn brake_board() -> Board {
   board
 }
 
+// A change to the brake of `tight_board`. The defaults are its figures there.
+pub fn tight_brake(priority: Int = 10, action: Str = "change") -> Text {
+  add("brake", priority, 100, 1_500, true, action, period_us: 1_000)
+}
+
+// A board at version 2 with that brake and media's volume. Each has a delay of 250, which its team
+// has agreed to.
+pub fn tight_board() -> Board {
+  board = empty_board()
+  expect merge(board.arch, [filed(board.chassis, [tight_brake(action: "add")])]).status() == 201
+  id = filed(board.media, [volume()])
+  expect consent(board.chassis, id).status() == 200
+  expect merge(board.arch, [id]).status() == 201
+  board
+}
+
+pub fn with_jitter(change: Str, jitter_us: Str) -> Text {
+  "{change.trim_suffix("}")},\"jitter_us\":{jitter_us}}"
+}
+
+// The name and the delay of each message in the list at this path.
+pub fn delays_at(reply: Reply, path: Str) -> List<(Text, Int)> {
+  List.filled_by(reply.int_at("{path}.size"), at => {
+    (reply.text_at("{path}.{at}.name"), reply.int_at("{path}.{at}.delay_us"))
+  })
+}
+
+// The kind and the name of each problem in the list at this path.
+pub fn problems_at(reply: Reply, path: Str) -> List<Text> {
+  List.filled_by(reply.int_at("{path}.size"), at => {
+    "{reply.text_at("{path}.{at}.problem")} {reply.text_at("{path}.{at}.name")}"
+  })
+}
+
 // The name, the delays before and after, and the margin of each message in this merge's `delays`.
 pub fn merged_delays(client: TestClient, catalog_version: Int) -> List<(Text, Int?, Int, Int)> {
   shown = client.get("/merges/{catalog_version}")

@@ -8,9 +8,9 @@ import server/two_worlds
 import ./play { play }
 import ./views { CalledIn }
 import ./clients {
-  Board, add, architect, brake_board, brake_with, consent, object, engineer, file, filed, log_in,
-  merge, merged_delays, merges_delaying, new_board, overriding, plan, remove, sign_up, version,
-  volume,
+  Board, add, architect, brake_board, brake_with, consent, delays_at, object, engineer, file, filed,
+  log_in, merge, merged_delays, merges_delaying, new_board, overriding, plan, problems_at, remove,
+  sign_up, tight_board, tight_brake, version, volume, with_jitter,
 }
 
 fn with_server(scene: fn()) {
@@ -620,6 +620,68 @@ test "only a version that a merge made is shown, and only to those with a seat" 
 
     for path in ["/merges/1", "/merges/2", "/merges?delayed=chassis"] {
       expect admin.get(path).text_at("error") == "no_seat" and anonymous().get(path).status() == 401
+    }
+  })
+}
+
+test "a jitter adds to its message's delay, and calls in a team once it delays them"
+    with scenarios {
+  with_server(() => {
+    Board { arch, chassis, media, .. } = tight_board()
+    slight = file(chassis, [with_jitter(tight_brake(), "899")])
+    expect delays_at(slight, "review.delays") == [("brake", 1_149)]
+    expect media.get("/inbox").json_at("requests") == "[]"
+
+    bunched = file(chassis, [with_jitter(tight_brake(), "899.1")])
+    expect bunched.int_at("changes.0.before.jitter_us") == 0
+    expect bunched.int_at("changes.0.after.jitter_us") == 900
+    expect delays_at(bunched, "review.delays") == [("brake", 1_150), ("volume", 350)]
+    expect media.get("/inbox").text_at("requests.0.id") == bunched.text_at("id")
+    expect media.get("/inbox").json_at("requests.0.needs_consent") == "false"
+    expect merge(arch, [bunched.text_at("id")]).status() == 201
+    expect merges_delaying(media, "media") == [3]
+    expect problems_at(arch.get("/requests/{slight.text_at("id")}"), "review.problems")
+      == ["outdated brake"]
+  })
+}
+
+test "a jitter that's left out stays as it was in a change, and is 0 in an add" with scenarios {
+  with_server(() => {
+    Board { arch, chassis, .. } = tight_board()
+    expect merge(arch, [filed(chassis, [with_jitter(tight_brake(), "900")])]).status() == 201
+    expect merge(arch, [filed(chassis, [tight_brake(11)])]).status() == 201
+    expect arch.get("/catalog").int_at("messages.0.jitter_us") == 900
+    expect file(chassis, [tight_brake(11)]).text_at("error") == "unchanged"
+
+    changes: List<Text> = if each(true, false) {
+      [remove("brake"), tight_brake(11, "add")]
+    } else {
+      [with_jitter(tight_brake(11), "0")]
+    }
+
+    expect merge(arch, [filed(chassis, changes)]).status() == 201
+    catalog = arch.get("/catalog")
+    expect catalog.int_at("messages.0.jitter_us") == 0
+    expect delays_at(catalog, "messages") == [("brake", 250), ("volume", 250)]
+  })
+}
+
+test "a jitter weakens nothing, but may make its message late" with scenarios {
+  with_server(() => {
+    Board { chassis, media, .. } = tight_board()
+    in_time = file(chassis, [with_jitter(tight_brake(), "1250")])
+    expect in_time.int_at("review.delays.0.delay_us") == 1_500
+    expect in_time.json_at("review.is_approved") == "true"
+    expect in_time.json_at("review.weakens_safety") == "[]"
+    unsafe = file(chassis, [with_jitter(tight_brake(), "1251")])
+    expect problems_at(unsafe, "review.problems") == ["unsafe brake"]
+
+    late = file(media, [with_jitter(volume(action: "change"), "50000")])
+    expect problems_at(late, "review.problems") == ["late volume"]
+    expect delays_at(late, "review.delays") == [("volume", 50_250)]
+    expect chassis.get("/inbox").json_at("requests") == "[]"
+    for wrong in ["-1", "3600000001"] {
+      expect file(chassis, [with_jitter(tight_brake(), wrong)]).status() == 400
     }
   })
 }

@@ -23,3 +23,14 @@ test "a figure that's out of range is refused" {
     expect draft("1", interval, "1000") is none and draft("1", "1000", interval) is none
   }
 }
+
+// The jitter of a message that had one of 7, after a draft that gives this.
+fn rounded_jitter(given: Str) -> Int? {
+  (try draft("1", "1000", "1000,\"jitter_us\":{given}")).rounded("body", 7).jitter_us
+}
+
+test "a jitter is from 0 to an hour, and is rounded up" {
+  expect rounded_jitter("0") == 0 and rounded_jitter("0.000000001") == 1
+  expect rounded_jitter("3600000000") == 3_600_000_000
+  expect rounded_jitter(each("-1", "-0.1", "3600000000.1", "1.0000000001", "null")) is none
+}

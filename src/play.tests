@@ -4,8 +4,8 @@ import random { Rng }
 import server/scenarios { Reply, TestClient }
 import ./change { Change }
 import ./clients {
-  architect, consent, engineer, file, log_in, merged_delays, merges_delaying, object, overriding,
-  plan,
+  architect, consent, delays_at, engineer, file, log_in, merged_delays, merges_delaying, object,
+  overriding, plan,
 }
 import ./message { Message }
 import ./plain_board { Asked, PlainBoard }
@@ -190,12 +190,6 @@ fn problems_in(reply: Reply) -> List<Text> {
   })
 
   problems.sorted()
-}
-
-fn delays_at(reply: Reply, path: Str) -> List<(Text, Int)> {
-  List.filled_by(reply.int_at("{path}.size"), at => {
-    (reply.text_at("{path}.{at}.name"), reply.int_at("{path}.{at}.delay_us"))
-  })
 }
 
 fn delays_of(listed: [plain_board.Timed]) -> List<(Text, Int)> {

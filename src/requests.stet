@@ -69,7 +69,9 @@ fn change_for(current: Catalog, team: Name, wish: Wish) -> Change {
   claim if succeeds {
     match wish {
       :add(draft) => result.before is none and result.after == draft.rounded(team)
-      :change(draft) => result.before?.name == draft.name and result.after == draft.rounded(team)
+      :change(draft) => result.before is some(before)
+        and before.name == draft.name
+        and result.after == draft.rounded(team, before.jitter_us)
       :remove(named) => result.before?.name == named.name and result.after is none
     }
   }
@@ -78,7 +80,8 @@ fn change_for(current: Catalog, team: Name, wish: Wish) -> Change {
     :add(draft) => Change { before: none, after: draft.rounded(team) }
     :remove(named) => Change { before: own_message(current, team, named.name), after: none }
     :change(draft) => {
-      (before, after) = (own_message(current, team, draft.name), draft.rounded(team))
+      before = own_message(current, team, draft.name)
+      after = draft.rounded(team, before.jitter_us)
       if before == after {
         fail error.conflict("the message is like that already", code: "unchanged")
       }
