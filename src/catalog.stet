@@ -64,19 +64,25 @@ pub spec fn Catalog.has_safety(self, name: Name) -> Bool {
 // Each delay is a bound for its message, on a wire that has just these messages.
 pub spec fn is_timed(entries: [Entry]) -> Bool {
   every at in 0..entries.size {
-    timing.is_upper_bound(entries.map(entry => entry.message.stream()), at, entries[at].delay)
+    timing.is_upper_bound(entries.map(entry => entry.message.stream()), none, at, entries[at].delay)
   }
 }
 
 // On the wire itself, no message takes longer than its delay, and no safety message is late.
 pub proof fn holds_on_wire(saved: Catalog, run: [timing.Send], last: Int) {
   require is_timed(saved.entries), 0 <= last < run.size
-  require timing.is_run(saved.entries.map(entry => entry.message.stream()), run)
+  require timing.is_run(saved.entries.map(entry => entry.message.stream()), none, run)
 
   spec entry = saved.entries[run[last].at]
   spec took = run[last].end - run[last].due
   claim took <= entry.delay * timing.ticks_per_us
   claim if entry.message.is_safety { took <= entry.message.deadline_us * timing.ticks_per_us }
 
-  timing.bound_holds_on_wire(saved.entries.map(it => it.message.stream()), entry.delay, run, last)
+  timing.bound_holds_on_wire(
+    saved.entries.map(it => it.message.stream()),
+    none,
+    entry.delay,
+    run,
+    last,
+  )
 }

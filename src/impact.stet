@@ -65,7 +65,7 @@ pub spec fn is_forecast(current: Catalog, changes: [Change], impacts: [Impact]) 
   streams = impacts.map(impact => impact.message.stream())
   change.is_applied(current.entries.map(entry => entry.message), changes, messages)
     and change.is_well_formed(messages)
-    and every at in 0..impacts.size { timing.is_upper_bound(streams, at, impacts[at].delay) }
+    and every at in 0..impacts.size { timing.is_upper_bound(streams, none, at, impacts[at].delay) }
     and every impact in impacts {
       if impact.before is some(entry) {
         entry.message == impact.message and current.entries.has(entry)

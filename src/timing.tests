@@ -1,5 +1,7 @@
 import sim
-import ./plain_wire { Instance, Sent, cycle_of, run_wire, spare_time, staged_delay }
+import ./plain_wire {
+  Instance, Sent, charged_delay, cycle_of, has_bounds, run_wire, spare_time, staged_delay,
+}
 
 fn stream(transmission: Transmission, period: Interval, jitter: Jitter = 0) -> Stream {
   Stream { transmission, period, jitter }
@@ -54,6 +56,27 @@ test "a full wire never catches up with jitter" {
   }
 
   expect worst_delays([stream(second, 1, hour)]) fails NoBound { at: 0, reason: :overloaded }
+}
+
+fn allowance(count: ErrorCount, interval_us: Interval, recovery_us: Recovery) -> Allowance {
+  Allowance { count, interval_us, recovery_us }
+}
+
+test "an error costs its recovery, and the longest transmission that's no lower" {
+  streams = [stream(100, 1_000), stream(150, 50_000)]
+  expect worst_delays(streams, allowance(1, 100_000, 62)) == [412, 462]
+  expect worst_delays(streams, allowance(7, 100_000, 62)) == [1_384, 1_834]
+  expect worst_delays(streams, allowance(1, 212, 62)) fails NoBound { at: 1, reason: :overloaded }
+  expect worst_delays([stream(second, hour, hour)], allowance(100, 1, second)) fails NoBound {
+    at: 0,
+    reason: :overloaded,
+  }
+}
+
+test "errors are counted until the end of a message's own transmission" {
+  streams = [stream(100, 1_000), stream(150, 50_000)]
+  expect worst_delays(streams, allowance(1, 412, 62)) == [412, 674]
+  expect worst_delays(streams, allowance(1, 411, 62)) == [574, 674]
 }
 
 type SmallTransmission = Int where 1 <= it <= 12
@@ -116,6 +139,60 @@ test "no message is ever later than calculated" (
   for sent in run_wire(streams, queued, 0) { expect sent.end - sent.due <= calculated[sent.at] }
 }
 
+type SmallCount = Int where 1 <= it <= 3
+type SmallRecovery = Int where 0 <= it <= 6
+data SmallErrors { count: SmallCount, interval: SmallPeriod, recovery: SmallRecovery }
+
+// An allowance, and as many of the drawn streams as fit with it.
+fn noisy_wire(
+  drawn: Drawn,
+  jitters: [SmallJitter],
+  small: SmallErrors,
+) -> (List<Stream>, Allowance) {
+  allowed = allowance(small.count, small.count * (small.interval + 8), small.recovery)
+  var streams = List<Stream>()
+  for it in with_jitters(small_wire(drawn, none), jitters) {
+    if has_bounds(streams + [it], allowed) { streams.push(it) }
+  }
+
+  (streams, allowed)
+}
+
+// Microseconds before `length`. They may be all of them, or as few as one in 30.
+fn some_noise(length: Int) -> Set<Int> {
+  gap = 1 + Sim.below(60)
+  var noise = Set<Int>(), time = Sim.below(gap)
+  while time < length {
+    noise.add(time)
+    time += 1 + Sim.below(gap)
+  }
+
+  noise
+}
+
+test "nor is one later on a wire with errors" (
+  drawn: Drawn,
+  jitters: List<SmallJitter>,
+  small: SmallErrors,
+) {
+  (streams, allowed) = noisy_wire(drawn, jitters, small)
+  queued = streams.map(it => some_instances(it, 1_000))
+  calculated = worst_delays(streams, allowed)
+  for sent in run_wire(streams, queued, 0, allowed, some_noise(1_200)) {
+    expect sent.end - sent.due <= calculated[sent.at]
+  }
+}
+
+test "errors are charged no more than the rule says" (
+  drawn: Drawn,
+  jitters: List<SmallJitter>,
+  small: SmallErrors,
+) {
+  (streams, allowed) = noisy_wire(drawn, jitters, small)
+  expect worst_delays(streams, allowed)
+    == List.filled_by(streams.size, at => charged_delay(streams, allowed, at))
+}
+
 spec fn in_ticks(sent: Sent) -> Send {
   Send {
     at: sent.at,
@@ -123,6 +200,8 @@ spec fn in_ticks(sent: Sent) -> Send {
     queued: sent.queued * ticks_per_us,
     start: sent.start * ticks_per_us,
     end: sent.end * ticks_per_us,
+    error: if sent.error is some(time) { time * ticks_per_us } else { none },
+    free: sent.free * ticks_per_us,
   }
 }
 
@@ -133,10 +212,13 @@ fn first_sends(
   filler_at: u8?,
   jitters: [SmallJitter],
   offsets: [u8],
-) -> (List<Stream>, List<Sent>) {
-  tested claim is_run(result.0, result.1.map(in_ticks))
+  small: SmallErrors?,
+  noise: [u8],
+) -> (List<Stream>, Allowance?, List<Sent>) {
+  tested claim is_run(result.0, result.1, result.2.map(in_ticks))
 
   streams = with_jitters(small_wire(drawn, filler_at), jitters)
+  errors = small.map(it => allowance(it.count, it.interval, it.recovery))
   queued = List.filled_by(streams.size, at => {
     offset = Int(offsets.get(at) else 0) % 20
     List.filled_by(6, i => {
@@ -145,7 +227,7 @@ fn first_sends(
     })
   })
 
-  (streams, run_wire(streams, queued, 0))
+  (streams, errors, run_wire(streams, queued, 0, errors, Set.of(noise.map(time => Int(time)))))
 }
 
 // The proof in wire.stet would be empty if `is_run` ruled out what really happens.
@@ -154,9 +236,11 @@ test "what the model does is a run to the proof" (
   filler_at: u8?,
   jitters: List<SmallJitter>,
   offsets: [u8],
+  small: SmallErrors?,
+  noise: [u8],
 ) {
-  (streams, run) = first_sends(drawn, filler_at, jitters, offsets)
-  expect run.size == 6 * streams.size
+  (streams, _, run) = first_sends(drawn, filler_at, jitters, offsets, small, noise)
+  expect run.count(sent => sent.error is none) == 6 * streams.size
 }
 
 test "each calculated delay can really happen" (
