@@ -1,16 +1,21 @@
-// The messages that are on the wire. Only `followed_by` makes a catalog that has any.
+// The messages that are on the wire, and its allowance for errors. Only `followed_by` makes a
+// catalog that has any.
 import server/store
 import ./change
 import ./message { Message }
 import ./seat { Name }
-import ./timing
+import ./timing { Allowance }
 
 // `agreed_delay` is what a loss of margin is counted from. It's the delay that the message's team
 // last agreed to, or the shortest that the message has had since.
 pub data Entry { message: Message, delay: Size, agreed_delay: Size? }
 
 // The version counts the merges so far.
-pub type Catalog { pub readonly version: Size = 0, pub readonly entries: List<Entry> = [] }
+pub type Catalog {
+  pub readonly version: Size = 0,
+  pub readonly entries: List<Entry> = [],
+  pub readonly errors: Allowance? = none,
+}
   claim is_safe(@entries)
   claim change.is_well_formed(@entries.map(entry => entry.message))
 
@@ -42,12 +47,12 @@ pub fn Catalog.keeps_safety_of(self, earlier: Catalog) -> Bool {
   })
 }
 
-pub fn Catalog.followed_by(self, take entries: List<Entry>) -> Catalog {
-  proved require is_safe(entries) and is_timed(entries)
+pub fn Catalog.followed_by(self, take entries: List<Entry>, errors: Allowance?) -> Catalog {
+  proved require is_safe(entries) and is_timed(entries, errors)
   proved require change.is_well_formed(entries.map(entry => entry.message))
-  claim result.version == @version + 1 and result.entries == old entries
+  claim result.version == @version + 1 and result.entries == old entries and result.errors == errors
 
-  Catalog { version: @version + 1, entries }
+  Catalog { version: @version + 1, entries, errors }
 }
 
 // No safety message misses its deadline.
@@ -61,17 +66,22 @@ pub spec fn Catalog.has_safety(self, name: Name) -> Bool {
   any entry in @entries { entry.message.name == name and entry.message.is_safety }
 }
 
-// Each delay is a bound for its message, on a wire that has just these messages.
-pub spec fn is_timed(entries: [Entry]) -> Bool {
+// Each delay is a bound for its message, on a wire that has just these messages and errors.
+pub spec fn is_timed(entries: [Entry], errors: Allowance?) -> Bool {
   every at in 0..entries.size {
-    timing.is_upper_bound(entries.map(entry => entry.message.stream()), none, at, entries[at].delay)
+    timing.is_upper_bound(
+      entries.map(entry => entry.message.stream()),
+      errors,
+      at,
+      entries[at].delay,
+    )
   }
 }
 
 // On the wire itself, no message takes longer than its delay, and no safety message is late.
 pub proof fn holds_on_wire(saved: Catalog, run: [timing.Send], last: Int) {
-  require is_timed(saved.entries), 0 <= last < run.size
-  require timing.is_run(saved.entries.map(entry => entry.message.stream()), none, run)
+  require is_timed(saved.entries, saved.errors), 0 <= last < run.size
+  require timing.is_run(saved.entries.map(entry => entry.message.stream()), saved.errors, run)
 
   spec entry = saved.entries[run[last].at]
   spec took = run[last].end - run[last].due
@@ -80,7 +90,7 @@ pub proof fn holds_on_wire(saved: Catalog, run: [timing.Send], last: Int) {
 
   timing.bound_holds_on_wire(
     saved.entries.map(it => it.message.stream()),
-    none,
+    saved.errors,
     entry.delay,
     run,
     last,

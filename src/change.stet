@@ -1,14 +1,20 @@
-// Changes to a list of messages.
-import json { Json }
+// Changes to a list of messages, and to the allowance for errors.
+import ./allowance { AllowanceChange }
 import ./message { Message }
 import ./problem { Problem }
 import ./seat { Name }
+import ./timing { Allowance }
 
 pub const max_messages = 1_000
 
-// Adds, replaces or removes one message. `before` is that message as the request found it.
-pub data Change { before: Message?, after: Message? }
-pub Change is Json { writes_null = true }
+// Adds, replaces or removes one message. `before` is that message as the request found it. A change
+// to the allowance has `errors` instead.
+pub data Change { before: Message?, after: Message?, errors: AllowanceChange? = none }
+  where errors is none or (before is none and after is none)
+
+pub fn Change.of_allowance(before: Allowance?, after: Allowance?) -> Change {
+  Change { before: none, after: none, errors: AllowanceChange { before, after } }
+}
 
 pub fn Change.is_within(self, team: Name) -> Bool {
   (@before is none or @before?.team == team) and (@after is none or @after?.team == team)
@@ -78,6 +84,26 @@ pub fn apply(messages: [Message], changes: [Change]) -> List<Message> fails Prob
   }
 
   changed
+}
+
+// The allowance is what the changes ask for, and was just as they found it. If none asks, it stays.
+pub spec fn is_allowance_applied(
+  errors: Allowance?,
+  changes: [Change],
+  changed: Allowance?,
+) -> Bool {
+  every change in changes {
+    if change.errors is some(asked) { asked.before == errors and asked.after == changed }
+  } and (changed == errors or any change in changes { change.errors is not none })
+}
+
+pub fn apply_to_allowance(errors: Allowance?, changes: [Change]) -> Allowance? fails Problem {
+  claim if succeeds { is_allowance_applied(errors, changes, result) }
+
+  asked = changes.filter_map(change => change.errors)
+  if asked.any(it => it.before != errors) { fail Problem.with_allowance(:outdated) }
+  if asked.size > 1 { fail Problem.with_allowance(:changed_twice) }
+  (asked.first() else return errors).after
 }
 
 fn insert(edit messages: List<Message>, new: Message) fails Problem {

@@ -1,4 +1,4 @@
-// A team's request to change its messages.
+// A team's request to change its messages, or the allowance for errors.
 import json { Json }
 import ./change { Change }
 import ./message { Message }

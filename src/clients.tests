@@ -143,6 +143,16 @@ pub fn with_jitter(change: Str, jitter_us: Str) -> Text {
   "{change.trim_suffix("}")},\"jitter_us\":{jitter_us}}"
 }
 
+pub fn allowance(count: Str, interval_us: Str, recovery_us: Str = "62") -> Text {
+  "\{\"count\":{count},\"interval_us\":{interval_us},\"recovery_us\":{recovery_us}}"
+}
+
+pub fn set_errors(count: Str, interval_us: Str, recovery_us: Str = "62") -> Text {
+  "\{\"action\":\"set_errors\",{allowance(count, interval_us, recovery_us)[1..]}"
+}
+
+pub const clear_errors: Text = `{"action":"clear_errors"}`
+
 // The name and the delay of each message in the list at this path.
 pub fn delays_at(reply: Reply, path: Str) -> List<(Text, Int)> {
   List.filled_by(reply.int_at("{path}.size"), at => {

@@ -24,8 +24,9 @@ pub fn forecast(current: Catalog, changes: [Change]) -> List<Impact> fails Probl
   claim if succeeds { is_forecast(current, changes, result) }
 
   messages = change.apply(current.messages(), changes)
+  errors = change.apply_to_allowance(current.errors, changes)
   streams = messages.map(message => message.stream())
-  delays = timing.worst_delays(streams) catch e {
+  delays = timing.worst_delays(streams, errors) catch e {
     match e.reason {
       :overloaded => fail Problem(:overloaded, messages[e.at])
       :too_complex => fail Problem(:too_complex, messages[e.at])
@@ -65,7 +66,11 @@ pub spec fn is_forecast(current: Catalog, changes: [Change], impacts: [Impact]) 
   streams = impacts.map(impact => impact.message.stream())
   change.is_applied(current.entries.map(entry => entry.message), changes, messages)
     and change.is_well_formed(messages)
-    and every at in 0..impacts.size { timing.is_upper_bound(streams, none, at, impacts[at].delay) }
+    and changes.size <= Size.max_items()
+    and change.apply_to_allowance(current.errors, changes) returns errors
+    and every at in 0..impacts.size {
+      timing.is_upper_bound(streams, errors, at, impacts[at].delay)
+    }
     and every impact in impacts {
       if impact.before is some(entry) {
         entry.message == impact.message and current.entries.has(entry)

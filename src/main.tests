@@ -8,9 +8,10 @@ import server/two_worlds
 import ./play { play }
 import ./views { CalledIn }
 import ./clients {
-  Board, add, architect, brake_board, brake_with, consent, delays_at, object, engineer, file, filed,
-  log_in, merge, merged_delays, merges_delaying, new_board, overriding, plan, problems_at, remove,
-  sign_up, tight_board, tight_brake, version, volume, with_jitter,
+  Board, add, allowance, architect, brake_board, brake_with, clear_errors, set_errors, consent,
+  delays_at, object, engineer, file, filed, log_in, merge, merged_delays, merges_delaying,
+  new_board, overriding, plan, problems_at, remove, sign_up, tight_board, tight_brake, version,
+  volume, with_jitter,
 }
 
 fn with_server(scene: fn()) {
@@ -683,6 +684,113 @@ test "a jitter weakens nothing, but may make its message late" with scenarios {
     for wrong in ["-1", "3600000001"] {
       expect file(chassis, [with_jitter(tight_brake(), wrong)]).status() == 400
     }
+  })
+}
+
+test "an allowance for errors calls in the teams that it delays, and is merged" with scenarios {
+  with_server(() => {
+    Board { arch, chassis, media, .. } = tight_board()
+    expect arch.get("/catalog").json_at("errors") == "null"
+    (asked, rounded) =
+      (file(media, [set_errors("1", "100000.9", "61.5")]), allowance("1", "100000"))
+    id = asked.text_at("id")
+    expect asked.json_at("changes") == "[\{\"errors_before\":null,\"errors_after\":{rounded}}]"
+    expect delays_at(asked, "review.delays") == [("brake", 412), ("volume", 462)]
+    expect chassis.get("/inbox").text_at("requests.0.id") == id
+    expect problems_at(merge(arch, [id]), "problems") == ["needs_consent brake"]
+    expect consent(chassis, id).status() == 200 and merge(arch, [id]).status() == 201
+
+    kill()
+    start([])
+    expect arch.get("/catalog").json_at("errors") == rounded
+    expect merges_delaying(arch, "chassis") == [3, 2] and merges_delaying(arch, "media") == [3]
+    again = file(media, [set_errors("1", "100000")])
+    expect again.text_at("error") == "unchanged" and again.text_at("field") == "changes[0]"
+  })
+}
+
+test "an allowance may be asked for among other changes, and outlasts later ones" with scenarios {
+  with_server(() => {
+    Board { arch, chassis, .. } = tight_board()
+    asked = file(chassis, [remove("brake"), set_errors("1", "100000"), tight_brake(11, "add")])
+    expect asked.json_at("changes.0")
+      == "\{\"before\":{asked.json_at("changes.0.before")},\"after\":null}"
+    expect asked.int_at("changes.1.errors_after.count") == 1
+    expect merge(arch, [asked.text_at("id")]).status() == 201
+    expect merge(arch, [filed(chassis, [tight_brake(12)])]).status() == 201
+    expect delays_at(arch.get("/catalog"), "messages") == [("brake", 412), ("volume", 462)]
+  })
+}
+
+test "an allowance can make a message unsafe, or overload the wire" with scenarios {
+  with_server(() => {
+    Board { arch, chassis, .. } = tight_board()
+    for (change, brake_us, volume_us) in [
+      (set_errors("1", "412"), 412, 674),
+      (set_errors("1", "411.9"), 574, 674),
+      (set_errors("7", "100000"), 1_384, 1_834),
+    ] {
+      expect delays_at(file(chassis, [change]), "review.delays")
+        == [("brake", brake_us), ("volume", volume_us)]
+    }
+
+    unsafe = file(chassis, [set_errors("8", "100000")])
+    expect delays_at(unsafe, "review.delays") == [("brake", 1_546), ("volume", 2_046)]
+    refused = arch.post("/merges", overriding(2, [unsafe.text_at("id")], ["brake", "volume"]))
+    expect problems_at(refused, "problems") == ["unsafe brake"]
+    full = file(chassis, [set_errors("1", "212")])
+    expect full.status() == 409 and problems_at(full, "problems") == ["overloaded volume"]
+
+    for wrong in [
+      set_errors("0", "100000"),
+      set_errors("101", "100000"),
+      set_errors("1.5", "100000"),
+      set_errors("1", "0.9"),
+      `{"action":"set_errors","count":1,"interval_us":100000}`,
+      `{"action":"clear_errors","count":1}`,
+    ] {
+      expect file(chassis, [wrong]).status() == 400
+    }
+  })
+}
+
+test "a jitter and an allowance that are each safe may not be safe together" with scenarios {
+  with_server(() => {
+    Board { arch, chassis, media, .. } = tight_board()
+    jitter = file(chassis, [with_jitter(tight_brake(), "1100")])
+    expect jitter.int_at("review.delays.0.delay_us") == 1_350
+    expect jitter.json_at("review.is_approved") == "true"
+    ids = [jitter.text_at("id"), filed(media, [set_errors("1", "100000")])]
+    expect consent(chassis, ids[1]).json_at("review.is_approved") == "true"
+    refused = arch.post("/merges", overriding(2, ids, ["brake", "volume"]))
+    expect problems_at(refused, "problems") == ["unsafe brake"]
+
+    expect merge(arch, [ids[1]]).status() == 201
+    later = arch.get("/requests/{ids[0]}")
+    expect later.int_at("review.delays.0.delay_us") == 1_512
+    expect later.text_at("review.problems.0.problem") == "unsafe"
+  })
+}
+
+test "the allowance is changed once at a time, and only from what was found" with scenarios {
+  with_server(() => {
+    Board { arch, chassis, media, .. } = tight_board()
+    expect file(chassis, [clear_errors]).text_at("error") == "unchanged"
+    (one, two) = (set_errors("1", "100000"), set_errors("2", "100000"))
+    twice = `[{"problem":"changed_twice","name":null,"team":null,`
+      + `"explanation":"the allowance for errors is changed more than once"}]`
+    both = file(chassis, [one, two])
+    expect both.status() == 409 and both.json_at("problems") == twice
+
+    ids = [filed(chassis, [one]), filed(chassis, [two])]
+    expect merge(arch, ids).json_at("problems") == twice
+    expect merge(arch, [ids[0]]).status() == 201
+    stale = arch.get("/requests/{ids[1]}")
+    expect stale.text_at("status") == "open" and stale.json_at("review.delays") == "[]"
+    expect stale.json_at("review.problems")
+      == `[{"problem":"outdated","name":null,"team":null,`
+        + `"explanation":"the allowance for errors has changed since the request was filed"}]`
+    for team in [chassis, media] { expect team.get("/inbox").json_at("requests") == "[]" }
   })
 }
 

@@ -89,7 +89,8 @@ proof fn needs_two_to_weaken(basis: Basis, next: Catalog) {
 pub spec fn is_admissible(basis: Basis, next: Catalog) -> Bool {
   next.version == basis.current.version + 1
     and change.is_applied(messages_in(basis.current), changes_in(basis.requests), messages_in(next))
-    and catalog.is_timed(next.entries)
+    and change.is_allowance_applied(basis.current.errors, changes_in(basis.requests), next.errors)
+    and catalog.is_timed(next.entries, next.errors)
     and keeps_safety_in_time(basis.current, next)
     and calls_in_the_delayed(basis, next)
     and keeps_margins(basis, next)
@@ -204,7 +205,11 @@ pub fn judge(basis: Basis) -> Verdict {
 
   entries = together.impacts.map(it => entry_for(it, consents))
   prove entries.map(it => it.message.stream()) == together.impacts.map(it => it.message.stream())
-  next = basis.current.followed_by(entries)
+  errors = change.apply_to_allowance(basis.current.errors, basis.changes()) catch _ {
+    panic("the joint review found that the changes apply")
+  }
+
+  next = basis.current.followed_by(entries, errors)
   prove messages_in(next) == together.impacts.map(it => it.message)
   prove keeps_margins(basis, next)
   prove keeps_deadlines(basis, next)

@@ -49,7 +49,7 @@ pub data Draft {
 
 pub Draft is Json { null_is_none = false }
 
-const one_us = 1_000_000_000  // in the units of Micros
+pub const one_us = 1_000_000_000  // in the units of Micros
 
 // Rounds toward the worse case: a message that's longer, more frequent, queued later and more
 // urgent. If the draft leaves out its jitter, it has `jitter_so_far`.

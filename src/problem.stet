@@ -16,9 +16,20 @@ pub table Kind   | explanation: Str {
   not_called_in  | "a request that hasn't called in the message's team would delay it in this merge"
 }
 
-// The problem is with the message that has this name, which belongs to this team.
-pub data Problem { kind: Kind, name: Name, team: Name }
+// The problem is with the message that has this name, which belongs to this team. One with the
+// allowance for errors has neither.
+pub data Problem { kind: Kind, name: Name?, team: Name? }
 
 pub fn Problem.new(kind: Kind, message: Message) -> Problem {
   Problem { kind, name: message.name, team: message.team }
+}
+
+pub fn Problem.with_allowance(kind: Kind) -> Problem { Problem { kind, name: none, team: none } }
+
+pub fn Problem.explanation(self) -> Text {
+  match (@kind, @name) {
+    (:outdated, none) => "the allowance for errors has changed since the request was filed"
+    (:changed_twice, none) => "the allowance for errors is changed more than once"
+    else => @kind.explanation
+  }
 }

@@ -4,6 +4,7 @@ import json { Json }
 import server/http { Created, Reply, Request, Response, SignedIn }
 import server/verbs { Verbs }
 import ./access
+import ./allowance { AllowanceDraft }
 import ./catalog { Catalog }
 import ./change { Change }
 import ./change_request { Answer, ChangeRequest, Sentence, Stamp, Status }
@@ -14,6 +15,7 @@ import ./paging { Paging }
 import ./review { Review }
 import ./seat { Name }
 import ./state { State }
+import ./timing { Allowance }
 import ./views { RequestView }
 
 pub const max_open_per_team = 200
@@ -26,7 +28,7 @@ pub fn add_routes(edit router: http.Router<Text>) {
 }
 
 data Named { name: Name }
-type Wish = add(Draft) | change(Draft) | remove(Named)
+type Wish = add(Draft) | change(Draft) | remove(Named) | set_errors(AllowanceDraft) | clear_errors
 Wish is Json { tag = :member("action") }
 
 type Wishes = List<Wish> where 1 <= it.size <= 200, "must have 1 to 200 changes"
@@ -42,7 +44,8 @@ fn file(caller: SignedIn<Text>, request: Request, new: NewRequest) -> Response {
     var changes = List<Change>()
     for at, wish in new.changes {
       changes.push(change_for(current, team, wish) catch e {
-        fail error.with_field(e, "changes[{at}].name")
+        has_name = wish is :add(_) | :change(_) | :remove(_)
+        fail error.with_field(e, if has_name { "changes[{at}].name" } else { "changes[{at}]" })
       })
     }
 
@@ -73,6 +76,8 @@ fn change_for(current: Catalog, team: Name, wish: Wish) -> Change {
         and before.name == draft.name
         and result.after == draft.rounded(team, before.jitter_us)
       :remove(named) => result.before?.name == named.name and result.after is none
+      :set_errors(draft) => result == Change.of_allowance(current.errors, draft.rounded())
+      :clear_errors => result == Change.of_allowance(current.errors, none)
     }
   }
 
@@ -88,7 +93,17 @@ fn change_for(current: Catalog, team: Name, wish: Wish) -> Change {
 
       Change { before, after }
     }
+    :set_errors(draft) => allowance_change(current, draft.rounded())
+    :clear_errors => allowance_change(current, none)
   }
+}
+
+fn allowance_change(current: Catalog, after: Allowance?) -> Change {
+  if current.errors == after {
+    fail error.conflict("the allowance for errors is like that already", code: "unchanged")
+  }
+
+  Change.of_allowance(current.errors, after)
 }
 
 fn own_message(current: Catalog, team: Name, name: Name) -> Message {

@@ -248,7 +248,11 @@ fn is_merge(before: State, after: State, version: Int) -> Bool {
 
   (current, next) = (before.catalog(), after.catalog())
   asked_for = change.apply(current.messages(), changes) catch _ { return false }
-  version == current.version + 1 and next.version == version and next.messages() == asked_for
+  errors = change.apply_to_allowance(current.errors, changes) catch _ { return false }
+  version == current.version + 1
+    and next.version == version
+    and next.messages() == asked_for
+    and next.errors == errors
 }
 
 // The basis is what's saved: the catalog that the plan was made for, each of the plan's requests

@@ -5,6 +5,7 @@ import ./change_request { Stamp, Status }
 import ./message { Message }
 import ./samples { adding, catalog_of, removing, sample }
 import ./seat { Engineer }
+import ./timing { Allowance }
 
 // Returns the name of the rule that `user_id` would break by this edit, or none if it's allowed.
 fn broken_rule(before: State, user_id: Str, make_edit: fn(edit State)) -> Text? {
@@ -96,6 +97,19 @@ test "the catalog changes by just what the merged requests asked for" {
     == rule
   expect broken_rule(board(), "arch", state => state.catalogs.put(current_key, other)) == rule
   expect broken_rule(board(), "arch", state => state.requests.put("r", by_body(add_lock, :merged)))
+    == rule
+}
+
+test "the allowance changes only as a merged request asked" {
+  rule = "the catalog changes by just what the merged requests asked for"
+  allow = Change.of_allowance(none, Allowance { count: 1, interval_us: 9_000, recovery_us: 0 })
+  request = ChangeRequest { ..by_body(add_lock), changes: [add_lock, allow] }
+  noisy = samples.merged(Catalog.empty(), [samples.agreed(request, Catalog.empty(), ["body"])])
+  expect broken_rule(board(), "arch", state => state.record_merge(merge_of("r"), noisy)) == rule
+  var asked = board()
+  asked.requests.put("r", request)
+  expect broken_rule(asked, "arch", state => state.record_merge(merge_of("r"), noisy)) is none
+  expect broken_rule(asked, "arch", state => state.record_merge(merge_of("r"), lock_catalog))
     == rule
 }
 

@@ -11,13 +11,14 @@ import ./problem { Kind, Problem }
 import ./review { Review }
 import ./seat { Name }
 import ./state { State }
+import ./timing { Allowance }
 
 pub data EntryView { message: format.Flat<Message>, delay_us: Int, margin_us: Int }
-pub data CatalogView { version: Int, frozen: Stamp?, messages: List<EntryView> }
+pub data CatalogView { version: Int, frozen: Stamp?, errors: Allowance?, messages: List<EntryView> }
 pub CatalogView is Json { writes_null = true }
 
 pub fn catalog_view(state: State) -> CatalogView {
-  claim result.version == state.catalog().version
+  claim result.version == state.catalog().version and result.errors == state.catalog().errors
   claim result.messages.map(it => (it.message.value, it.delay_us))
     == state.catalog().entries.map(entry => (entry.message, Int(entry.delay)))
 
@@ -28,15 +29,15 @@ pub fn catalog_view(state: State) -> CatalogView {
     margin_us: entry.message.deadline_us - entry.delay,
   })
 
-  CatalogView { version: current.version, frozen: state.frozen, messages }
+  CatalogView { version: current.version, frozen: state.frozen, errors: current.errors, messages }
 }
 
-pub data ProblemView { problem: Kind, name: Text, team: Text, explanation: Text }
-pub ProblemView is Json
+pub data ProblemView { problem: Kind, name: Name?, team: Name?, explanation: Text }
+pub ProblemView is Json { writes_null = true }
 
 fn problem_view(problem: Problem) -> ProblemView {
   Problem { kind, name, team } = problem
-  ProblemView { problem: kind, name, team, explanation: kind.explanation }
+  ProblemView { problem: kind, name, team, explanation: problem.explanation() }
 }
 
 data Refusal is Json { error: Text, message: Text, problems: List<ProblemView> }
@@ -152,13 +153,31 @@ pub fn answer_view(answer: Answer) -> AnswerView {
   }
 }
 
+// It has the first two fields or the last two, and any of them may be null.
+pub data ChangeView {
+  before: Message?? = none,
+  after: Message?? = none,
+  errors_before: Allowance?? = none,
+  errors_after: Allowance?? = none,
+}
+
+pub ChangeView is Json
+
+fn change_view(asked: Change) -> ChangeView {
+  if asked.errors is some(errors) {
+    ChangeView { errors_before: some(errors.before), errors_after: some(errors.after) }
+  } else {
+    ChangeView { before: some(asked.before), after: some(asked.after) }
+  }
+}
+
 pub data RequestView {
   id: Text,
   title: Text,
   team: Text,
   filed: Stamp,
   status: Status,
-  changes: List<Change>,
+  changes: List<ChangeView>,
   answers: List<AnswerView>,
   review: ReviewView?,
 }
@@ -188,7 +207,7 @@ pub fn request_view(state: State, id: Str, asked: ChangeRequest, review: Review?
     team,
     filed,
     status,
-    changes,
+    changes: changes.map(change_view),
     answers: answers.map(answer_view),
     review: review.map(it => review_view(state, changes, it)),
   }
