@@ -577,7 +577,8 @@ test "a merge keeps the delays that it changed, through later merges and a crash
     delaying = chassis.get("/merges?delayed=chassis")
     expect delaying.body == "\{\"merges\":[{listed}],\"next\":null}"
     expect merges_delaying(chassis, "media") == []
-    expect shown.body == "{listed.trim_suffix("}")},\"delays\":{shown.json_at("delays")}}"
+    expect shown.body
+      == "{listed.trim_suffix("}")},\"errors\":null,\"delays\":{shown.json_at("delays")}}"
     expect shown.json_at("delays.0")
       == `{"name":"brake","team":"chassis","is_safety":true,`
         + `"deadline_us":2000,"delay_before_us":100,"delay_us":250,"margin_us":1750}`
@@ -703,6 +704,8 @@ test "an allowance for errors calls in the teams that it delays, and is merged" 
     kill()
     start([])
     expect arch.get("/catalog").json_at("errors") == rounded
+    expect arch.get("/merges/3").json_at("errors") == rounded
+    expect arch.get("/merges/2").json_at("errors") == "null"
     expect merges_delaying(arch, "chassis") == [3, 2] and merges_delaying(arch, "media") == [3]
     again = file(media, [set_errors("1", "100000")])
     expect again.text_at("error") == "unchanged" and again.text_at("field") == "changes[0]"
@@ -719,6 +722,7 @@ test "an allowance may be asked for among other changes, and outlasts later ones
     expect merge(arch, [asked.text_at("id")]).status() == 201
     expect merge(arch, [filed(chassis, [tight_brake(12)])]).status() == 201
     expect delays_at(arch.get("/catalog"), "messages") == [("brake", 412), ("volume", 462)]
+    expect arch.get("/merges/4").json_at("errors") == allowance("1", "100000")
   })
 }
 

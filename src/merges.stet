@@ -12,6 +12,7 @@ import ./paging { Paging }
 import ./plan { Merge, Override, Plan }
 import ./requests
 import ./state { State }
+import ./timing { Allowance }
 import ./views { CatalogView, DelayView }
 
 pub fn add_routes(edit router: http.Router<Text>) {
@@ -69,7 +70,7 @@ fn list(caller: SignedIn<Text>, request: Request, filter: Filter, paging: Paging
   })
 }
 
-data MergeWithDelays { merge: format.Flat<MergeView>, delays: List<DelayView>? }
+data MergeWithDelays { merge: format.Flat<MergeView>, errors: Allowance?, delays: List<DelayView>? }
 MergeWithDelays is Json { writes_null = true }
 
 fn show(caller: SignedIn<Text>, request: Request, catalog_version: Int) -> MergeWithDelays {
@@ -77,6 +78,7 @@ fn show(caller: SignedIn<Text>, request: Request, catalog_version: Int) -> Merge
     record = error.found(state.merges.get(catalog_version))
     MergeWithDelays {
       merge: format.Flat { value: merge_view(catalog_version, record) },
+      errors: record.errors,
       delays: record.delays.map(kept => kept.map(views.merged_delay_view)),
     }
   })
@@ -120,7 +122,7 @@ fn merge_requests(caller: SignedIn<Text>, request: Request, plan: Plan) -> Respo
         }
 
         delays = history.delay_changes(basis.current, next)
-        record = Merge { merged: access.stamp(tx), plan, signed_off, delays }
+        record = Merge { merged: access.stamp(tx), plan, signed_off, delays, errors: next.errors }
         state.record_merge(record, next)
         Created(merge_view(next.version, record)).respond()
       }

@@ -4,6 +4,7 @@ import ./catalog { Catalog }
 import ./change_request { Sentence, Stamp }
 import ./history { DelayChange }
 import ./seat { Name }
+import ./timing { Allowance }
 
 pub type RequestIds = List<Text>
   where 1 <= it.size <= 20 and Set.of(it).size == it.size, "must have 1 to 20 different ids"
@@ -28,6 +29,7 @@ pub data Merge {
   plan: Plan,
   signed_off: Stamp? = none,
   delays: List<DelayChange>? = none,  // none only if it was saved before merges kept them
+  errors: Allowance? = none,          // the allowance as the merge left it
 }
 
 pub spec fn Merge.has_slowed(self, team: Str) -> Bool {

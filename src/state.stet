@@ -270,7 +270,7 @@ pub spec fn State.is_basis(self, plan: Plan, basis: Basis) -> Bool {
 
 // Either nothing was merged, or there's one new record of a merge. That closed just the requests in
 // its plan, and its catalog is admissible by what was saved before. It has the delays that it
-// changed.
+// changed, and the allowance that it left.
 spec fn is_judged(before: State, after: State) -> Bool {
   next = after.catalog()
   if next == before.catalog() {
@@ -284,6 +284,7 @@ spec fn is_judged(before: State, after: State) -> Bool {
     and every id: Text {
       is_newly_merged(before, after, id) == record.plan.requests.has(id)
     }
+    and record.errors == next.errors
     and record.delays is some(delays)
     and history.are_delay_changes(before.catalog(), next, delays)
     and any basis: Basis {
