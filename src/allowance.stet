@@ -28,3 +28,12 @@ pub fn AllowanceDraft.rounded(self) -> Allowance {
 
 // Sets or clears the allowance. `before` is the one that the request found.
 pub data AllowanceChange { before: Allowance?, after: Allowance? }
+
+// Whether it allows for less in some way, whatever else it tightens.
+pub fn AllowanceChange.relaxes(self) -> Bool {
+  before = @before else return false
+  after = @after else return true
+  after.count < before.count
+    or after.recovery_us < before.recovery_us
+    or after.interval_us > before.interval_us
+}

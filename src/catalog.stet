@@ -47,6 +47,16 @@ pub fn Catalog.keeps_safety_of(self, earlier: Catalog) -> Bool {
   })
 }
 
+// If the earlier catalog allows for errors, this one allows for as many, as often and as long.
+// Like `keeps_safety_of`, it shares nothing with the test of a request.
+pub fn Catalog.keeps_allowance_of(self, earlier: Catalog) -> Bool {
+  was = earlier.errors else return true
+  @errors is some(now)
+    and now.count >= was.count
+    and now.interval_us <= was.interval_us
+    and now.recovery_us >= was.recovery_us
+}
+
 pub fn Catalog.followed_by(self, take entries: List<Entry>, errors: Allowance?) -> Catalog {
   proved require is_safe(entries) and is_timed(entries, errors)
   proved require change.is_well_formed(entries.map(entry => entry.message))

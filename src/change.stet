@@ -36,6 +36,10 @@ pub fn weakened(changes: [Change]) -> List<Name> {
   })
 }
 
+pub fn weakens_errors(changes: [Change]) -> Bool {
+  changes.any(change => change.errors is some(asked) and asked.relaxes())
+}
+
 // The highest priority comes first, and no two messages share a priority or a name.
 pub spec fn is_well_formed(messages: [Message]) -> Bool {
   every j in 0..messages.size {

@@ -1,5 +1,5 @@
 // The design freeze, and the second architect's sign-off that a merge needs after it, or to weaken
-// a safety message.
+// a safety message or relax the allowance for errors.
 import error
 import json { Json }
 import server/http { Request, Response, SignedIn }

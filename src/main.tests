@@ -696,6 +696,7 @@ test "an allowance for errors calls in the teams that it delays, and is merged" 
       (file(media, [set_errors("1", "100000.9", "61.5")]), allowance("1", "100000"))
     id = asked.text_at("id")
     expect asked.json_at("changes") == "[\{\"errors_before\":null,\"errors_after\":{rounded}}]"
+    expect asked.json_at("review.weakens_errors") == "false"
     expect delays_at(asked, "review.delays") == [("brake", 412), ("volume", 462)]
     expect chassis.get("/inbox").text_at("requests.0.id") == id
     expect problems_at(merge(arch, [id]), "problems") == ["needs_consent brake"]
@@ -795,6 +796,56 @@ test "the allowance is changed once at a time, and only from what was found" wit
       == `[{"problem":"outdated","name":null,"team":null,`
         + `"explanation":"the allowance for errors has changed since the request was filed"}]`
     for team in [chassis, media] { expect team.get("/inbox").json_at("requests") == "[]" }
+  })
+}
+
+test "relaxing the allowance in any way takes two architects" with scenarios {
+  with_server(() => {
+    Board { admin, arch, chassis, .. } = tight_board()
+    ada = architect(admin, "ada")
+    expect merge(arch, [filed(chassis, [set_errors("2", "100000")])]).status() == 201
+    expect delays_at(arch.get("/catalog"), "messages") == [("brake", 574), ("volume", 674)]
+    for relaxing in [
+      clear_errors,
+      set_errors("1", "100000"),
+      set_errors("2", "100001"),
+      set_errors("2", "100000", "61"),
+      set_errors("3", "100001"),
+    ] {
+      asked = file(chassis, [relaxing])
+      expect asked.json_at("review.is_approved") == "true"
+      expect asked.json_at("review.weakens_errors") == "true"
+      forced = overriding(3, [asked.text_at("id")], ["brake", "volume"])
+      expect arch.post("/merges", forced).text_at("error") == "needs_sign_off"
+    }
+
+    tighter = filed(chassis, [set_errors("2", "99999")])
+    expect arch.get("/requests/{tighter}").json_at("review.weakens_errors") == "false"
+    expect ada.put("/sign-offs/mine", plan(3, [tighter])).text_at("error") == "not_frozen"
+    expect merge(arch, [tighter]).status() == 201 and merged_delays(arch, 4) == []
+
+    cleared = filed(chassis, [clear_errors])
+    expect arch.put("/sign-offs/mine", plan(4, [cleared])).status() == 200
+    expect merge(arch, [cleared]).text_at("error") == "needs_sign_off"
+    expect ada.put("/sign-offs/mine", plan(4, [cleared])).status() == 200
+    expect merge(arch, [cleared]).status() == 201
+    expect arch.get("/catalog").json_at("errors") == "null"
+    expect delays_at(arch.get("/catalog"), "messages") == [("brake", 250), ("volume", 250)]
+    expect arch.get("/merges/4").json_at("errors") == allowance("2", "99999")
+  })
+}
+
+// Either of these tightens the allowance that it found, but the first would relax the second.
+test "an architect can't relax the allowance by racing another merge of it" with scenarios {
+  with_server(() => {
+    Board { arch, chassis, .. } = tight_board()
+    ids = ["1", "2"].map(count => filed(chassis, [set_errors(count, "100000")]))
+    statuses = simulate(only: [], () => tasks.map_index(2, i => {
+      if i == 0 { return arch.post("/merges", plan(3, [ids[0]])).status() }
+      arch.post("/merges", plan(2, [ids[1]])).status()
+    }))
+
+    expect statuses == [409, 201] and arch.get("/catalog").int_at("errors.count") == 2
   })
 }
 

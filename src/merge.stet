@@ -31,7 +31,9 @@ pub fn Basis.changes(self) -> List<Change> {
 
 // Whether a second architect has to sign off the plan. No override waives that.
 pub fn Basis.needs_sign_off(self) -> Bool {
-  @is_frozen or @requests.any(request => not change.weakened(request.changes).is_empty())
+  @is_frozen or @requests.any(request => {
+    not change.weakened(request.changes).is_empty() or change.weakens_errors(request.changes)
+  })
 }
 
 fn Basis.terms(self, answers: [Answer]) -> Terms {
@@ -50,7 +52,8 @@ pub type Judgment { pub readonly basis: Basis, pub readonly verdict: Verdict }
   claim @verdict == judge(@basis)
   claim if @verdict is :admitted(next) { is_admissible(@basis, next) }
   claim if @verdict is :admitted(next) {
-    @basis.needs_sign_off() or next.keeps_safety_of(@basis.current)
+    @basis.needs_sign_off()
+      or (next.keeps_safety_of(@basis.current) and next.keeps_allowance_of(@basis.current))
   }
 
 pub fn Judgment.new(take basis: Basis) -> Judgment {
@@ -65,10 +68,11 @@ pub fn Judgment.new(take basis: Basis) -> Judgment {
 }
 
 // A plan that one architect may merge alone leaves every safety message as well protected as it
-// was.
+// was, and the allowance for errors as strict.
 proof fn needs_two_to_weaken(basis: Basis, next: Catalog) {
   require is_admissible(basis, next)
   claim basis.needs_sign_off() or next.keeps_safety_of(basis.current)
+  claim basis.needs_sign_off() or next.keeps_allowance_of(basis.current)
 
   if basis.needs_sign_off() { return }
   spec changes = changes_in(basis.requests)

@@ -223,6 +223,11 @@ pub State is saved_state.Stored {
       tx.keeps_rule("weakening a safety message takes two architects", weakened_by_two)
     proved require kept_weakened_by_two
 
+    relaxed_by_two = is_signed_off or after.catalog().keeps_allowance_of(before.catalog())
+    kept_relaxed_by_two =
+      tx.keeps_rule("relaxing the allowance for errors takes two architects", relaxed_by_two)
+    proved require kept_relaxed_by_two
+
     // These are only proved, since checking them would take a second calculation while writers
     // wait.
     if not tx.skips_proof {

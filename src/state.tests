@@ -158,6 +158,18 @@ test "after the freeze, a merge takes two architects" {
   }
 }
 
+// The rule that Arch would break by merging this request, once `signer` has signed it off.
+fn broken_by_merging(current: Catalog, request: ChangeRequest, signer: Text) -> Text? {
+  record = Merge { ..merge_of("r"), plan: Plan { catalog_version: 1, requests: ["r"] } }
+  var start = board()
+  start.seats.put("ada", :architect)
+  start.catalogs.put(current_key, current)
+  start.requests.put("r", request)
+  start.sign_offs.put(signer, SignOff { signed: by_arch, plan: record.plan })
+  next = samples.merged(current, [request])
+  broken_rule(start, "arch", state => state.record_merge(record, next))
+}
+
 test "weakening a safety message takes two architects" {
   lock = sample("lock", "body", 1, deadline_us: 500, is_safety: true)
   after: Message? = match each(0..3) {
@@ -168,18 +180,30 @@ test "weakening a safety message takes two architects" {
 
   current = catalog_of([lock])
   request = samples.agreed(by_body(Change { before: lock, after }), current, ["body"])
-  record = Merge { ..merge_of("r"), plan: Plan { catalog_version: 1, requests: ["r"] } }
   signer = each("ada", "arch", "ann")
-  var start = board()
-  start.seats.put("ada", :architect)
-  start.catalogs.put(current_key, current)
-  start.requests.put("r", request)
-  start.sign_offs.put(signer, SignOff { signed: by_arch, plan: record.plan })
-  next = samples.merged(current, [request])
-  broken = broken_rule(start, "arch", state => state.record_merge(record, next))
+  broken = broken_by_merging(current, request, signer)
   if signer == "ada" {
     expect broken is none
   } else {
     expect broken == "weakening a safety message takes two architects"
+  }
+}
+
+test "relaxing the allowance for errors takes two architects" {
+  strict = Allowance { count: 2, interval_us: 9_000, recovery_us: 5 }
+  after: Allowance? = match each(0..4) {
+    0 => none
+    1 => Allowance { ..strict, count: 1 }
+    2 => Allowance { ..strict, interval_us: 9_001 }
+    else => Allowance { ..strict, recovery_us: 4 }
+  }
+
+  current = samples.merged(Catalog.empty(), [by_body(Change.of_allowance(none, strict))])
+  signer = each("ada", "arch", "ann")
+  broken = broken_by_merging(current, by_body(Change.of_allowance(strict, after)), signer)
+  if signer == "ada" {
+    expect broken is none
+  } else {
+    expect broken == "relaxing the allowance for errors takes two architects"
   }
 }

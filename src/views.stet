@@ -97,6 +97,7 @@ pub data ReviewView {
   is_approved: Bool,
   problems: List<ProblemView>,
   weakens_safety: List<Name>,
+  weakens_errors: Bool,
   called_in: List<CalledIn>,
   delays: List<DelayView>,  // of the messages that are new or changed, or whose delay would change
 }
@@ -124,6 +125,7 @@ fn review_view(state: State, changes: [Change], review: Review) -> ReviewView {
     is_approved: review.problems.is_empty(),
     problems: review.problems.map(problem_view),
     weakens_safety: change.weakened(changes),
+    weakens_errors: change.weakens_errors(changes),
     called_in: review.teams_called_in()
       .map(team => CalledIn { team, needs_consent: review.awaits(team) }),
     delays: review.impacts.filter(it => it.before?.delay != it.delay).map(delay_view),
