@@ -859,18 +859,20 @@ test "the server merges and calls in just as a plain model does" (seed: u64) wit
 test "those plays reach each way that a merge can end" with scenarios {
   set_time_limit(2m)
   var seen = Set<Text>()
-  for seed in [0, 1, 2, 3, 5, 30] { with_server(() => seen.add_all(play(u64(seed)))) }
+  for seed in [0, 1, 2, 20, 23, 31] { with_server(() => seen.add_all(play(u64(seed)))) }
   expect seen.keys().sorted() == [
     "late alone",
     "late together",
     "merged after the freeze",
     "merged by an override",
     "merged together",
+    "merged with jitter and errors",
     "needs_consent alone",
     "needs_consent together",
     "needs_sign_off after the freeze",
     "needs_sign_off before the freeze",
     "not_called_in together",
+    "relaxed the allowance",
     "removed",
     "unfit alone",
     "unfit together",

@@ -1,9 +1,9 @@
-// A plain model of the board, written from NOTES.md. It shares only the Message, Change and Stream
-// records with the server, and takes its delays from the model of the wire.
+// A plain model of the board, written from NOTES.md. It shares only the Message, Change, Stream and
+// Allowance records with the server, and takes its delays from the model of the wire.
 import ./change { Change }
 import ./message { Message }
-import ./plain_wire { spare_time, staged_delay }
-import ./timing { Stream }
+import ./plain_wire { charged_delay, has_bounds, staged_delay }
+import ./timing { Allowance, Stream }
 
 pub data Timed { message: Message, delay: Int }
 
@@ -17,6 +17,7 @@ pub data PlainBoard {
   agreed: List<Timed> = [],         // the delays that losses are counted from
   open: Map<Text, Asked> = Map(),   // by id, oldest first
   is_frozen: Bool = false,
+  allowances: List<Allowance?> = [none],  // by version
 }
 
 // The safety messages that it changes or removes, without leaving one that's at least as urgent.
@@ -29,12 +30,36 @@ pub fn Asked.weakens(self) -> List<Text> {
     .map(was => copy was.name)
 }
 
+// Whether it clears the allowance, lowers its count or its recovery, or lengthens its interval.
+pub fn Asked.relaxes(self) -> Bool {
+  @changes.filter_map(it => it.errors).any(it => match (it.before, it.after) {
+    (none, _) => false
+    (_, none) => true
+    (some(was), some(now)) => [
+      now.count - was.count,
+      now.recovery_us - was.recovery_us,
+      was.interval_us - now.interval_us,
+    ].any(gain => gain < 0)
+  })
+}
+
+pub fn PlainBoard.errors(self) -> Allowance? { @allowances[@version] }
+
+fn PlainBoard.errors_after(self, changes: [Change]) -> Allowance? {
+  if changes.filter_map(it => it.errors) is [asked] { asked.after } else { @errors() }
+}
+
 pub fn PlainBoard.needs_sign_off(self, ids: [Text]) -> Bool {
-  @is_frozen or ids.any(id => not @open[id].weakens().is_empty())
+  @is_frozen or ids.any(id => not @open[id].weakens().is_empty() or @open[id].relaxes())
 }
 
 // The catalog after these changes, or none if they clash with it or overload the wire.
 pub fn PlainBoard.outcome(self, changes: [Change]) -> List<Timed>? {
+  allowance_changes = changes.filter_map(it => it.errors)
+  if allowance_changes.size > 1 or allowance_changes.any(it => it.before != @errors()) {
+    return none
+  }
+
   var messages = @catalog.map(it => it.message)
   for before in changes.filter_map(it => it.before) {
     _ = messages.remove(try messages.find(before))
@@ -46,11 +71,21 @@ pub fn PlainBoard.outcome(self, changes: [Change]) -> List<Timed>? {
   }
 
   messages.sort_by(it => it.priority)
-  streams = messages.map(it => Stream { transmission: it.transmission_us, period: it.period_us })
-  if spare_time(streams) < 0 { return none }
+  streams = messages.map(it => Stream {
+    transmission: it.transmission_us,
+    period: it.period_us,
+    jitter: it.jitter_us,
+  })
+
+  errors = @errors_after(changes)
+  if not has_bounds(streams, errors) { return none }
   List.filled_by(messages.size, at => Timed {
     message: messages[at],
-    delay: staged_delay(streams, at),
+    delay: if errors is some(allowed) {
+      charged_delay(streams, allowed, at)
+    } else {
+      staged_delay(streams, at)
+    },
   })
 }
 
@@ -136,6 +171,7 @@ pub fn PlainBoard.merge(edit self, ids: [Text]) {
   })
 
   @catalog = outcome
+  @allowances.push(@errors_after(requests.flat_map(asked => asked.changes)))
   @version += 1
   @open.retain((id, _) => not ids.has(id))
 }

@@ -4,12 +4,13 @@ import random { Rng }
 import server/scenarios { Reply, TestClient }
 import ./change { Change }
 import ./clients {
-  architect, consent, delays_at, engineer, file, log_in, merged_delays, merges_delaying, object,
-  overriding, plan,
+  architect, clear_errors, set_errors, with_jitter, consent, delays_at, engineer, file, log_in,
+  merged_delays, merges_delaying, object, overriding, plan,
 }
 import ./message { Message }
 import ./plain_board { Asked, PlainBoard }
 import ./seat { Name }
+import ./timing { Allowance }
 
 const teams: List<Name> = ["body", "chassis", "media"]
 
@@ -57,8 +58,17 @@ pub fn play(seed: u64) -> Set<Text> {
 fn Play.pick<T: Copy>(edit self, choices: [T]) -> T { choices[@rng.below(choices.size)] }
 fn Play.one_in(edit self, n: Int) -> Bool { @rng.below(n) == 0 }
 
-// Adds, changes or removes one of the team's two messages.
+fn Play.some_allowance(edit self) -> Allowance? {
+  if @one_in(3) { return none }
+  Allowance { count: 1 + @rng.below(2), interval_us: @pick([120, 480]), recovery_us: @rng.below(3) }
+}
+
+// Changes the allowance, or adds, changes or removes one of the team's two messages.
 fn Play.some_change(edit self, team: Name) -> Change {
+  if @one_in(6) {
+    return Change.of_allowance(@model.errors(), @some_allowance())
+  }
+
   name: Name = "{team}{@rng.below(2)}"
   fresh = Message {
     name,
@@ -66,24 +76,32 @@ fn Play.some_change(edit self, team: Name) -> Change {
     priority: @rng.below(30),
     transmission_us: 1 + @rng.below(if @one_in(2) { 3 } else { 16 }),
     period_us: @pick(periods),
+    jitter_us: if @one_in(3) { @rng.below(40) } else { 0 },
     deadline_us: 10 + @rng.below(120),
     is_safety: @one_in(3),
   }
 
   before = @model.catalog.first_where(it => it.message.name == name)?.message
   was = before else return Change { before, after: fresh }
-  match @rng.below(4) {
+  match @rng.below(5) {
     0 => Change { before, after: none }
     1 => Change { before, after: Message { ..was, priority: fresh.priority } }
     2 => Change { before, after: Message { ..was, transmission_us: fresh.transmission_us } }
+    3 => Change { before, after: Message { ..was, jitter_us: fresh.jitter_us } }
     else => Change { before, after: fresh }
   }
 }
 
+// It leaves out a jitter that can go without saying.
 fn wish_for(change: Change) -> Text {
+  if change.errors is some(asked) {
+    allowed = asked.after else return clear_errors
+    return set_errors("{allowed.count}", "{allowed.interval_us}", "{allowed.recovery_us}")
+  }
+
   after = change.after
     else return json.object().put("action", "remove").put("name", change.before?.name).finish()
-  json.object()
+  wish = json.object()
     .put("action", if change.before is none { "add" } else { "change" })
     .put("name", after.name)
     .put("priority", after.priority)
@@ -92,18 +110,22 @@ fn wish_for(change: Change) -> Text {
     .put("deadline_us", after.deadline_us)
     .put("is_safety", after.is_safety)
     .finish()
+  is_implied = after.jitter_us == (change.before?.jitter_us else 0)
+  if is_implied { wish } else { with_jitter(wish, "{after.jitter_us}") }
 }
 
 fn Play.file(edit self, team: Name) {
   var asked = Asked { team, changes: [@some_change(team)] }
   if @one_in(3) { asked.changes.push(@some_change(team)) }
   reply = file(@engineers[team], asked.changes.map(wish_for))
-  fits =
-    asked.changes.all(it => it.before != it.after) and @model.outcome(asked.changes) is not none
+  changes_all =
+    asked.changes.all(it => it.before != it.after or it.errors?.before != it.errors?.after)
+  fits = changes_all and @model.outcome(asked.changes) is not none
   expect reply.status() == if fits { 201 } else { 409 }
   if not fits { return }
 
   expect reply.json_at("review.weakens_safety") == json.encode(asked.weakens())
+  expect reply.json_at("review.weakens_errors") == "{asked.relaxes()}"
   id = reply.text_at("id")
   asked.consents[team] = @model.figures(asked, team)
   @model.open[id] = asked
@@ -178,7 +200,11 @@ fn Play.merge(edit self, take ids: List<Text>) {
   if @model.is_frozen { @seen.add("merged after the freeze") }
   if not @model.refusal(ids, []).is_empty() { @seen.add("merged by an override") }
   if ids.any(id => @model.open[id].changes.any(it => it.after is none)) { @seen.add("removed") }
+  if ids.any(id => @model.open[id].relaxes()) { @seen.add("relaxed the allowance") }
   @model.merge(ids)
+  if @model.errors() is not none and @model.catalog.any(it => it.message.jitter_us > 0) {
+    @seen.add("merged with jitter and errors")
+  }
 }
 
 // The model doesn't tell apart the ways in which changes can fail to fit.
@@ -200,6 +226,7 @@ fn delays_of(listed: [plain_board.Timed]) -> List<(Text, Int)> {
 fn Play.compare(self, team: Name) {
   catalog = @arch.get("/catalog")
   expect catalog.int_at("version") == @model.version
+  expect catalog.json_at("errors") == json.encode(@model.errors())
   expect delays_at(catalog, "messages") == delays_of(@model.catalog)
 
   inbox = @engineers[team].get("/inbox")
@@ -220,6 +247,8 @@ fn Play.compare(self, team: Name) {
 // Compares what each merge so far is said to have done.
 fn Play.compare_merges(self) {
   for version in 1..=@model.version {
+    expect @arch.get("/merges/{version}").json_at("errors")
+      == json.encode(@model.allowances[version])
     expect merged_delays(@arch, version) == @model.merged_delays(version).map(((it, before)) => {
       ("{it.message.name}", before, it.delay, it.message.deadline_us - it.delay)
     })
