@@ -1,6 +1,6 @@
 #!/usr/bin/env python3
-"""Runs the built server at its largest sizes, and checks that a kill loses nothing, and that an
-earlier build's data still opens.
+"""Runs the built server at its largest sizes, and checks that a kill loses nothing, and that
+earlier builds' data still opens.
 
 It starts in an empty folder, with the program's path in PROGRAM and its address in URL.
 """
@@ -143,6 +143,37 @@ def try_data_without_delays():
     assert versions_delaying(arch, "chassis") == versions_delaying(arch, "media") == [3]
 
 
+def try_data_without_jitter(title):
+    """The last build with no jitter or errors wrote before_jitter/. It has the same two merges, and
+    two open requests. Chassis has consented to media's "Longer volume", which makes that 400 us
+    long, and ada has signed off chassis's "Later brake", which lengthens its deadline."""
+    arch = log_in("arch")
+    catalog = call(arch, "GET", "/catalog")
+    assert catalog["errors"] is None
+    assert [(each["jitter_us"], each["delay_us"]) for each in catalog["messages"]] == [(0, 250)] * 2
+    merge = call(arch, "GET", "/merges/2")
+    figures = [(each["name"], each["delay_before_us"], each["delay_us"]) for each in merge["delays"]]
+    assert figures == [("brake", 100, 250), ("volume", None, 250)] and merge["errors"] is None
+
+    ids = [each["id"] for each in call(arch, "GET", "/requests")["requests"] if each["title"] == title]
+    assert call(arch, "GET", f"/requests/{ids[0]}")["review"]["is_approved"]
+    merged = call(arch, "POST", "/merges", {"catalog_version": 2, "requests": ids}, 201)
+    delays = [each["delay_us"] for each in call(arch, "GET", "/catalog")["messages"]]
+    if title == "Longer volume":
+        assert delays == [500, 500] and merged["signed_off"] is None
+    else:
+        assert delays == [250, 250] and merged["signed_off"]["by"] == "ada"
+
+
+def restart_on(server, folder):
+    """Stops the server, and starts another on a new copy of this folder's data."""
+    server.terminate()
+    assert server.wait(20) == 0, "the server didn't stop cleanly"
+    shutil.rmtree("earlier", ignore_errors=True)
+    shutil.copytree(os.path.join(os.path.dirname(__file__), folder), "earlier")
+    return start("earlier")
+
+
 server = start()
 try:
     member, saved, last_merge = try_largest_sizes()
@@ -152,11 +183,11 @@ try:
     assert call(member, "GET", "/catalog") == saved, "the catalog didn't survive a kill"
     assert call(member, "GET", "/merges/2") == last_merge, "the delays didn't survive a kill"
     assert versions_delaying(member, "body") == [2]
-    server.terminate()
-    assert server.wait(20) == 0, "the server didn't stop cleanly"
 
-    shutil.copytree(os.path.join(os.path.dirname(__file__), "before_delays"), "earlier")
-    server = start("earlier")
+    server = restart_on(server, "before_delays")
     try_data_without_delays()
+    for request_title in ["Longer volume", "Later brake"]:
+        server = restart_on(server, "before_jitter")
+        try_data_without_jitter(request_title)
 finally:
     server.kill()
