@@ -31,7 +31,7 @@ pub Allowance is Json
 const horizon = hour
 
 // On a wire that's almost full the search converges slowly, so it's given this much work at most.
-// A step is one stream's share of one estimate, and all of them take about 0.15 s.
+// A step is one stream's share of one estimate, or the errors', and all of them take about 0.15 s.
 pub const max_steps = 50_000_000
 
 // No bound was found for the stream at this position.
@@ -78,7 +78,10 @@ fn worst_delay(streams: [Stream], errors: Allowance?, at: Size, edit steps_left:
   // An instance that has won the wire can still be spoiled, until the end of its transmission.
   until_sent = Charge { ..charge, overrun: own.transmission - 1 }
   var worst: Size = 0, won_by = 1
-  for instance in 0..(busy_time + own.jitter).ceil_div(own.period) {
+
+  // The paper also tries the instances that jitter brings into the busy time, which may be
+  // millions. None is slower than one of these, as `covers_every_instance` proves.
+  for instance in 0..busy_time.ceil_div(own.period) {
     invariant every done in 0..instance {
       any time: Int { is_won_by(streams, errors, at, blocking, done, worst, time) }
     }
@@ -130,11 +133,12 @@ fn time_to_clear(
       )
   }
 
+  steps = streams.size + if charge.errors is none { 1 } else { 2 }
   var time = earliest
   loop {
     invariant earliest <= time <= horizon
 
-    steps_left = Size.of(steps_left - streams.size - 1) else fail Reason.too_complex
+    steps_left = Size.of(steps_left - steps) else fail Reason.too_complex
     lost = charge.by(time)
     var work = backlog + lost
     for done, stream in streams {
@@ -191,8 +195,8 @@ spec fn is_won_by(
     and own.jitter + sent_by <= instance * own.period + delay
 }
 
-// After the longest lower message the wire is clear by `busy_time`, and every instance that's
-// queued before then is sent within `delay`.
+// After the longest lower message the wire is clear by `busy_time`, and as many instances as
+// there are periods in that are each sent within `delay`.
 spec fn is_bound_by(
   streams: [Stream],
   errors: Allowance?,
@@ -206,7 +210,7 @@ spec fn is_bound_by(
   blocking >= 0
     and every lower in streams[at + 1..] { lower.transmission <= blocking }
     and is_clear_by(blocking + lost, streams[..at + 1], busy_time)
-    and every instance in 0..(busy_time + streams[at].jitter).ceil_div(streams[at].period) {
+    and every instance in 0..busy_time.ceil_div(streams[at].period) {
       any won_by: Int {
         is_won_by(streams, errors, at, blocking, instance, delay, won_by)
       }

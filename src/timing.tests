@@ -49,6 +49,10 @@ test "a delay includes the message's own jitter, which may bunch it in front of 
   expect worst_delays([stream(1, hour, hour), stream(1, hour, hour)]) == [hour + 2, hour + 3]
 }
 
+test "a jitter of millions of periods takes few steps on a wire that's nearly empty" {
+  expect worst_delays([stream(1, 100, hour)], steps: 1_000_000) == [hour + 1]
+}
+
 test "a full wire never catches up with jitter" {
   expect worst_delays([stream(second, 2 * second, 1), stream(second, 2 * second)]) fails NoBound {
     at: 1,

@@ -365,7 +365,7 @@ proof fn covers_every_instance(
 
   decreases instance
 
-  checked = (busy_time + streams[at].jitter).ceil_div(streams[at].period)
+  checked = busy_time.ceil_div(streams[at].period)
   if instance >= checked {
     covers_every_instance(streams, errors, at, delay, blocking, busy_time, instance - checked)
     prove every earlier: Time {
