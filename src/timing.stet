@@ -145,7 +145,9 @@ fn time_to_clear(
       invariant work == backlog + lost + queued_work(streams[..done], time)
 
       if work > horizon { fail Reason.overloaded }
-      work += (time + stream.jitter).ceil_div(stream.period) * stream.transmission
+
+      // This is the hottest line, and `ceil_div` would also test for signs and overflow.
+      work += (time + stream.jitter + stream.period - 1) / stream.period * stream.transmission
     }
 
     if work <= time { return time }
