@@ -113,6 +113,31 @@ def try_largest_sizes():
     return ann, catalog, merge
 
 
+def try_largest_jitter_and_errors(ann):
+    """This goes on from the frozen board that `try_largest_sizes` leaves."""
+    arch, ada = log_in("arch"), log_in("ada")
+
+    # The largest figures overload the wire, and are refused in good time.
+    worst = {"action": "set_errors", "count": 100, "interval_us": 1, "recovery_us": 1_000_000}
+    assert file(ann, [worst], 409)["problems"][0]["problem"] == "overloaded"
+    bunched = [dict(message("change", i), jitter_us=3_600_000_000) for i in range(200)]
+    assert file(ann, bunched, 409)["problems"][0]["problem"] == "too_complex"
+
+    # This merge gives every message a jitter, and sets the allowance.
+    errors = {"count": 100, "interval_us": 10_000_000, "recovery_us": 62}
+    changes = [dict(message("change", i), jitter_us=50_000) for i in range(1000)]
+    groups = [changes[n : n + 50] for n in range(0, 1000, 50)]
+    groups[0].append(dict(errors, action="set_errors"))
+    ids = [file(ann, group)["id"] for group in groups]
+    override = {"reason": "r" * 2000, "messages": [each["name"] for each in changes]}
+    plan = {"catalog_version": 2, "requests": ids, "override": override}
+    call(ada, "PUT", "/sign-offs/mine", plan)
+    call(arch, "POST", "/merges", plan, 201)
+    catalog = call(ann, "GET", "/catalog")
+    assert catalog["errors"] == call(ann, "GET", "/merges/3")["errors"] == errors
+    assert [each["jitter_us"] for each in catalog["messages"]] == [50_000] * 1000
+
+
 def versions_delaying(token, team):
     page = call(token, "GET", f"/merges?delayed={team}")
     return [merge["catalog_version"] for merge in page["merges"]]
@@ -183,6 +208,7 @@ try:
     assert call(member, "GET", "/catalog") == saved, "the catalog didn't survive a kill"
     assert call(member, "GET", "/merges/2") == last_merge, "the delays didn't survive a kill"
     assert versions_delaying(member, "body") == [2]
+    try_largest_jitter_and_errors(member)
 
     server = restart_on(server, "before_delays")
     try_data_without_delays()
