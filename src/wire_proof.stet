@@ -27,11 +27,9 @@ proof fn trace_back(
 
   at = run[last].at
   if first == 0 or run[first].start != run[first - 1].free {
-    errors_are_past(streams, errors, run, first, run[first].start)
     window_bound(streams, errors, delay, blocking, busy_time, run, first, last, run[first].start)
   } else if run[first - 1].at > at {
     began = run[first - 1].start
-    errors_are_past(streams, errors, run, first - 1, began)
     window_bound(streams, errors, delay, blocking, busy_time, run, first, last, began)
   } else {
     trace_back(streams, errors, delay, blocking, busy_time, run, first - 1, last)
@@ -65,22 +63,6 @@ spec fn are_errors_before(run: [Send], end: Int, limit: Int) -> Bool {
   }
 }
 
-proof fn errors_are_past(streams: [Stream], errors: Allowance?, run: [Send], end: Int, since: Int) {
-  require is_run(streams, errors, run), 0 <= end < run.size, run[end].start <= since
-  claim are_errors_before(run, end, since) and errors_from(run, end, since) == 0
-  decreases end
-
-  if end > 0 { errors_are_past(streams, errors, run, end - 1, since) }
-}
-
-proof fn fewer_errors_later(run: [Send], end: Int, earlier: Int, later: Int) {
-  require earlier <= later
-  claim errors_from(run, end, later) <= errors_from(run, end, earlier)
-  decreases end
-
-  if end > 0 { fewer_errors_later(run, end - 1, earlier, later) }
-}
-
 // Any interval has at most `count` errors, and not just one that ends with an error.
 proof fn errors_in_interval(allowed: Allowance, run: [Send], end: Int, since: Int) {
   require are_errors_allowed(allowed, run), 0 <= end <= run.size
@@ -90,12 +72,7 @@ proof fn errors_in_interval(allowed: Allowance, run: [Send], end: Int, since: In
 
   decreases end
 
-  if end > 0 {
-    errors_in_interval(allowed, run, end - 1, since)
-    if run[end - 1].error is some(tick) and tick < until {
-      fewer_errors_later(run, end, tick + 1 - allowed.interval_us * ticks_per_us, since)
-    }
-  }
+  if end > 0 { errors_in_interval(allowed, run, end - 1, since) }
 }
 
 proof fn errors_in_intervals(
@@ -110,9 +87,7 @@ proof fn errors_in_intervals(
   claim errors_from(run, end, since) <= allowed.count * intervals
   decreases intervals
 
-  if intervals == 0 {
-    no_errors_from(run, end, since)
-  } else {
+  if intervals > 0 {
     errors_in_interval(allowed, run, end, since)
     errors_in_intervals(
       allowed,
@@ -122,14 +97,6 @@ proof fn errors_in_intervals(
       intervals - 1,
     )
   }
-}
-
-proof fn no_errors_from(run: [Send], end: Int, since: Int) {
-  require are_errors_before(run, end, since)
-  claim errors_from(run, end, since) == 0
-  decreases end
-
-  if end > 0 { no_errors_from(run, end - 1, since) }
 }
 
 // The errors within `time` of `began` waste no more than they're charged.
@@ -148,8 +115,6 @@ proof fn wasted_no_more_than_charged(
 
   if errors is some(allowed) {
     errors_in_intervals(allowed, run, end, began, time.ceil_div(allowed.interval_us))
-  } else {
-    no_errors_from(run, end, began)
   }
 }
 
