@@ -933,7 +933,9 @@ fn set_up_customer(name: Str) -> Customer {
   _ = consent(member, open)
   other = filed(member, [add("{name}-next", priority + 3)])
   _ = ada.put("/sign-offs/mine", plan(version(arch), [open, other]))
-  weaker = filed(member, [add(name, priority, deadline_us: 6_000, action: "change")])
+  _ = filed(member, [set_errors("1", "100000")])
+  later = add(name, priority, deadline_us: 6_000, action: "change")
+  weaker = filed(member, [with_jitter(later, "5")])
   expect arch.put("/sign-offs/mine", plan(version(arch), [weaker])).status() == 200
 
   board_routes = "/* except /join /login /logout /healthz"

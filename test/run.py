@@ -177,10 +177,11 @@ def try_data_without_jitter(title):
     assert catalog["errors"] is None
     assert [(each["jitter_us"], each["delay_us"]) for each in catalog["messages"]] == [(0, 250)] * 2
     merge = call(arch, "GET", "/merges/2")
-    figures = [(each["name"], each["delay_before_us"], each["delay_us"]) for each in merge["delays"]]
+    figures = [(it["name"], it["delay_before_us"], it["delay_us"]) for it in merge["delays"]]
     assert figures == [("brake", 100, 250), ("volume", None, 250)] and merge["errors"] is None
 
-    ids = [each["id"] for each in call(arch, "GET", "/requests")["requests"] if each["title"] == title]
+    listed = call(arch, "GET", "/requests")["requests"]
+    ids = [each["id"] for each in listed if each["title"] == title]
     assert call(arch, "GET", f"/requests/{ids[0]}")["review"]["is_approved"]
     merged = call(arch, "POST", "/merges", {"catalog_version": 2, "requests": ids}, 201)
     delays = [each["delay_us"] for each in call(arch, "GET", "/catalog")["messages"]]
