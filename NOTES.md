@@ -46,8 +46,8 @@ None.
   removes it, and doesn't leave a safety message of that name whose deadline, after rounding, is the
   same or shorter. That isn't one of a review's problems, but a plan with such a request needs
   another architect's sign-off.
-- Before the freeze, only a plan that weakens a safety message or relaxes the allowance can be signed
-  off.
+- Before the freeze, only a plan that weakens a safety message or relaxes the allowance can be
+  signed off.
 - What a request weakens or relaxes goes by the catalog as it found it, even once it's outdated.
 - A team is called in through its inbox, and no mail is sent. Requests can't be merged together if
   one that didn't call a team in would add to its delay. They can be merged in turn, and each is in
@@ -64,7 +64,8 @@ None.
 - A seated engineer is trusted with the server, apart from the limits in README.md, and there's no
   daily quota. Closed requests are kept for good, at up to about 150 KB each for a team with 1,000
   messages, so filing and withdrawing in a loop can fill the memory. Requests that nearly fill the
-  wire can slow every team's inbox to about 7 s a page.
+  wire can slow every team's inbox to about 8 s a page, or 15 s with a jitter of millions of
+  periods.
 - A team exists as soon as someone has a seat in it. Any of its engineers speaks for it, and its
   answers stand after that person has left.
 - Accounts can't be deleted or renamed, and passwords can't be changed. Someone who loses theirs

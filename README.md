@@ -46,7 +46,7 @@ call $cy GET /merges/2
 |-|-|-|
 | `POST /join`, `/login`, `/logout` | anyone | `name` and `password` give a bearer `token` |
 | `GET /people`, `PUT` or `DELETE /people/:name` | admin | Lists, gives or removes seats |
-| `GET /catalog` | any seat | Its `version`, and each message with its delay and margin |
+| `GET /catalog` | any seat | Its `version`, its allowance for `errors`, and each message with its delay and margin |
 | `POST /requests` | engineer | Files a `title` and `changes` |
 | `GET /requests?status=` | any seat | Lists those that are `open` (the default), `merged` or `withdrawn` |
 | `GET /requests/:id` | any seat | Its changes and answers, and its review against today's catalog |
@@ -57,38 +57,71 @@ call $cy GET /merges/2
 | `POST /merges` | architect | Merges a plan, all of it or none |
 | `GET /merges` | any seat | Who merged, signed off and overrode what, newest first |
 | `GET /merges?delayed=` | any seat | Just the merges that slowed one of this team's messages |
-| `GET /merges/:catalog_version` | any seat | The merge that made this version, with its `delays` |
+| `GET /merges/:catalog_version` | any seat | The merge that made this version, with its `delays` and the `errors` that it left |
 | `POST /freeze` | architect | Freezes the design, for good |
 | `PUT` or `DELETE /sign-offs/mine` | architect | Signs off a plan that needs it, for another architect to merge |
 | `GET /sign-offs` | any seat | The plans that are signed off |
 | `GET /healthz` | anyone | Whether the server is up |
 
 - **A change** has the `action` `add` or `change` and all of the fields above, or `remove` and a
-  `name`. A lower `priority` goes first. Times may have up to nine decimal places: a transmission
-  time is rounded up, and a period or a deadline down.
-- **A delay** runs from when a message is queued until it has been sent, by the
+  `name`, or `set_errors` or `clear_errors`. A lower `priority` goes first. Times may have up to
+  nine decimal places: a transmission time, a jitter or a recovery is rounded up, and a period, a
+  deadline or an interval down.
+- **A delay** runs from when a message falls due until it has been sent, by the
   [revised analysis of CAN](src/timing.stet). Its margin is what's left of its deadline.
-- **A plan** has `catalog_version` and `requests`, and may have
-  `"override": {"reason": "…", "messages": ["volume"]}`. Each request has to pass by itself, and then
-  all of them together. If they only lack a consent together, or one delays a team only with the
-  others, merge them in turn, and the team is called in about the rest. After the freeze, or if a
-  request weakens a safety message, another architect must have signed off the very same plan.
-- **A review's `problems`** each name a message. An override can waive `needs_consent` and `late`.
-  Nothing waives `unsafe`, `overloaded`, `too_complex`, `outdated`, `changed_twice`, `name_taken`,
-  `priority_taken`, `catalog_full` or `not_called_in`.
+- **A plan** has `catalog_version` and `requests`, and may have `"override": {"reason": "…",
+  "messages": ["volume"]}`. Each request has to pass by itself, and then all of them together. If
+  they only lack a consent together, or one delays a team only with the others, merge them in turn,
+  and the team is called in about the rest. After the freeze, or if a request weakens a safety
+  message or relaxes the allowance for errors, another architect must have signed off the very same
+  plan.
+- **A review's `problems`** each name a message, unless they're about the allowance. An override can
+  waive `needs_consent` and `late`. Nothing waives `unsafe`, `overloaded`, `too_complex`,
+  `outdated`, `changed_twice`, `name_taken`, `priority_taken`, `catalog_full` or `not_called_in`.
 - **A review's `weakens_safety`** names the safety messages that the request would remove, unmark or
   give a longer deadline. It isn't one of the `problems`, and doesn't affect `is_approved`.
 - **A merge's `delays`** have each message that it added, changed, slowed or sped up, in order of
   priority, with the fields of a review's. `delay_before_us` is null only if the name is new. Merges
   that were saved before the board kept these have `delays` null, and are in no team's list.
-  Once this build has saved a merge, an earlier one refuses the data.
-- **An error** has `error` and `message`, and `problems` if a review refused it. A write that repeats
-  an `idempotency-key` header isn't done twice.
+- **An error** has `error` and `message`, and `problems` if a review refused it. A write that
+  repeats an `idempotency-key` header isn't done twice.
 - **People, requests, merges and the inbox come in pages.** Pass a page's `next` as `?from=` until
   it's null. `limit` is 50, or up to 100. The inbox's counts the open requests that it looks at, so
   an empty page may not be its last.
-- **Limits:** 1,000 messages, 200 changes in a request, 200 open requests for a team, and 20 requests
-  in a merge. A transmission takes up to a second, and a period or a deadline is up to an hour.
+- **Limits:** 1,000 messages, 200 changes in a request, 200 open requests for a team, and 20
+  requests in a merge. A transmission or a recovery takes up to a second. A period, a deadline, a
+  jitter or an allowance's interval is up to an hour, and its `count` is 1 to 100.
+
+## Jitter and errors
+
+**Jitter** is how long after falling due a message may be queued. An `add` or a `change` may give it
+as `jitter_us`. Left out, it's 0 for `add`, and stays as it was for `change`. A message falls due at
+most once a period, and its instances are queued in that order. Its delay includes its own jitter,
+which also bunches its instances, and so delays lower messages.
+
+**The allowance for errors** is the catalog's `errors`, which is null until it's set. Any team may
+ask to change it, alone or among other changes, by one of these:
+
+```json
+{"action": "set_errors", "count": 2, "interval_us": 100000, "recovery_us": 62}
+{"action": "clear_errors"}
+```
+
+- It says that at most `count` transmissions are spoiled in any `interval_us`. After each, the wire
+  is unusable for `recovery_us`, and then the spoiled message competes again.
+- A stretch of t µs is charged `count` × ceil(t / `interval_us`) errors. Each costs a message
+  `recovery_us` plus the longest transmission of its priority or higher. So **a delay with errors is
+  a safe bound, which the wire may never reach.**
+- A request shows the change as `{"errors_before": …, "errors_after": …}`, and is reviewed and
+  merged like any other. Two such changes in a request or a plan are `changed_twice`, and one is
+  `outdated` while the allowance isn't the one that it found. Those problems have `name` and `team`
+  null.
+- A review's `weakens_errors` is true if the request relaxes the allowance: it clears it, lowers
+  `count` or `recovery_us`, or lengthens `interval_us`. That doesn't affect `is_approved`, but the
+  plan needs a sign-off.
+
+Data from earlier builds opens with no jitter and no allowance. Once this build has saved a request
+or a merge, an earlier one refuses the data.
 
 ## How sure it is
 
@@ -99,23 +132,26 @@ signed in, and for storing rows and sending JSON.
 - No catalog can be made in which a safety message's calculated delay exceeds its deadline, or two
   messages share a name or a priority.
 - No message in a merged catalog takes longer on the wire than its calculated delay, however the
-  messages are queued. That's for the ideal wire in [src/wire.stet](src/wire.stet), with no jitter or
-  retransmissions. `GET /catalog` shows those delays.
+  messages are queued and spoiled, while jitter and errors stay within the catalog's figures. That's
+  for the model of the wire in [src/wire.stet](src/wire.stet). `GET /catalog` shows those delays,
+  and that allowance.
 - A team's figures are rounded toward the worse case, by less than a microsecond.
 
-**Proved of every change that any route can save** (1, 3 to 6, 8 to 10), in
+**Proved of every change that any route can save** (1, 3 to 6, 8 to 11), in
 [src/state.stet](src/state.stet):
-- Only the admin gives seats. A team files, withdraws and answers only for itself, and asks to change
-  only its own messages. A request's changes are fixed, and a closed request never changes.
+- Only the admin gives seats. A team files, withdraws and answers only for itself, and asks to
+  change no other team's messages. A request's changes are fixed, and a closed request never
+  changes.
 - A new consent holds just the delays that the request would give its team's new, changed or slower
   messages, at today's catalog. The consent route takes them only from the version that it was sent.
 - Only an architect merges or freezes, and the freeze is final. After it, a merge needs another
   architect's sign-off of the same plan. So, at any time, does one that removes a safety message,
-  drops its mark or lengthens its deadline.
+  drops its mark or lengthens its deadline, and one that relaxes the allowance.
 - Whatever the override, a message that has the name of a safety message before a merge meets its
   deadline after it, with or without the mark.
 - The catalog changes only by a recorded merge of open requests, which closes them. It makes exactly
   their changes, and the messages that they replace or remove are still as the requests found them.
+  So is the allowance if one of them changes it, and otherwise it stays as it was.
 - A merge is judged by the saved answers and freeze, and the override in its record. A message that
   the override doesn't name is either unchanged and no slower than before, or meets its deadline and
   keeps 90% of the margin that its team agreed to. After the freeze it keeps all of that margin.
@@ -123,9 +159,9 @@ signed in, and for storing rows and sending JSON.
 - Whatever the override, a merge makes a message slower only as far as requests in it that call in
   the message's team would by themselves. A team's own requests count among those.
 - A new merge's record has just the messages that it added, changed, slowed or sped up, each with
-  its delay afterwards and its name's delay before. It's indexed under just the teams that it
-  slowed, and no record ever changes. The messages' order, and that the routes show them and page
-  through that index, are only tested.
+  its delay afterwards and its name's delay before, and the allowance that it left. It's indexed
+  under just the teams that it slowed, and no record ever changes. The messages' order, and that the
+  routes show the record and page through that index, are only tested.
 
 **Proved of the replies** (1, 7, 8):
 - A request's review lists every message that would be new, changed or slower, with its delay, and
@@ -133,8 +169,9 @@ signed in, and for storing rows and sending JSON.
 - A review finds a message `unsafe` if it would be late and has the name of a safety message in the
   catalog. That the reply shows the problems that were found is only tested.
 - Of the open requests that an inbox page looks at, it has each one of another team's that would
-  delay a message of this team's. It shows the same figures that a consent would save. That the pages
-  reach every open request is only tested, and nothing makes a merge wait until a team has looked.
+  delay a message of this team's. It shows the same figures that a consent would save. That the
+  pages reach every open request is only tested, and nothing makes a merge wait until a team has
+  looked.
 - The merge route accepts a plan if the review of the saved board admits it and it has any sign-off
   that it needs, whatever other calls arrive while it's being checked. That an architect is let into
   the route is only tested.
@@ -152,14 +189,16 @@ would repeat the calculation.
 **Only tested:**
 - That the review admits what it should, and asks for no more consent than it needs. The proofs
   would hold if it refused every request. The real server plays against a
-  [plain model](src/plain_board.tests), with removals, objections, overrides, joint merges,
-  sign-offs and the freeze. Its refusals, catalog, inboxes, `weakens_safety`, merges' delays and
-  teams' lists have to match.
-- That no delay is longer than it need be, and that a wire which fits gets delays at all. They equal
-  those of a [simulated wire](src/plain_wire.tests) with periods of any short length, even when it's
-  exactly full. Its runs are also checked to be among those that the proof is about.
+  [plain model](src/plain_board.tests), with jitter, allowances, removals, objections, overrides,
+  joint merges, sign-offs and the freeze. Its refusals, catalog, inboxes, `weakens_safety`,
+  `weakens_errors`, merges' delays and teams' lists have to match.
+- That no delay is longer than it need be, and that a wire which fits gets delays at all. Without
+  errors, they equal those of a [simulated wire](src/plain_wire.tests) with periods and jitters of
+  any short length, even when it's exactly full. With errors, they equal a plain search by the rule
+  above. The simulated runs are also checked to be among those that the proof is about.
 - That a route saves what it was sent, the names and times in the records, and the other replies.
 - Races, crashes and retries.
-- That data from before merges kept their delays still opens, by test/run.py.
-- The largest sizes, by test/run.py. With 1,000 messages on a wire that's 94% full, the largest merge
-  by one team takes under 2 s.
+- That data from before merges kept their delays, or from before jitter and errors, still opens, by
+  test/run.py.
+- The largest sizes, by test/run.py. With 1,000 messages on a wire that's 94% full, the largest
+  merge by one team takes 1 to 3 s.
