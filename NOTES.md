@@ -1,7 +1,12 @@
 # Notes
 
 ## Open questions about the spec
-None.
+- **Who should undo a merge that changed several teams' messages?** The ticket on undoing lets any
+  team in a merge ask for the opposite of all of it, but by rule 4 only a message's own team can ask
+  to change it. The rule is kept, so an undo that would touch another team's message gets 403 with
+  `other_team`, as it would if it were typed in. Undoing just the caller's part would break rule 12.
+  For now each team types in its own part. One call for all of it would need a request that several
+  teams make together.
 
 ## Rules that must always hold
 1. No safety message in the catalog can miss its deadline, whoever overrides what. No merge makes
@@ -24,6 +29,10 @@ None.
 10. Every merge that slows one of my team's messages is in our list, with the delays before and
     after, and those never change. Only merges that were saved without their delays are left out.
 11. No architect alone can relax the allowance for errors.
+12. If nothing else has been merged in between, merging an undo leaves every message, every delay
+    and the allowance exactly as they were before the merge that it undoes.
+13. An undo changes nothing until an architect merges it, with every consent and sign-off that the
+    same changes would need if they were typed in.
 
 ## Other rules
 - "Too much" is more than 10% of a message's margin, counted from the delay that its team last
@@ -70,6 +79,15 @@ None.
   answers stand after that person has left.
 - Accounts can't be deleted or renamed, and passwords can't be changed. Someone who loses theirs
   signs up under a new name, and the admin moves the seat.
+- Any team with a request in a merge may ask to undo it, if the merge touched no other team's
+  message. That includes another team's change to the allowance, which belongs to nobody.
+- An undo is `outdated` only by the messages that its merge added or changed, and by the allowance
+  if the merge changed that. Its refusal has one problem: an outdated message, or else a name or a
+  priority that's taken, or else an outdated allowance.
+- An undo's 403 and `too_many_changes` come before `over_quota`, since waiting won't mend them. A
+  name that the merge removed and added again counts as two changes.
+- An undo brings back figures, and not the consents or overrides that they had. So one that brings
+  back a late message needs a new override, and can't be merged if that's now a safety message.
 - A request can't be edited. Its team withdraws it and files another.
 - Filing a request counts as the team's consent to what it then does to its own messages. If other
   merges make that much worse, the team is asked like any other.
