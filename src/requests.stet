@@ -2,6 +2,7 @@
 import error
 import json { Json }
 import server/http { Created, Reply, Request, Response, SignedIn }
+import server/saved_state { Tx }
 import server/verbs { Verbs }
 import ./access
 import ./allowance { AllowanceDraft }
@@ -36,9 +37,7 @@ data NewRequest is Json { title: Sentence, changes: Wishes }
 
 fn file(caller: SignedIn<Text>, request: Request, new: NewRequest) -> Response {
   access.write_as_engineer(caller, request, (state, tx, team) => {
-    if state.requests.count_by(it => it.open_for_team, team) >= max_open_per_team {
-      fail error.conflict("your team has {max_open_per_team} open requests", code: "over_quota")
-    }
+    require_quota(state, team)
 
     current = state.catalog()
     var changes = List<Change>()
@@ -49,22 +48,38 @@ fn file(caller: SignedIn<Text>, request: Request, new: NewRequest) -> Response {
       })
     }
 
-    // A request is filed whatever its delays are, so long as there are delays to discuss.
-    impacts = impact.forecast(current, changes) catch problem {
-      return views.refusal("the changes don't fit the catalog", [problem])
-    }
-
-    id = tx.new_id()
-    filed = access.stamp(tx)
-
-    // To file a request is to consent to what it does to the team's own messages today.
-    answers = [
-      Answer { team, given: filed, decision: :consent(consent.figures_for(team, impacts)) },
-    ]
-    asked = ChangeRequest { title: new.title, team, filed, changes, answers }
-    state.requests.insert(id, asked)
-    Created(views.request_view(state, id, asked, Review.of(impacts, state.terms(asked)))).respond()
+    file_changes(edit state, edit tx, team, new.title, changes)
   })
+}
+
+// Fails unless the team may have another open request.
+pub fn require_quota(state: State, team: Name) {
+  if state.requests.count_by(it => it.open_for_team, team) >= max_open_per_team {
+    fail error.conflict("your team has {max_open_per_team} open requests", code: "over_quota")
+  }
+}
+
+// Files a new request, or refuses it if the changes don't fit the catalog.
+pub fn file_changes(
+  edit state: State,
+  edit tx: Tx,
+  team: Name,
+  title: Sentence,
+  changes: [Change],
+) -> Response {
+  // A request is filed whatever its delays are, so long as there are delays to discuss.
+  impacts = impact.forecast(state.catalog(), changes) catch problem {
+    return views.refusal("the changes don't fit the catalog", [problem])
+  }
+
+  id = tx.new_id()
+  filed = access.stamp(tx)
+
+  // To file a request is to consent to what it does to the team's own messages today.
+  answers = [Answer { team, given: filed, decision: :consent(consent.figures_for(team, impacts)) }]
+  asked = ChangeRequest { title, team, filed, changes, answers }
+  state.requests.insert(id, asked)
+  Created(views.request_view(state, id, asked, Review.of(impacts, state.terms(asked)))).respond()
 }
 
 fn change_for(current: Catalog, team: Name, wish: Wish) -> Change {
