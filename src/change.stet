@@ -16,6 +16,12 @@ pub fn Change.of_allowance(before: Allowance?, after: Allowance?) -> Change {
   Change { before: none, after: none, errors: AllowanceChange { before, after } }
 }
 
+// The change that undoes this one.
+pub fn Change.opposite(self) -> Change {
+  if @errors is some(asked) { return Change.of_allowance(asked.after, asked.before) }
+  Change { before: @after, after: @before }
+}
+
 pub fn Change.is_within(self, team: Name) -> Bool {
   (@before is none or @before?.team == team) and (@after is none or @after?.team == team)
 }

@@ -66,6 +66,10 @@ pub fn merge(client: TestClient, ids: [Text]) -> Reply {
   client.post("/merges", plan(version(client), ids))
 }
 
+pub fn undo(client: TestClient, catalog_version: Int) -> Reply {
+  client.post("/merges/{catalog_version}/undo", `{"title":"Undo"}`)
+}
+
 pub data Board {
   admin: TestClient,
   arch: TestClient,

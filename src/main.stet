@@ -16,6 +16,7 @@ import ./merges
 import ./people
 import ./requests
 import ./state { admin_role, database }
+import ./undo
 
 fn add_routes(edit router: http.Router<Text>) {
   accounts.add_routes(edit router)
@@ -27,6 +28,7 @@ fn add_routes(edit router: http.Router<Text>) {
     requests.add_routes(edit group)
     answers.add_routes(edit group)
     merges.add_routes(edit group)
+    undo.add_routes(edit group)
   })
 
   router.health("/healthz", () => true)

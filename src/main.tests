@@ -10,8 +10,8 @@ import ./views { CalledIn }
 import ./clients {
   Board, add, allowance, architect, brake_board, brake_with, clear_errors, set_errors, consent,
   delays_at, object, engineer, file, filed, log_in, merge, merged_delays, merges_delaying,
-  new_board, overriding, plan, problems_at, remove, sign_up, tight_board, tight_brake, version,
-  volume, with_jitter,
+  new_board, overriding, plan, problems_at, remove, sign_up, tight_board, tight_brake, undo,
+  version, volume, with_jitter,
 }
 
 fn with_server(scene: fn()) {
@@ -849,6 +849,198 @@ test "an architect can't relax the allowance by racing another merge of it" with
   })
 }
 
+test "an undo asks for all of a message's earlier figures, and waits for a merge" with scenarios {
+  with_server(() => {
+    Board { arch, chassis, media, .. } = tight_board()
+    at_first = arch.get("/catalog").json_at("messages")
+    id = filed(media, [with_jitter(volume(400, "change"), "30")])
+    expect consent(chassis, id).status() == 200 and merge(arch, [id]).status() == 201
+    (catalog, record) = (arch.get("/catalog"), arch.get("/merges/3"))
+    expect delays_at(catalog, "messages") == [("brake", 500), ("volume", 530)]
+    request = arch.get("/requests/{id}")
+
+    asked = undo(media, 3)
+    expect asked.status() == 201 and asked.text_at("title") == "Undo"
+    expect asked.text_at("status") == "open" and asked.text_at("team") == "media"
+    expect asked.int_at("changes.size") == 1
+    expect asked.int_at("changes.0.after.transmission_us") == 150
+    expect asked.int_at("changes.0.after.jitter_us") == 0
+    expect asked.json_at("review.is_approved") == "true"
+    expect arch.get("/catalog").body == catalog.body and version(arch) == 3
+
+    expect merge(arch, [asked.text_at("id")]).status() == 201
+    expect delays_at(arch.get("/catalog"), "messages") == [("brake", 250), ("volume", 250)]
+    expect arch.get("/catalog").json_at("messages") == at_first
+    expect arch.get("/merges/3").body == record.body
+    expect arch.get("/requests/{id}").body == request.body
+    expect problems_at(undo(media, 3), "problems") == ["outdated volume"]
+
+    // Chassis's consent to version 3 doesn't carry over.
+    redo = undo(media, 4)
+    expect redo.status() == 201 and problems_at(redo, "review.problems") == ["needs_consent brake"]
+    expect chassis.get("/inbox").text_at("requests.0.id") == redo.text_at("id")
+    expect delays_at(chassis.get("/inbox"), "requests.0.delays") == [("brake", 500)]
+    expect problems_at(merge(arch, [redo.text_at("id")]), "problems") == ["needs_consent brake"]
+  })
+}
+
+test "an undo that removes a safety message takes two architects, and can be undone"
+    with scenarios {
+  with_server(() => {
+    Board { admin, arch, chassis, .. } = tight_board()
+    asked = undo(chassis, 1)
+    (id, brake) = (asked.text_at("id"), asked.json_at("changes.0.before"))
+    expect asked.json_at("changes") == "[\{\"before\":{brake},\"after\":null}]"
+    expect asked.json_at("review.weakens_safety") == `["brake"]`
+    expect merge(arch, [id]).text_at("error") == "needs_sign_off"
+    expect architect(admin, "ada").put("/sign-offs/mine", plan(2, [id])).status() == 200
+    expect merge(arch, [id]).int_at("catalog_version") == 3
+    expect delays_at(arch.get("/catalog"), "messages") == [("volume", 150)]
+
+    redo = undo(chassis, 3)
+    expect redo.json_at("changes") == "[\{\"before\":null,\"after\":{brake}}]"
+    expect brake
+      == `{"name":"brake","team":"chassis","priority":10,"transmission_us":100,`
+        + `"period_us":1000,"jitter_us":0,"deadline_us":1500,"is_safety":true}`
+    expect delays_at(redo, "review.delays") == [("brake", 250), ("volume", 250)]
+    expect redo.json_at("review.called_in") == json.encode([
+      CalledIn { team: "chassis", needs_consent: false },
+      CalledIn { team: "media", needs_consent: false },
+    ])
+  })
+}
+
+test "an undo after a restart clears the allowance that its merge set" with scenarios {
+  with_server(() => {
+    Board { admin, arch, chassis, media, .. } = tight_board()
+    setting = filed(media, [set_errors("1", "100000")])
+    expect consent(chassis, setting).status() == 200 and merge(arch, [setting]).status() == 201
+    kill()
+    start([])
+    asked = undo(media, 3)
+    expect asked.json_at("changes")
+      == "[\{\"errors_before\":{allowance("1", "100000")},\"errors_after\":null}]"
+    expect asked.json_at("review.weakens_errors") == "true"
+
+    id = asked.text_at("id")
+    expect merge(arch, [id]).text_at("error") == "needs_sign_off"
+    expect architect(admin, "ada").put("/sign-offs/mine", plan(3, [id])).status() == 200
+    expect merge(arch, [id]).status() == 201
+    expect arch.get("/catalog").json_at("errors") == "null"
+    expect delays_at(arch.get("/catalog"), "messages") == [("brake", 250), ("volume", 250)]
+    expect problems_at(undo(media, 3), "problems") == ["outdated null"]
+  })
+}
+
+test "an undo's changes come in the order of the plan's requests" with scenarios {
+  with_server(() => {
+    Board { arch, chassis, .. } = tight_board()
+    at_first = arch.get("/catalog").json_at("messages")
+    moving = filed(chassis, [tight_brake(11)])
+    adding = filed(chassis, [add("wiper", 20, 100, 5_000, period_us: 5_000)])
+    expect merge(arch, [adding, moving]).status() == 201
+    expect delays_at(arch.get("/catalog"), "messages")
+      == [("brake", 250), ("wiper", 350), ("volume", 350)]
+
+    asked = undo(chassis, 3)
+    expect asked.int_at("changes.size") == 2
+    expect asked.text_at("changes.0.before.name") == "wiper"
+    expect asked.json_at("changes.0.after") == "null"
+    expect asked.text_at("changes.1.after.name") == "brake"
+    expect asked.int_at("changes.1.after.priority") == 10
+    expect merge(arch, [asked.text_at("id")]).status() == 201
+    expect arch.get("/catalog").json_at("messages") == at_first
+  })
+}
+
+test "an undo that clashes with a later merge isn't filed" with scenarios {
+  with_server(() => {
+    Board { arch, chassis, media, .. } = tight_board()
+    expect merge(arch, [filed(media, [remove("volume")])]).status() == 201
+    (name, priority, problem) =
+      each(("wiper", 900, "priority_taken volume"), ("volume", 901, "name_taken volume"))
+    taking = filed(chassis, [add(name, priority, 100, 50_000, period_us: 50_000)])
+    expect merge(arch, [taking]).status() == 201
+
+    (taken, outdated) = (undo(media, 3), undo(media, 2))
+    expect taken.status() == 409 and problems_at(taken, "problems") == [problem]
+    expect outdated.status() == 409 and problems_at(outdated, "problems") == ["outdated volume"]
+    expect arch.get("/requests").json_at("requests") == "[]"
+  })
+}
+
+test "only a team that had a request in a merge may ask to undo it" with scenarios {
+  with_server(() => {
+    Board { admin, arch, chassis, body, media } = tight_board()
+    for absent in [0, 3, -1] { expect undo(media, absent).status() == 404 }
+    for other in [arch, body, chassis, admin] { expect undo(other, 2).status() == 403 }
+    expect undo(anonymous(), 2).status() == 401
+    expect media.post("/merges/2/undo", `{"title":" "}`).status() == 400
+    expect undo(engineer(admin, "max", "media"), 2).text_at("filed.by") == "max"
+
+    // Any team may type in a change to the allowance, but that doesn't let it undo one.
+    expect merge(arch, [filed(chassis, [set_errors("1", "100000")])]).status() == 201
+    expect undo(media, 3).text_at("error") == "other_team"
+  })
+}
+
+test "a team can't undo another's messages by sharing a merge with it" with scenarios {
+  with_server(() => {
+    Board { arch, chassis, media, .. } = tight_board()
+    theirs = filed(media, [each(remove("volume"), volume(140, "change"), add("radio", 901, 1))])
+    expect merge(arch, [filed(chassis, [tight_brake(11)]), theirs]).status() == 201
+    for team in [chassis, media] {
+      refused = undo(team, 3)
+      expect refused.status() == 403 and refused.text_at("error") == "other_team"
+    }
+
+    expect arch.get("/requests").json_at("requests") == "[]"
+  })
+}
+
+test "an undo includes another team's change to the allowance" with scenarios {
+  with_server(() => {
+    Board { arch, chassis, body, .. } = tight_board()
+    setting = filed(body, [set_errors("1", "100000")])
+    expect consent(chassis, setting).status() == 200
+    expect merge(arch, [setting, filed(chassis, [add("tyre", 950, 1)])]).status() == 201
+    expect undo(body, 3).text_at("error") == "other_team"
+    asked = undo(chassis, 3)
+    expect asked.json_at("changes.0.errors_after") == "null"
+    expect asked.text_at("changes.1.before.name") == "tyre"
+  })
+}
+
+test "an undo has at most 200 changes" with scenarios {
+  with_server(() => {
+    Board { arch, chassis, media, .. } = tight_board()
+    count = each(200, 201)
+    added = List.filled_by(count, i => add("m{i}", 1_000 + i, 1, 1_000_000))
+    expect merge(arch, [filed(media, added[..100]), filed(media, added[100..])]).status() == 201
+    expect undo(chassis, 3).status() == 403
+    asked = undo(media, 3)
+    if count == 200 {
+      expect asked.status() == 201 and asked.int_at("changes.size") == 200
+      for at in 0..200 { expect asked.text_at("changes.{at}.before.name") == "m{at}" }
+    } else {
+      expect asked.status() == 409 and asked.text_at("error") == "too_many_changes"
+    }
+  })
+}
+
+test "undos and other requests share a team's quota, even in a race" with scenarios {
+  with_server(() => {
+    Board { media, .. } = tight_board()
+    for _ in 0..199 { expect undo(media, 2).status() == 201 }
+    statuses = simulate(only: [], () => tasks.map_index(3, i => {
+      (if i == 0 { file(media, [remove("volume")]) } else { undo(media, 2) }).status()
+    }))
+
+    expect statuses.sorted() == [201, 409, 409] and undo(media, 2).text_at("error") == "over_quota"
+    expect undo(media, 1).status() == 403
+  })
+}
+
 // The proofs would hold if the board refused everything. This shows that it doesn't.
 test "the server merges and calls in just as a plain model does" (seed: u64) with scenarios {
   set_time_limit(2m)
@@ -937,6 +1129,7 @@ fn set_up_customer(name: Str) -> Customer {
   later = add(name, priority, deadline_us: 6_000, action: "change")
   weaker = filed(member, [with_jitter(later, "5")])
   expect arch.put("/sign-offs/mine", plan(version(arch), [weaker])).status() == 200
+  expect undo(member, version(arch)).status() == 201
 
   board_routes = "/* except /join /login /logout /healthz"
   Customer {
@@ -947,7 +1140,7 @@ fn set_up_customer(name: Str) -> Customer {
       (outsider, board_routes),
       (former, board_routes),
       (member, "POST PUT DELETE /merges /freeze /sign-offs/*"),
-      (arch, "POST /requests/*"),
+      (arch, "POST /requests/* /merges/:catalog_version/undo"),
     ],
   }
 }

@@ -20,6 +20,7 @@ import ./timing { Allowance }
 import ./views { RequestView }
 
 pub const max_open_per_team = 200
+pub const max_changes = 200
 
 pub fn add_routes(edit router: http.Router<Text>) {
   router.write("POST /requests", file)
@@ -32,7 +33,7 @@ data Named { name: Name }
 type Wish = add(Draft) | change(Draft) | remove(Named) | set_errors(AllowanceDraft) | clear_errors
 Wish is Json { tag = :member("action") }
 
-type Wishes = List<Wish> where 1 <= it.size <= 200, "must have 1 to 200 changes"
+type Wishes = List<Wish> where 1 <= it.size <= max_changes, "must have 1 to 200 changes"
 data NewRequest is Json { title: Sentence, changes: Wishes }
 
 fn file(caller: SignedIn<Text>, request: Request, new: NewRequest) -> Response {
