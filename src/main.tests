@@ -1048,10 +1048,10 @@ test "the server merges and calls in just as a plain model does" (seed: u64) wit
 }
 
 // The rarest endings come up in few plays, so if the steps change, look for seeds that have them.
-test "those plays reach each way that a merge can end" with scenarios {
+test "those plays reach each way that a merge or an undo can end" with scenarios {
   set_time_limit(2m)
   var seen = Set<Text>()
-  for seed in [0, 1, 2, 20, 23, 31] { with_server(() => seen.add_all(play(u64(seed)))) }
+  for seed in [0, 1, 2, 22, 101, 126] { with_server(() => seen.add_all(play(u64(seed)))) }
   expect seen.keys().sorted() == [
     "late alone",
     "late together",
@@ -1066,6 +1066,11 @@ test "those plays reach each way that a merge can end" with scenarios {
     "not_called_in together",
     "relaxed the allowance",
     "removed",
+    "undid an earlier merge",
+    "undid the latest merge",
+    "undo by an outsider",
+    "undo of another's message",
+    "undo that doesn't fit",
     "unfit alone",
     "unfit together",
     "unsafe alone",

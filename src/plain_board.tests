@@ -1,5 +1,6 @@
-// A plain model of the board, written from NOTES.md. It shares only the Message, Change, Stream and
-// Allowance records with the server, and takes its delays from the model of the wire.
+// A plain model of the board, written from NOTES.md. It shares only the records that it imports
+// with the server, and takes its delays from the model of the wire.
+import ./allowance { AllowanceChange }
 import ./change { Change }
 import ./message { Message }
 import ./plain_wire { charged_delay, has_bounds, staged_delay }
@@ -18,6 +19,7 @@ pub data PlainBoard {
   open: Map<Text, Asked> = Map(),   // by id, oldest first
   is_frozen: Bool = false,
   allowances: List<Allowance?> = [none],  // by version
+  plans: List<List<Asked>> = [],          // the requests of each merge, oldest first
 }
 
 // The safety messages that it changes or removes, without leaving one that's at least as urgent.
@@ -166,6 +168,7 @@ pub fn PlainBoard.merge(edit self, ids: [Text]) {
   requests = ids.map(id => @open[id])
   outcome = @joint_outcome(requests)
   @earlier.push(@catalog)
+  @plans.push(requests)
   @agreed = outcome.filter_map(it => {
     Timed { ..it, delay: min(it.delay, try @longest_agreed(requests, it.message)) }
   })
@@ -174,6 +177,22 @@ pub fn PlainBoard.merge(edit self, ids: [Text]) {
   @allowances.push(@errors_after(requests.flat_map(asked => asked.changes)))
   @version += 1
   @open.retain((id, _) => not ids.has(id))
+}
+
+// The team's request to undo the merge that made this version, or none if it may not ask for that.
+pub fn PlainBoard.undo(self, version: Int, team: Str) -> Asked? {
+  requests = @plans[version - 1]
+  if requests.all(asked => asked.team != team) { return none }
+  var changes = List<Change>()
+  for asked in requests {
+    for made in asked.changes {
+      if made.errors is none and asked.team != team { return none }
+      errors = made.errors.map(it => AllowanceChange { before: it.after, after: it.before })
+      changes.push(Change { before: made.after, after: made.before, errors })
+    }
+  }
+
+  Asked { team, changes }
 }
 
 // Each message that differs after the merge that made this version, and its name's delay before.

@@ -5,7 +5,7 @@ import server/scenarios { Reply, TestClient }
 import ./change { Change }
 import ./clients {
   architect, clear_errors, set_errors, with_jitter, consent, delays_at, engineer, file, log_in,
-  merged_delays, merges_delaying, object, overriding, plan,
+  merged_delays, merges_delaying, object, overriding, plan, undo,
 }
 import ./message { Message }
 import ./plain_board { Asked, PlainBoard }
@@ -17,7 +17,8 @@ const teams: List<Name> = ["body", "chassis", "media"]
 // These are short enough for a message to wait for another several times, or to overload the wire.
 const periods = [20, 30, 48, 80, 240]
 
-// `seen` has each way in which a merge has ended, so that a test can tell how far the steps got.
+// `seen` has each way in which a merge or an undo has ended, so that a test can tell how far the
+// steps got.
 type Play {
   rng: Rng,
   arch: TestClient,
@@ -25,6 +26,7 @@ type Play {
   engineers: Map<Text, TestClient>,
   model: PlainBoard = PlainBoard {},
   seen: Set<Text> = Set(),
+  shown: Map<Int, (Text, Text)> = Map(),  // the JSON of each version's messages and allowance
 }
 
 pub fn play(seed: u64) -> Set<Text> {
@@ -49,6 +51,10 @@ pub fn play(seed: u64) -> Set<Text> {
     }
 
     game.compare(game.pick(teams))
+    if game.model.version > 0 and game.one_in(8) {
+      game.undo()
+      game.compare(game.pick(teams))
+    }
   }
 
   game.compare_merges()
@@ -122,16 +128,60 @@ fn Play.file(edit self, team: Name) {
     asked.changes.all(it => it.before != it.after or it.errors?.before != it.errors?.after)
   fits = changes_all and @model.outcome(asked.changes) is not none
   expect reply.status() == if fits { 201 } else { 409 }
-  if not fits { return }
+  if fits { @note_filed(asked, reply) }
+}
 
+fn Play.note_filed(edit self, take asked: Asked, reply: Reply) {
   expect reply.json_at("review.weakens_safety") == json.encode(asked.weakens())
   expect reply.json_at("review.weakens_errors") == "{asked.relaxes()}"
   id = reply.text_at("id")
-  asked.consents[team] = @model.figures(asked, team)
+  asked.consents[asked.team] = @model.figures(asked, asked.team)
   @model.open[id] = asked
   if @one_in(2) {
     for other in teams { @consent(id, other) }
   }
+}
+
+// Asks to undo a merge, which is often the latest, and tries to merge that at once.
+fn Play.undo(edit self) {
+  latest = @model.version
+  version = if @one_in(2) { latest } else { 1 + @rng.below(latest) }
+  took_part = @model.plans[version - 1].map(it => it.team)
+  team = if @one_in(4) { "{@pick(teams)}" } else { @pick(took_part) }
+  reply = undo(@engineers[team], version)
+  asked = @model.undo(version, team) else {
+    expect reply.status() == 403
+    @seen.add(if took_part.has(team) { "undo of another's message" } else { "undo by an outsider" })
+    return
+  }
+
+  if @model.outcome(asked.changes) is none {
+    expect reply.status() == 409 and version < latest
+    @seen.add("undo that doesn't fit")
+    return
+  }
+
+  expect reply.status() == 201 and reply.json_at("changes") == changes_json(asked.changes)
+  @note_filed(asked, reply)
+  @merge([reply.text_at("id")])
+  if @model.version == latest { return }
+  if version == latest { expect @shown_now() == @shown[version - 1] }
+  @seen.add(if version == latest { "undid the latest merge" } else { "undid an earlier merge" })
+}
+
+fn changes_json(changes: [Change]) -> Text {
+  shown = changes.map(change => if change.errors is some(it) {
+    json.object().put("errors_before", it.before).put("errors_after", it.after).finish()
+  } else {
+    json.object().put("before", change.before).put("after", change.after).finish()
+  })
+
+  "[{shown.join(",")}]"
+}
+
+fn Play.shown_now(self) -> (Text, Text) {
+  catalog = @arch.get("/catalog")
+  (catalog.json_at("messages"), catalog.json_at("errors"))
 }
 
 fn Play.consent(edit self, id: Text, team: Name) {
@@ -173,6 +223,7 @@ fn Play.merge(edit self, take ids: List<Text>) {
   }
 
   version = @model.version
+  @shown[version] = @shown_now()
   body = if waived.is_empty() { plan(version, ids) } else { overriding(version, ids, waived) }
   (expected, needs_sign_off) = (@model.refusal(ids, waived), @model.needs_sign_off(ids))
   if needs_sign_off and expected.is_empty() {
