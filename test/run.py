@@ -67,6 +67,10 @@ def file(token, changes, status=201):
     return call(token, "POST", "/requests", {"title": "t" * 2000, "changes": changes}, status)
 
 
+def undo(token, version, status=201):
+    return call(token, "POST", f"/merges/{version}/undo", {"title": "t" * 2000}, status)
+
+
 def try_largest_sizes():
     admin = log_in("admin")
     arch, ada = (seated(admin, name, {"role": "architect"}) for name in ["arch", "ada"])
@@ -138,6 +142,29 @@ def try_largest_jitter_and_errors(ann):
     assert [each["jitter_us"] for each in catalog["messages"]] == [50_000] * 1000
 
 
+def try_largest_undo(ann):
+    """This goes on from version 3, which `try_largest_jitter_and_errors` leaves."""
+    arch, ada = log_in("arch"), log_in("ada")
+    assert undo(ann, 3, 409)["error"] == "too_many_changes"
+    earlier = call(ann, "GET", "/catalog")
+
+    # The largest merge that can be undone has 20 requests, and 200 changes in all.
+    changes = [dict(message("change", i), jitter_us=0) for i in range(199)]
+    changes.append({"action": "clear_errors"})
+    ids = [file(ann, changes[n : n + 10])["id"] for n in range(0, 200, 10)]
+    plan = {"catalog_version": 3, "requests": ids}
+    call(ada, "PUT", "/sign-offs/mine", plan)
+    call(arch, "POST", "/merges", plan, 201)
+
+    asked = undo(ann, 4)
+    assert len(asked["changes"]) == 200 and len(asked["review"]["delays"]) == 1000
+    plan = {"catalog_version": 4, "requests": [asked["id"]]}
+    assert call(arch, "POST", "/merges", plan, 409)["error"] == "needs_sign_off"
+    call(ada, "PUT", "/sign-offs/mine", plan)
+    call(arch, "POST", "/merges", plan, 201)
+    assert call(ann, "GET", "/catalog") == dict(earlier, version=5)
+
+
 def versions_delaying(token, team):
     page = call(token, "GET", f"/merges?delayed={team}")
     return [merge["catalog_version"] for merge in page["merges"]]
@@ -191,6 +218,16 @@ def try_data_without_jitter(title):
         assert delays == [250, 250] and merged["signed_off"]["by"] == "ada"
 
 
+def try_undoing_an_old_merge():
+    """In both earlier builds' data, the brake took 100 us until version 2 added the volume."""
+    arch, media = log_in("arch"), log_in("mo")
+    brake, record = call(arch, "GET", "/catalog")["messages"][0], call(arch, "GET", "/merges/2")
+    call(arch, "POST", "/merges", {"catalog_version": 2, "requests": [undo(media, 2)["id"]]}, 201)
+    alone = dict(brake, delay_us=100, margin_us=brake["deadline_us"] - 100)
+    assert call(arch, "GET", "/catalog")["messages"] == [alone]
+    assert call(arch, "GET", "/merges/2") == record
+
+
 def restart_on(server, folder):
     """Stops the server, and starts another on a new copy of this folder's data."""
     server.terminate()
@@ -210,11 +247,15 @@ try:
     assert call(member, "GET", "/merges/2") == last_merge, "the delays didn't survive a kill"
     assert versions_delaying(member, "body") == [2]
     try_largest_jitter_and_errors(member)
+    try_largest_undo(member)
 
     server = restart_on(server, "before_delays")
     try_data_without_delays()
     for request_title in ["Longer volume", "Later brake"]:
         server = restart_on(server, "before_jitter")
         try_data_without_jitter(request_title)
+    for earlier_data in ["before_delays", "before_jitter"]:
+        server = restart_on(server, earlier_data)
+        try_undoing_an_old_merge()
 finally:
     server.kill()
