@@ -88,6 +88,12 @@ pub spec fn is_timed(entries: [Entry], errors: Allowance?) -> Bool {
   }
 }
 
+// The delays are just those that the calculation gives for these messages and errors.
+pub spec fn Catalog.is_calculated(self) -> Bool {
+  timing.worst_delays(@entries.map(entry => entry.message.stream()), @errors) returns delays
+    and @entries.map(entry => entry.delay) == delays
+}
+
 // On the wire itself, no message takes longer than its delay, and no safety message is late.
 pub proof fn holds_on_wire(saved: Catalog, run: [timing.Send], last: Int) {
   require is_timed(saved.entries, saved.errors), 0 <= last < run.size

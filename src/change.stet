@@ -22,6 +22,17 @@ pub fn Change.opposite(self) -> Change {
   Change { before: @after, after: @before }
 }
 
+// They're the same changes in the same order, each with its before and after swapped.
+pub spec fn are_opposite(made: [Change], undoing: [Change]) -> Bool {
+  undoing.size == made.size and every at in 0..made.size {
+    undoing[at].before == made[at].after
+      and undoing[at].after == made[at].before
+      and undoing[at].errors?.before == made[at].errors?.after
+      and undoing[at].errors?.after == made[at].errors?.before
+      and (undoing[at].errors is none) == (made[at].errors is none)
+  }
+}
+
 pub fn Change.is_within(self, team: Name) -> Bool {
   (@before is none or @before?.team == team) and (@after is none or @after?.team == team)
 }
@@ -56,13 +67,16 @@ pub spec fn is_well_formed(messages: [Message]) -> Bool {
 }
 
 // `changed` has what the changes add and what they leave alone, and nothing else. Whatever they
-// replace or remove was there, just as they found it.
+// replace or remove was there, just as they found it, and nothing that they add was there to stay.
 pub spec fn is_applied(messages: [Message], changes: [Change], changed: [Message]) -> Bool {
   every change in changes {
     if change.before is some(before) { messages.has(before) }
   }
     and every change in changes {
       if change.after is some(after) { changed.has(after) }
+    }
+    and every change in changes {
+      if change.after is some(after) and messages.has(after) { is_replaced(after, changes) }
     }
     and every message in messages { is_replaced(message, changes) or changed.has(message) }
     and every message in changed {
@@ -116,8 +130,26 @@ pub fn apply_to_allowance(errors: Allowance?, changes: [Change]) -> Allowance? f
   (asked.first() else return errors).after
 }
 
+pub proof fn opposite_restores_messages(
+  first: [Message],
+  made: [Change],
+  second: [Message],
+  undoing: [Change],
+  third: [Message],
+) {
+  require is_well_formed(first), is_well_formed(third), are_opposite(made, undoing)
+  require is_applied(first, made, second), is_applied(second, undoing, third)
+  claim third == first
+
+  prove every message in first { third.has(message) }
+  prove every message in third { first.has(message) }
+
+  same_members_sorted(first, third, (a, b) => a.priority < b.priority)
+}
+
 fn insert(edit messages: List<Message>, new: Message) fails Problem {
   claim if succeeds and is_well_formed(old messages) { is_well_formed(messages) }
+  claim if succeeds { not (old messages).has(new) }
   claim if succeeds {
     every message: Message {
       messages.has(message) == (message == new or (old messages).has(message))

@@ -68,6 +68,9 @@ pub spec fn is_forecast(current: Catalog, changes: [Change], impacts: [Impact]) 
     and change.is_well_formed(messages)
     and changes.size <= Size.max_items()
     and change.apply_to_allowance(current.errors, changes) returns errors
+    and impacts.size <= Size.max_items()
+    and timing.worst_delays(streams, errors) returns delays
+    and impacts.map(impact => impact.delay) == delays
     and every at in 0..impacts.size {
       timing.is_upper_bound(streams, errors, at, impacts[at].delay)
     }

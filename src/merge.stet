@@ -89,12 +89,33 @@ proof fn needs_two_to_weaken(basis: Basis, next: Catalog) {
   }
 }
 
+// If the very next merge makes the opposite changes, the messages and the allowance are as they
+// were. So are the delays, if they were calculated, as those of every admissible catalog are.
+pub proof fn undo_restores(made: Basis, undoing: Basis, restored: Catalog) {
+  require is_admissible(made, undoing.current), is_admissible(undoing, restored)
+  require change.are_opposite(changes_in(made.requests), changes_in(undoing.requests))
+  claim messages_in(restored) == messages_in(made.current)
+  claim restored.errors == made.current.errors
+  claim if made.current.is_calculated() or made.current == Catalog.empty() {
+    restored.entries.map(entry => entry.delay) == made.current.entries.map(entry => entry.delay)
+  }
+
+  change.opposite_restores_messages(
+    messages_in(made.current),
+    changes_in(made.requests),
+    messages_in(undoing.current),
+    changes_in(undoing.requests),
+    messages_in(restored),
+  )
+}
+
 // Catalog's own claims say that no safety message is late. This is about the step to it.
 pub spec fn is_admissible(basis: Basis, next: Catalog) -> Bool {
   next.version == basis.current.version + 1
     and change.is_applied(messages_in(basis.current), changes_in(basis.requests), messages_in(next))
     and change.is_allowance_applied(basis.current.errors, changes_in(basis.requests), next.errors)
     and catalog.is_timed(next.entries, next.errors)
+    and next.is_calculated()
     and keeps_safety_in_time(basis.current, next)
     and calls_in_the_delayed(basis, next)
     and keeps_margins(basis, next)
@@ -215,6 +236,14 @@ pub fn judge(basis: Basis) -> Verdict {
 
   next = basis.current.followed_by(entries, errors)
   prove messages_in(next) == together.impacts.map(it => it.message)
+  prove next.is_calculated()
+  prove every effect in together.impacts {
+    basis.waived.has(effect.message.name)
+      or consent.is_respected(
+        basis.current, basis.requests, effect.message, effect.delay, basis.is_frozen,
+      )
+  }
+
   prove keeps_margins(basis, next)
   prove keeps_deadlines(basis, next)
   :admitted(next)

@@ -5,7 +5,7 @@ import server/http { Request, Response, SignedIn }
 import server/verbs { Verbs }
 import ./access
 import ./change { Change }
-import ./change_request { Sentence }
+import ./change_request { ChangeRequest, Sentence }
 import ./requests { max_changes }
 import ./seat { Name }
 import ./state { State }
@@ -18,6 +18,20 @@ data NewUndo is Json { title: Sentence }
 
 fn file(caller: SignedIn<Text>, request: Request, catalog_version: Int, new: NewUndo) -> Response {
   access.write_as_engineer(caller, request, (state, tx, team) => {
+    claim if succeeds and result.status == 201 {
+      any id: Text {
+        (old state).requests.row(id) is none
+          and state.requests.row(id) is some(asked)
+          and asked.status is :open
+          and is_undo(old state, catalog_version, asked.team, asked.changes)
+      }
+    }
+
+    claim identical(state.merges, (old state).merges) and state.catalog() == (old state).catalog()
+    claim every id: Text {
+      if (old state).requests.row(id) is some(earlier) { state.requests.row(id) == earlier }
+    }
+
     changes = changes_for(state, catalog_version, team)
     requests.require_quota(state, team)
     requests.file_changes(edit state, edit tx, team, new.title, changes)
@@ -27,6 +41,8 @@ fn file(caller: SignedIn<Text>, request: Request, catalog_version: Int, new: New
 // Returns the opposite of each change that made this version. Fails unless the team may ask for all
 // of them.
 fn changes_for(state: State, version: Int, team: Name) -> List<Change> {
+  claim if succeeds { is_undo(state, version, team, result) }
+
   record = error.found(state.merges.get(version))
   merged = record.plan.requests.map(id => {
     state.requests.get(id) else panic("requests are never removed")
@@ -47,4 +63,15 @@ fn changes_for(state: State, version: Int, team: Name) -> List<Change> {
   }
 
   changes
+}
+
+// The team had a request in this merge, and the changes are the opposite of all that it made.
+spec fn is_undo(state: State, version: Int, team: Name, changes: [Change]) -> Bool {
+  record = state.merges.row(version) else return false
+  any merged: List<ChangeRequest> {
+    merged.size == record.plan.requests.size
+      and every at, asked in merged { state.requests.row(record.plan.requests[at]) == asked }
+      and any asked in merged { asked.team == team }
+      and change.are_opposite(merged.flat_map(asked => asked.changes), changes)
+  }
 }
