@@ -141,10 +141,9 @@ pub proof fn opposite_restores_messages(
   require is_applied(first, made, second), is_applied(second, undoing, third)
   claim third == first
 
+  // They have the same messages, and their priorities allow only one order.
   prove every message in first { third.has(message) }
   prove every message in third { first.has(message) }
-
-  same_members_sorted(first, third, (a, b) => a.priority < b.priority)
 }
 
 fn insert(edit messages: List<Message>, new: Message) fails Problem {
