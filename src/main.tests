@@ -953,6 +953,42 @@ test "an undo's changes come in the order of the plan's requests" with scenarios
   })
 }
 
+test "a merge that swapped priorities or added a name again can be undone" with scenarios {
+  with_server(() => {
+    Board { arch, chassis, .. } = tight_board()
+    expect merge(arch, [filed(chassis, [add("tyre", 20, 1)])]).status() == 201
+    at_first = arch.get("/catalog").json_at("messages")
+    changes: List<Text> = match each(0..3) {
+      0 => [tight_brake(20), add("tyre", 10, 1, action: "change")]
+      1 => [remove("brake"), with_jitter(tight_brake(11, "add"), "5")]
+      else => [tight_brake(action: "add"), remove("brake")]
+    }
+
+    expect merge(arch, [filed(chassis, changes)]).status() == 201
+    asked = undo(chassis, 4)
+    expect asked.int_at("changes.size") == 2 and merge(arch, [asked.text_at("id")]).status() == 201
+    expect arch.get("/catalog").json_at("messages") == at_first
+  })
+}
+
+test "an undo doesn't bring back a late message in place of a safety message" with scenarios {
+  with_server(() => {
+    Board { admin, arch, chassis, .. } = tight_board()
+    late = filed(chassis, [add("tyre", 20, 1, deadline_us: 10)])
+    expect arch.post("/merges", overriding(2, [late], ["tyre"])).status() == 201
+    is_safety = each(true, false)
+    expect merge(arch, [filed(chassis, [add("tyre", 20, 1, 900, is_safety, "change")])]).status()
+      == 201
+
+    asked = undo(chassis, 4)
+    expect problems_at(asked, "review.problems")
+      == [if is_safety { "unsafe tyre" } else { "late tyre" }]
+    forced = overriding(4, [asked.text_at("id")], ["tyre"])
+    _ = architect(admin, "ada").put("/sign-offs/mine", forced)
+    expect arch.post("/merges", forced).status() == if is_safety { 409 } else { 201 }
+  })
+}
+
 test "an undo that clashes with a later merge isn't filed" with scenarios {
   with_server(() => {
     Board { arch, chassis, media, .. } = tight_board()
