@@ -82,8 +82,8 @@
 - Any team with a request in a merge may ask to undo it, if the merge touched no other team's
   message. That includes another team's change to the allowance, which belongs to nobody.
 - An undo is `outdated` only by the messages that its merge added or changed, and by the allowance
-  if the merge changed that. Its refusal has one problem: an outdated message, or else a name or a
-  priority that's taken, or else an outdated allowance.
+  if the merge changed that. Its refusal has just one problem, so an outdated message hides a name
+  or a priority that's taken, and either hides an outdated allowance.
 - An undo's 403 and `too_many_changes` come before `over_quota`, since waiting won't mend them. A
   name that the merge removed and added again counts as two changes.
 - An undo brings back figures, and not the consents or overrides that they had. So one that brings

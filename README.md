@@ -38,6 +38,7 @@ call $arch POST /merges '{"catalog_version": 1, "requests": ["'$id'"]}'
 call $mo GET /catalog
 call $cy GET '/merges?delayed=chassis'
 call $cy GET /merges/2
+call $mo POST /merges/2/undo '{"title": "Take the volume out again"}'
 ```
 
 ## Routes
@@ -58,6 +59,7 @@ call $cy GET /merges/2
 | `GET /merges` | any seat | Who merged, signed off and overrode what, newest first |
 | `GET /merges?delayed=` | any seat | Just the merges that slowed one of this team's messages |
 | `GET /merges/:catalog_version` | any seat | The merge that made this version, with its `delays` and the `errors` that it left |
+| `POST /merges/:catalog_version/undo` | a team in it | Files a request, with this `title`, for the opposite of that merge |
 | `POST /freeze` | architect | Freezes the design, for good |
 | `PUT` or `DELETE /sign-offs/mine` | architect | Signs off a plan that needs it, for another architect to merge |
 | `GET /sign-offs` | any seat | The plans that are signed off |
@@ -123,6 +125,24 @@ ask to change it, alone or among other changes, by one of these:
 Data from earlier builds opens with no jitter and no allowance. Once this build has saved a request
 or a merge, an earlier one refuses the data.
 
+## Undoing a merge
+
+An engineer whose team had a request in a merge can ask to undo it, even if it isn't the latest.
+That files a new request for their team, with the replies, refusals and quota of `POST /requests`.
+It needs consents, sign-offs and an architect's merge like any other. The earlier merge's record and
+requests stay as they are.
+
+- Its changes are the merge's, in the order of the plan's requests and then in each one's own order,
+  with before and after swapped. So what was added is removed, and what was removed or changed gets
+  all of its earlier figures back, as does the allowance.
+- A version that no merge made gets 404, and anyone who isn't an engineer of a team in it gets 403.
+- **If the merge changed another team's messages, the undo gets 403** with `other_team`, since only
+  that team may ask to change them. Each team then has to type in its own part.
+- If a message or an allowance that the merge changed is no longer as it left it, nothing is filed,
+  and the problem is `outdated`. A name or a priority that has since been taken gives `name_taken`
+  or `priority_taken`.
+- An undo that would have over 200 changes gets 409 with `too_many_changes`.
+
 ## How sure it is
 
 The numbers are those of the rules in NOTES.md. The proofs take the server library's word for who is
@@ -137,7 +157,7 @@ signed in, and for storing rows and sending JSON.
   and that allowance.
 - A team's figures are rounded toward the worse case, by less than a microsecond.
 
-**Proved of every change that any route can save** (1, 3 to 6, 8 to 11), in
+**Proved of every change that any route can save** (1, 3 to 6, 8 to 11, 13), in
 [src/state.stet](src/state.stet):
 - Only the admin gives seats. A team files, withdraws and answers only for itself, and asks to
   change no other team's messages. A request's changes are fixed, and a closed request never
@@ -162,6 +182,15 @@ signed in, and for storing rows and sending JSON.
   its delay afterwards and its name's delay before, and the allowance that it left. It's indexed
   under just the teams that it slowed, and no record ever changes. The messages' order, and that the
   routes show the record and page through that index, are only tested.
+
+**Proved of an undo** (12, 13):
+- If the route answers 201, it has saved a new, open request for a team that had one in that merge,
+  with just the opposite of that merge's changes, in order. Whatever it answers, it changes no
+  earlier request, no merge's record and nothing in the catalog. A request doesn't record that it's
+  an undo, so all of the rules above hold for it.
+- If the very next merge makes just those changes, every message and the allowance are exactly as
+  they were before the merge that it undoes. So is every delay, if this build calculated it. For
+  delays that an earlier build saved, that's only tested.
 
 **Proved of the replies** (1, 7, 8):
 - A request's review lists every message that would be new, changed or slower, with its delay, and
@@ -190,15 +219,17 @@ would repeat the calculation.
 - That the review admits what it should, and asks for no more consent than it needs. The proofs
   would hold if it refused every request. The real server plays against a
   [plain model](src/plain_board.tests), with jitter, allowances, removals, objections, overrides,
-  joint merges, sign-offs and the freeze. Its refusals, catalog, inboxes, `weakens_safety`,
+  joint merges, undos, sign-offs and the freeze. Its refusals, catalog, inboxes, `weakens_safety`,
   `weakens_errors`, merges' delays and teams' lists have to match.
+- That an undo is filed whenever it should be, which refusal it gets otherwise, and its limit and
+  quota.
 - That no delay is longer than it need be, and that a wire which fits gets delays at all. Without
   errors, they equal those of a [simulated wire](src/plain_wire.tests) with periods and jitters of
   any short length, even when it's exactly full. With errors, they equal a plain search by the rule
   above. The simulated runs are also checked to be among those that the proof is about.
 - That a route saves what it was sent, the names and times in the records, and the other replies.
 - Races, crashes and retries.
-- That data from before merges kept their delays, or from before jitter and errors, still opens, by
-  test/run.py.
+- That data from before merges kept their delays, or from before jitter and errors, still opens, and
+  that its merges can be undone, by test/run.py.
 - The largest sizes, by test/run.py. With 1,000 messages on a wire that's 94% full, the largest
-  merge by one team takes 1 to 3 s.
+  merge by one team takes 1 to 3 s, and filing the largest undo about 0.1 s.
