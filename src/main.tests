@@ -1077,6 +1077,25 @@ test "undos and other requests share a team's quota, even in a race" with scenar
   })
 }
 
+test "an undo that races a later merge never overwrites it" with scenarios {
+  with_server(() => {
+    Board { arch, media, .. } = tight_board()
+    shorter = filed(media, [volume(140, "change")])
+    replies = simulate(only: [], () => tasks.map_index(2, i => {
+      if i == 0 { undo(media, 2) } else { arch.post("/merges", plan(2, [shorter])) }
+    }))
+
+    expect replies[1].status() == 201
+    refused = if replies[0].status() == 201 {
+      merge(arch, [replies[0].text_at("id")])
+    } else {
+      replies[0]
+    }
+
+    expect problems_at(refused, "problems") == ["outdated volume"]
+  })
+}
+
 // The proofs would hold if the board refused everything. This shows that it doesn't.
 test "the server merges and calls in just as a plain model does" (seed: u64) with scenarios {
   set_time_limit(2m)
