@@ -146,24 +146,27 @@ requests stay as they are.
 ## How sure it is
 
 The numbers are those of the rules in NOTES.md. The proofs take the server library's word for who is
-signed in, and for storing rows and sending JSON.
+signed in, and for storing rows and sending JSON. They don't cover how long a reply takes.
 
 **Proved of the timing** (1, 2):
 - No catalog can be made in which a safety message's calculated delay exceeds its deadline, or two
   messages share a name or a priority.
 - No message in a merged catalog takes longer on the wire than its calculated delay, however the
   messages are queued and spoiled, while jitter and errors stay within the catalog's figures. That's
-  for the model of the wire in [src/wire.stet](src/wire.stet). `GET /catalog` shows those delays,
-  and that allowance.
+  for the model of the wire in [src/wire.stet](src/wire.stet), which has no bit time: a message
+  competes if it's queued at any moment before the wire falls free. Teams have to allow for a real
+  wire's bit time in their figures.
+- `GET /catalog` shows those delays, and that allowance. Its margins are only tested.
 - A team's figures are rounded toward the worse case, by less than a microsecond.
 
 **Proved of every change that any route can save** (1, 3 to 6, 8 to 11, 13), in
 [src/state.stet](src/state.stet):
-- Only the admin gives seats. A team files, withdraws and answers only for itself, and asks to
-  change no other team's messages. A request's changes are fixed, and a closed request never
-  changes.
-- A new consent holds just the delays that the request would give its team's new, changed or slower
-  messages, at today's catalog. The consent route takes them only from the version that it was sent.
+- Only the admin gives seats. A team files, withdraws and answers only for itself. A request's
+  changes are fixed, and a closed request never changes.
+- A team asks to change no other team's messages. The proof shows that every request passes the
+  check for that, even an undo. That the check itself is right is only tested.
+- A team consents to just the delays that the request would give that team's new, changed or slower
+  messages. They're those of the catalog version that the team sent, which has to be the latest.
 - Only an architect merges or freezes, and the freeze is final. After it, a merge needs another
   architect's sign-off of the same plan. So, at any time, does one that removes a safety message,
   drops its mark or lengthens its deadline, and one that relaxes the allowance.
@@ -172,16 +175,15 @@ signed in, and for storing rows and sending JSON.
 - The catalog changes only by a recorded merge of open requests, which closes them. It makes exactly
   their changes, and the messages that they replace or remove are still as the requests found them.
   So is the allowance if one of them changes it, and otherwise it stays as it was.
-- A merge is judged by the saved answers and freeze, and the override in its record. A message that
-  the override doesn't name is either unchanged and no slower than before, or meets its deadline and
-  keeps 90% of the margin that its team agreed to. After the freeze it keeps all of that margin.
-  A consent counts only as far as its own request would delay the message.
-- Whatever the override, a merge makes a message slower only as far as requests in it that call in
-  the message's team would by themselves. A team's own requests count among those.
-- A new merge's record has just the messages that it added, changed, slowed or sped up, each with
-  its delay afterwards and its name's delay before, and the allowance that it left. It's indexed
-  under just the teams that it slowed, and no record ever changes. The messages' order, and that the
-  routes show the record and page through that index, are only tested.
+- A message that a merge adds, changes or slows meets its deadline and keeps 90% of the margin that
+  its team agreed to, unless the merge's recorded override names it. After the freeze it keeps all
+  of that margin. A consent counts only up to the delay that its own request would give.
+- Whatever the override, a merge slows a team's message no more than if it had merged just that
+  team's own requests and the ones that call the team in.
+- A new merge's record has the allowance that it left, and just the messages that it added, changed,
+  slowed or sped up, with their delays before and after. It's filed under just the teams that it
+  slowed, and no record ever changes. The messages' order, and that the routes show these records
+  and each team's list of them, are only tested.
 
 **Proved of an undo** (12, 13):
 - If the route answers 201, it has saved a new, open request for a team that had one in that merge,
@@ -190,25 +192,26 @@ signed in, and for storing rows and sending JSON.
   an undo, so all of the rules above hold for it.
 - If the very next merge makes just those changes, every message and the allowance are exactly as
   they were before the merge that it undoes. So is every delay, if this build calculated it. For
-  delays that an earlier build saved, that's only tested.
+  delays that an earlier build saved, that's only tested. An undo can still be refused, like any
+  other request.
 
-**Proved of the replies** (1, 7, 8):
+**Proved of the replies** (1, 7, 8). The points on reviews and inboxes leave out a request that now
+clashes with the catalog, or is `overloaded` or `too_complex`. It has no delays and calls nobody in.
 - A request's review lists every message that would be new, changed or slower, with its delay, and
   has that message's team in `called_in`.
 - A review finds a message `unsafe` if it would be late and has the name of a safety message in the
   catalog. That the reply shows the problems that were found is only tested.
 - Of the open requests that an inbox page looks at, it has each one of another team's that would
   delay a message of this team's. It shows the same figures that a consent would save. That the
-  pages reach every open request is only tested, and nothing makes a merge wait until a team has
-  looked.
-- The merge route accepts a plan if the review of the saved board admits it and it has any sign-off
-  that it needs, whatever other calls arrive while it's being checked. That an architect is let into
-  the route is only tested.
+  pages reach every open request is only tested, as is the `needs_consent` that an inbox or a review
+  shows. A merge waits for a team only if it needs their consent.
+- Calls that arrive while a plan is being checked can't stop its merge, so long as it still passes
+  the review and has any sign-off that it needs. That the route lets an architect in, and finds the
+  plan's requests and its sign-off, is only tested.
 - Someone with no seat gets one fixed refusal, whatever is on the board, from each of the three
   functions in [src/access.stet](src/access.stet). The compiler keeps the board's routes from
   reaching the data in any other way. That the account and admin routes show nothing of the board is
-  only tested, and so is the repeat of a write by someone who has since lost their seat. How long a
-  reply takes isn't covered.
+  only tested, and so is the repeat of a write by someone who has since lost their seat.
 
 **Also checked as each change is saved,** which is refused otherwise: the rules above on who may do
 what, including the sign-offs, and that a merge makes just its requests' changes. The ones on
@@ -216,8 +219,8 @@ consents, margins, deadlines, calling in and a merge's delays are only proved, s
 would repeat the calculation.
 
 **Only tested:**
-- That the review admits what it should, and asks for no more consent than it needs. The proofs
-  would hold if it refused every request. The real server plays against a
+- That the board admits what it should, and asks for no more consents or sign-offs than it needs.
+  The proofs would hold if it refused every request. The real server plays against a
   [plain model](src/plain_board.tests), with jitter, allowances, removals, objections, overrides,
   joint merges, undos, sign-offs and the freeze. Its refusals, catalog, inboxes, `weakens_safety`,
   `weakens_errors`, merges' delays and teams' lists have to match.
