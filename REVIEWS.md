@@ -46,3 +46,61 @@ period and deadline. All but the second start at version 2, with chassis's safet
    and with those signed off and merged chassis's request to remove `brake`.
 
 NOTES.md also says that filing and withdrawing in a loop can fill the memory. That wasn't tried.
+
+## 2027-01-07, at 89124da
+
+**One minor bug,** on a far larger board than a car is likely to have. This review looked where the
+one above didn't, all on the built server:
+- Twelve random histories, with 1,714 merges, were each carried through four earlier builds to this
+  one, with kills. The catalog, requests, merges, sign-offs and stored replies came through
+  unchanged. Each was then undone, newest first, and every step restored its catalog. Ten got back
+  to an empty board, and two stopped at `unsafe`. Builds from before jitter refused the new data.
+- Full memory, a journal that can't grow, a second server on the same data, data reached through a
+  link, and data replaced or removed while in use. The server refused what it couldn't save.
+- Stops and kills around 30 merges of 1,000 changes, each then repeated with its key. Each was made
+  just once.
+- Paging through the inbox, requests and merges while 6,000 merges went on. Nothing was missed or
+  listed twice.
+- Odd account names, logging out, a new admin, and sign-offs that were taken back or whose architect
+  lost the seat.
+- 48 car-like wires, up to 99% full, in three orders of priority. None was `too_complex`.
+- README.md's example, as it's written.
+
+### Bug: one objection can stop a large merge that doesn't need its team's consent
+- **Input.** There are 1,000 messages, none a safety message. Each takes 135 µs, with a deadline of
+  an hour. In order of priority, message n (from 0) has a period of 93000 + 100n, which fills 98.6%
+  of the wire.
+  - The priorities begin with 20 blocks, where block b (from 0) has 1000b to 1000b + 999.
+  - There are 190 teams, one for each pair of blocks, with a message in both of its blocks.
+  - The team body has 1000b + 999 in each block, and the other 600 messages, from 30000 up.
+
+  Body files 20 requests, each of which moves one of its messages from 1000b + 999 to 1000b. An
+  architect merges all 20 in one plan. A second later media, which has no messages, objects to the
+  first request.
+- **Right answer.** 201. The objection is no veto, and README.md says that calls which arrive while
+  a plan is being checked can't stop its merge.
+- **What it did.** It answered 503 `unavailable` after 30 s, and merged nothing, on both tries. With
+  no objection, the same plan got 201 in 17 s. With periods from 100000, which fill 94% of the wire,
+  it got 201 in 15 s despite the objection. So did a similar board of 100 teams at 98.5%, in 17 s,
+  though another write waited 8 s for it.
+
+### For the owner to decide
+These go on from the list above, and 9 and 10 start at the same version 2.
+
+8. **An admin can never be dismissed.** A restart with a new `ADMIN_PASSWORD` keeps the old one. A
+   restart with a new `ADMIN_NAME` adds a second admin. After that one's `DELETE /people/admin`,
+   which got 204, the first logged in, made themselves an architect and read the catalog. With 7, a
+   leaked password or an admin who has left controls the board for good. NOTES.md's cure for a lost
+   password, moving the seat, doesn't reach this.
+9. **One team can shut out another's safety message, and no architect can overrule it.** Neither of
+   these merges called chassis in, or needed a sign-off. Only media can ask to take them back.
+   - Media makes `volume` a safety message with a deadline of 250. Chassis's safety message `airbag`
+     (5, 100, 10000, 1000) is then `unsafe` for `volume`, despite consent, override and sign-off.
+   - Or media adds `log` (1000, 150, 170, 50000), which is no safety message and takes 88% of the
+     wire. An `airbag` with a period of 5000 then can't even be filed, as `log` is `overloaded`.
+10. **A team's objection to its own removal doesn't stop it.** Media asks to remove `volume`, and
+    then objects. The request stays approved, and is merged. Only withdrawing it would have worked.
+11. **One engineer can fill the memory in half a minute,** as NOTES.md warns. With 1,000 messages
+    and `STET_MEMORY=512M`, filing and withdrawing 1,851 requests took 33 s. Other teams' requests
+    then got 507, while reads, answers and removing a seat still worked. A restart lost nothing, but
+    no route deletes a closed request.
