@@ -1096,6 +1096,68 @@ test "an undo that races a later merge never overwrites it" with scenarios {
   })
 }
 
+// On a `tight_board`, version 3 makes this change of media's. Chassis then consents to media's new
+// message "map", and version 4 undoes version 3. Returns the id of the request for the map.
+fn map_with_old_consent(board: Board, change: Text, transmission_us: Int) -> Text {
+  Board { arch, chassis, media, .. } = board
+  slowing = filed(media, [change])
+  expect consent(chassis, slowing).status() == 200 and merge(arch, [slowing]).status() == 201
+  id = filed(media, [add("map", 901, transmission_us, 50_000, period_us: 50_000)])
+  expect consent(chassis, id).json_at("review.is_approved") == "true"
+  expect merge(arch, [undo(media, 3).text_at("id")]).status() == 201
+  id
+}
+
+test "a consent to a small loss doesn't cover a large one, once the message is faster"
+    with scenarios {
+  with_server(() => {
+    board = tight_board()
+    Board { admin, arch, chassis, media, .. } = board
+    id = map_with_old_consent(board, volume(1_300, "change"), 1_310)
+    if each(true, false) {
+      kill()
+      start([])
+    }
+
+    if each(true, false) {
+      expect arch.post("/freeze", "").status() == 201
+      expect problems_at(arch.get("/requests/{id}"), "review.problems")
+        == ["needs_consent brake", "needs_consent volume"]
+      expect consent(media, id).status() == 200
+      expect architect(admin, "ada").put("/sign-offs/mine", plan(4, [id])).status() == 200
+    }
+
+    expect problems_at(arch.get("/requests/{id}"), "review.problems") == ["needs_consent brake"]
+    inbox = chassis.get("/inbox")
+    expect inbox.json_at("requests.0.needs_consent") == "true"
+    expect inbox.int_at("requests.0.delays.0.delay_before_us") == 250
+    expect inbox.json_at("requests.0.answer.consent") == `[{"name":"brake","delay_us":1410}]`
+    expect problems_at(merge(arch, [id]), "problems") == ["needs_consent brake"]
+    expect consent(chassis, id).status() == 200 and merge(arch, [id]).status() == 201
+  })
+}
+
+test "a consent still covers the same loss once the message is faster" with scenarios {
+  with_server(() => {
+    board = tight_board()
+    id = map_with_old_consent(board, add("tick", 5, 100, 50_000, period_us: 50_000), 400)
+    expect board.arch.post("/freeze", "").status() == 201
+    shown = board.arch.get("/requests/{id}")
+    expect shown.json_at("answers.1.consent") == `[{"name":"brake","delay_us":600}]`
+    expect shown.int_at("review.delays.0.delay_us") == 500
+    expect shown.json_at("review.is_approved") == "true"
+  })
+}
+
+test "the 10% line is drawn from what an old consent now counts as" with scenarios {
+  with_server(() => {
+    (board, volume_us) = (tight_board(), each(261, 262))
+    id = map_with_old_consent(board, volume(volume_us, "change"), 400)
+    expect problems_at(board.arch.get("/requests/{id}"), "review.problems")
+      == if volume_us == 261 { [] } else { ["needs_consent brake"] }
+  })
+}
+
 // The proofs would hold if the board refused everything. This shows that it doesn't.
 test "the server merges and calls in just as a plain model does" (seed: u64) with scenarios {
   set_time_limit(2m)
