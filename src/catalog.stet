@@ -76,6 +76,11 @@ pub spec fn Catalog.has_safety(self, name: Name) -> Bool {
   any entry in @entries { entry.message.name == name and entry.message.is_safety }
 }
 
+// It's none unless the catalog has a message with just these figures.
+pub spec fn Catalog.delay_of(self, message: Message) -> Size? {
+  @entries.first_where(entry => entry.message == message)?.delay
+}
+
 // Each delay is a bound for its message, on a wire that has just these messages and errors.
 pub spec fn is_timed(entries: [Entry], errors: Allowance?) -> Bool {
   every at in 0..entries.size {

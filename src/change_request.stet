@@ -13,7 +13,10 @@ pub Stamp is Json
 
 pub type Status = open | withdrawn | merged
 
-pub data Accepted { message: Message, delay: Size }
+// `added` is how much of the delay was shown as the request's doing. It's none if the request adds
+// or changes the message, or if the consent was saved before the board kept this.
+pub data Accepted { message: Message, delay: Size, added: Size? = none }
+
 pub type Decision = consent(List<Accepted>) | objection(Sentence)
 pub data Answer { team: Name, given: Stamp, decision: Decision }
 

@@ -16,15 +16,15 @@ pub fn figures_for(team: Name, impacts: [Impact]) -> List<Accepted> {
 
   impacts
     .filter(it => it.message.team == team and it.is_affected())
-    .map(it => Accepted { message: it.message, delay: it.delay })
+    .map(it => Accepted { message: it.message, delay: it.delay, added: it.added() })
 }
 
 // A request's consents, cut down to the delays that it would give today. If it has come to cost a
 // team less than the team accepted, the difference isn't there for other requests to use.
 pub fn still_needed(answers: [Answer], impacts: [Impact]) -> List<Answer> {
-  claim every message: Message, delay: Int {
-    if has_accepted(result, message, delay) {
-      has_accepted(answers, message, delay)
+  claim every message: Message, now: Size?, delay: Int {
+    if has_accepted(result, message, now, delay) {
+      has_accepted(answers, message, now, delay)
         and any effect in impacts { effect.message == message and delay <= effect.delay }
     }
   }
@@ -43,7 +43,8 @@ fn cut_down(accepted: Accepted, impacts: [Impact]) -> Accepted? {
 // The longest delay that the message's team has agreed to, in the catalog or in these answers.
 pub fn agreed_delay(effect: Impact, answers: [Answer]) -> Size? {
   claim if result is some(agreed) {
-    effect.before?.agreed_delay == agreed or has_accepted(answers, effect.message, agreed)
+    effect.before?.agreed_delay == agreed
+      or has_accepted(answers, effect.message, effect.before?.delay, agreed)
   }
 
   var longest = effect.before?.agreed_delay
@@ -80,11 +81,17 @@ spec fn is_tolerable(message: Message, agreed: Int, delay: Int, is_frozen: Bool)
     or (not is_frozen and 10 * (message.deadline_us - delay) >= 9 * (message.deadline_us - agreed))
 }
 
-pub spec fn has_accepted(answers: [Answer], message: Message, delay: Int) -> Bool {
+// The team has accepted this delay or a longer one, and was shown at least as much added delay as
+// it takes to get there from the message's delay `now`.
+pub spec fn has_accepted(answers: [Answer], message: Message, now: Size?, delay: Int) -> Bool {
   any answer in answers {
     answer.team == message.team
       and answer.decision is :consent(figures)
-      and any accepted in figures { accepted.message == message and delay <= accepted.delay }
+      and any accepted in figures {
+        accepted.message == message
+          and delay <= accepted.delay
+          and if accepted.added is some(added) and now is some(start) { delay - start <= added }
+      }
   }
 }
 
@@ -97,7 +104,7 @@ pub spec fn has_agreed(
   delay: Int,
 ) -> Bool {
   (any request in requests {
-    has_accepted(request.answers, message, delay)
+    has_accepted(request.answers, message, current.delay_of(message), delay)
       and impact.would_take(current, request.changes, message, delay)
   })
     or any entry in current.entries {
@@ -124,16 +131,21 @@ pub spec fn is_respected(
 pub spec fn are_figures_for(team: Name, impacts: [Impact], figures: [Accepted]) -> Bool {
   every effect in impacts {
     if effect.message.team == team and effect.is_affected() {
-      any accepted in figures {
-        accepted.message == effect.message and accepted.delay == effect.delay
-      }
+      any accepted in figures { is_figure_for(effect, accepted) }
     }
   }
     and every accepted in figures {
-      accepted.message.team == team and any effect in impacts {
-        effect.is_affected()
-          and accepted.message == effect.message
-          and accepted.delay == effect.delay
-      }
+      accepted.message.team == team
+        and any effect in impacts { effect.is_affected() and is_figure_for(effect, accepted) }
+    }
+}
+
+spec fn is_figure_for(effect: Impact, accepted: Accepted) -> Bool {
+  accepted.message == effect.message
+    and accepted.delay == effect.delay
+    and if effect.before is some(was) {
+      accepted.added is some(added) and added == effect.delay - was.delay
+    } else {
+      accepted.added is none
     }
 }

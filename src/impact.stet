@@ -17,6 +17,9 @@ pub fn Impact.is_affected(self) -> Bool {
   @delay > (@before else return true).delay
 }
 
+// How much slower it would be than now. It's none if the message is new, changed or faster.
+pub fn Impact.added(self) -> Size? { Size.of(@delay - (try @before).delay) }
+
 pub fn Impact.is_late(self) -> Bool { @delay > @message.deadline_us }
 
 // Returns an impact for every message that the catalog would have, in order of priority.
@@ -79,5 +82,6 @@ pub spec fn is_forecast(current: Catalog, changes: [Change], impacts: [Impact]) 
         entry.message == impact.message and current.entries.has(entry)
       }
     }
+    and every impact in impacts { impact.before?.delay == current.delay_of(impact.message) }
     and every impact in impacts { impact.was_safety == current.has_safety(impact.message.name) }
 }

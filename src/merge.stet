@@ -211,7 +211,7 @@ pub fn judge(basis: Basis) -> Verdict {
   for at, request in basis.requests {
     invariant called_in.size == at and are_called_in(basis, called_in)
     invariant every message: Message, delay: Int {
-      if consent.has_accepted(consents, message, delay) {
+      if consent.has_accepted(consents, message, basis.current.delay_of(message), delay) {
         consent.has_agreed(basis.current, basis.requests, message, delay)
       }
     }

@@ -124,6 +124,38 @@ test "a consent from before the team got margin back isn't spent on other reques
   expect judge_these(faster, [tiny]) is :admitted(_)
 }
 
+type Length = Int where 1 <= it <= 600
+
+// The lock waits for the longer of the map and the video. The map's length changes after body has
+// consented to the video, which may be media's or its own, and may be merged with another request.
+test "a consent never covers more added delay than its team was shown" (
+  map_then: Length,
+  map_now: Length,
+  video_us: Length,
+  radio_us: Length?,
+  is_own: Bool,
+  is_frozen: Bool,
+) {
+  map = sample("map", "media", 60, map_then)
+  start = catalog_of([lock, map])
+  video = adding(sample("video", if is_own { "body" } else { "media" }, 70, video_us))
+  var requests: List<ChangeRequest> = [agreed(asking(video), start, all_teams)]
+  resizing = asking(replacing(map, Message { ..map, transmission_us: map_now }))
+  current = merged(start, [agreed(resizing, start, all_teams)])
+  if radio_us is some(length) { requests.push(above_lock(current, 1, 1 + length / 10)) }
+
+  // The override is for the other messages, so that only the lock can hold up the merge.
+  outcome = judge(Basis { current, requests, is_frozen, waived: ["map", "video"] })
+  shown = max(video_us - map_then, 0)
+  if outcome is :admitted(next) {
+    covered = current.entries[0].delay + shown
+    delay = next.entries.first_where(it => it.message == lock)?.delay else panic("it's still there")
+    expect delay <= covered + if is_frozen { 0 } else { max(lock.deadline_us - covered, 0) / 10 }
+  } else {
+    expect radio_us is not none or map_now < map_then
+  }
+}
+
 fn overriding(current: Catalog, request: ChangeRequest, waived: [Name]) -> Verdict {
   judge(Basis { current, requests: [request], is_frozen: false, waived })
 }

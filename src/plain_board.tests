@@ -8,8 +8,11 @@ import ./timing { Allowance, Stream }
 
 pub data Timed { message: Message, delay: Int }
 
-// `consents` has the figures that each team accepts now.
-pub data Asked { team: Text, changes: List<Change>, consents: Map<Text, List<Timed>> = Map() }
+// The figures that a team accepted, and the catalog as it was then.
+pub data Consent { figures: List<Timed>, catalog: List<Timed> }
+
+// `consents` has those that stand now, by team.
+pub data Asked { team: Text, changes: List<Change>, consents: Map<Text, Consent> = Map() }
 
 pub data PlainBoard {
   version: Int = 0,
@@ -101,9 +104,25 @@ pub fn PlainBoard.figures(self, asked: Asked, team: Str) -> List<Timed> {
   @worse(@outcome(asked.changes) else []).filter(it => it.message.team == team)
 }
 
+pub fn PlainBoard.consent(edit self, id: Text, team: Text) {
+  given = Consent { figures: @figures(@open[id], team), catalog: @catalog }
+  @open[id].consents[team] = given
+}
+
+pub fn PlainBoard.object(edit self, id: Text, team: Text) {
+  _ = @open[id].consents.swap_remove(team)
+}
+
+// How much shorter the message's delay is now than when the consent was given.
+fn PlainBoard.gain_since(self, given: Consent, message: Message) -> Int {
+  then = delay_in(given.catalog, message) else return 0
+  max(then - (delay_in(@catalog, message) else return 0), 0)
+}
+
 fn PlainBoard.longest_agreed(self, requests: [Asked], message: Message) -> Int? {
   consented = requests.filter_map(asked => {
-    accepted = try delay_in(try asked.consents.get(message.team), message)
+    given = try asked.consents.get(message.team)
+    accepted = (try delay_in(given.figures, message)) - @gain_since(given, message)
     min(accepted, try delay_in(try @outcome(asked.changes), message))
   })
 

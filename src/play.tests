@@ -131,12 +131,12 @@ fn Play.file(edit self, team: Name) {
   if fits { @note_filed(asked, reply) }
 }
 
-fn Play.note_filed(edit self, take asked: Asked, reply: Reply) {
+fn Play.note_filed(edit self, asked: Asked, reply: Reply) {
   expect reply.json_at("review.weakens_safety") == json.encode(asked.weakens())
   expect reply.json_at("review.weakens_errors") == "{asked.relaxes()}"
   id = reply.text_at("id")
-  asked.consents[asked.team] = @model.figures(asked, asked.team)
   @model.open[id] = asked
+  @model.consent(id, asked.team)
   if @one_in(2) {
     for other in teams { @consent(id, other) }
   }
@@ -188,13 +188,12 @@ fn Play.consent(edit self, id: Text, team: Name) {
   asked = @model.open[id]
   fits = @model.outcome(asked.changes) is not none
   expect consent(@engineers[team], id).status() == if fits { 200 } else { 409 }
-  figures = @model.figures(asked, team)
-  if fits { @model.open[id].consents[team] = figures }
+  if fits { @model.consent(id, team) }
 }
 
 fn Play.object(edit self, id: Text, team: Name) {
   expect object(@engineers[team], id).status() == 200
-  @model.open[id].consents[team] = []
+  @model.object(id, team)
 }
 
 fn Play.withdraw(edit self, id: Text) {

@@ -75,6 +75,7 @@ fn DelayView.new(message: Message, before: Size?, after: Size) -> DelayView {
 pub spec fn DelayView.is_of(self, effect: Impact) -> Bool {
   @name == effect.message.name
     and @team == effect.message.team
+    and @delay_before_us == effect.before.map(was => Int(was.delay))
     and @delay_us == effect.delay
     and @margin_us == effect.message.deadline_us - effect.delay
 }
