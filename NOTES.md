@@ -33,6 +33,8 @@
     and the allowance exactly as they were before the merge that it undoes.
 13. An undo changes nothing until an architect merges it, with every consent and sign-off that the
     same changes would need if they were typed in.
+14. A consent that we give never covers more added delay than we were shown, beyond the usual 10%
+    before the freeze. Only consents that were saved without that figure are left out.
 
 ## Other rules
 - "Too much" is more than 10% of a message's margin, counted from the delay that its team last
@@ -101,10 +103,13 @@
   figures, so if one is changed back, earlier consents and requests apply to it again.
 - An objection takes back a consent, and is shown. It blocks a request only where consent is needed.
 - A team whose consent was overridden hasn't agreed, so it's asked about any further delay.
-- If a message's delay gets shorter, later losses are counted from the shorter one. A consent from
-  before then still stands, but only for the delay that its own request would now give. If that
-  request is merged within the figure, its delay counts as agreed, and the next 10% is counted from
-  there.
+- If a message's delay gets shorter, later losses are counted from the shorter one. While it's
+  shorter than when its team consented, even by filing, the consented figure counts as shorter by
+  that much, and the 10% and the freeze apply from there. Answers still show the figure that was
+  given. A figure counts in full if its request adds or changes the message, or if it was saved
+  before the board kept the added delay.
+- A consent counts only up to the delay that its own request would now give. If that request is
+  merged within the figure, its delay counts as agreed, and the next 10% is counted from there.
 - A delay equal to the deadline is in time. A deadline may be longer than the period.
 - A message that an override made late may stay so, but needs another to be changed or made later.
 - A message can't move between teams. One team removes it, and then the other adds it.

@@ -1,7 +1,7 @@
 // When a team's consent is needed, and what a consent covers.
 //
-// A team consents to figures: to this delay for this message. So a consent outlasts other merges
-// for as long as they don't make that delay much worse, and no longer.
+// A team consents to figures: to this delay for this message, and to this much more than it had. So
+// a consent outlasts other merges for as long as they make neither much worse, and no longer.
 import ./catalog { Catalog }
 import ./change_request { Accepted, Answer, ChangeRequest }
 import ./impact { Impact }
@@ -52,10 +52,18 @@ pub fn agreed_delay(effect: Impact, answers: [Answer]) -> Size? {
     if answer.team != effect.message.team { continue }
     :consent(figures) = answer.decision else continue
     accepted = figures.first_where(it => it.message == effect.message) else continue
-    if longest is not some(so_far) or accepted.delay > so_far { longest = accepted.delay }
+    covered = covered_delay(accepted, effect)
+    if longest is not some(so_far) or covered > so_far { longest = covered }
   }
 
   longest
+}
+
+// If the message has become faster since the consent, the figure counts as shorter by that much.
+fn covered_delay(accepted: Accepted, effect: Impact) -> Size {
+  added = accepted.added else return accepted.delay
+  now = effect.before else return accepted.delay
+  min(accepted.delay, now.delay + added)
 }
 
 pub fn is_missing(effect: Impact, answers: [Answer], is_frozen: Bool) -> Bool {
