@@ -1158,6 +1158,37 @@ test "the 10% line is drawn from what an old consent now counts as" with scenari
   })
 }
 
+// A change to the brake of `tight_board`, which gives it this period.
+fn brake_every(period_us: Str, deadline_us: Int = 1_500) -> Text {
+  add("brake", 10, 100, deadline_us, true, "change", period_us: 7).replace(":7,", ":{period_us},")
+}
+
+test "making a safety message less frequent takes two architects" with scenarios {
+  with_server(() => {
+    Board { admin, arch, chassis, .. } = tight_board()
+    id = filed(chassis, [each(brake_every("3600000000"), brake_every("1001", 1_400))])
+    expect arch.get("/requests/{id}").json_at("review.weakens_safety") == `["brake"]`
+    expect merge(arch, [id]).text_at("error") == "needs_sign_off"
+    expect architect(admin, "ada").put("/sign-offs/mine", plan(2, [id])).status() == 200
+    expect merge(arch, [id]).status() == 201
+  })
+}
+
+test "a period that's no longer after rounding weakens nothing, but its undo may" with scenarios {
+  with_server(() => {
+    Board { arch, chassis, .. } = tight_board()
+    (change, period_us) = each((brake_every("1000.9", 1_400), 1_000), (brake_every("999"), 999))
+    asked = file(chassis, [change])
+    expect asked.int_at("changes.0.after.period_us") == period_us
+    expect asked.json_at("review.weakens_safety") == "[]"
+    expect merge(arch, [asked.text_at("id")]).status() == 201
+
+    undoing = undo(chassis, 3)
+    expect undoing.json_at("review.weakens_safety") == `["brake"]`
+    expect merge(arch, [undoing.text_at("id")]).text_at("error") == "needs_sign_off"
+  })
+}
+
 // The proofs would hold if the board refused everything. This shows that it doesn't.
 test "the server merges and calls in just as a plain model does" (seed: u64) with scenarios {
   set_time_limit(2m)
