@@ -35,13 +35,15 @@ pub fn Catalog.named(self, name: Name) -> read Entry? {
   @entries.first_where(entry => entry.message.name == name)
 }
 
-// Each safety message of the earlier catalog is still here, with its mark and no longer a deadline.
-// This looks at catalogs and not at requests, so that it shares no mistake with `change.weakened`.
+// Each safety message of the earlier catalog is still here, with its mark, and is as frequent and
+// as urgent. This looks at catalogs and not at requests, so that it shares no code with
+// `change.weakened`.
 pub fn Catalog.keeps_safety_of(self, earlier: Catalog) -> Bool {
   earlier.entries.all(was => {
     not was.message.is_safety or @entries.any(now => {
       now.message.name == was.message.name
         and now.message.is_safety
+        and now.message.period_us <= was.message.period_us
         and now.message.deadline_us <= was.message.deadline_us
     })
   })

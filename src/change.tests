@@ -48,17 +48,17 @@ test "a full catalog takes a message only in place of another" {
 
 const brake: Message = sample("brake", "chassis", 1, deadline_us: 2_000, is_safety: true)
 
-test "a safety message is weakened unless its name keeps the mark and no longer a deadline" {
+test "a safety message is weakened unless its name keeps the mark, as frequent and as urgent" {
   (name, is_safety) = (each<Name>("brake", "brake2"), each(true, false))
-  deadline_us = each(1_999, 2_000, 2_001)
-  after = sample(name, "chassis", 2, 500, deadline_us, is_safety)
+  (deadline_us, period_us) = (each(1_999, 2_000, 2_001), each(999_999, 1_000_000, 1_000_001))
+  after = Message { ..sample(name, "chassis", 2, 500, deadline_us, is_safety), period_us }
   changes: List<Change> = match each(0..3) {
     0 => [replacing(brake, after)]
     1 => [removing(brake), adding(after)]
     else => [adding(after), removing(brake)]
   }
 
-  is_kept = name == "brake" and is_safety and deadline_us != 2_001
+  is_kept = name == "brake" and is_safety and deadline_us != 2_001 and period_us != 1_000_001
   expect weakened(changes) == if is_kept { [] } else { ["brake"] }
 }
 

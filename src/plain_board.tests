@@ -25,13 +25,15 @@ pub data PlainBoard {
   plans: List<List<Asked>> = [],          // the requests of each merge, oldest first
 }
 
-// The safety messages that it changes or removes, without leaving one that's at least as urgent.
+// The safety messages that it changes or removes, without leaving one as frequent and as urgent.
 pub fn Asked.weakens(self) -> List<Text> {
   left = @changes.filter_map(it => it.after).filter(it => it.is_safety)
   @changes
     .filter_map(it => it.before)
     .filter(was => was.is_safety)
-    .filter(was => left.all(it => it.name != was.name or it.deadline_us > was.deadline_us))
+    .filter(was => left.all(it => {
+      it.name != was.name or it.period_us > was.period_us or it.deadline_us > was.deadline_us
+    }))
     .map(was => copy was.name)
 }
 

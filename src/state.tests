@@ -172,9 +172,10 @@ fn broken_by_merging(current: Catalog, request: ChangeRequest, signer: Text) -> 
 
 test "weakening a safety message takes two architects" {
   lock = sample("lock", "body", 1, deadline_us: 500, is_safety: true)
-  after: Message? = match each(0..3) {
+  after: Message? = match each(0..4) {
     0 => none
     1 => Message { ..lock, is_safety: false }
+    2 => Message { ..lock, period_us: lock.period_us + 1 }
     else => Message { ..lock, deadline_us: 501 }
   }
 
