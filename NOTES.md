@@ -25,7 +25,8 @@
 8. My team is called in by every open request that would delay one of our messages, even by a jitter
    or an allowance for errors. No merge delays one by more than the requests in it that called us in
    would, counting our own.
-9. No architect alone can remove a safety message, drop its mark or lengthen its deadline.
+9. No architect alone can remove a safety message, drop its mark, make it less frequent or lengthen
+   its deadline.
 10. Every merge that slows one of my team's messages is in our list, with the delays before and
     after, and those never change. Only merges that were saved without their delays are left out.
 11. No architect alone can relax the allowance for errors.
@@ -54,9 +55,10 @@
 - A change to the allowance is `outdated` only while the allowance differs from the one that it
   found. Its `unchanged` has the `field` `changes[N]`, since it has no name.
 - A message's own team says whether it's a safety message. A request weakens one if it changes or
-  removes it, and doesn't leave a safety message of that name whose deadline, after rounding, is the
-  same or shorter. That isn't one of a review's problems, but a plan with such a request needs
-  another architect's sign-off.
+  removes it, and doesn't leave a safety message of that name whose period and deadline, after
+  rounding, are each the same or shorter. That isn't one of a review's problems, but a plan with
+  such a request needs another architect's sign-off, even if the request was filed under an earlier
+  build.
 - Before the freeze, only a plan that weakens a safety message or relaxes the allowance can be
   signed off.
 - What a request weakens or relaxes goes by the catalog as it found it, even once it's outdated.

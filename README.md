@@ -81,7 +81,8 @@ call $mo POST /merges/2/undo '{"title": "Take the volume out again"}'
   waive `needs_consent` and `late`. Nothing waives `unsafe`, `overloaded`, `too_complex`,
   `outdated`, `changed_twice`, `name_taken`, `priority_taken`, `catalog_full` or `not_called_in`.
 - **A review's `weakens_safety`** names the safety messages that the request would remove, unmark or
-  give a longer deadline. It isn't one of the `problems`, and doesn't affect `is_approved`.
+  give a longer period or deadline. It isn't one of the `problems`, and doesn't affect
+  `is_approved`.
 - **A merge's `delays`** have each message that it added, changed, slowed or sped up, in order of
   priority, with the fields of a review's. `delay_before_us` is null only if the name is new. Merges
   that were saved before the board kept these have `delays` null, and are in no team's list.
@@ -169,7 +170,7 @@ signed in, and for storing rows and sending JSON. They don't cover how long a re
   messages. They're those of the catalog version that the team sent, which has to be the latest.
 - Only an architect merges or freezes, and the freeze is final. After it, a merge needs another
   architect's sign-off of the same plan. So, at any time, does one that removes a safety message,
-  drops its mark or lengthens its deadline, and one that relaxes the allowance.
+  drops its mark or lengthens its period or its deadline, and one that relaxes the allowance.
 - Whatever the override, a message that has the name of a safety message before a merge meets its
   deadline after it, with or without the mark.
 - The catalog changes only by a recorded merge of open requests, which closes them. It makes exactly

@@ -37,8 +37,8 @@ pub fn Change.is_within(self, team: Name) -> Bool {
   (@before is none or @before?.team == team) and (@after is none or @after?.team == team)
 }
 
-// The names of the safety messages that these changes remove, unmark or give a longer deadline. A
-// name that's removed and added again counts as changed.
+// The names of the safety messages that these changes remove, unmark or give a longer period or
+// deadline. A name that's removed and added again counts as changed.
 pub fn weakened(changes: [Change]) -> List<Name> {
   claim result.is_empty() == every change in changes {
     if change.before is some(before) and before.is_safety {

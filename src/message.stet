@@ -26,9 +26,12 @@ pub fn Message.stream(self) -> Stream {
   Stream { transmission: @transmission_us, period: @period_us, jitter: @jitter_us }
 }
 
-// Whether this is a safety message of the same name, with the same deadline or a shorter one.
+// Whether this is a safety message of the same name, whose period and deadline are no longer.
 pub fn Message.is_as_strict_as(self, earlier: Message) -> Bool {
-  @name == earlier.name and @is_safety and @deadline_us <= earlier.deadline_us
+  @name == earlier.name
+    and @is_safety
+    and @period_us <= earlier.period_us
+    and @deadline_us <= earlier.deadline_us
 }
 
 pub type Micros = Decimal(9)
