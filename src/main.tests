@@ -55,6 +55,33 @@ test "the admin lists the seats, which survive a crash, and takes one away" with
   })
 }
 
+fn start_with_admin(name: Str) {
+  start(["ADMIN_NAME={name}", "ADMIN_PASSWORD={name} password"])
+}
+
+test "a start that adds an admin dismisses the earlier one for good" with scenarios {
+  with_server(() => {
+    Board { admin, arch, media, .. } = tight_board()
+    expect admin.put("/people/admin", `{"role":"engineer","team":"body"}`).status() == 200
+    for at, name in ["boss", "admin", "mo", ""] {
+      start_with_admin(name)
+      boss = log_in("boss")
+      _ = architect(boss, "new{at}")
+      for other in [admin, log_in("admin"), media] {
+        expect other.get("/people").status() == 403
+        expect other.put("/people/admin", `{"role":"architect"}`).status() == 403
+        expect other.delete("/people/arch").status() == 403
+      }
+
+      // The old admin is still an engineer.
+      for team in [admin, media] {
+        id = filed(team, [add("{team.name}{at}", 901 + version(arch), 1)])
+        expect merge(arch, [id]).status() == 201
+      }
+    }
+  })
+}
+
 test "a request is filed in whole microseconds, and shown with its review" with scenarios {
   with_server(() => {
     ann = engineer(log_in("admin"), "ann", "chassis")
