@@ -82,6 +82,40 @@ test "a start that adds an admin dismisses the earlier one for good" with scenar
   })
 }
 
+type Account = admin | boss | chief | ann
+type Restart = with_no_name | naming(Account) | with_short_password(Account) | joining(Account)
+
+test "whatever the starts, the one admin is the last that a start added" (steps: [Restart; 6])
+    with scenarios {
+  with_server(() => {
+    var the_admin = Account.admin, sessions = Map.of_pairs([(Account.admin, log_in("admin"))])
+    for step in steps {
+      kill()
+      match step {
+        :with_no_name => start_with_admin("")
+        :with_short_password(named) => start(["ADMIN_NAME={named}", "ADMIN_PASSWORD=short"])
+        :naming(named) => {
+          start_with_admin(named.name)
+          if not sessions.has(named) { the_admin = named }
+          _ = sessions.get_or_insert_by(named, () => log_in(named.name))
+        }
+        :joining(named) => {
+          start([])
+          _ = sessions.get_or_insert_by(named, () => sign_up(named.name))
+        }
+      }
+
+      for account, earlier in sessions {
+        for client in [earlier, log_in(account.name)] {
+          expect client.get("/people").status() == if account == the_admin { 200 } else { 403 }
+          expect client.delete("/people/admin").status()
+            == if account == the_admin { 204 } else { 403 }
+        }
+      }
+    }
+  })
+}
+
 test "a request is filed in whole microseconds, and shown with its review" with scenarios {
   with_server(() => {
     ann = engineer(log_in("admin"), "ann", "chassis")
