@@ -36,6 +36,8 @@
     same changes would need if they were typed in.
 14. A consent that we give never covers more added delay than we were shown, beyond the usual 10%
     before the freeze. Only consents that were saved without that figure are left out.
+15. A start that adds a new admin dismisses every earlier one, for good. No other start dismisses or
+    restores anyone.
 
 ## Other rules
 - "Too much" is more than 10% of a message's margin, counted from the delay that its team last
@@ -74,6 +76,7 @@
 - `?delayed=` with an empty or misspelled name is an unknown team, and doesn't give the full list.
 - The admin is trusted: by giving out seats, they decide who counts as a second architect. The admin
   sees the board only if they have a seat too.
+- Data in which an earlier build left several admins keeps them all, until a start adds a new one.
 - A seated engineer is trusted with the server, apart from the limits in README.md, and there's no
   daily quota. Closed requests are kept for good, at up to about 150 KB each for a team with 1,000
   messages, so filing and withdrawing in a loop can fill the memory. Requests that nearly fill the

@@ -41,6 +41,15 @@ call $cy GET /merges/2
 call $mo POST /merges/2/undo '{"title": "Take the volume out again"}'
 ```
 
+**To replace the admin,** restart with an `ADMIN_NAME` that no account has, and an `ADMIN_PASSWORD`
+of at least 8 characters. That dismisses every earlier admin for good. They're then ordinary
+accounts, even with a token that they already hold.
+- **A new `ADMIN_PASSWORD` alone doesn't replace the admin,** and the old password still works.
+- A start with no `ADMIN_NAME`, a name that's in use or a password that's refused dismisses and
+  restores nobody. Anyone may have signed up under the name, so check that the new admin can log in
+  and call `GET /people`.
+- Seats stay as they are, so look in that list for any that the old admin shouldn't have given.
+
 ## Routes
 
 | Route | Who | What it does |

@@ -1,11 +1,13 @@
-// The routes that say who has a seat on the board. Only the admin gives seats or takes them away.
+// Who the admin is, and who has a seat on the board. Only the admin gives seats or takes them away.
 import error
 import json { Json }
 import server/http { Request, Response, Staff }
+import server/members
+import server/saved_state { Draft }
 import server/verbs { Verbs }
 import ./paging { Paging }
 import ./seat { Seat }
-import ./state { database }
+import ./state { admin_role, database }
 
 pub fn add_routes(edit router: http.Router<Text>) {
   router.read("GET /people", list)
@@ -13,6 +15,22 @@ pub fn add_routes(edit router: http.Router<Text>) {
   // allow(mass-assignment): the admin chooses the whole seat.
   router.write("PUT /people/:name", give_seat)
   router.write("DELETE /people/:name", remove_seat)
+}
+
+// If ADMIN_NAME is a new name, this adds that admin, and dismisses the others in the same change.
+pub fn replace_admin_from_env() {
+  members.add_admin_from_env_with(
+    "ADMIN_NAME",
+    "ADMIN_PASSWORD",
+    database,
+    role: admin_role,
+    (Draft { tx, .. }, admin) => {
+      dismissed = tx.members.list().items.filter(it => it.role >= admin_role and it.id != admin.id)
+      for member in dismissed {
+        members.set_role(edit tx, member.id, 0, members.allowed_by_app(), database)
+      }
+    },
+  )
 }
 
 data Person { name: Text, seat: Seat? }
