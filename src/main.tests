@@ -1250,6 +1250,71 @@ test "a period that's no longer after rounding weakens nothing, but its undo may
   })
 }
 
+const media_objected: Text = `[{"problem":"objected","name":null,"team":"media",`
+  + `"explanation":"the request's own team objects to it"}]`
+
+test "a request isn't merged while its own team objects, whatever the override" with scenarios {
+  with_server(() => {
+    Board { arch, chassis, media, .. } = tight_board()
+    id = filed(media, [remove("volume")])
+    for shown in [object(media, id), consent(chassis, id), arch.get("/requests/{id}")] {
+      expect shown.json_at("review.is_approved") == "false"
+      expect shown.json_at("review.problems") == media_objected
+    }
+
+    for body in [plan(2, [id]), overriding(2, [id], ["volume"])] {
+      refused = arch.post("/merges", body)
+      expect refused.status() == 409 and refused.json_at("problems") == media_objected
+    }
+
+    expect consent(media, id).status() == 200 and object(chassis, id).status() == 200
+    expect merge(arch, [id]).status() == 201
+    expect delays_at(arch.get("/catalog"), "messages") == [("brake", 100)]
+  })
+}
+
+test "a team's objection to its own request leaves the inboxes as they were" with scenarios {
+  with_server(() => {
+    Board { arch, chassis, media, .. } = tight_board()
+    id = filed(media, [set_errors("1", "100000", "1")])
+    expect consent(chassis, id).status() == 200
+    expect object(media, id).json_at("review.problems") == media_objected
+    expect merge(arch, [id]).json_at("problems") == media_objected
+
+    inbox = chassis.get("/inbox")
+    expect delays_at(inbox, "requests.0.delays") == [("brake", 351)]
+    expect inbox.json_at("requests.0.needs_consent") == "false"
+    expect media.get("/inbox").json_at("requests") == "[]"
+  })
+}
+
+test "its own team's objection is shown beside other problems, unless a request has no delays"
+    with scenarios {
+  with_server(() => {
+    Board { arch, media, .. } = tight_board()
+    id = filed(media, [volume(400, "change")])
+    shown = object(media, id)
+    expect problems_at(shown, "review.problems")
+      == ["needs_consent brake", "needs_consent volume", "objected null"]
+
+    expect merge(arch, [filed(media, [volume(140, "change")])]).status() == 201
+    expect problems_at(arch.get("/requests/{id}"), "review.problems") == ["outdated volume"]
+    expect problems_at(merge(arch, [id]), "problems") == ["outdated volume"]
+  })
+}
+
+test "a merge that races its own team's objection never ignores it" with scenarios {
+  with_server(() => {
+    Board { arch, media, .. } = tight_board()
+    id = filed(media, [remove("volume")])
+    statuses = simulate(only: [], () => tasks.map_index(2, i => {
+      if i == 0 { object(media, id).status() } else { arch.post("/merges", plan(2, [id])).status() }
+    }))
+
+    expect statuses == if version(arch) == 3 { [409, 201] } else { [200, 409] }
+  })
+}
+
 // The proofs would hold if the board refused everything. This shows that it doesn't.
 test "the server merges and calls in just as a plain model does" (seed: u64) with scenarios {
   set_time_limit(2m)
