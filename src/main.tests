@@ -1338,6 +1338,7 @@ test "those plays reach each way that a merge or an undo can end" with scenarios
     "needs_sign_off after the freeze",
     "needs_sign_off before the freeze",
     "not_called_in together",
+    "objected alone",
     "relaxed the allowance",
     "removed",
     "undid an earlier merge",

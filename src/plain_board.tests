@@ -11,8 +11,12 @@ pub data Timed { message: Message, delay: Int }
 // The figures that a team accepted, and the catalog as it was then.
 pub data Consent { figures: List<Timed>, catalog: List<Timed> }
 
-// `consents` has those that stand now, by team.
-pub data Asked { team: Text, changes: List<Change>, consents: Map<Text, Consent> = Map() }
+pub data Asked {
+  team: Text,
+  changes: List<Change>,
+  consents: Map<Text, Consent> = Map(),  // those that stand now, by team
+  objectors: Set<Text> = Set(),          // the teams whose latest answer is an objection
+}
 
 pub data PlainBoard {
   version: Int = 0,
@@ -109,10 +113,12 @@ pub fn PlainBoard.figures(self, asked: Asked, team: Str) -> List<Timed> {
 pub fn PlainBoard.consent(edit self, id: Text, team: Text) {
   given = Consent { figures: @figures(@open[id], team), catalog: @catalog }
   @open[id].consents[team] = given
+  _ = @open[id].objectors.swap_remove(team)
 }
 
 pub fn PlainBoard.object(edit self, id: Text, team: Text) {
   _ = @open[id].consents.swap_remove(team)
+  @open[id].objectors.add(team)
 }
 
 // How much shorter the message's delay is now than when the consent was given.
@@ -141,10 +147,10 @@ pub fn PlainBoard.lacks_consent(self, requests: [Asked], worse: Timed) -> Bool {
   worse.delay > agreed + allowance
 }
 
-// Each is a kind of problem and a message's name, or just "unfit" if there's no outcome.
+// Each is a kind of problem and a message's or a team's name, or "unfit" if there's no outcome.
 fn PlainBoard.problems(self, requests: [Asked], waived: [Text]) -> List<Text> {
   outcome = @outcome(requests.flat_map(asked => asked.changes)) else return ["unfit"]
-  var found = List<Text>()
+  var found = requests.filter(it => it.objectors.has(it.team)).map(it => "objected {it.team}")
   for it in @worse(outcome) {
     (name, is_late) = (it.message.name, it.delay > it.message.deadline_us)
     is_safety = it.message.is_safety

@@ -261,6 +261,7 @@ fn Play.merge(edit self, take ids: List<Text>) {
 fn problems_in(reply: Reply) -> List<Text> {
   problems = List.filled_by(reply.int_at("problems.size"), at => {
     kind = reply.text_at("problems.{at}.problem")
+    if kind == "objected" { return "objected {reply.text_at("problems.{at}.team")}" }
     if not ["unsafe", "late", "needs_consent", "not_called_in"].has(kind) { return "unfit" }
     "{kind} {reply.text_at("problems.{at}.name")}"
   })

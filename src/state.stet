@@ -171,6 +171,15 @@ pub State is saved_state.Stored {
     kept_own_answers = tx.keeps_rule("a team answers only for itself", own_answers)
     proved require kept_own_answers
 
+    unopposed = requests.all_changes(before.requests, (_, was, now) => match (was, now) {
+      (some(asked), some(later)) if asked.status is :open and later.status is :merged =>
+        asked.answers.all(answer => answer.team != asked.team or answer.decision is :consent(_))
+      else => true
+    })
+
+    kept_unopposed = tx.keeps_rule("no request is merged while its own team objects", unopposed)
+    proved require kept_unopposed
+
     by_architect = merges.all_changes(before.merges, (_, was, _) => {
       was is none and before.is_architect(tx.user_id)
     })

@@ -126,6 +126,19 @@ test "a team answers only for itself" {
     == rule
 }
 
+test "no request is merged while its own team objects" {
+  team: Name = each("body", "chassis")
+  var asked = by_body(add_lock), start = board()
+  asked.set_answer(Answer { team, given: asked.filed, decision: :objection("No.") })
+  start.requests.put("r", asked)
+  broken = broken_rule(start, "arch", state => state.record_merge(merge_of("r"), lock_catalog))
+  if team == "body" {
+    expect broken == "no request is merged while its own team objects"
+  } else {
+    expect broken is none
+  }
+}
+
 const by_arch: Stamp = Stamp { by: "arch", at: Moment.epoch() }
 
 test "only an architect freezes the design, and nobody undoes that" {
