@@ -38,6 +38,7 @@
     before the freeze. Only consents that were saved without that figure are left out.
 15. A start that adds a new admin dismisses every earlier one, for good. No other start dismisses or
     restores anyone.
+16. No request is merged while its own team objects to it, whoever overrides what.
 
 ## Other rules
 - "Too much" is more than 10% of a message's margin, counted from the delay that its team last
@@ -100,13 +101,15 @@
   merges make that much worse, the team is asked like any other.
 - A team's own request is in its inbox only while it needs that team's consent.
 - A request that clashes with the catalog or overloads the wire isn't filed. One that comes to do so
-  later stays open, with that problem and no delays, and is in nobody's inbox.
+  later stays open, with no delays and just that problem, even if its team objects. It's in nobody's
+  inbox.
 - A request that only misses deadlines is filed, so that its figures can be discussed.
 - In a joint merge that delays a team, the requests that call it in have to fit on the wire without
   the rest. If they need room that another makes, that one is merged first.
 - A consent lapses for a message that its team has since changed. Messages are compared by their
   figures, so if one is changed back, earlier consents and requests apply to it again.
-- An objection takes back a consent, and is shown. It blocks a request only where consent is needed.
+- An objection takes back a consent, and is shown. Another team's blocks a request only where its
+  consent is needed. The request's own team's always does, but that alone puts it in no inbox.
 - A team whose consent was overridden hasn't agreed, so it's asked about any further delay.
 - If a message's delay gets shorter, later losses are counted from the shorter one. While it's
   shorter than when its team consented, even by filing, the consented figure counts as shorter by

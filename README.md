@@ -86,9 +86,12 @@ accounts, even with a token that they already hold.
   and the team is called in about the rest. After the freeze, or if a request weakens a safety
   message or relaxes the allowance for errors, another architect must have signed off the very same
   plan.
-- **A review's `problems`** each name a message, unless they're about the allowance. An override can
-  waive `needs_consent` and `late`. Nothing waives `unsafe`, `overloaded`, `too_complex`,
-  `outdated`, `changed_twice`, `name_taken`, `priority_taken`, `catalog_full` or `not_called_in`.
+- **A review's `problems`** each name a message, unless they're about the allowance or an objection.
+  An override can waive `needs_consent` and `late`. Nothing waives `unsafe`, `overloaded`,
+  `too_complex`, `outdated`, `changed_twice`, `name_taken`, `priority_taken`, `catalog_full`,
+  `not_called_in` or `objected`.
+- **A request is `objected`** while its own team's latest answer is an objection, so that team's
+  consent lifts it. The problem has that `team`, and `name` null.
 - **A review's `weakens_safety`** names the safety messages that the request would remove, unmark or
   give a longer period or deadline. It isn't one of the `problems`, and doesn't affect
   `is_approved`.
@@ -169,7 +172,7 @@ signed in, and for storing rows and sending JSON. They don't cover how long a re
 - `GET /catalog` shows those delays, and that allowance. Its margins are only tested.
 - A team's figures are rounded toward the worse case, by less than a microsecond.
 
-**Proved of every change that any route can save** (1, 3 to 6, 8 to 11, 13), in
+**Proved of every change that any route can save** (1, 3 to 6, 8 to 11, 13, 14, 16), in
 [src/state.stet](src/state.stet):
 - Only the admin gives seats. A team files, withdraws and answers only for itself. A request's
   changes are fixed, and a closed request never changes.
@@ -177,6 +180,7 @@ signed in, and for storing rows and sending JSON. They don't cover how long a re
   check for that, even an undo. That the check itself is right is only tested.
 - A team consents to just the delays that the request would give that team's new, changed or slower
   messages. They're those of the catalog version that the team sent, which has to be the latest.
+- Whatever the override, no request is merged while its own team's answer is an objection.
 - Only an architect merges or freezes, and the freeze is final. After it, a merge needs another
   architect's sign-off of the same plan. So, at any time, does one that removes a safety message,
   drops its mark or lengthens its period or its deadline, and one that relaxes the allowance.
@@ -224,9 +228,9 @@ clashes with the catalog, or is `overloaded` or `too_complex`. It has no delays 
   only tested, and so is the repeat of a write by someone who has since lost their seat.
 
 **Also checked as each change is saved,** which is refused otherwise: the rules above on who may do
-what, including the sign-offs, and that a merge makes just its requests' changes. The ones on
-consents, margins, deadlines, calling in and a merge's delays are only proved, since checking them
-would repeat the calculation.
+what, including the sign-offs and a team's objection to its own request, and that a merge makes just
+its requests' changes. The ones on consents, margins, deadlines, calling in and a merge's delays are
+only proved, since checking them would repeat the calculation.
 
 **Only tested:**
 - That the board admits what it should, and asks for no more consents or sign-offs than it needs.

@@ -150,7 +150,8 @@ fn give_consent(caller: SignedIn<Text>, request: Request, id: Str, sent: Consent
 
 data Objection is Json { reason: Sentence }
 
-// An objection takes back the team's consent. It needs no catalog version, so it's never too stale.
+// An objection takes back the team's consent, and holds up the request if it's the team's own. It
+// needs no catalog version, so it's never too stale.
 fn object(caller: SignedIn<Text>, request: Request, id: Str, sent: Objection) -> Response {
   access.write_as_engineer(caller, request, (state, tx, team) => {
     var asked = requests.open_request(state, id)

@@ -30,6 +30,11 @@ pub data ChangeRequest {
   answers: List<Answer> = [],  // each team's latest
 }
 
+// The request's own team, if that objects to it.
+pub fn ChangeRequest.vetoed_by(self) -> Name? {
+  if @answers.any(it => it.team == @team and it.decision is :objection(_)) { @team } else { none }
+}
+
 pub fn ChangeRequest.set_answer(edit self, take answer: Answer) {
   // The team's earlier answer is gone, so a consent doesn't outlast an objection.
   claim @answers.has(old answer)

@@ -36,10 +36,11 @@ pub fn Basis.needs_sign_off(self) -> Bool {
   })
 }
 
-fn Basis.terms(self, answers: [Answer]) -> Terms {
+fn Basis.terms(self, answers: [Answer], vetoed_by: Name?) -> Terms {
   claim result.answers == answers and result.is_frozen == @is_frozen and result.waived == @waived
+  claim result.vetoed_by == vetoed_by
 
-  Terms { answers, is_frozen: @is_frozen, waived: @waived }
+  Terms { answers, vetoed_by, is_frozen: @is_frozen, waived: @waived }
 }
 
 pub type Verdict =
@@ -116,6 +117,7 @@ pub spec fn is_admissible(basis: Basis, next: Catalog) -> Bool {
     and change.is_allowance_applied(basis.current.errors, changes_in(basis.requests), next.errors)
     and catalog.is_timed(next.entries, next.errors)
     and next.is_calculated()
+    and every request in basis.requests { request.vetoed_by() is none }
     and keeps_safety_in_time(basis.current, next)
     and calls_in_the_delayed(basis, next)
     and keeps_margins(basis, next)
@@ -203,7 +205,11 @@ pub fn judge(basis: Basis) -> Verdict {
   // No request rides along on another's consents, or on the room that another makes.
   claim if result is :admitted(_) {
     every request in basis.requests {
-      Review(basis.current, request.changes, basis.terms(request.answers)).problems.is_empty()
+      Review(
+        basis.current,
+        request.changes,
+        basis.terms(request.answers, request.vetoed_by()),
+      ).problems.is_empty()
     }
   }
 
@@ -216,13 +222,14 @@ pub fn judge(basis: Basis) -> Verdict {
       }
     }
 
-    alone = Review(basis.current, request.changes, basis.terms(request.answers))
+    alone =
+      Review(basis.current, request.changes, basis.terms(request.answers, request.vetoed_by()))
     if not alone.problems.is_empty() { return :not_approved(at, alone.problems) }
     called_in.push(alone.teams_called_in())
     consents.append(consent.still_needed(request.answers, alone.impacts))
   }
 
-  together = Review(basis.current, basis.changes(), basis.terms(consents))
+  together = Review(basis.current, basis.changes(), basis.terms(consents, vetoed_by: none))
   if not together.problems.is_empty() { return :incompatible(together.problems) }
 
   unseen = unseen_delays(basis, called_in, together.impacts)

@@ -14,10 +14,11 @@ pub table Kind   | explanation: Str {
   late           | "the message would miss its deadline"
   needs_consent  | "the message would lose too much margin, and its team hasn't consented to that"
   not_called_in  | "a request that hasn't called in the message's team would delay it in this merge"
+  objected       | "the request's own team objects to it"
 }
 
 // The problem is with the message that has this name, which belongs to this team. One with the
-// allowance for errors has neither.
+// allowance for errors has neither, and an objection has just the team.
 pub data Problem { kind: Kind, name: Name?, team: Name? }
 
 pub fn Problem.new(kind: Kind, message: Message) -> Problem {

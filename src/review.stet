@@ -11,7 +11,7 @@ import ./seat { Name }
 pub data Review { impacts: List<Impact>, problems: List<Problem> }
 
 // What the changes are judged by. `waived` is the messages that an architect's override names.
-pub data Terms { answers: List<Answer>, is_frozen: Bool, waived: List<Name> = [] }
+pub data Terms { answers: List<Answer>, vetoed_by: Name?, is_frozen: Bool, waived: List<Name> = [] }
 
 pub fn Review.new(current: Catalog, changes: [Change], terms: Terms) -> Review {
   claim if impact.forecast(current, changes) returns impacts {
@@ -21,6 +21,7 @@ pub fn Review.new(current: Catalog, changes: [Change], terms: Terms) -> Review {
   }
 
   claim if result.problems.is_empty() { impact.is_forecast(current, changes, result.impacts) }
+  claim if result.problems.is_empty() { terms.vetoed_by is none }
   claim if result.problems.is_empty() {
     every effect in result.impacts {
       deadline_problem(effect, terms) is none and consent_problem(effect, terms) is none
@@ -44,7 +45,9 @@ pub fn Review.new(current: Catalog, changes: [Change], terms: Terms) -> Review {
 pub fn Review.of(impacts: [Impact], terms: Terms) -> Review {
   missed_deadlines = impacts.filter_map(effect => deadline_problem(effect, terms))
   missing_consents = impacts.filter_map(effect => consent_problem(effect, terms))
-  Review { impacts, problems: missed_deadlines + missing_consents }
+  var problems = missed_deadlines + missing_consents
+  if terms.vetoed_by is some(team) { problems.push(Problem { kind: :objected, name: none, team }) }
+  Review { impacts, problems }
 }
 
 fn deadline_problem(effect: Impact, terms: Terms) -> Problem? {

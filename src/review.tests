@@ -3,7 +3,8 @@ import ./samples { first_request, sample }
 
 fn first_review(messages: [Message]) -> Review {
   request = first_request(messages)
-  Review(Catalog.empty(), request.changes, Terms { answers: request.answers, is_frozen: false })
+  terms = Terms { answers: request.answers, vetoed_by: none, is_frozen: false }
+  Review(Catalog.empty(), request.changes, terms)
 }
 
 test "a review gives every message's delay, in order of priority" {

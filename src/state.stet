@@ -68,7 +68,7 @@ pub fn State.review(self, request: ChangeRequest) -> Review? {
 }
 
 pub fn State.terms(self, request: ChangeRequest) -> Terms {
-  Terms { answers: request.answers, is_frozen: @is_frozen() }
+  Terms { answers: request.answers, vetoed_by: request.vetoed_by(), is_frozen: @is_frozen() }
 }
 
 pub fn State.record_merge(edit self, record: Merge, next: Catalog) {
