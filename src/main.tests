@@ -1066,6 +1066,25 @@ test "an undo that clashes with a later merge isn't filed" with scenarios {
   })
 }
 
+test "an outdated undo is explained by its merge, and an outdated request by its filing"
+    with scenarios {
+  with_server(() => {
+    Board { arch, media, .. } = tight_board()
+    (first, second, subject) = each(
+      (volume(140, "change"), volume(130, "change"), "the message"),
+      (set_errors("1", "100000", "1"), set_errors("1", "90000", "1"), "the allowance for errors"),
+    )
+
+    expect merge(arch, [filed(media, [first])]).status() == 201
+    early = undo(media, 3).text_at("id")
+    expect merge(arch, [filed(media, [second])]).status() == 201
+    expect undo(media, 3).text_at("problems.0.explanation")
+      == "{subject} has changed since that merge"
+    expect merge(arch, [early]).text_at("problems.0.explanation")
+      == "{subject} has changed since the request was filed"
+  })
+}
+
 test "only a team that had a request in a merge may ask to undo it" with scenarios {
   with_server(() => {
     Board { admin, arch, chassis, body, media } = tight_board()
