@@ -157,6 +157,9 @@ fn Play.undo(edit self) {
 
   if @model.outcome(asked.changes) is none {
     expect reply.status() == 409 and version < latest
+    explanation = reply.text_at("problems.0.explanation")
+    expect not explanation.contains("request")  // There is none to speak of.
+    expect explanation.contains("merge") == (reply.text_at("problems.0.problem") == "outdated")
     @seen.add("undo that doesn't fit")
     return
   }
