@@ -3,7 +3,7 @@ import ./message { Message }
 import ./seat { Name }
 
 pub table Kind   | explanation: Str {
-  outdated       | "the message has changed since the request was filed"
+  outdated       | "the message has changed"
   changed_twice  | "the message is changed more than once"
   name_taken     | "another message has this name"
   priority_taken | "another message has this priority"
@@ -27,9 +27,16 @@ pub fn Problem.new(kind: Kind, message: Message) -> Problem {
 
 pub fn Problem.with_allowance(kind: Kind) -> Problem { Problem { kind, name: none, team: none } }
 
-pub fn Problem.explanation(self) -> Text {
+// When the changes found the figures that they replace. An undo takes them from its merge.
+pub table Origin | event: Str {
+  filing         | "the request was filed"
+  undone_merge   | "that merge"
+}
+
+pub fn Problem.explanation(self, origin: Origin) -> Text {
   match (@kind, @name) {
-    (:outdated, none) => "the allowance for errors has changed since the request was filed"
+    (:outdated, none) => "the allowance for errors has changed since {origin.event}"
+    (:outdated, _) => "{@kind.explanation} since {origin.event}"
     (:changed_twice, none) => "the allowance for errors is changed more than once"
     else => @kind.explanation
   }

@@ -70,7 +70,8 @@ pub fn file_changes(
 ) -> Response {
   // A request is filed whatever its delays are, so long as there are delays to discuss.
   impacts = impact.forecast(state.catalog(), changes) catch problem {
-    return views.refusal("the changes don't fit the catalog", [problem])
+    // Changes that were typed in come from today's catalog, so only an undo can be outdated here.
+    return views.refusal("the changes don't fit the catalog", [problem], :undone_merge)
   }
 
   id = tx.new_id()

@@ -7,7 +7,7 @@ import ./change_request { Answer, ChangeRequest, Stamp, Status }
 import ./history { DelayChange }
 import ./impact { Impact }
 import ./message { Message }
-import ./problem { Kind, Problem }
+import ./problem { Kind, Origin, Problem }
 import ./review { Review }
 import ./seat { Name }
 import ./state { State }
@@ -35,17 +35,17 @@ pub fn catalog_view(state: State) -> CatalogView {
 pub data ProblemView { problem: Kind, name: Name?, team: Name?, explanation: Text }
 pub ProblemView is Json { writes_null = true }
 
-fn problem_view(problem: Problem) -> ProblemView {
+fn problem_view(problem: Problem, origin: Origin) -> ProblemView {
   Problem { kind, name, team } = problem
-  ProblemView { problem: kind, name, team, explanation: problem.explanation() }
+  ProblemView { problem: kind, name, team, explanation: problem.explanation(origin) }
 }
 
 data Refusal is Json { error: Text, message: Text, problems: List<ProblemView> }
 
 // A 409 in the shape of the server's other errors, with the problems added.
-pub fn refusal(message: Str, problems: [Problem]) -> Response {
-  body = Refusal { error: "refused", message, problems: problems.map(problem_view) }
-  http.json(409, json.encode(body))
+pub fn refusal(message: Str, problems: [Problem], origin: Origin = :filing) -> Response {
+  shown = problems.map(it => problem_view(it, origin))
+  http.json(409, json.encode(Refusal { error: "refused", message, problems: shown }))
 }
 
 pub data DelayView {
@@ -124,7 +124,7 @@ fn review_view(state: State, changes: [Change], review: Review) -> ReviewView {
   ReviewView {
     catalog_version: state.catalog().version,
     is_approved: review.problems.is_empty(),
-    problems: review.problems.map(problem_view),
+    problems: review.problems.map(it => problem_view(it, :filing)),
     weakens_safety: change.weakened(changes),
     weakens_errors: change.weakens_errors(changes),
     called_in: review.teams_called_in()
