@@ -1,12 +1,7 @@
 # Notes
 
 ## Open questions about the spec
-- **Who should undo a merge that changed several teams' messages?** The ticket on undoing lets any
-  team in a merge ask for the opposite of all of it, but by rule 4 only a message's own team can ask
-  to change it. The rule is kept, so an undo that would touch another team's message gets 403 with
-  `other_team`, as it would if it were typed in. Undoing just the caller's part would break rule 12.
-  For now each team types in its own part. One call for all of it would need a request that several
-  teams make together.
+None.
 
 ## Rules that must always hold
 1. No safety message in the catalog can miss its deadline, whoever overrides what. No merge makes
@@ -88,7 +83,8 @@
 - Accounts can't be deleted or renamed, and passwords can't be changed. Someone who loses theirs
   signs up under a new name, and the admin moves the seat.
 - Any team with a request in a merge may ask to undo it, if the merge touched no other team's
-  message. That includes another team's change to the allowance, which belongs to nobody.
+  message. That includes another team's change to the allowance, which belongs to nobody. Otherwise
+  it gets 403, by rule 4, and can't undo just its own part, by rule 12.
 - An undo is `outdated` only by the messages that its merge added or changed, and by the allowance
   if the merge changed that. Its refusal has just one problem, so an outdated message hides a name
   or a priority that's taken, and either hides an outdated allowance.
