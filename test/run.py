@@ -4,50 +4,10 @@ earlier builds' data still opens.
 
 It starts in an empty folder, with the program's path in PROGRAM and its address in URL.
 """
-import json
 import os
 import shutil
-import subprocess
-import time
-import urllib.error
-import urllib.request
 
-PASSWORD = "a long password"
-
-
-def start(data="data"):
-    settings = dict(os.environ, DATA=data, ADMIN_NAME="admin", ADMIN_PASSWORD=PASSWORD)
-    process = subprocess.Popen([os.environ["PROGRAM"]], env=settings, stdout=subprocess.PIPE)
-    assert process.stdout.readline(), "the server didn't start"
-    return process
-
-
-def call(token, method, path, body=None, status=200):
-    headers = {"content-type": "application/json"}
-    if token:
-        headers["authorization"] = f"Bearer {token}"
-    data = None if body is None else json.dumps(body).encode()
-    request = urllib.request.Request(os.environ["URL"] + path, data, headers, method=method)
-    began = time.monotonic()
-    try:
-        reply = urllib.request.urlopen(request, timeout=120)
-    except urllib.error.HTTPError as error:
-        reply = error
-    text = reply.read()
-    if time.monotonic() - began > 0.5:
-        print(f"{method} {path} took {time.monotonic() - began:.1f} s")
-    assert reply.status == status, (method, path, reply.status, text[:500])
-    return json.loads(text)
-
-
-def log_in(name):
-    return call(None, "POST", "/login", {"name": name, "password": PASSWORD})["token"]
-
-
-def seated(admin, name, seat):
-    token = call(None, "POST", "/join", {"name": name, "password": PASSWORD})["token"]
-    call(admin, "PUT", f"/people/{name}", seat)
-    return token
+from client import call, file, log_in, seated, start
 
 
 def message(action, number, transmission_us=135):
@@ -61,10 +21,6 @@ def message(action, number, transmission_us=135):
         "deadline_us": 3_600_000_000,
         "is_safety": True,
     }
-
-
-def file(token, changes, status=201):
-    return call(token, "POST", "/requests", {"title": "t" * 2000, "changes": changes}, status)
 
 
 def undo(token, version, status=201):
