@@ -104,6 +104,15 @@ fn merge_requests(caller: SignedIn<Text>, request: Request, plan: Plan) -> Respo
       succeeds and result.status == 201 and state.catalog() == next
     }
 
+    // Whatever has been answered in the meantime, a plan that passed takes no more calculation.
+    claim if judged is some(early)
+        and early.verdict is :admitted(_)
+        and basis_for(old state, plan) returns saved
+        and saved.current == early.basis.current
+        and saved.requests.map(it => it.changes) == early.basis.requests.map(it => it.changes) {
+      timing.worst_delays never called
+    }
+
     basis = basis_for(state, plan)
 
     // To refuse if the basis has changed would let any team block the merge, by answering often.
