@@ -118,7 +118,8 @@ None.
 - A message that an override made late may stay so, but needs another to be changed or made later.
 - A message can't move between teams. One team removes it, and then the other adds it.
 - A merge is judged by the answers as they are when it's saved. If one arrives while it's being
-  checked, it's checked again, and other writes wait for that.
+  checked, the answers are read again, against the delays that were already calculated. Only a plan
+  that wasn't approved when its merge was sent is calculated afresh, and other writes wait for that.
 - An architect has one sign-off at a time. It ends with the next merge, or with their seat, but not
   with the freeze.
 - A wire that can stay busy for over an hour counts as overloaded. One so near to full that the

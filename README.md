@@ -220,8 +220,9 @@ clashes with the catalog, or is `overloaded` or `too_complex`. It has no delays 
   pages reach every open request is only tested, as is the `needs_consent` that an inbox or a review
   shows. A merge waits for a team only if it needs their consent.
 - Calls that arrive while a plan is being checked can't stop its merge, so long as it still passes
-  the review and has any sign-off that it needs. That the route lets an architect in, and finds the
-  plan's requests and its sign-off, is only tested.
+  the review and has any sign-off that it needs. If it passed when it was sent, no answer makes the
+  board calculate any of its delays again. That the route lets an architect in, finds the plan's
+  requests and its sign-off, and finishes within its time limit is only tested.
 - Someone with no seat gets one fixed refusal, whatever is on the board, from each of the three
   functions in [src/access.stet](src/access.stet). The compiler keeps the board's routes from
   reaching the data in any other way. That the account and admin routes show nothing of the board is

@@ -113,9 +113,8 @@ fn summons(state: State, team: Name, id: Str, asked: ChangeRequest) -> Summons? 
 
   review = try state.review(asked)
   needs_consent = review.awaits(team)
-  if not review.teams_called_in().has(team) or (asked.team == team and not needs_consent) {
-    return none
-  }
+  is_called_in = impact.teams_called_in(review.impacts).has(team)
+  if not is_called_in or (asked.team == team and not needs_consent) { return none }
 
   affected = review.impacts.filter(it => it.message.team == team and it.is_affected())
   Summons {

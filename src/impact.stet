@@ -51,6 +51,29 @@ fn impact_on(current: Catalog, message: Message, delay: Size) -> Impact {
   }
 }
 
+// The teams that have a message which would be delayed, added or changed.
+pub fn teams_called_in(impacts: [Impact]) -> List<Name> {
+  claim every effect in impacts {
+    if effect.is_affected() { result.has(effect.message.team) }
+  }
+
+  claim every team in result {
+    any effect in impacts { effect.message.team == team and effect.is_affected() }
+  }
+
+  var teams = List<Name>()
+  for effect in impacts {
+    if effect.is_affected() { teams.push_unique(effect.message.team) }
+  }
+
+  teams
+}
+
+// The impacts are just those that `forecast` returns.
+pub spec fn is_result(current: Catalog, changes: [Change], impacts: [Impact]) -> Bool {
+  changes.size <= Size.max_items() and forecast(current, changes) returns found and found == impacts
+}
+
 // These changes would delay, add or change one of the team's messages.
 pub spec fn calls_in(current: Catalog, changes: [Change], team: Name) -> Bool {
   forecast(current, changes) returns impacts

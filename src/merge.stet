@@ -3,11 +3,13 @@ import ./catalog { Catalog, Entry }
 import ./change { Change }
 import ./change_request { Answer, ChangeRequest }
 import ./consent
+import ./forecasts { Forecasts, Proposal, Workings }
 import ./impact { Impact }
 import ./message { Message }
 import ./problem { Problem }
 import ./review { Review, Terms }
 import ./seat { Name }
+import ./timing
 
 // Everything that a verdict depends on.
 pub data Basis {
@@ -17,16 +19,11 @@ pub data Basis {
   waived: List<Name> = [],
 }
 
-pub fn Basis.changes(self) -> List<Change> {
-  claim every request in @requests {
-    every asked in request.changes { result.has(asked) }
-  }
+pub fn Basis.proposal(self) -> Proposal {
+  claim result.current == @current and result.requests == @requests.map(it => it.changes)
+  claim forecasts.changes_in(result.requests) == changes_in(@requests)
 
-  claim every asked in result {
-    any request in @requests { request.changes.has(asked) }
-  }
-
-  @requests.flat_map(request => request.changes)
+  Proposal { current: @current, requests: @requests.map(it => it.changes) }
 }
 
 // Whether a second architect has to sign off the plan. No override waives that.
@@ -43,29 +40,50 @@ fn Basis.terms(self, answers: [Answer], vetoed_by: Name?) -> Terms {
   Terms { answers, vetoed_by, is_frozen: @is_frozen, waived: @waived }
 }
 
+fn Basis.terms_for(self, request: ChangeRequest) -> Terms {
+  @terms(request.answers, request.vetoed_by())
+}
+
 pub type Verdict =
   | admitted(Catalog)
   | not_approved(at: Size, problems: List<Problem>)  // the request at this position, by itself
   | incompatible(List<Problem>)                      // Each is approved, but not all together.
 
 // A verdict, and what it was reached on. Only `judge` can have made it.
-pub type Judgment { pub readonly basis: Basis, pub readonly verdict: Verdict }
-  claim @verdict == judge(@basis)
-  claim if @verdict is :admitted(next) { is_admissible(@basis, next) }
-  claim if @verdict is :admitted(next) {
-    @basis.needs_sign_off()
-      or (next.keeps_safety_of(@basis.current) and next.keeps_allowance_of(@basis.current))
-  }
+pub type Judgment { pub readonly basis: Basis, pub readonly verdict: Verdict, workings: Workings? }
+  claim (@verdict, @workings) == judge(@basis)
+  claim if @verdict is :admitted(next) { is_sound(@basis, next) and @workings is not none }
+  claim if @workings is some(worked) { worked.forecasts.proposal == @basis.proposal() }
 
 pub fn Judgment.new(take basis: Basis) -> Judgment {
   claim result.basis == old basis
 
-  verdict = judge(basis)
-  if verdict is :admitted(next) {
-    proof needs_two_to_weaken(basis, next)
+  (verdict, workings) = judge(basis)
+  Judgment { basis, verdict, workings }
+}
+
+// The verdict on a later basis. If that has the same catalog and changes, the workings still apply.
+pub fn Judgment.verdict_on(self, later: Basis) -> Verdict {
+  claim if result is :admitted(next) { is_sound(later, next) }
+  claim if judge(later) returns (fresh, _) and fresh is :admitted(_) { result == fresh }
+  claim if @verdict is :admitted(_) and @basis.proposal() == later.proposal() {
+    timing.worst_delays never called
   }
 
-  Judgment { basis, verdict }
+  if later == @basis { return @verdict }
+  if @workings is some(worked) and worked.forecasts.proposal == later.proposal() {
+    // To judge it afresh would only make these same workings again.
+    prove if judge(later) returns (_, some(fresh)) { worked == fresh }
+    return review_plan(later, worked.forecasts).unless(worked.unseen)
+  }
+
+  judge(later).0
+}
+
+spec fn is_sound(basis: Basis, next: Catalog) -> Bool {
+  is_admissible(basis, next)
+    and (basis.needs_sign_off()
+      or (next.keeps_safety_of(basis.current) and next.keeps_allowance_of(basis.current)))
 }
 
 // A plan that one architect may merge alone leaves every safety message as well protected as it
@@ -138,28 +156,10 @@ spec fn calls_in_the_delayed(basis: Basis, next: Catalog) -> Bool {
   every entry in next.entries {
     every was in basis.current.entries {
       if was.message.name == entry.message.name and entry.delay > was.delay {
-        is_announced(basis, entry.message, entry.delay)
+        basis.proposal().is_announced(entry.message, entry.delay)
       }
     }
   }
-}
-
-spec fn is_announced(basis: Basis, message: Message, delay: Int) -> Bool {
-  any shown: List<ChangeRequest> { is_announced_by(basis, shown, message, delay) }
-}
-
-// These requests each call in the message's team, and would make it this slow without the rest.
-spec fn is_announced_by(
-  basis: Basis,
-  shown: [ChangeRequest],
-  message: Message,
-  delay: Int,
-) -> Bool {
-  not shown.is_empty()
-    and every request in shown {
-      basis.requests.has(request) and impact.calls_in(basis.current, request.changes, message.team)
-    }
-    and impact.would_take(basis.current, changes_in(shown), message, delay)
 }
 
 // Without an override that names it, no message loses more margin than its team has allowed.
@@ -199,45 +199,72 @@ spec fn is_no_slower(current: Catalog, entry: Entry) -> Bool {
 spec fn messages_in(listed: Catalog) -> [Message] { listed.entries.map(entry => entry.message) }
 spec fn changes_in(requests: [ChangeRequest]) -> [Change] { requests.flat_map(it => it.changes) }
 
-pub fn judge(basis: Basis) -> Verdict {
-  claim if result is :admitted(next) { is_admissible(basis, next) }
+// This stops calculating as soon as the plan is refused, and so may have no workings to return.
+pub fn judge(basis: Basis) -> (Verdict, Workings?) {
+  claim if result.0 is :admitted(next) { is_sound(basis, next) and result.1 is not none }
+  claim if result.1 is some(worked) {
+    worked.forecasts.proposal == basis.proposal()
+      and result.0 == review_plan(basis, worked.forecasts).unless(worked.unseen)
+  }
+
+  proposal = basis.proposal()
+  var alone = List<List<Impact>>()
+  for at, request in basis.requests {
+    invariant alone.size == at and proposal.begins_with(alone)
+
+    review = Review(basis.current, request.changes, basis.terms_for(request))
+    if not review.problems.is_empty() { return (:not_approved(at, review.problems), none) }
+    alone.push(review.impacts)
+  }
+
+  expected = Forecasts(proposal, alone) catch problem { return (:incompatible([problem]), none) }
+  verdict = review_plan(basis, expected)
+  if verdict is not :admitted(_) { return (verdict, none) }
+
+  workings = Workings(expected)
+  (verdict.unless(workings.unseen), workings)
+}
+
+fn Verdict.unless(take self, unseen: [Problem]) -> Verdict {
+  if self is :admitted(_) and not unseen.is_empty() { :incompatible(unseen) } else { self }
+}
+
+// The verdict, provided that every delayed team was called in.
+fn review_plan(basis: Basis, expected: Forecasts) -> Verdict {
+  proved require expected.proposal == basis.proposal()
+  claim if result is :admitted(next) and expected.are_announced() { is_sound(basis, next) }
 
   // No request rides along on another's consents, or on the room that another makes.
   claim if result is :admitted(_) {
     every request in basis.requests {
-      Review(
-        basis.current,
-        request.changes,
-        basis.terms(request.answers, request.vetoed_by()),
-      ).problems.is_empty()
+      Review(basis.current, request.changes, basis.terms_for(request)).problems.is_empty()
     }
   }
 
-  var called_in = List<List<Name>>(), consents = List<Answer>()
+  var consents = List<Answer>()
   for at, request in basis.requests {
-    invariant called_in.size == at and are_called_in(basis, called_in)
+    invariant every done in basis.requests[..at] {
+      Review(basis.current, done.changes, basis.terms_for(done)).problems.is_empty()
+    }
+
     invariant every message: Message, delay: Int {
       if consent.has_accepted(consents, message, basis.current.delay_of(message), delay) {
         consent.has_agreed(basis.current, basis.requests, message, delay)
       }
     }
 
-    alone =
-      Review(basis.current, request.changes, basis.terms(request.answers, request.vetoed_by()))
+    alone = Review.of(expected.alone[at], basis.terms_for(request))
+    prove alone == Review(basis.current, request.changes, basis.terms_for(request))
     if not alone.problems.is_empty() { return :not_approved(at, alone.problems) }
-    called_in.push(alone.teams_called_in())
     consents.append(consent.still_needed(request.answers, alone.impacts))
   }
 
-  together = Review(basis.current, basis.changes(), basis.terms(consents, vetoed_by: none))
+  together = Review.of(expected.together, basis.terms(consents, vetoed_by: none))
   if not together.problems.is_empty() { return :incompatible(together.problems) }
-
-  unseen = unseen_delays(basis, called_in, together.impacts)
-  if not unseen.is_empty() { return :incompatible(unseen) }
 
   entries = together.impacts.map(it => entry_for(it, consents))
   prove entries.map(it => it.message.stream()) == together.impacts.map(it => it.message.stream())
-  errors = change.apply_to_allowance(basis.current.errors, basis.changes()) catch _ {
+  errors = change.apply_to_allowance(basis.current.errors, expected.proposal.changes()) catch _ {
     panic("the joint review found that the changes apply")
   }
 
@@ -253,77 +280,11 @@ pub fn judge(basis: Basis) -> Verdict {
 
   prove keeps_margins(basis, next)
   prove keeps_deadlines(basis, next)
+  prove if expected.are_announced() { is_sound(basis, next) } by {
+    needs_two_to_weaken(basis, next)
+  }
+
   :admitted(next)
-}
-
-// Each list has teams that are called in by the request at its position.
-spec fn are_called_in(basis: Basis, called_in: [List<Name>]) -> Bool {
-  called_in.size <= basis.requests.size and every at, teams in called_in {
-    every team in teams {
-      impact.calls_in(basis.current, basis.requests[at].changes, team)
-    }
-  }
-}
-
-// An inbox shows each request by itself, and one that leaves a message alone may still delay it
-// when it's merged with others.
-fn unseen_delays(basis: Basis, called_in: [List<Name>], together: [Impact]) -> List<Problem> {
-  proved require called_in.size == basis.requests.size and are_called_in(basis, called_in)
-  proved require every effect in together {
-    impact.would_take(basis.current, changes_in(basis.requests), effect.message, effect.delay)
-  }
-
-  claim if result.is_empty() {
-    every effect in together {
-      if is_slower(basis.current, effect) { is_announced(basis, effect.message, effect.delay) }
-    }
-  }
-
-  // Many teams are called in by the same requests, and share a calculation.
-  var problems = List<Problem>(), forecasts = Map<List<Int>, List<Impact>>()
-  for done, effect in together {
-    invariant every shown, impacts in forecasts { impacts == impacts_of(basis, shown) }
-    invariant if problems.is_empty() {
-      every earlier in together[..done] {
-        if is_slower(basis.current, earlier) { is_announced(basis, earlier.message, earlier.delay) }
-      }
-    }
-
-    if not is_slower(basis.current, effect) { continue }
-    team = effect.message.team
-
-    // If every request calls the team in, there's nothing to compare.
-    if not called_in.is_empty() and called_in.all(teams => teams.has(team)) {
-      prove is_announced_by(basis, basis.requests, effect.message, effect.delay)
-      continue
-    }
-
-    shown = List.filled_by(called_in.size, at => at).filter(at => called_in[at].has(team))
-    expected = forecasts.get_or_insert_by(shown, () => impacts_of(basis, shown))
-    if expected.any(it => it.message == effect.message and effect.delay <= it.delay) {
-      prove is_announced_by(basis, requests_at(basis, shown), effect.message, effect.delay)
-    } else {
-      problems.push(Problem(:not_called_in, effect.message))
-    }
-  }
-
-  problems
-}
-
-// Whether the delay is longer than that of the catalog's message of the same name.
-fn is_slower(current: Catalog, effect: Impact) -> Bool {
-  current.entries.any(was => was.message.name == effect.message.name and effect.delay > was.delay)
-}
-
-fn requests_at(basis: Basis, positions: [Int]) -> List<ChangeRequest> {
-  positions.map(at => basis.requests[at])
-}
-
-// What just the requests at these positions would do, or nothing if they don't fit by themselves.
-fn impacts_of(basis: Basis, positions: [Int]) -> List<Impact> {
-  if positions.is_empty() { return [] }
-  changes = requests_at(basis, positions).flat_map(it => it.changes)
-  impact.forecast(basis.current, changes) catch _ { [] }
 }
 
 fn entry_for(effect: Impact, answers: [Answer]) -> Entry {

@@ -69,7 +69,7 @@ fn above_lock(
 const lock_unasked: List<Problem> = [Problem(:needs_consent, lock)]
 
 fn judge_these(current: Catalog, requests: [ChangeRequest], is_frozen: Bool = false) -> Verdict {
-  judge(Basis { current, requests, is_frozen })
+  Judgment(Basis { current, requests, is_frozen }).verdict
 }
 
 test "a team is asked once its message loses more than a tenth of its margin" {
@@ -145,7 +145,7 @@ test "a consent never covers more added delay than its team was shown" (
   if radio_us is some(length) { requests.push(above_lock(current, 1, 1 + length / 10)) }
 
   // The override is for the other messages, so that only the lock can hold up the merge.
-  outcome = judge(Basis { current, requests, is_frozen, waived: ["map", "video"] })
+  outcome = Judgment(Basis { current, requests, is_frozen, waived: ["map", "video"] }).verdict
   shown = max(video_us - map_then, 0)
   if outcome is :admitted(next) {
     covered = current.entries[0].delay + shown
@@ -157,7 +157,7 @@ test "a consent never covers more added delay than its team was shown" (
 }
 
 fn overriding(current: Catalog, request: ChangeRequest, waived: [Name]) -> Verdict {
-  judge(Basis { current, requests: [request], is_frozen: false, waived })
+  Judgment(Basis { current, requests: [request], is_frozen: false, waived }).verdict
 }
 
 test "only an override lets a message be late, and only one that it names" {
@@ -193,7 +193,7 @@ test "a safety message isn't made late by one request while another drops its ma
   current = catalog_of([brake])
   unmarked = Message { ..brake, transmission_us: 200, is_safety: false }
   requests = [asking(replacing(brake, unmarked)), above_lock(current, 1, 801)]
-  expect judge(Basis { current, requests, is_frozen: false, waived: ["brake"] })
+  expect Judgment(Basis { current, requests, is_frozen: false, waived: ["brake"] }).verdict
     == :incompatible([Problem(:unsafe, brake)])
 }
 
@@ -212,6 +212,56 @@ test "after the freeze, a team isn't asked about a loss from before it" {
   renumbering = asking(replacing(current.entries[0].message, sample("m1", "media", 2, 50)))
   expect judge_these(current, [agreed(renumbering, current, ["media"])], is_frozen: true)
     is :admitted(_)
+}
+
+type Reply = silence | consent | objection
+
+// Media's two requests, with its own reply and body's to each.
+fn answered(current: Catalog, changes: [Change], replies: [Reply; 4]) -> List<ChangeRequest> {
+  var requests = changes.map(asking)
+  for at, reply in replies {
+    team: Name = if at % 2 == 0 { "media" } else { "body" }
+    edit request = requests[at / 2]
+    match reply {
+      :silence => {}
+      :consent => request = agreed(request, current, [team])
+      :objection =>
+        request.set_answer(Answer { team, given: request.filed, decision: :objection("No.") })
+    }
+  }
+
+  requests
+}
+
+test "an earlier judgment gives a later basis the verdict that a fresh one would" (
+  replies: [Reply; 4],
+  is_frozen: Bool,
+  is_overridden: Bool,
+) {
+  map = sample("map", "media", 60, 300)
+  current = catalog_of([lock, map])
+  changes = match each(0..3) {
+    0 => [removing(map), adding(sample("radio", "media", 1, 20))]
+    1 => [adding(sample("clock", "media", 2, 10)), adding(sample("radio", "media", 1, 200))]
+
+    // These two delay the lock only together, so body isn't called in.
+    else => [
+      replacing(map, Message { ..map, priority: 5 }),
+      adding(sample("video", "media", 70, 300)),
+    ]
+  }
+
+  waived: List<Name> = if is_overridden { ["lock", "map", "radio", "clock", "video"] } else { [] }
+  first = Basis {
+    current,
+    requests: answered(current, changes, [:consent; 4]),
+    is_frozen: false,
+    waived,
+  }
+
+  later = Basis { ..first, requests: answered(current, changes, replies), is_frozen }
+  expect Judgment(first).verdict_on(later) == Judgment(later).verdict
+  expect Judgment(later).verdict_on(first) == Judgment(first).verdict
 }
 
 type Slot = Int where 0 <= it < 5

@@ -98,7 +98,7 @@ fn merge_requests(caller: SignedIn<Text>, request: Request, plan: Plan) -> Respo
   access.write_as_architect(caller, request, (state, tx) => {
     // Whatever happened in the meantime, a plan that the board now allows is merged.
     claim if basis_for(old state, plan) returns saved
-        and merge.judge(saved) is :admitted(next)
+        and merge.judge(saved) returns (:admitted(next), _)
         and (not saved.needs_sign_off()
           or (old state).second_sign_off(old tx.user_id, plan) is not none) {
       succeeds and result.status == 201 and state.catalog() == next
@@ -116,8 +116,8 @@ fn merge_requests(caller: SignedIn<Text>, request: Request, plan: Plan) -> Respo
     basis = basis_for(state, plan)
 
     // To refuse if the basis has changed would let any team block the merge, by answering often.
-    judgment = if judged is some(early) and early.basis == basis { early } else { Judgment(basis) }
-    match judgment.verdict {
+    verdict = if judged is some(early) { early.verdict_on(basis) } else { Judgment(basis).verdict }
+    match verdict {
       :not_approved(at, problems) =>
         views.refusal("request {plan.requests[at]} isn't approved", problems)
       :incompatible(problems) => views.refusal("the requests can't be merged together", problems)

@@ -65,24 +65,6 @@ fn consent_problem(effect: Impact, terms: Terms) -> Problem? {
   Problem(:needs_consent, effect.message)
 }
 
-// The teams that have a message which would be delayed, added or changed.
-pub fn Review.teams_called_in(self) -> List<Name> {
-  claim every effect in @impacts {
-    if effect.is_affected() { result.has(effect.message.team) }
-  }
-
-  claim every team in result {
-    any effect in @impacts { effect.message.team == team and effect.is_affected() }
-  }
-
-  var teams = List<Name>()
-  for effect in @impacts {
-    if effect.is_affected() { teams.push_unique(effect.message.team) }
-  }
-
-  teams
-}
-
 pub fn Review.awaits(self, team: Name) -> Bool {
   @problems.any(problem => problem.kind is :needs_consent and problem.team == team)
 }

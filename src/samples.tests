@@ -4,7 +4,7 @@ import ./change { Change }
 import ./change_request { Answer, ChangeRequest, Stamp }
 import ./consent
 import ./impact
-import ./merge { Basis }
+import ./merge { Basis, Judgment }
 import ./message { Message, Priority }
 import ./seat { Name }
 import ./timing { Interval, Transmission }
@@ -53,8 +53,8 @@ pub fn first_request(messages: [Message]) -> ChangeRequest {
 }
 
 pub fn merged(current: Catalog, requests: [ChangeRequest]) -> Catalog {
-  :admitted(next) =
-    merge.judge(Basis { current, requests, is_frozen: false }) else panic("the merge was refused")
+  :admitted(next) = Judgment(Basis { current, requests, is_frozen: false }).verdict
+    else panic("the merge was refused")
   next
 }
 

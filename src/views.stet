@@ -127,7 +127,7 @@ fn review_view(state: State, changes: [Change], review: Review) -> ReviewView {
     problems: review.problems.map(it => problem_view(it, :filing)),
     weakens_safety: change.weakened(changes),
     weakens_errors: change.weakens_errors(changes),
-    called_in: review.teams_called_in()
+    called_in: impact.teams_called_in(review.impacts)
       .map(team => CalledIn { team, needs_consent: review.awaits(team) }),
     delays: review.impacts.filter(it => it.before?.delay != it.delay).map(delay_view),
   }
