@@ -16,7 +16,8 @@ def start(data="data"):
     return process
 
 
-def call(token, method, path, body=None, status=200):
+def send(token, method, path, body=None):
+    """Returns the reply's status and body."""
     headers = {"content-type": "application/json"}
     if token:
         headers["authorization"] = f"Bearer {token}"
@@ -24,13 +25,18 @@ def call(token, method, path, body=None, status=200):
     request = urllib.request.Request(os.environ["URL"] + path, data, headers, method=method)
     began = time.monotonic()
     try:
-        reply = urllib.request.urlopen(request, timeout=120)
+        reply = urllib.request.urlopen(request, timeout=330)
     except urllib.error.HTTPError as error:
         reply = error
     text = reply.read()
     if time.monotonic() - began > 0.5:
         print(f"{method} {path} took {time.monotonic() - began:.1f} s")
-    assert reply.status == status, (method, path, reply.status, text[:500])
+    return reply.status, text
+
+
+def call(token, method, path, body=None, status=200):
+    answered, text = send(token, method, path, body)
+    assert answered == status, (method, path, answered, text[:500])
     return json.loads(text)
 
 

@@ -78,8 +78,9 @@ def try_answers_during_a_merge():
     assert call(arch, "GET", first)["status"] == "merged"
 
 
-server = start()
-try:
-    try_answers_during_a_merge()
-finally:
-    server.kill()
+if __name__ == "__main__":
+    server = start()
+    try:
+        try_answers_during_a_merge()
+    finally:
+        server.kill()
