@@ -106,6 +106,10 @@ accounts, even with a token that they already hold.
 - **Limits:** 1,000 messages, 200 changes in a request, 200 open requests for a team, and 20
   requests in a merge. A transmission or a recovery takes up to a second. A period, a deadline, a
   jitter or an allowance's interval is up to an hour, and its `count` is 1 to 100.
+- **Time limits:** `POST /merges` has 5 minutes, counting its wait behind other writes. Past that it
+  gets 503 `unavailable`, and merges nothing, so merge fewer requests at a time. Other calls to the
+  board have 30 s. A plan takes a calculation for each request, one for all of them, and up to one
+  for each team that it delays, at up to about 0.15 s each.
 
 ## Jitter and errors
 
@@ -251,3 +255,6 @@ only proved, since checking them would repeat the calculation.
   that its merges can be undone, by test/run.py.
 - The largest sizes, by test/run.py. With 1,000 messages on a wire that's 94% full, the largest
   merge by one team takes 1 to 3 s, and filing the largest undo about 0.1 s.
+- That answers don't make a merge run out of time. On a wire that's 98.6% full, a plan that delays
+  190 teams takes about 18 s, with or without a few answers (test/many_teams.py). It takes about
+  45 s while 250 people keep answering (slow/many_answers.py, which is run by hand).

@@ -19,7 +19,8 @@ PEOPLE = 250
 def try_a_merge_behind_many_answers():
     admin = log_in("admin")
     arch = seated(admin, "arch", {"role": "architect"})
-    people = [seated(admin, f"p{i}", {"role": "engineer", "team": f"team{i}"}) for i in range(PEOPLE)]
+    teams = [f"team{at}" for at in range(PEOPLE)]
+    people = [seated(admin, team, {"role": "engineer", "team": team}) for team in teams]
     _, plan = prepare_plan(admin, arch)
 
     def keep_objecting(token):

@@ -20,8 +20,12 @@ pub fn add_routes(edit router: http.Router<Text>) {
   router.read("GET /merges", list)
   router.read("GET /merges/:catalog_version", show)
 
-  // allow(mass-assignment): the architect chooses the whole plan.
-  router.write("POST /merges", merge_requests)
+  // A plan may take a calculation for each team, and then waits behind any answers that have come
+  // in, which have 30 s of their own.
+  router.with(http.Options { time_limit: 5m }, group => {
+    // allow(mass-assignment): the architect chooses the whole plan.
+    group.write("POST /merges", merge_requests)
+  })
 }
 
 fn show_catalog(caller: SignedIn<Text>, request: Request) -> CatalogView {
