@@ -156,6 +156,22 @@ test "a consent never covers more added delay than its team was shown" (
   }
 }
 
+test "a consent that was saved without its added delay counts in full" {
+  map = sample("map", "media", 60, 500)
+  start = catalog_of([lock, map])
+  var video = agreed(asking(adding(sample("video", "media", 70, 510))), start, all_teams)
+  current = merged(start, [asking(removing(map))])
+  expect judge_these(current, [video]) == :not_approved(0, lock_unasked)
+
+  for edit answer in video.answers {
+    if edit answer.decision is :consent(figures) {
+      for edit accepted in figures { accepted.added = none }
+    }
+  }
+
+  expect judge_these(current, [video], is_frozen: each(true, false)) is :admitted(_)
+}
+
 fn overriding(current: Catalog, request: ChangeRequest, waived: [Name]) -> Verdict {
   Judgment(Basis { current, requests: [request], is_frozen: false, waived }).verdict
 }
