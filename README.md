@@ -196,6 +196,8 @@ signed in, and for storing rows and sending JSON. They don't cover how long a re
 - A message that a merge adds, changes or slows meets its deadline and keeps 90% of the margin that
   its team agreed to, unless the merge's recorded override names it. After the freeze it keeps all
   of that margin. A consent counts only up to the delay that its own request would give.
+- A consent covers no more added delay than its team was shown, and that 90% is counted from there.
+  This leaves out consents that earlier builds saved, and messages that the request adds or changes.
 - Whatever the override, a merge slows a team's message no more than if it had merged just that
   team's own requests and the ones that call the team in.
 - A new merge's record has the allowance that it left, and just the messages that it added, changed,
@@ -250,6 +252,7 @@ only proved, since checking them would repeat the calculation.
   any short length, even when it's exactly full. With errors, they equal a plain search by the rule
   above. The simulated runs are also checked to be among those that the proof is about.
 - That a route saves what it was sent, the names and times in the records, and the other replies.
+- That a new admin dismisses the earlier ones, and that no other start does (15).
 - Races, crashes and retries.
 - That data from before merges kept their delays, or from before jitter and errors, still opens, and
   that its merges can be undone, by test/run.py.
