@@ -141,8 +141,10 @@ pub proof fn opposite_restores_messages(
   require is_applied(first, made, second), is_applied(second, undoing, third)
   claim third == first
 
-  // They have the same messages, and their priorities allow only one order.
+  // Every message is back.
   prove every message in first { third.has(message) }
+
+  // There are no others, and their priorities allow only one order.
   prove every message in third { first.has(message) }
 }
 
