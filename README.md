@@ -46,8 +46,8 @@ of at least 8 characters. That dismisses every earlier admin for good. They're t
 accounts, even with a token that they already hold.
 - **A new `ADMIN_PASSWORD` alone doesn't replace the admin,** and the old password still works.
 - A start with no `ADMIN_NAME`, a name that's in use or a password that's refused dismisses and
-  restores nobody. Anyone may have signed up under the name, so check that the new admin can log in
-  and call `GET /people`.
+  restores nobody, even if an earlier build left several admins. Anyone may have signed up under the
+  name, so check that the new admin can log in and call `GET /people`.
 - Seats stay as they are, so look in that list for any that the old admin shouldn't have given.
 
 ## Routes
@@ -60,7 +60,7 @@ accounts, even with a token that they already hold.
 | `POST /requests` | engineer | Files a `title` and `changes` |
 | `GET /requests?status=` | any seat | Lists those that are `open` (the default), `merged` or `withdrawn` |
 | `GET /requests/:id` | any seat | Its changes and answers, and its review against today's catalog |
-| `POST /requests/:id/withdraw` | its team | Closes it |
+| `POST /requests/:id/withdraw` | its team | Closes it. A request can't be edited, so file another |
 | `GET /inbox` | engineer | The open requests that would delay the team's messages |
 | `POST /requests/:id/consent` | engineer | Accepts the team's delays, as they are at `catalog_version` |
 | `POST /requests/:id/objection` | engineer | Gives a `reason`, and takes back any consent |
@@ -136,8 +136,8 @@ ask to change it, alone or among other changes, by one of these:
   `outdated` while the allowance isn't the one that it found. Those problems have `name` and `team`
   null.
 - A review's `weakens_errors` is true if the request relaxes the allowance: it clears it, lowers
-  `count` or `recovery_us`, or lengthens `interval_us`. That doesn't affect `is_approved`, but the
-  plan needs a sign-off.
+  `count` or `recovery_us`, or lengthens `interval_us`, whatever else it tightens. That doesn't
+  affect `is_approved`, but the plan needs a sign-off.
 
 Data from earlier builds opens with no jitter and no allowance. Once this build has saved a request
 or a merge, an earlier one refuses the data.
@@ -176,7 +176,7 @@ signed in, and for storing rows and sending JSON. They don't cover how long a re
 - `GET /catalog` shows those delays, and that allowance. Its margins are only tested.
 - A team's figures are rounded toward the worse case, by less than a microsecond.
 
-**Proved of every change that any route can save** (1, 3 to 6, 8 to 11, 13, 14, 16), in
+**Proved of every change that any route can save** (1, 3 to 6, 8, 9, 11, 13), in
 [src/state.stet](src/state.stet):
 - Only the admin gives seats. A team files, withdraws and answers only for itself. A request's
   changes are fixed, and a closed request never changes.
@@ -205,7 +205,7 @@ signed in, and for storing rows and sending JSON. They don't cover how long a re
   slowed, and no record ever changes. The messages' order, and that the routes show these records
   and each team's list of them, are only tested.
 
-**Proved of an undo** (12, 13):
+**Proved of an undo** (10, 11):
 - If the route answers 201, it has saved a new, open request for a team that had one in that merge,
   with just the opposite of that merge's changes, in order. Whatever it answers, it changes no
   earlier request, no merge's record and nothing in the catalog. A request doesn't record that it's
@@ -252,7 +252,7 @@ only proved, since checking them would repeat the calculation.
   any short length, even when it's exactly full. With errors, they equal a plain search by the rule
   above. The simulated runs are also checked to be among those that the proof is about.
 - That a route saves what it was sent, the names and times in the records, and the other replies.
-- That a new admin dismisses the earlier ones, and that no other start does (15).
+- That a new admin dismisses the earlier ones, and that no other start does (12).
 - Races, crashes and retries.
 - That data from before merges kept their delays, or from before jitter and errors, still opens, and
   that its merges can be undone, by test/run.py.
