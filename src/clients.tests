@@ -1,5 +1,5 @@
 // Steps that the scenes in main.tests share.
-import json
+import json { Json }
 import server/scenarios { Reply, TestClient, anonymous, as_user }
 
 pub fn sign_up(name: Str) -> TestClient {
@@ -18,25 +18,48 @@ pub fn engineer(admin: TestClient, name: Str, team: Str) -> TestClient {
   client
 }
 
-// One change, as JSON. The period is long, as in samples.tests, so the delays are plain sums.
-pub fn add(
+// A message as a team describes it. Its figures may have fractions, or be out of range.
+pub data Figures {
+  name: Text,
+  priority: Int,
+  transmission_us: F64,
+  period_us: F64,
+  deadline_us: F64,
+  is_safety: Bool,
+  jitter_us: F64? = none,
+}
+
+// Unless it's given, the period is long, as in samples.tests, so the delays are plain sums.
+pub fn message(
   name: Str,
   priority: Int,
-  transmission_us: Int = 100,
-  deadline_us: Int = 100_000,
+  transmission_us: F64 = 100,
+  deadline_us: F64 = 100_000,
   is_safety: Bool = false,
-  action: Str = "add",
-  period_us: Int = 1_000_000,
-) -> Text {
-  json.object()
-    .put("action", action)
-    .put("name", name)
-    .put("priority", priority)
-    .put("transmission_us", transmission_us)
-    .put("period_us", period_us)
-    .put("deadline_us", deadline_us)
-    .put("is_safety", is_safety)
-    .finish()
+  period_us: F64 = 1_000_000,
+) -> Figures {
+  Figures { name, priority, transmission_us, period_us, deadline_us, is_safety }
+}
+
+// These don't share the server's types, so that the tests would notice if it renamed a field.
+data Named { name: Text }
+data Errors is Json { count: F64, interval_us: F64, recovery_us: F64 }
+type Wish = add(Figures) | change(Figures) | remove(Named) | set_errors(Errors) | clear_errors
+Wish is Json { tag = :member("action") }
+
+// Each of these five gives one of a request's changes, as JSON.
+pub fn add(figures: Figures) -> Text { json.encode(Wish.add(figures)) }
+pub fn change(figures: Figures) -> Text { json.encode(Wish.change(figures)) }
+pub fn remove(name: Str) -> Text { json.encode(Wish.remove(Named { name })) }
+pub const clear_errors: Text = json.encode(Wish.clear_errors)
+
+pub fn set_errors(count: F64, interval_us: F64, recovery_us: F64 = 62) -> Text {
+  json.encode(Wish.set_errors(Errors { count, interval_us, recovery_us }))
+}
+
+// An allowance for errors as the server shows it.
+pub fn allowance(count: F64, interval_us: F64, recovery_us: F64 = 62) -> Text {
+  json.encode(Errors { count, interval_us, recovery_us })
 }
 
 pub fn file(client: TestClient, changes: [Text]) -> Reply {
@@ -66,6 +89,11 @@ pub fn merge(client: TestClient, ids: [Text]) -> Reply {
   client.post("/merges", plan(version(client), ids))
 }
 
+// For a request that needs no consent or sign-off.
+pub fn file_and_merge(team: TestClient, arch: TestClient, changes: [Text]) {
+  expect merge(arch, [filed(team, changes)]).status() == 201
+}
+
 pub fn undo(client: TestClient, catalog_version: Int) -> Reply {
   client.post("/merges/{catalog_version}/undo", `{"title":"Undo"}`)
 }
@@ -89,73 +117,44 @@ fn empty_board() -> Board {
   }
 }
 
-// A board whose catalog has chassis's safety message "brake", with a delay of 200 and a deadline of
-// 2,200, and below it body's "lock", with a delay of 200 and a deadline of 1,200. Each
-// team agreed to a delay of 100, so it's asked if its message's goes past 310 or 210.
-pub fn new_board() -> Board {
+// A board at version 1 with chassis's safety message "brake", whose deadline is 2,200, and below it
+// body's "lock", whose deadline is 1,200. Each has a delay of 200. Each team agreed to a delay of
+// 100, so it's asked if its message's goes past 310 or 210.
+pub fn brake_and_lock_board() -> Board {
   board = empty_board()
-  brake = filed(board.chassis, [add("brake", 10, deadline_us: 2_200, is_safety: true)])
-  lock = filed(board.body, [add("lock", 20, deadline_us: 1_200)])
-  expect merge(board.arch, [brake, lock]).status() == 201
+  ids = [
+    filed(board.chassis, [add(message("brake", 10, deadline_us: 2_200, is_safety: true))]),
+    filed(board.body, [add(message("lock", 20, deadline_us: 1_200))]),
+  ]
+
+  expect merge(board.arch, ids).status() == 201
   board
 }
 
-// A change to the brake of `brake_board`. The defaults are its figures there.
-pub fn brake_with(
-  priority: Int = 10,
-  transmission_us: Int = 100,
-  deadline_us: Int = 2_000,
-  is_safety: Bool = true,
-  action: Str = "change",
-) -> Text {
-  add("brake", priority, transmission_us, deadline_us, is_safety, action, period_us: 10_000)
-}
+// Chassis's safety message, and one that leaves room for others to delay it unasked.
+pub const brake: Figures = message("brake", 10, 100, 1_500, is_safety: true, period_us: 1_000)
+pub const roomy_brake: Figures = Figures { ..brake, period_us: 10_000, deadline_us: 2_000 }
 
 // Media's message, which adds its length to the brake's delay.
-pub fn volume(transmission_us: Int = 150, action: Str = "add") -> Text {
-  add("volume", 900, transmission_us, 50_000, action: action, period_us: 50_000)
-}
+pub const volume: Figures = message("volume", 900, 150, 50_000, period_us: 50_000)
 
-pub fn remove(name: Str) -> Text {
-  json.object().put("action", "remove").put("name", name).finish()
-}
-
-// A board at version 1, whose catalog has only chassis's safety message "brake".
-pub fn brake_board() -> Board {
+// A board at version 1 with only `roomy_brake`. Adding `volume` needs no consent.
+pub fn roomy_brake_board() -> Board {
   board = empty_board()
-  expect merge(board.arch, [filed(board.chassis, [brake_with(action: "add")])]).status() == 201
+  file_and_merge(board.chassis, board.arch, [add(roomy_brake)])
   board
 }
 
-// A change to the brake of `tight_board`. The defaults are its figures there.
-pub fn tight_brake(priority: Int = 10, action: Str = "change") -> Text {
-  add("brake", priority, 100, 1_500, true, action, period_us: 1_000)
-}
-
-// A board at version 2 with that brake and media's volume. Each has a delay of 250, which its team
-// has agreed to.
-pub fn tight_board() -> Board {
+// A board at version 2, with `brake` from version 1 and then `volume`. Each has a delay of 250,
+// which its team has agreed to.
+pub fn brake_and_volume_board() -> Board {
   board = empty_board()
-  expect merge(board.arch, [filed(board.chassis, [tight_brake(action: "add")])]).status() == 201
-  id = filed(board.media, [volume()])
+  file_and_merge(board.chassis, board.arch, [add(brake)])
+  id = filed(board.media, [add(volume)])
   expect consent(board.chassis, id).status() == 200
   expect merge(board.arch, [id]).status() == 201
   board
 }
-
-pub fn with_jitter(change: Str, jitter_us: Str) -> Text {
-  "{change.trim_suffix("}")},\"jitter_us\":{jitter_us}}"
-}
-
-pub fn allowance(count: Str, interval_us: Str, recovery_us: Str = "62") -> Text {
-  "\{\"count\":{count},\"interval_us\":{interval_us},\"recovery_us\":{recovery_us}}"
-}
-
-pub fn set_errors(count: Str, interval_us: Str, recovery_us: Str = "62") -> Text {
-  "\{\"action\":\"set_errors\",{allowance(count, interval_us, recovery_us)[1..]}"
-}
-
-pub const clear_errors: Text = `{"action":"clear_errors"}`
 
 // The name and the delay of each message in the list at this path.
 pub fn delays_at(reply: Reply, path: Str) -> List<(Text, Int)> {

@@ -8,10 +8,10 @@ import server/two_worlds
 import ./play { play }
 import ./views { CalledIn }
 import ./clients {
-  Board, add, allowance, architect, brake_board, brake_with, clear_errors, set_errors, consent,
-  delays_at, object, engineer, file, filed, log_in, merge, merged_delays, merges_delaying,
-  new_board, overriding, plan, problems_at, remove, sign_up, tight_board, tight_brake, undo,
-  version, volume, with_jitter,
+  Board, Figures, add, allowance, architect, roomy_brake_board, brake, roomy_brake, change, message,
+  clear_errors, set_errors, consent, delays_at, object, engineer, file, file_and_merge, filed,
+  log_in, merge, merged_delays, merges_delaying, brake_and_lock_board, overriding, plan,
+  problems_at, remove, sign_up, brake_and_volume_board, undo, version, volume,
 }
 
 fn with_server(scene: fn()) {
@@ -61,7 +61,7 @@ fn start_with_admin(name: Str) {
 
 test "a start that adds an admin dismisses the earlier one for good" with scenarios {
   with_server(() => {
-    Board { admin, arch, media, .. } = tight_board()
+    Board { admin, arch, media, .. } = brake_and_volume_board()
     expect admin.put("/people/admin", `{"role":"engineer","team":"body"}`).status() == 200
     for at, name in ["boss", "admin", "mo", ""] {
       start_with_admin(name)
@@ -75,7 +75,7 @@ test "a start that adds an admin dismisses the earlier one for good" with scenar
 
       // The old admin is still an engineer.
       for team in [admin, media] {
-        id = filed(team, [add("{team.name}{at}", 901 + version(arch), 1)])
+        id = filed(team, [add(message("{team.name}{at}", 901 + version(arch), 1))])
         expect merge(arch, [id]).status() == 201
       }
     }
@@ -141,12 +141,12 @@ test "a request that makes no sense isn't filed" with scenarios {
   with_server(() => {
     ann = engineer(log_in("admin"), "ann", "body")
     expect file(ann, []).status() == 400
-    expect file(ann, [add("lock", 1, transmission_us: 0)]).status() == 400
-    clash = file(ann, [add("lock", 1), add("horn", 1)])
+    expect file(ann, [add(message("lock", 1, transmission_us: 0))]).status() == 400
+    clash = file(ann, [add(message("lock", 1)), add(message("horn", 1))])
     expect clash.status() == 409 and clash.text_at("problems.0.problem") == "priority_taken"
-    full = file(ann, [add("lock", 1, 600_000), add("horn", 2, 600_000)])
+    full = file(ann, [add(message("lock", 1, 600_000)), add(message("horn", 2, 600_000))])
     expect full.status() == 409 and full.text_at("problems.0.problem") == "overloaded"
-    missing = file(ann, [add("lock", 1), add("horn", 2, action: "change")])
+    missing = file(ann, [add(message("lock", 1)), change(message("horn", 2))])
     expect missing.text_at("error") == "no_such_message"
     expect missing.text_at("field") == "changes[1].name"
   })
@@ -156,7 +156,7 @@ test "anyone on its team withdraws a request, once" with scenarios {
   with_server(() => {
     admin = log_in("admin")
     (ann, al) = (engineer(admin, "ann", "body"), engineer(admin, "al", "body"))
-    path = "/requests/{filed(ann, [add("lock", 1)])}/withdraw"
+    path = "/requests/{filed(ann, [add(message("lock", 1))])}/withdraw"
     expect engineer(admin, "bo", "chassis").post(path, "").status() == 403
     expect al.post(path, "").text_at("status") == "withdrawn"
     expect ann.post(path, "").text_at("error") == "closed"
@@ -166,10 +166,10 @@ test "anyone on its team withdraws a request, once" with scenarios {
 test "a team has at most 200 requests open" with scenarios {
   with_server(() => {
     ann = engineer(log_in("admin"), "ann", "body")
-    ids = List.filled_by(200, _ => filed(ann, [add("lock", 1)]))
-    expect file(ann, [add("lock", 1)]).text_at("error") == "over_quota"
+    ids = List.filled_by(200, _ => filed(ann, [add(message("lock", 1))]))
+    expect file(ann, [add(message("lock", 1))]).text_at("error") == "over_quota"
     expect ann.post("/requests/{ids[0]}/withdraw", "").status() == 200
-    expect file(ann, [add("lock", 1)]).status() == 201
+    expect file(ann, [add(message("lock", 1))]).status() == 201
   })
 }
 
@@ -177,7 +177,7 @@ test "requests are listed by status, a page at a time, to those who have a seat"
   with_server(() => {
     admin = log_in("admin")
     ann = engineer(admin, "ann", "body")
-    ids = List.filled_by(3, _ => filed(ann, [add("lock", 1)]))
+    ids = List.filled_by(3, _ => filed(ann, [add(message("lock", 1))]))
     _ = ann.post("/requests/{ids[1]}/withdraw", "")
     first = ann.get("/requests?limit=1")
     second = ann.get("/requests?limit=1&from={first.text_at("next")}")
@@ -193,8 +193,8 @@ test "requests are listed by status, a page at a time, to those who have a seat"
 
 test "an architect merges a request into the catalog, which survives a crash" with scenarios {
   with_server(() => {
-    Board { arch, body, admin, .. } = new_board()
-    id = filed(body, [`{"action":"remove","name":"lock"}`, add("horn", 5, transmission_us: 40)])
+    Board { arch, body, admin, .. } = brake_and_lock_board()
+    id = filed(body, [remove("lock"), add(message("horn", 5, transmission_us: 40))])
     expect merge(body, [id]).status() == 403
     expect admin.post("/merges", plan(1, [id])).status() == 403
     expect merge(arch, [id, id]).status() == 400 and merge(arch, ["lost"]).status() == 404
@@ -215,15 +215,14 @@ test "an architect merges a request into the catalog, which survives a crash" wi
 
 test "a team can't touch another's message, or overwrite a change to its own" with scenarios {
   with_server(() => {
-    Board { arch, body, .. } = new_board()
-    expect file(body, [`{"action":"remove","name":"brake"}`]).status() == 403
-    expect file(body, [add("brake", 30, action: "change")]).status() == 403
-    expect file(body, [add("brake", 30)]).text_at("problems.0.problem") == "name_taken"
-    expect file(body, [add("lock", 20, 100, 1_200, action: "change")]).text_at("error")
-      == "unchanged"
+    Board { arch, body, .. } = brake_and_lock_board()
+    expect file(body, [remove("brake")]).status() == 403
+    expect file(body, [change(message("brake", 30))]).status() == 403
+    expect file(body, [add(message("brake", 30))]).text_at("problems.0.problem") == "name_taken"
+    expect file(body, [change(message("lock", 20, 100, 1_200))]).text_at("error") == "unchanged"
 
-    first = filed(body, [add("lock", 21, action: "change")])
-    second = filed(body, [add("lock", 22, action: "change")])
+    first = filed(body, [change(message("lock", 21))])
+    second = filed(body, [change(message("lock", 22))])
     expect merge(arch, [first]).status() == 201
     expect body.get("/requests/{second}").text_at("review.problems.0.problem") == "outdated"
     expect merge(arch, [second]).text_at("problems.0.problem") == "outdated"
@@ -232,8 +231,11 @@ test "a team can't touch another's message, or overwrite a change to its own" wi
 
 test "of two merges at once from the same catalog, only one succeeds" with scenarios {
   with_server(() => {
-    Board { arch, media, .. } = new_board()
-    ids = [filed(media, [add("radio", 30, 1)]), filed(media, [add("clock", 31, 1)])]
+    Board { arch, media, .. } = brake_and_lock_board()
+    ids = [
+      filed(media, [add(message("radio", 30, 1))]),
+      filed(media, [add(message("clock", 31, 1))]),
+    ]
     statuses = simulate(only: [], () => tasks.map_index(2, i => {
       arch.post("/merges", plan(1, [ids[i]])).status()
     }))
@@ -247,8 +249,8 @@ test "of two merges at once from the same catalog, only one succeeds" with scena
 
 test "whatever fails, an acknowledged merge is kept, and a retry doesn't repeat it" with scenarios {
   with_server(() => {
-    Board { arch, media, .. } = new_board()
-    id = filed(media, [add("radio", 30, 1)])
+    Board { arch, media, .. } = brake_and_lock_board()
+    id = filed(media, [add(message("radio", 30, 1))])
     retrying = arch.with_header("idempotency-key", "k")
     reply = simulate(() => retrying.post("/merges", plan(1, [id])))
     is_merged = arch.get("/requests/{id}").text_at("status") == "merged"
@@ -262,8 +264,8 @@ test "whatever fails, an acknowledged merge is kept, and a retry doesn't repeat 
 
 test "every delayed team is called in, and one that loses too much has to consent" with scenarios {
   with_server(() => {
-    Board { arch, chassis, body, media, .. } = new_board()
-    id = filed(media, [add("radio", 1, transmission_us: 50)])
+    Board { arch, chassis, body, media, .. } = brake_and_lock_board()
+    id = filed(media, [add(message("radio", 1, transmission_us: 50))])
     expect arch.get("/requests/{id}").json_at("review.called_in") == json.encode([
       CalledIn { team: "media", needs_consent: false },
       CalledIn { team: "chassis", needs_consent: false },
@@ -291,8 +293,11 @@ test "every delayed team is called in, and one that loses too much has to consen
 
 test "requests approved separately are checked together, and a team is asked again" with scenarios {
   with_server(() => {
-    Board { arch, body, media, .. } = new_board()
-    ids = [filed(media, [add("radio", 15, 100)]), filed(media, [add("clock", 16, 100)])]
+    Board { arch, body, media, .. } = brake_and_lock_board()
+    ids = [
+      filed(media, [add(message("radio", 15, 100))]),
+      filed(media, [add(message("clock", 16, 100))]),
+    ]
     for id in ids {
       expect consent(body, id).json_at("review.is_approved") == "true"
     }
@@ -313,11 +318,14 @@ test "requests aren't merged together if that delays a team that none calls in" 
     admin = log_in("admin")
     (arch, chassis) = (architect(admin, "arch"), engineer(admin, "cy", "chassis"))
     media = engineer(admin, "mo", "media")
-    _ = merge(arch, [filed(chassis, [add("brake", 10)]), filed(media, [add("map", 90, 300)])])
+    _ = merge(arch, [
+      filed(chassis, [add(message("brake", 10))]),
+      filed(media, [add(message("map", 90, 300))]),
+    ])
 
     // The brake waits once for the map, above it or below. With both changes it waits twice.
-    raised = filed(media, [add("map", 5, 300, action: "change")])
-    added = filed(media, [add("video", 95, 300)])
+    raised = filed(media, [change(message("map", 5, 300))])
+    added = filed(media, [add(message("video", 95, 300))])
     expect chassis.get("/inbox").json_at("requests") == "[]"
     waived = overriding(1, [raised, added], ["brake"])
     refused = arch.post("/merges", each(plan(1, [raised, added]), waived))
@@ -335,15 +343,18 @@ test "a request that calls a team in is no cover for others that don't" with sce
     admin = log_in("admin")
     (arch, chassis) = (architect(admin, "arch"), engineer(admin, "cy", "chassis"))
     media = engineer(admin, "mo", "media")
-    _ = merge(arch, [filed(chassis, [add("brake", 10)]), filed(media, [add("map", 90, 300)])])
+    _ = merge(arch, [
+      filed(chassis, [add(message("brake", 10))]),
+      filed(media, [add(message("map", 90, 300))]),
+    ])
 
     // As above, these two take the brake from 400 to 700, and neither is in chassis's inbox.
-    raised = filed(media, [add("map", 5, 300, action: "change")])
-    added = filed(media, [add("video", 95, 300)])
+    raised = filed(media, [change(message("map", 5, 300))])
+    added = filed(media, [add(message("video", 95, 300))])
     cover = match each(0..3) {
-      0 => filed(chassis, [add("tyre", 99, 1)])
-      1 => filed(chassis, [add("brake", 10, deadline_us: 90_000, action: "change")])
-      else => filed(media, [add("clock", 7, 1)])
+      0 => filed(chassis, [add(message("tyre", 99, 1))])
+      1 => filed(chassis, [change(message("brake", 10, deadline_us: 90_000))])
+      else => filed(media, [add(message("clock", 7, 1))])
     }
 
     refused = merge(arch, [raised, added, cover])
@@ -358,8 +369,8 @@ test "a request that calls a team in is no cover for others that don't" with sce
 
 test "a merge that races an objection or a withdrawal never ignores it" with scenarios {
   with_server(() => {
-    Board { arch, body, media, .. } = new_board()
-    id = filed(media, [add("radio", 15, 100)])
+    Board { arch, body, media, .. } = brake_and_lock_board()
+    id = filed(media, [add(message("radio", 15, 100))])
     _ = consent(body, id)
     is_objection = each(true, false)
     statuses = simulate(only: [], () => tasks.map_index(2, i => {
@@ -374,8 +385,8 @@ test "a merge that races an objection or a withdrawal never ignores it" with sce
 
 test "a team whose consent isn't needed can't hold up a merge by objecting" with scenarios {
   with_server(() => {
-    Board { arch, chassis, media, .. } = new_board()
-    id = filed(media, [add("radio", 30, 1)])
+    Board { arch, chassis, media, .. } = brake_and_lock_board()
+    id = filed(media, [add(message("radio", 30, 1))])
     statuses = simulate(only: [], () => tasks.map_index(2, i => {
       if i == 0 { return object(chassis, id).status() }
       arch.post("/merges", plan(1, [id])).status()
@@ -387,8 +398,10 @@ test "a team whose consent isn't needed can't hold up a merge by objecting" with
 
 test "a team's inbox has the open requests that would delay its messages" with scenarios {
   with_server(() => {
-    Board { arch, chassis, body, media, .. } = new_board()
-    id = filed(media, [add("radio", 15, transmission_us: 100)])  // It goes between brake and lock.
+    Board { arch, chassis, body, media, .. } = brake_and_lock_board()
+
+    // It goes between brake and lock.
+    id = filed(media, [add(message("radio", 15, transmission_us: 100))])
     for client in [chassis, media] { expect client.get("/inbox").json_at("requests") == "[]" }
     expect arch.get("/inbox").status() == 403
     inbox = body.get("/inbox")
@@ -402,7 +415,7 @@ test "a team's inbox has the open requests that would delay its messages" with s
     expect body.get("/inbox").text_at("requests.0.answer.given.by") == "bo"
 
     // The lowest message of all still delays the highest, since it can't be interrupted.
-    long = filed(media, [add("map", 99, transmission_us: 101)])
+    long = filed(media, [add(message("map", 99, transmission_us: 101))])
     first = chassis.get("/inbox?limit=1")
     expect first.json_at("requests") == "[]"
     second = chassis.get("/inbox?limit=1&from={first.text_at("next")}")
@@ -416,8 +429,8 @@ test "a team's inbox has the open requests that would delay its messages" with s
 
 test "the inbox's pages reach every request, even as earlier ones are closed" with scenarios {
   with_server(() => {
-    Board { body, media, .. } = new_board()
-    ids = List.filled_by(7, _ => filed(media, [add("radio", 15)]))
+    Board { body, media, .. } = brake_and_lock_board()
+    ids = List.filled_by(7, _ => filed(media, [add(message("radio", 15))]))
     var seen = List<Text>(), from = ""
     loop {
       page = body.get("/inbox?limit=2&from={from}")
@@ -437,9 +450,9 @@ test "the inbox's pages reach every request, even as earlier ones are closed" wi
 
 test "a team is asked about its own request, once other merges have made it worse" with scenarios {
   with_server(() => {
-    Board { arch, body, media, .. } = new_board()
-    radio = filed(media, [add("radio", 30, transmission_us: 1, deadline_us: 301)])
-    expect merge(arch, [filed(body, [add("horn", 25, transmission_us: 11)])]).status() == 201
+    Board { arch, body, media, .. } = brake_and_lock_board()
+    radio = filed(media, [add(message("radio", 30, transmission_us: 1, deadline_us: 301))])
+    file_and_merge(body, arch, [add(message("horn", 25, transmission_us: 11))])
     expect media.get("/inbox").text_at("requests.0.id") == radio
     expect merge(arch, [radio]).text_at("problems.0.name") == "radio"
     expect consent(media, radio).json_at("review.is_approved") == "true"
@@ -448,14 +461,14 @@ test "a team is asked about its own request, once other merges have made it wors
 
 test "an override is recorded, and never makes a safety message late" with scenarios {
   with_server(() => {
-    Board { arch, chassis, body, media, .. } = new_board()
-    too_long = filed(media, [add("video", 1, transmission_us: 2_001)])
+    Board { arch, chassis, body, media, .. } = brake_and_lock_board()
+    too_long = filed(media, [add(message("video", 1, transmission_us: 2_001))])
     for team in [chassis, body] { _ = consent(team, too_long) }
     refused = arch.post("/merges", overriding(1, [too_long], ["video", "brake", "lock"]))
     expect refused.int_at("problems.size") == 1
       and refused.text_at("problems.0.problem") == "unsafe"
 
-    id = filed(media, [add("video", 1, transmission_us: 2_000)])
+    id = filed(media, [add(message("video", 1, transmission_us: 2_000))])
     _ = object(body, id)
     expect arch.post("/merges", overriding(1, [id], [])).status() == 400
     expect arch.post("/merges", overriding(1, [id], ["lock"])).text_at("problems.0.name") == "brake"
@@ -468,11 +481,10 @@ test "an override is recorded, and never makes a safety message late" with scena
 
 test "a safety message isn't made late by a request that drops its mark" with scenarios {
   with_server(() => {
-    Board { admin, arch, chassis, media, .. } = brake_board()
-    expect merge(arch, [filed(media, [volume()])]).status() == 201
-    action = each("change", "add")
-    long = brake_with(transmission_us: 1_900, is_safety: false, action: action)
-    id = filed(chassis, if action == "add" { [remove("brake"), long] } else { [long] })
+    Board { admin, arch, chassis, media, .. } = roomy_brake_board()
+    file_and_merge(media, arch, [add(volume)])
+    long = Figures { ..roomy_brake, transmission_us: 1_900, is_safety: false }
+    id = filed(chassis, each<List<Text>>([change(long)], [remove("brake"), add(long)]))
     forced = overriding(2, [id], ["brake", "volume"])
     expect architect(admin, "ada").put("/sign-offs/mine", forced).status() == 200
     refused = arch.post("/merges", forced)
@@ -488,11 +500,11 @@ test "a safety message isn't made late by a request that drops its mark" with sc
 
 test "removing a safety message or lengthening its deadline takes two architects" with scenarios {
   with_server(() => {
-    Board { admin, arch, chassis, .. } = brake_board()
+    Board { admin, arch, chassis, .. } = roomy_brake_board()
     changes: List<Text> = match each(0..3) {
       0 => [remove("brake")]
-      1 => [brake_with(deadline_us: 2_001)]
-      else => [remove("brake"), brake_with(action: "add").replace("brake", "brake2")]
+      1 => [change(Figures { ..roomy_brake, deadline_us: 2_001 })]
+      else => [remove("brake"), add(Figures { ..roomy_brake, name: "brake2" })]
     }
 
     id = filed(chassis, changes)
@@ -507,9 +519,10 @@ test "removing a safety message or lengthening its deadline takes two architects
 
 test "dropping the mark takes two architects, and leaves an ordinary message" with scenarios {
   with_server(() => {
-    Board { admin, arch, chassis, media, .. } = brake_board()
-    expect merge(arch, [filed(media, [volume()])]).status() == 201
-    id = filed(chassis, [brake_with(is_safety: false)])
+    Board { admin, arch, chassis, media, .. } = roomy_brake_board()
+    file_and_merge(media, arch, [add(volume)])
+    unmarked = Figures { ..roomy_brake, is_safety: false }
+    id = filed(chassis, [change(unmarked)])
     review = arch.get("/requests/{id}")
     expect review.json_at("review.is_approved") == "true"
     expect review.json_at("review.weakens_safety") == `["brake"]`
@@ -521,7 +534,7 @@ test "dropping the mark takes two architects, and leaves an ordinary message" wi
     merged = merge(arch, [id])
     expect merged.status() == 201 and merged.text_at("signed_off.by") == "ada"
 
-    long = file(chassis, [brake_with(transmission_us: 1_900, is_safety: false)])
+    long = file(chassis, [change(Figures { ..unmarked, transmission_us: 1_900 })])
     expect long.int_at("review.problems.size") == 1
     expect long.text_at("review.problems.0.problem") == "late"
     expect arch.post("/merges", overriding(3, [long.text_at("id")], ["brake"])).status() == 201
@@ -530,9 +543,12 @@ test "dropping the mark takes two architects, and leaves an ordinary message" wi
 
 test "a sign-off of a weakening request doesn't cover a plan that has others" with scenarios {
   with_server(() => {
-    Board { admin, arch, chassis, media, .. } = brake_board()
+    Board { admin, arch, chassis, media, .. } = roomy_brake_board()
     ada = architect(admin, "ada")
-    ids = [filed(media, [volume()]), filed(chassis, [brake_with(deadline_us: 3_000)])]
+    ids = [
+      filed(media, [add(volume)]),
+      filed(chassis, [change(Figures { ..roomy_brake, deadline_us: 3_000 })]),
+    ]
     expect ada.put("/sign-offs/mine", plan(1, [ids[1]])).status() == 200
     expect merge(arch, ids).text_at("error") == "needs_sign_off"
     expect ada.put("/sign-offs/mine", plan(1, ids)).status() == 200
@@ -545,14 +561,14 @@ test "a sign-off of a weakening request doesn't cover a plan that has others" wi
 test "a sign-off from before the freeze ends with the next merge, and not with the freeze"
     with scenarios {
   with_server(() => {
-    Board { admin, arch, chassis, media, .. } = brake_board()
+    Board { admin, arch, chassis, media, .. } = roomy_brake_board()
     id = filed(chassis, [remove("brake")])
     expect architect(admin, "ada").put("/sign-offs/mine", plan(1, [id])).status() == 200
     if each(true, false) {
       expect arch.post("/freeze", "").status() == 201
       expect merge(arch, [id]).text_at("signed_off.by") == "ada"
     } else {
-      expect merge(arch, [filed(media, [volume()])]).status() == 201
+      file_and_merge(media, arch, [add(volume)])
       expect arch.get("/sign-offs").json_at("sign_offs") == "[]"
       expect merge(arch, [id]).text_at("error") == "needs_sign_off"
     }
@@ -561,9 +577,9 @@ test "a sign-off from before the freeze ends with the next merge, and not with t
 
 test "a deadline that's no longer after rounding weakens nothing" with scenarios {
   with_server(() => {
-    Board { arch, chassis, .. } = brake_board()
-    change = each(brake_with(deadline_us: 1_999), brake_with(11).replace("2000", "2000.9"))
-    id = filed(chassis, [change])
+    Board { arch, chassis, .. } = roomy_brake_board()
+    (priority, deadline_us) = each<(Int, F64)>((10, 1_999), (11, 2_000.9))
+    id = filed(chassis, [change(Figures { ..roomy_brake, priority, deadline_us })])
     expect arch.get("/requests/{id}").json_at("review.weakens_safety") == "[]"
     expect arch.put("/sign-offs/mine", plan(1, [id])).text_at("error") == "not_frozen"
     expect merge(arch, [id]).status() == 201
@@ -572,8 +588,8 @@ test "a deadline that's no longer after rounding weakens nothing" with scenarios
 
 test "the freeze calls for consent to a request that was approved without it" with scenarios {
   with_server(() => {
-    Board { arch, body, media, .. } = new_board()
-    id = filed(media, [add("radio", 15, transmission_us: 1)])
+    Board { arch, body, media, .. } = brake_and_lock_board()
+    id = filed(media, [add(message("radio", 15, transmission_us: 1))])
     expect arch.get("/requests/{id}").json_at("review.is_approved") == "true"
     expect body.post("/freeze", "").status() == 403
     expect arch.post("/freeze", "").status() == 201 and arch.post("/freeze", "").status() == 409
@@ -586,9 +602,9 @@ test "the freeze calls for consent to a request that was approved without it" wi
 
 test "after the freeze, a second architect has to sign off the exact merge" with scenarios {
   with_server(() => {
-    Board { admin, arch, body, media, .. } = new_board()
+    Board { admin, arch, body, media, .. } = brake_and_lock_board()
     ada = architect(admin, "ada")
-    id = filed(media, [add("radio", 15, transmission_us: 1)])
+    id = filed(media, [add(message("radio", 15, transmission_us: 1))])
     expect ada.put("/sign-offs/mine", plan(1, [id])).text_at("error") == "not_frozen"
     _ = arch.post("/freeze", "")
     _ = consent(body, id)
@@ -612,9 +628,9 @@ test "after the freeze, a second architect has to sign off the exact merge" with
 
 test "a sign-off ends when it's taken back, or its architect loses the seat" with scenarios {
   with_server(() => {
-    Board { admin, arch, body, .. } = new_board()
+    Board { admin, arch, body, .. } = brake_and_lock_board()
     ada = architect(admin, "ada")
-    id = filed(body, [`{"action":"remove","name":"lock"}`])
+    id = filed(body, [remove("lock")])
     _ = arch.post("/freeze", "")
     expect ada.put("/sign-offs/mine", plan(1, [id])).status() == 200
     _ = match each(0..3) {
@@ -630,8 +646,8 @@ test "a sign-off ends when it's taken back, or its architect loses the seat" wit
 
 test "a merge keeps the delays that it changed, through later merges and a crash" with scenarios {
   with_server(() => {
-    Board { arch, chassis, media, .. } = brake_board()
-    expect merge(arch, [filed(media, [volume()])]).status() == 201
+    Board { arch, chassis, media, .. } = roomy_brake_board()
+    file_and_merge(media, arch, [add(volume)])
     expect merged_delays(chassis, 2) == [("brake", 100, 250, 1_750), ("volume", none, 250, 49_750)]
     shown = chassis.get("/merges/2")
     listed = chassis.get("/merges").json_at("merges.0")
@@ -644,7 +660,7 @@ test "a merge keeps the delays that it changed, through later merges and a crash
       == `{"name":"brake","team":"chassis","is_safety":true,`
         + `"deadline_us":2000,"delay_before_us":100,"delay_us":250,"margin_us":1750}`
 
-    expect merge(arch, [filed(media, [remove("volume")])]).status() == 201
+    file_and_merge(media, arch, [remove("volume")])
     expect merged_delays(media, 3) == [("brake", 250, 100, 1_900)]
     kill()
     start([])
@@ -656,14 +672,15 @@ test "a merge keeps the delays that it changed, through later merges and a crash
 
 test "a team's list has each merge that slowed it once, even its own, newest first" with scenarios {
   with_server(() => {
-    Board { arch, chassis, media, .. } = brake_board()
-    for (team, change) in [
-      (chassis, add("tyre", 20, 10)),
-      (media, volume(20)),  // It slows both of chassis's messages.
-      (media, volume(15, "change")),
-      (chassis, brake_with(transmission_us: 101)),
+    Board { arch, chassis, media, .. } = roomy_brake_board()
+    for (team, wish) in [
+      (chassis, add(message("tyre", 20, 10))),
+      // It slows both of chassis's messages.
+      (media, add(Figures { ..volume, transmission_us: 20 })),
+      (media, change(Figures { ..volume, transmission_us: 15 })),
+      (chassis, change(Figures { ..roomy_brake, transmission_us: 101 })),
     ] {
-      expect merge(arch, [filed(team, [change])]).status() == 201
+      file_and_merge(team, arch, [wish])
     }
 
     expect merges_delaying(arch, "chassis") == [5, 3, 2] and merges_delaying(arch, "media") == [5]
@@ -675,7 +692,7 @@ test "a team's list has each merge that slowed it once, even its own, newest fir
 
 test "only a version that a merge made is shown, and only to those with a seat" with scenarios {
   with_server(() => {
-    Board { admin, arch, .. } = brake_board()
+    Board { admin, arch, .. } = roomy_brake_board()
     expect arch.get("/merges/1").status() == 200
     for absent in ["0", "2", "4", "-1", "one"] {
       expect arch.get("/merges/{absent}").status() == 404
@@ -690,12 +707,12 @@ test "only a version that a merge made is shown, and only to those with a seat" 
 test "a jitter adds to its message's delay, and calls in a team once it delays them"
     with scenarios {
   with_server(() => {
-    Board { arch, chassis, media, .. } = tight_board()
-    slight = file(chassis, [with_jitter(tight_brake(), "899")])
+    Board { arch, chassis, media, .. } = brake_and_volume_board()
+    slight = file(chassis, [change(Figures { ..brake, jitter_us: 899 })])
     expect delays_at(slight, "review.delays") == [("brake", 1_149)]
     expect media.get("/inbox").json_at("requests") == "[]"
 
-    bunched = file(chassis, [with_jitter(tight_brake(), "899.1")])
+    bunched = file(chassis, [change(Figures { ..brake, jitter_us: 899.1 })])
     expect bunched.int_at("changes.0.before.jitter_us") == 0
     expect bunched.int_at("changes.0.after.jitter_us") == 900
     expect delays_at(bunched, "review.delays") == [("brake", 1_150), ("volume", 350)]
@@ -710,16 +727,17 @@ test "a jitter adds to its message's delay, and calls in a team once it delays t
 
 test "a jitter that's left out stays as it was in a change, and is 0 in an add" with scenarios {
   with_server(() => {
-    Board { arch, chassis, .. } = tight_board()
-    expect merge(arch, [filed(chassis, [with_jitter(tight_brake(), "900")])]).status() == 201
-    expect merge(arch, [filed(chassis, [tight_brake(11)])]).status() == 201
+    Board { arch, chassis, .. } = brake_and_volume_board()
+    file_and_merge(chassis, arch, [change(Figures { ..brake, jitter_us: 900 })])
+    file_and_merge(chassis, arch, [change(Figures { ..brake, priority: 11 })])
     expect arch.get("/catalog").int_at("messages.0.jitter_us") == 900
-    expect file(chassis, [tight_brake(11)]).text_at("error") == "unchanged"
+    expect file(chassis, [change(Figures { ..brake, priority: 11 })]).text_at("error")
+      == "unchanged"
 
     changes: List<Text> = if each(true, false) {
-      [remove("brake"), tight_brake(11, "add")]
+      [remove("brake"), add(Figures { ..brake, priority: 11 })]
     } else {
-      [with_jitter(tight_brake(11), "0")]
+      [change(Figures { ..brake, priority: 11, jitter_us: 0 })]
     }
 
     expect merge(arch, [filed(chassis, changes)]).status() == 201
@@ -731,30 +749,29 @@ test "a jitter that's left out stays as it was in a change, and is 0 in an add" 
 
 test "a jitter weakens nothing, but may make its message late" with scenarios {
   with_server(() => {
-    Board { chassis, media, .. } = tight_board()
-    in_time = file(chassis, [with_jitter(tight_brake(), "1250")])
+    Board { chassis, media, .. } = brake_and_volume_board()
+    in_time = file(chassis, [change(Figures { ..brake, jitter_us: 1_250 })])
     expect in_time.int_at("review.delays.0.delay_us") == 1_500
     expect in_time.json_at("review.is_approved") == "true"
     expect in_time.json_at("review.weakens_safety") == "[]"
-    unsafe = file(chassis, [with_jitter(tight_brake(), "1251")])
+    unsafe = file(chassis, [change(Figures { ..brake, jitter_us: 1_251 })])
     expect problems_at(unsafe, "review.problems") == ["unsafe brake"]
 
-    late = file(media, [with_jitter(volume(action: "change"), "50000")])
+    late = file(media, [change(Figures { ..volume, jitter_us: 50_000 })])
     expect problems_at(late, "review.problems") == ["late volume"]
     expect delays_at(late, "review.delays") == [("volume", 50_250)]
     expect chassis.get("/inbox").json_at("requests") == "[]"
-    for wrong in ["-1", "3600000001"] {
-      expect file(chassis, [with_jitter(tight_brake(), wrong)]).status() == 400
+    for wrong in [-1.0, 3_600_000_001] {
+      expect file(chassis, [change(Figures { ..brake, jitter_us: wrong })]).status() == 400
     }
   })
 }
 
 test "an allowance for errors calls in the teams that it delays, and is merged" with scenarios {
   with_server(() => {
-    Board { arch, chassis, media, .. } = tight_board()
+    Board { arch, chassis, media, .. } = brake_and_volume_board()
     expect arch.get("/catalog").json_at("errors") == "null"
-    (asked, rounded) =
-      (file(media, [set_errors("1", "100000.9", "61.5")]), allowance("1", "100000"))
+    (asked, rounded) = (file(media, [set_errors(1, 100_000.9, 61.5)]), allowance(1, 100_000))
     id = asked.text_at("id")
     expect asked.json_at("changes") == "[\{\"errors_before\":null,\"errors_after\":{rounded}}]"
     expect asked.json_at("review.weakens_errors") == "false"
@@ -769,49 +786,53 @@ test "an allowance for errors calls in the teams that it delays, and is merged" 
     expect arch.get("/merges/3").json_at("errors") == rounded
     expect arch.get("/merges/2").json_at("errors") == "null"
     expect merges_delaying(arch, "chassis") == [3, 2] and merges_delaying(arch, "media") == [3]
-    again = file(media, [set_errors("1", "100000")])
+    again = file(media, [set_errors(1, 100_000)])
     expect again.text_at("error") == "unchanged" and again.text_at("field") == "changes[0]"
   })
 }
 
 test "an allowance may be asked for among other changes, and outlasts later ones" with scenarios {
   with_server(() => {
-    Board { arch, chassis, .. } = tight_board()
-    asked = file(chassis, [remove("brake"), set_errors("1", "100000"), tight_brake(11, "add")])
+    Board { arch, chassis, .. } = brake_and_volume_board()
+    asked = file(chassis, [
+      remove("brake"),
+      set_errors(1, 100_000),
+      add(Figures { ..brake, priority: 11 }),
+    ])
     expect asked.json_at("changes.0")
       == "\{\"before\":{asked.json_at("changes.0.before")},\"after\":null}"
     expect asked.int_at("changes.1.errors_after.count") == 1
     expect merge(arch, [asked.text_at("id")]).status() == 201
-    expect merge(arch, [filed(chassis, [tight_brake(12)])]).status() == 201
+    file_and_merge(chassis, arch, [change(Figures { ..brake, priority: 12 })])
     expect delays_at(arch.get("/catalog"), "messages") == [("brake", 412), ("volume", 462)]
-    expect arch.get("/merges/4").json_at("errors") == allowance("1", "100000")
+    expect arch.get("/merges/4").json_at("errors") == allowance(1, 100_000)
   })
 }
 
 test "an allowance can make a message unsafe, or overload the wire" with scenarios {
   with_server(() => {
-    Board { arch, chassis, .. } = tight_board()
-    for (change, brake_us, volume_us) in [
-      (set_errors("1", "412"), 412, 674),
-      (set_errors("1", "411.9"), 574, 674),
-      (set_errors("7", "100000"), 1_384, 1_834),
+    Board { arch, chassis, .. } = brake_and_volume_board()
+    for (wish, brake_us, volume_us) in [
+      (set_errors(1, 412), 412, 674),
+      (set_errors(1, 411.9), 574, 674),
+      (set_errors(7, 100_000), 1_384, 1_834),
     ] {
-      expect delays_at(file(chassis, [change]), "review.delays")
+      expect delays_at(file(chassis, [wish]), "review.delays")
         == [("brake", brake_us), ("volume", volume_us)]
     }
 
-    unsafe = file(chassis, [set_errors("8", "100000")])
+    unsafe = file(chassis, [set_errors(8, 100_000)])
     expect delays_at(unsafe, "review.delays") == [("brake", 1_546), ("volume", 2_046)]
     refused = arch.post("/merges", overriding(2, [unsafe.text_at("id")], ["brake", "volume"]))
     expect problems_at(refused, "problems") == ["unsafe brake"]
-    full = file(chassis, [set_errors("1", "212")])
+    full = file(chassis, [set_errors(1, 212)])
     expect full.status() == 409 and problems_at(full, "problems") == ["overloaded volume"]
 
     for wrong in [
-      set_errors("0", "100000"),
-      set_errors("101", "100000"),
-      set_errors("1.5", "100000"),
-      set_errors("1", "0.9"),
+      set_errors(0, 100_000),
+      set_errors(101, 100_000),
+      set_errors(1.5, 100_000),
+      set_errors(1, 0.9),
       `{"action":"set_errors","count":1,"interval_us":100000}`,
       `{"action":"clear_errors","count":1}`,
     ] {
@@ -822,11 +843,11 @@ test "an allowance can make a message unsafe, or overload the wire" with scenari
 
 test "a jitter and an allowance that are each safe may not be safe together" with scenarios {
   with_server(() => {
-    Board { arch, chassis, media, .. } = tight_board()
-    jitter = file(chassis, [with_jitter(tight_brake(), "1100")])
+    Board { arch, chassis, media, .. } = brake_and_volume_board()
+    jitter = file(chassis, [change(Figures { ..brake, jitter_us: 1_100 })])
     expect jitter.int_at("review.delays.0.delay_us") == 1_350
     expect jitter.json_at("review.is_approved") == "true"
-    ids = [jitter.text_at("id"), filed(media, [set_errors("1", "100000")])]
+    ids = [jitter.text_at("id"), filed(media, [set_errors(1, 100_000)])]
     expect consent(chassis, ids[1]).json_at("review.is_approved") == "true"
     refused = arch.post("/merges", overriding(2, ids, ["brake", "volume"]))
     expect problems_at(refused, "problems") == ["unsafe brake"]
@@ -840,9 +861,9 @@ test "a jitter and an allowance that are each safe may not be safe together" wit
 
 test "the allowance is changed once at a time, and only from what was found" with scenarios {
   with_server(() => {
-    Board { arch, chassis, media, .. } = tight_board()
+    Board { arch, chassis, media, .. } = brake_and_volume_board()
     expect file(chassis, [clear_errors]).text_at("error") == "unchanged"
-    (one, two) = (set_errors("1", "100000"), set_errors("2", "100000"))
+    (one, two) = (set_errors(1, 100_000), set_errors(2, 100_000))
     twice = `[{"problem":"changed_twice","name":null,"team":null,`
       + `"explanation":"the allowance for errors is changed more than once"}]`
     both = file(chassis, [one, two])
@@ -862,16 +883,16 @@ test "the allowance is changed once at a time, and only from what was found" wit
 
 test "relaxing the allowance in any way takes two architects" with scenarios {
   with_server(() => {
-    Board { admin, arch, chassis, .. } = tight_board()
+    Board { admin, arch, chassis, .. } = brake_and_volume_board()
     ada = architect(admin, "ada")
-    expect merge(arch, [filed(chassis, [set_errors("2", "100000")])]).status() == 201
+    file_and_merge(chassis, arch, [set_errors(2, 100_000)])
     expect delays_at(arch.get("/catalog"), "messages") == [("brake", 574), ("volume", 674)]
     for relaxing in [
       clear_errors,
-      set_errors("1", "100000"),
-      set_errors("2", "100001"),
-      set_errors("2", "100000", "61"),
-      set_errors("3", "100001"),
+      set_errors(1, 100_000),
+      set_errors(2, 100_001),
+      set_errors(2, 100_000, 61),
+      set_errors(3, 100_001),
     ] {
       asked = file(chassis, [relaxing])
       expect asked.json_at("review.is_approved") == "true"
@@ -880,7 +901,7 @@ test "relaxing the allowance in any way takes two architects" with scenarios {
       expect arch.post("/merges", forced).text_at("error") == "needs_sign_off"
     }
 
-    tighter = filed(chassis, [set_errors("2", "99999")])
+    tighter = filed(chassis, [set_errors(2, 99_999)])
     expect arch.get("/requests/{tighter}").json_at("review.weakens_errors") == "false"
     expect ada.put("/sign-offs/mine", plan(3, [tighter])).text_at("error") == "not_frozen"
     expect merge(arch, [tighter]).status() == 201 and merged_delays(arch, 4) == []
@@ -892,15 +913,15 @@ test "relaxing the allowance in any way takes two architects" with scenarios {
     expect merge(arch, [cleared]).status() == 201
     expect arch.get("/catalog").json_at("errors") == "null"
     expect delays_at(arch.get("/catalog"), "messages") == [("brake", 250), ("volume", 250)]
-    expect arch.get("/merges/4").json_at("errors") == allowance("2", "99999")
+    expect arch.get("/merges/4").json_at("errors") == allowance(2, 99_999)
   })
 }
 
 // Either of these tightens the allowance that it found, but the first would relax the second.
 test "an architect can't relax the allowance by racing another merge of it" with scenarios {
   with_server(() => {
-    Board { arch, chassis, .. } = tight_board()
-    ids = ["1", "2"].map(count => filed(chassis, [set_errors(count, "100000")]))
+    Board { arch, chassis, .. } = brake_and_volume_board()
+    ids = [1.0, 2].map(count => filed(chassis, [set_errors(count, 100_000)]))
     statuses = simulate(only: [], () => tasks.map_index(2, i => {
       if i == 0 { return arch.post("/merges", plan(3, [ids[0]])).status() }
       arch.post("/merges", plan(2, [ids[1]])).status()
@@ -912,9 +933,9 @@ test "an architect can't relax the allowance by racing another merge of it" with
 
 test "an undo asks for all of a message's earlier figures, and waits for a merge" with scenarios {
   with_server(() => {
-    Board { arch, chassis, media, .. } = tight_board()
+    Board { arch, chassis, media, .. } = brake_and_volume_board()
     at_first = arch.get("/catalog").json_at("messages")
-    id = filed(media, [with_jitter(volume(400, "change"), "30")])
+    id = filed(media, [change(Figures { ..volume, transmission_us: 400, jitter_us: 30 })])
     expect consent(chassis, id).status() == 200 and merge(arch, [id]).status() == 201
     (catalog, record) = (arch.get("/catalog"), arch.get("/merges/3"))
     expect delays_at(catalog, "messages") == [("brake", 500), ("volume", 530)]
@@ -948,10 +969,10 @@ test "an undo asks for all of a message's earlier figures, and waits for a merge
 test "an undo that removes a safety message takes two architects, and can be undone"
     with scenarios {
   with_server(() => {
-    Board { admin, arch, chassis, .. } = tight_board()
+    Board { admin, arch, chassis, .. } = brake_and_volume_board()
     asked = undo(chassis, 1)
-    (id, brake) = (asked.text_at("id"), asked.json_at("changes.0.before"))
-    expect asked.json_at("changes") == "[\{\"before\":{brake},\"after\":null}]"
+    (id, removed) = (asked.text_at("id"), asked.json_at("changes.0.before"))
+    expect asked.json_at("changes") == "[\{\"before\":{removed},\"after\":null}]"
     expect asked.json_at("review.weakens_safety") == `["brake"]`
     expect merge(arch, [id]).text_at("error") == "needs_sign_off"
     expect architect(admin, "ada").put("/sign-offs/mine", plan(2, [id])).status() == 200
@@ -959,8 +980,8 @@ test "an undo that removes a safety message takes two architects, and can be und
     expect delays_at(arch.get("/catalog"), "messages") == [("volume", 150)]
 
     redo = undo(chassis, 3)
-    expect redo.json_at("changes") == "[\{\"before\":null,\"after\":{brake}}]"
-    expect brake
+    expect redo.json_at("changes") == "[\{\"before\":null,\"after\":{removed}}]"
+    expect removed
       == `{"name":"brake","team":"chassis","priority":10,"transmission_us":100,`
         + `"period_us":1000,"jitter_us":0,"deadline_us":1500,"is_safety":true}`
     expect delays_at(redo, "review.delays") == [("brake", 250), ("volume", 250)]
@@ -973,14 +994,14 @@ test "an undo that removes a safety message takes two architects, and can be und
 
 test "an undo after a restart clears the allowance that its merge set" with scenarios {
   with_server(() => {
-    Board { admin, arch, chassis, media, .. } = tight_board()
-    setting = filed(media, [set_errors("1", "100000")])
+    Board { admin, arch, chassis, media, .. } = brake_and_volume_board()
+    setting = filed(media, [set_errors(1, 100_000)])
     expect consent(chassis, setting).status() == 200 and merge(arch, [setting]).status() == 201
     kill()
     start([])
     asked = undo(media, 3)
     expect asked.json_at("changes")
-      == "[\{\"errors_before\":{allowance("1", "100000")},\"errors_after\":null}]"
+      == "[\{\"errors_before\":{allowance(1, 100_000)},\"errors_after\":null}]"
     expect asked.json_at("review.weakens_errors") == "true"
 
     id = asked.text_at("id")
@@ -995,10 +1016,10 @@ test "an undo after a restart clears the allowance that its merge set" with scen
 
 test "an undo's changes come in the order of the plan's requests" with scenarios {
   with_server(() => {
-    Board { arch, chassis, .. } = tight_board()
+    Board { arch, chassis, .. } = brake_and_volume_board()
     at_first = arch.get("/catalog").json_at("messages")
-    moving = filed(chassis, [tight_brake(11)])
-    adding = filed(chassis, [add("wiper", 20, 100, 5_000, period_us: 5_000)])
+    moving = filed(chassis, [change(Figures { ..brake, priority: 11 })])
+    adding = filed(chassis, [add(message("wiper", 20, 100, 5_000, period_us: 5_000))])
     expect merge(arch, [adding, moving]).status() == 201
     expect delays_at(arch.get("/catalog"), "messages")
       == [("brake", 250), ("wiper", 350), ("volume", 350)]
@@ -1016,13 +1037,13 @@ test "an undo's changes come in the order of the plan's requests" with scenarios
 
 test "a merge that swapped priorities or added a name again can be undone" with scenarios {
   with_server(() => {
-    Board { arch, chassis, .. } = tight_board()
-    expect merge(arch, [filed(chassis, [add("tyre", 20, 1)])]).status() == 201
+    Board { arch, chassis, .. } = brake_and_volume_board()
+    file_and_merge(chassis, arch, [add(message("tyre", 20, 1))])
     at_first = arch.get("/catalog").json_at("messages")
     changes: List<Text> = match each(0..3) {
-      0 => [tight_brake(20), add("tyre", 10, 1, action: "change")]
-      1 => [remove("brake"), with_jitter(tight_brake(11, "add"), "5")]
-      else => [tight_brake(action: "add"), remove("brake")]
+      0 => [change(Figures { ..brake, priority: 20 }), change(message("tyre", 10, 1))]
+      1 => [remove("brake"), add(Figures { ..brake, priority: 11, jitter_us: 5 })]
+      else => [add(brake), remove("brake")]
     }
 
     expect merge(arch, [filed(chassis, changes)]).status() == 201
@@ -1034,12 +1055,11 @@ test "a merge that swapped priorities or added a name again can be undone" with 
 
 test "an undo doesn't bring back a late message in place of a safety message" with scenarios {
   with_server(() => {
-    Board { admin, arch, chassis, .. } = tight_board()
-    late = filed(chassis, [add("tyre", 20, 1, deadline_us: 10)])
+    Board { admin, arch, chassis, .. } = brake_and_volume_board()
+    late = filed(chassis, [add(message("tyre", 20, 1, deadline_us: 10))])
     expect arch.post("/merges", overriding(2, [late], ["tyre"])).status() == 201
     is_safety = each(true, false)
-    expect merge(arch, [filed(chassis, [add("tyre", 20, 1, 900, is_safety, "change")])]).status()
-      == 201
+    file_and_merge(chassis, arch, [change(message("tyre", 20, 1, 900, is_safety))])
 
     asked = undo(chassis, 4)
     expect problems_at(asked, "review.problems")
@@ -1052,11 +1072,11 @@ test "an undo doesn't bring back a late message in place of a safety message" wi
 
 test "an undo that clashes with a later merge isn't filed" with scenarios {
   with_server(() => {
-    Board { arch, chassis, media, .. } = tight_board()
-    expect merge(arch, [filed(media, [remove("volume")])]).status() == 201
+    Board { arch, chassis, media, .. } = brake_and_volume_board()
+    file_and_merge(media, arch, [remove("volume")])
     (name, priority, problem) =
       each(("wiper", 900, "priority_taken volume"), ("volume", 901, "name_taken volume"))
-    taking = filed(chassis, [add(name, priority, 100, 50_000, period_us: 50_000)])
+    taking = filed(chassis, [add(message(name, priority, 100, 50_000, period_us: 50_000))])
     expect merge(arch, [taking]).status() == 201
 
     (taken, outdated) = (undo(media, 3), undo(media, 2))
@@ -1069,15 +1089,19 @@ test "an undo that clashes with a later merge isn't filed" with scenarios {
 test "an outdated undo is explained by its merge, and an outdated request by its filing"
     with scenarios {
   with_server(() => {
-    Board { arch, media, .. } = tight_board()
+    Board { arch, media, .. } = brake_and_volume_board()
     (first, second, subject) = each(
-      (volume(140, "change"), volume(130, "change"), "the message"),
-      (set_errors("1", "100000", "1"), set_errors("1", "90000", "1"), "the allowance for errors"),
+      (
+        change(Figures { ..volume, transmission_us: 140 }),
+        change(Figures { ..volume, transmission_us: 130 }),
+        "the message",
+      ),
+      (set_errors(1, 100_000, 1), set_errors(1, 90_000, 1), "the allowance for errors"),
     )
 
-    expect merge(arch, [filed(media, [first])]).status() == 201
+    file_and_merge(media, arch, [first])
     early = undo(media, 3).text_at("id")
-    expect merge(arch, [filed(media, [second])]).status() == 201
+    file_and_merge(media, arch, [second])
     expect undo(media, 3).text_at("problems.0.explanation")
       == "{subject} has changed since that merge"
     expect merge(arch, [early]).text_at("problems.0.explanation")
@@ -1087,7 +1111,7 @@ test "an outdated undo is explained by its merge, and an outdated request by its
 
 test "only a team that had a request in a merge may ask to undo it" with scenarios {
   with_server(() => {
-    Board { admin, arch, chassis, body, media } = tight_board()
+    Board { admin, arch, chassis, body, media } = brake_and_volume_board()
     for absent in [0, 3, -1] { expect undo(media, absent).status() == 404 }
     for other in [arch, body, chassis, admin] { expect undo(other, 2).status() == 403 }
     expect undo(anonymous(), 2).status() == 401
@@ -1095,16 +1119,18 @@ test "only a team that had a request in a merge may ask to undo it" with scenari
     expect undo(engineer(admin, "max", "media"), 2).text_at("filed.by") == "max"
 
     // Any team may type in a change to the allowance, but that doesn't let it undo one.
-    expect merge(arch, [filed(chassis, [set_errors("1", "100000")])]).status() == 201
+    file_and_merge(chassis, arch, [set_errors(1, 100_000)])
     expect undo(media, 3).text_at("error") == "other_team"
   })
 }
 
 test "a team can't undo another's messages by sharing a merge with it" with scenarios {
   with_server(() => {
-    Board { arch, chassis, media, .. } = tight_board()
-    theirs = filed(media, [each(remove("volume"), volume(140, "change"), add("radio", 901, 1))])
-    expect merge(arch, [filed(chassis, [tight_brake(11)]), theirs]).status() == 201
+    Board { arch, chassis, media, .. } = brake_and_volume_board()
+    shorter = change(Figures { ..volume, transmission_us: 140 })
+    theirs = filed(media, [each(remove("volume"), shorter, add(message("radio", 901, 1)))])
+    ours = filed(chassis, [change(Figures { ..brake, priority: 11 })])
+    expect merge(arch, [ours, theirs]).status() == 201
     for team in [chassis, media] {
       refused = undo(team, 3)
       expect refused.status() == 403 and refused.text_at("error") == "other_team"
@@ -1116,10 +1142,10 @@ test "a team can't undo another's messages by sharing a merge with it" with scen
 
 test "an undo includes another team's change to the allowance" with scenarios {
   with_server(() => {
-    Board { arch, chassis, body, .. } = tight_board()
-    setting = filed(body, [set_errors("1", "100000")])
+    Board { arch, chassis, body, .. } = brake_and_volume_board()
+    setting = filed(body, [set_errors(1, 100_000)])
     expect consent(chassis, setting).status() == 200
-    expect merge(arch, [setting, filed(chassis, [add("tyre", 950, 1)])]).status() == 201
+    expect merge(arch, [setting, filed(chassis, [add(message("tyre", 950, 1))])]).status() == 201
     expect undo(body, 3).text_at("error") == "other_team"
     asked = undo(chassis, 3)
     expect asked.json_at("changes.0.errors_after") == "null"
@@ -1129,9 +1155,9 @@ test "an undo includes another team's change to the allowance" with scenarios {
 
 test "an undo has at most 200 changes" with scenarios {
   with_server(() => {
-    Board { arch, chassis, media, .. } = tight_board()
+    Board { arch, chassis, media, .. } = brake_and_volume_board()
     count = each(200, 201)
-    added = List.filled_by(count, i => add("m{i}", 1_000 + i, 1, 1_000_000))
+    added = List.filled_by(count, i => add(message("m{i}", 1_000 + i, 1, 1_000_000)))
     expect merge(arch, [filed(media, added[..100]), filed(media, added[100..])]).status() == 201
     expect undo(chassis, 3).status() == 403
     asked = undo(media, 3)
@@ -1146,7 +1172,7 @@ test "an undo has at most 200 changes" with scenarios {
 
 test "undos and other requests share a team's quota, even in a race" with scenarios {
   with_server(() => {
-    Board { media, .. } = tight_board()
+    Board { media, .. } = brake_and_volume_board()
     for _ in 0..199 { expect undo(media, 2).status() == 201 }
     statuses = simulate(only: [], () => tasks.map_index(3, i => {
       (if i == 0 { file(media, [remove("volume")]) } else { undo(media, 2) }).status()
@@ -1159,8 +1185,8 @@ test "undos and other requests share a team's quota, even in a race" with scenar
 
 test "an undo that races a later merge never overwrites it" with scenarios {
   with_server(() => {
-    Board { arch, media, .. } = tight_board()
-    shorter = filed(media, [volume(140, "change")])
+    Board { arch, media, .. } = brake_and_volume_board()
+    shorter = filed(media, [change(Figures { ..volume, transmission_us: 140 })])
     replies = simulate(only: [], () => tasks.map_index(2, i => {
       if i == 0 { undo(media, 2) } else { arch.post("/merges", plan(2, [shorter])) }
     }))
@@ -1176,13 +1202,13 @@ test "an undo that races a later merge never overwrites it" with scenarios {
   })
 }
 
-// On a `tight_board`, version 3 makes this change of media's. Chassis then consents to media's new
-// message "map", and version 4 undoes version 3. Returns the id of the request for the map.
-fn map_with_old_consent(board: Board, change: Text, transmission_us: Int) -> Text {
+// On a `brake_and_volume_board`, version 3 makes this change of media's. Chassis then consents to
+// media's request to add "map", and version 4 undoes version 3. Returns that request's id.
+fn map_with_old_consent(board: Board, wish: Text, transmission_us: F64) -> Text {
   Board { arch, chassis, media, .. } = board
-  slowing = filed(media, [change])
+  slowing = filed(media, [wish])
   expect consent(chassis, slowing).status() == 200 and merge(arch, [slowing]).status() == 201
-  id = filed(media, [add("map", 901, transmission_us, 50_000, period_us: 50_000)])
+  id = filed(media, [add(message("map", 901, transmission_us, 50_000, period_us: 50_000))])
   expect consent(chassis, id).json_at("review.is_approved") == "true"
   expect merge(arch, [undo(media, 3).text_at("id")]).status() == 201
   id
@@ -1191,9 +1217,9 @@ fn map_with_old_consent(board: Board, change: Text, transmission_us: Int) -> Tex
 test "a consent to a small loss doesn't cover a large one, once the message is faster"
     with scenarios {
   with_server(() => {
-    board = tight_board()
+    board = brake_and_volume_board()
     Board { admin, arch, chassis, media, .. } = board
-    id = map_with_old_consent(board, volume(1_300, "change"), 1_310)
+    id = map_with_old_consent(board, change(Figures { ..volume, transmission_us: 1_300 }), 1_310)
     if each(true, false) {
       kill()
       start([])
@@ -1219,8 +1245,8 @@ test "a consent to a small loss doesn't cover a large one, once the message is f
 
 test "a consent still covers the same loss once the message is faster" with scenarios {
   with_server(() => {
-    board = tight_board()
-    id = map_with_old_consent(board, add("tick", 5, 100, 50_000, period_us: 50_000), 400)
+    board = brake_and_volume_board()
+    id = map_with_old_consent(board, add(message("tick", 5, 100, 50_000, period_us: 50_000)), 400)
     expect board.arch.post("/freeze", "").status() == 201
     shown = board.arch.get("/requests/{id}")
     expect shown.json_at("answers.1.consent") == `[{"name":"brake","delay_us":600}]`
@@ -1231,22 +1257,18 @@ test "a consent still covers the same loss once the message is faster" with scen
 
 test "the 10% line is drawn from what an old consent now counts as" with scenarios {
   with_server(() => {
-    (board, volume_us) = (tight_board(), each(261, 262))
-    id = map_with_old_consent(board, volume(volume_us, "change"), 400)
+    (board, volume_us) = (brake_and_volume_board(), each<F64>(261, 262))
+    id = map_with_old_consent(board, change(Figures { ..volume, transmission_us: volume_us }), 400)
     expect problems_at(board.arch.get("/requests/{id}"), "review.problems")
       == if volume_us == 261 { [] } else { ["needs_consent brake"] }
   })
 }
 
-// A change to the brake of `tight_board`, which gives it this period.
-fn brake_every(period_us: Str, deadline_us: Int = 1_500) -> Text {
-  add("brake", 10, 100, deadline_us, true, "change", period_us: 7).replace(":7,", ":{period_us},")
-}
-
 test "making a safety message less frequent takes two architects" with scenarios {
   with_server(() => {
-    Board { admin, arch, chassis, .. } = tight_board()
-    id = filed(chassis, [each(brake_every("3600000000"), brake_every("1001", 1_400))])
+    Board { admin, arch, chassis, .. } = brake_and_volume_board()
+    (period_us, deadline_us) = each<(F64, F64)>((3_600_000_000, 1_500), (1_001, 1_400))
+    id = filed(chassis, [change(Figures { ..brake, period_us, deadline_us })])
     expect arch.get("/requests/{id}").json_at("review.weakens_safety") == `["brake"]`
     expect merge(arch, [id]).text_at("error") == "needs_sign_off"
     expect architect(admin, "ada").put("/sign-offs/mine", plan(2, [id])).status() == 200
@@ -1256,10 +1278,14 @@ test "making a safety message less frequent takes two architects" with scenarios
 
 test "a period that's no longer after rounding weakens nothing, but its undo may" with scenarios {
   with_server(() => {
-    Board { arch, chassis, .. } = tight_board()
-    (change, period_us) = each((brake_every("1000.9", 1_400), 1_000), (brake_every("999"), 999))
-    asked = file(chassis, [change])
-    expect asked.int_at("changes.0.after.period_us") == period_us
+    Board { arch, chassis, .. } = brake_and_volume_board()
+    (figures, rounded_us) = each(
+      (Figures { ..brake, period_us: 1_000.9, deadline_us: 1_400 }, 1_000),
+      (Figures { ..brake, period_us: 999 }, 999),
+    )
+
+    asked = file(chassis, [change(figures)])
+    expect asked.int_at("changes.0.after.period_us") == rounded_us
     expect asked.json_at("review.weakens_safety") == "[]"
     expect merge(arch, [asked.text_at("id")]).status() == 201
 
@@ -1274,7 +1300,7 @@ const media_objected: Text = `[{"problem":"objected","name":null,"team":"media",
 
 test "a request isn't merged while its own team objects, whatever the override" with scenarios {
   with_server(() => {
-    Board { arch, chassis, media, .. } = tight_board()
+    Board { arch, chassis, media, .. } = brake_and_volume_board()
     id = filed(media, [remove("volume")])
     for shown in [object(media, id), consent(chassis, id), arch.get("/requests/{id}")] {
       expect shown.json_at("review.is_approved") == "false"
@@ -1294,8 +1320,8 @@ test "a request isn't merged while its own team objects, whatever the override" 
 
 test "a team's objection to its own request leaves the inboxes as they were" with scenarios {
   with_server(() => {
-    Board { arch, chassis, media, .. } = tight_board()
-    id = filed(media, [set_errors("1", "100000", "1")])
+    Board { arch, chassis, media, .. } = brake_and_volume_board()
+    id = filed(media, [set_errors(1, 100_000, 1)])
     expect consent(chassis, id).status() == 200
     expect object(media, id).json_at("review.problems") == media_objected
     expect merge(arch, [id]).json_at("problems") == media_objected
@@ -1310,13 +1336,13 @@ test "a team's objection to its own request leaves the inboxes as they were" wit
 test "its own team's objection is shown beside other problems, unless a request has no delays"
     with scenarios {
   with_server(() => {
-    Board { arch, media, .. } = tight_board()
-    id = filed(media, [volume(400, "change")])
+    Board { arch, media, .. } = brake_and_volume_board()
+    id = filed(media, [change(Figures { ..volume, transmission_us: 400 })])
     shown = object(media, id)
     expect problems_at(shown, "review.problems")
       == ["needs_consent brake", "needs_consent volume", "objected null"]
 
-    expect merge(arch, [filed(media, [volume(140, "change")])]).status() == 201
+    file_and_merge(media, arch, [change(Figures { ..volume, transmission_us: 140 })])
     expect problems_at(arch.get("/requests/{id}"), "review.problems") == ["outdated volume"]
     expect problems_at(merge(arch, [id]), "problems") == ["outdated volume"]
   })
@@ -1324,7 +1350,7 @@ test "its own team's objection is shown beside other problems, unless a request 
 
 test "a merge that races its own team's objection never ignores it" with scenarios {
   with_server(() => {
-    Board { arch, media, .. } = tight_board()
+    Board { arch, media, .. } = brake_and_volume_board()
     id = filed(media, [remove("volume")])
     statuses = simulate(only: [], () => tasks.map_index(2, i => {
       if i == 0 { object(media, id).status() } else { arch.post("/merges", plan(2, [id])).status() }
@@ -1375,16 +1401,16 @@ test "those plays reach each way that a merge or an undo can end" with scenarios
 
 // In one of two worlds the board is busy, and in the other nothing more happens.
 fn use_board_secretly(edit worlds: two_worlds.Worlds) {
-  Board { admin, arch, body, media, .. } = new_board()
+  Board { admin, arch, body, media, .. } = brake_and_lock_board()
   (stranger, former) = (sign_up("stranger"), architect(admin, "former"))
   _ = admin.delete("/people/former")
-  id = filed(media, [add("radio", 30, transmission_us: 1)])
+  id = filed(media, [add(message("radio", 30, transmission_us: 1))])
   _ = worlds.secretly(owner: arch, outsiders: [stranger, former, admin, anonymous()], () => {
-    expect merge(arch, [filed(body, [add("horn", 25, transmission_us: 1)])]).status() == 201
+    file_and_merge(body, arch, [add(message("horn", 25, transmission_us: 1))])
     expect arch.post("/freeze", "").status() == 201
     _ = consent(body, id)
     _ = media.post("/requests/{id}/withdraw", "")
-    arch.put("/sign-offs/mine", plan(2, [filed(body, [`{"action":"remove","name":"lock"}`])]))
+    arch.put("/sign-offs/mine", plan(2, [filed(body, [remove("lock")])]))
   })
 }
 
@@ -1395,12 +1421,12 @@ test "nobody without a seat can tell what has happened on the board" with scenar
 
 test "someone who has lost their seat isn't sent an earlier reply again" with scenarios {
   with_server(() => {
-    Board { admin, media, .. } = new_board()
+    Board { admin, media, .. } = brake_and_lock_board()
     retrying = media.with_header("idempotency-key", "k")
-    id = filed(retrying, [add("radio", 1)])
-    expect filed(retrying, [add("radio", 1)]) == id
+    id = filed(retrying, [add(message("radio", 1))])
+    expect filed(retrying, [add(message("radio", 1))]) == id
     _ = admin.delete("/people/mo")
-    repeat = file(retrying, [add("radio", 1)])
+    repeat = file(retrying, [add(message("radio", 1))])
     expect repeat.text_at("error") == "already_done" and not repeat.contains("brake")
   })
 }
@@ -1414,19 +1440,20 @@ fn set_up_customer(name: Str) -> Customer {
   _ = admin.delete("/people/{name}-former")
 
   priority = 10 * version(arch)
-  merged = filed(member, [add(name, priority, deadline_us: 5_000, is_safety: true)])
+  merged = filed(member, [add(message(name, priority, deadline_us: 5_000, is_safety: true))])
   forced = overriding(version(arch), [merged], access_test.names.map(it => copy it))
   _ = ada.put("/sign-offs/mine", forced)
   expect arch.post("/merges", forced).status() == 201
-  _ = member.post("/requests/{filed(member, [add("{name}-old", priority + 1)])}/withdraw", "")
-  open = filed(member, [add("{name}-new", priority + 2)])
+  withdrawn = filed(member, [add(message("{name}-old", priority + 1))])
+  _ = member.post("/requests/{withdrawn}/withdraw", "")
+  open = filed(member, [add(message("{name}-new", priority + 2))])
   _ = object(member, open)
   _ = consent(member, open)
-  other = filed(member, [add("{name}-next", priority + 3)])
+  other = filed(member, [add(message("{name}-next", priority + 3))])
   _ = ada.put("/sign-offs/mine", plan(version(arch), [open, other]))
-  _ = filed(member, [set_errors("1", "100000")])
-  later = add(name, priority, deadline_us: 6_000, action: "change")
-  weaker = filed(member, [with_jitter(later, "5")])
+  _ = filed(member, [set_errors(1, 100_000)])
+  later = message(name, priority, deadline_us: 6_000)
+  weaker = filed(member, [change(Figures { ..later, jitter_us: 5 })])
   expect arch.put("/sign-offs/mine", plan(version(arch), [weaker])).status() == 200
   expect undo(member, version(arch)).status() == 201
 

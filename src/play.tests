@@ -4,8 +4,8 @@ import random { Rng }
 import server/scenarios { Reply, TestClient }
 import ./change { Change }
 import ./clients {
-  architect, clear_errors, set_errors, with_jitter, consent, delays_at, engineer, file, log_in,
-  merged_delays, merges_delaying, object, overriding, plan, undo,
+  Figures, architect, clear_errors, consent, delays_at, engineer, file, log_in, merged_delays,
+  merges_delaying, object, overriding, plan, remove, set_errors, undo,
 }
 import ./message { Message }
 import ./plain_board { Asked, PlainBoard }
@@ -102,22 +102,22 @@ fn Play.some_change(edit self, team: Name) -> Change {
 fn wish_for(change: Change) -> Text {
   if change.errors is some(asked) {
     allowed = asked.after else return clear_errors
-    return set_errors("{allowed.count}", "{allowed.interval_us}", "{allowed.recovery_us}")
+    return set_errors(F64(allowed.count), F64(allowed.interval_us), F64(allowed.recovery_us))
   }
 
-  after = change.after
-    else return json.object().put("action", "remove").put("name", change.before?.name).finish()
-  wish = json.object()
-    .put("action", if change.before is none { "add" } else { "change" })
-    .put("name", after.name)
-    .put("priority", after.priority)
-    .put("transmission_us", after.transmission_us)
-    .put("period_us", after.period_us)
-    .put("deadline_us", after.deadline_us)
-    .put("is_safety", after.is_safety)
-    .finish()
+  after = change.after else return remove(change.before?.name else panic("it has a message"))
   is_implied = after.jitter_us == (change.before?.jitter_us else 0)
-  if is_implied { wish } else { with_jitter(wish, "{after.jitter_us}") }
+  figures = Figures {
+    name: after.name,
+    priority: after.priority,
+    transmission_us: F64(after.transmission_us),
+    period_us: F64(after.period_us),
+    deadline_us: F64(after.deadline_us),
+    is_safety: after.is_safety,
+    jitter_us: if is_implied { none } else { F64(after.jitter_us) },
+  }
+
+  if change.before is none { clients.add(figures) } else { clients.change(figures) }
 }
 
 fn Play.file(edit self, team: Name) {
