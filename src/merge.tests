@@ -1,18 +1,20 @@
 import ./samples {
-  adding, agreed, all_teams, asking, catalog_of, merged, removing, replacing, sample,
+  adding, agreed, all_teams, asking, catalog_of, merged, removing, replacing, sample, verdict,
 }
 import ./message { Message }
 import ./seat { Name }
 
 const brake: Message = sample("brake", "chassis", 10, deadline_us: 1_000, is_safety: true)
 
-fn verdict(current: Catalog, changes: [Change]) -> Verdict {
-  judge_these(current, changes.map(it => agreed(asking(it), current, all_teams)))
+// A request for each change, with every team's consent.
+fn all_agreed(current: Catalog, changes: [Change]) -> List<ChangeRequest> {
+  changes.map(it => agreed(asking(it), current, all_teams))
 }
 
 test "a merge makes the next catalog, with every delay worked out again" {
   horn = sample("horn", "body", 20, transmission_us: 50)
-  :admitted(next) = verdict(catalog_of([brake]), [adding(horn)]) else panic("refused")
+  current = catalog_of([brake])
+  :admitted(next) = verdict(current, all_agreed(current, [adding(horn)])) else panic("refused")
   expect next.version == 2
   expect next.entries.map(it => (it.message, it.delay)) == [(brake, 150), (horn, 150)]
 }
@@ -20,26 +22,26 @@ test "a merge makes the next catalog, with every delay worked out again" {
 test "requests that are each safe may not be safe together" {
   (radar, camera) = (sample("radar", "assist", 1, 500), sample("camera", "assist", 2, 500))
   current = catalog_of([brake])
-  expect verdict(current, [adding(each(radar, camera))]) is :admitted(_)
-  expect verdict(current, [adding(radar), adding(camera)])
+  expect verdict(current, all_agreed(current, [adding(each(radar, camera))])) is :admitted(_)
+  expect verdict(current, all_agreed(current, [adding(radar), adding(camera)]))
     == :incompatible([Problem(:unsafe, brake), Problem(:needs_consent, brake)])
 }
 
 test "requests that each fit may clash together" {
   (light, horn) = (sample("light", "body", 20, 1), sample("horn", "cabin", 20, 1))
   current = catalog_of([brake])
-  expect verdict(current, [adding(light), adding(horn)])
+  expect verdict(current, all_agreed(current, [adding(light), adding(horn)]))
     == :incompatible([Problem(:priority_taken, horn)])
-  expect verdict(current, [removing(brake), removing(brake)])
+  expect verdict(current, all_agreed(current, [removing(brake), removing(brake)]))
     == :incompatible([Problem(:changed_twice, brake)])
 }
 
 test "a request that isn't approved can't ride along with another" {
-  radar = sample("radar", "assist", 1, 901)
-  expect verdict(catalog_of([brake]), [removing(brake), adding(radar)])
+  (current, radar) = (catalog_of([brake]), sample("radar", "assist", 1, 901))
+  expect verdict(current, all_agreed(current, [removing(brake), adding(radar)]))
     == :not_approved(1, [Problem(:unsafe, brake)])
   horn = sample("horn", "body", 20, 1)
-  expect verdict(catalog_of([brake]), [removing(brake), adding(horn), adding(radar)])
+  expect verdict(current, all_agreed(current, [removing(brake), adding(horn), adding(radar)]))
     == :not_approved(2, [Problem(:unsafe, brake)])
 }
 
@@ -47,9 +49,10 @@ test "requests that call a team in have to fit without those that don't" {
   old_map = sample("map", "media", 1, 400_000, 1_000_000)
   current = catalog_of([old_map, sample("horn", "body", 9, 1, 1_000_000)])
   additions = [2, 3].map(at => adding(sample("m{at}", "media", at, 350_000, 1_000_000)))
-  expect verdict(current, additions + [removing(old_map)])
+  expect verdict(current, all_agreed(current, additions + [removing(old_map)]))
     == :incompatible([Problem { kind: :not_called_in, name: "horn", team: "body" }])
-  expect verdict(merged(current, [asking(removing(old_map))]), additions[..1]) is :admitted(_)
+  roomier = merged(current, [asking(removing(old_map))])
+  expect verdict(roomier, all_agreed(roomier, additions[..1])) is :admitted(_)
 }
 
 // By itself, it has a delay of 100 and a margin of 1,000.
@@ -68,31 +71,27 @@ fn above_lock(
 
 const lock_unasked: List<Problem> = [Problem(:needs_consent, lock)]
 
-fn judge_these(current: Catalog, requests: [ChangeRequest], is_frozen: Bool = false) -> Verdict {
-  Judgment(Basis { current, requests, is_frozen }).verdict
-}
-
 test "a team is asked once its message loses more than a tenth of its margin" {
   current = catalog_of([lock])
-  expect judge_these(current, [above_lock(current, 1, 100)]) is :admitted(_)
-  expect judge_these(current, [above_lock(current, 1, 101)]) == :not_approved(0, lock_unasked)
-  expect judge_these(current, [above_lock(current, 1, 101, ["chassis"])])
+  expect verdict(current, [above_lock(current, 1, 100)]) is :admitted(_)
+  expect verdict(current, [above_lock(current, 1, 101)]) == :not_approved(0, lock_unasked)
+  expect verdict(current, [above_lock(current, 1, 101, ["chassis"])])
     == :not_approved(0, lock_unasked)
-  expect judge_these(current, [above_lock(current, 1, 1_000, ["body"])]) is :admitted(_)
+  expect verdict(current, [above_lock(current, 1, 1_000, ["body"])]) is :admitted(_)
 }
 
 test "small requests add up, whether they're merged together or in turn" {
   current = catalog_of([lock])
   (first, second) = (above_lock(current, 1, 60), above_lock(current, 2, 60))
-  expect judge_these(current, [first, second]) == :incompatible(lock_unasked)
-  expect judge_these(merged(current, [first]), [second]) == :not_approved(0, lock_unasked)
+  expect verdict(current, [first, second]) == :incompatible(lock_unasked)
+  expect verdict(merged(current, [first]), [second]) == :not_approved(0, lock_unasked)
 }
 
 test "a consent covers the delay that was shown, and a tenth of the margin that it left" {
   current = catalog_of([lock])
   big = above_lock(current, 1, 500, ["body"])
-  expect judge_these(merged(current, [above_lock(current, 2, 50)]), [big]) is :admitted(_)
-  expect judge_these(merged(current, [above_lock(current, 2, 51)]), [big])
+  expect verdict(merged(current, [above_lock(current, 2, 50)]), [big]) is :admitted(_)
+  expect verdict(merged(current, [above_lock(current, 2, 51)]), [big])
     == :not_approved(0, lock_unasked)
 }
 
@@ -101,14 +100,14 @@ test "a consent lapses when its team changes the message" {
   big = above_lock(current, 1, 500, ["body"])
   tighter = Message { ..lock, deadline_us: 700 }
   next = merged(current, [agreed(asking(replacing(lock, tighter)), current, ["body"])])
-  expect judge_these(next, [big]) == :not_approved(0, lock_unasked)
+  expect verdict(next, [big]) == :not_approved(0, lock_unasked)
 }
 
 test "margin that a team gets back is its own again" {
   start = catalog_of([lock])
   slower = merged(start, [above_lock(start, 1, 500, ["body"])])
   faster = merged(slower, [asking(removing(slower.entries[0].message))])
-  expect judge_these(faster, [above_lock(faster, 2, 500)]) == :not_approved(0, lock_unasked)
+  expect verdict(faster, [above_lock(faster, 2, 500)]) == :not_approved(0, lock_unasked)
 }
 
 test "a consent from before the team got margin back isn't spent on other requests" {
@@ -119,9 +118,9 @@ test "a consent from before the team got margin back isn't spent on other reques
 
   // Each takes a tenth of the margin, so body isn't asked about any one of them.
   others = List.filled_by(8, i => above_lock(faster, 10 + i, 100))
-  expect judge_these(faster, others) == :incompatible(lock_unasked)
-  expect judge_these(faster, others + [tiny]) == :incompatible(lock_unasked)
-  expect judge_these(faster, [tiny]) is :admitted(_)
+  expect verdict(faster, others) == :incompatible(lock_unasked)
+  expect verdict(faster, others + [tiny]) == :incompatible(lock_unasked)
+  expect verdict(faster, [tiny]) is :admitted(_)
 }
 
 type Length = Int where 1 <= it <= 600
@@ -145,7 +144,7 @@ test "a consent never covers more added delay than its team was shown" (
   if radio_us is some(length) { requests.push(above_lock(current, 1, 1 + length / 10)) }
 
   // The override is for the other messages, so that only the lock can hold up the merge.
-  outcome = Judgment(Basis { current, requests, is_frozen, waived: ["map", "video"] }).verdict
+  outcome = verdict(current, requests, is_frozen, waived: ["map", "video"])
   shown = max(video_us - map_then, 0)
   if outcome is :admitted(next) {
     covered = current.entries[0].delay + shown
@@ -161,7 +160,7 @@ test "a consent that was saved without its added delay counts in full" {
   start = catalog_of([lock, map])
   var video = agreed(asking(adding(sample("video", "media", 70, 510))), start, all_teams)
   current = merged(start, [asking(removing(map))])
-  expect judge_these(current, [video]) == :not_approved(0, lock_unasked)
+  expect verdict(current, [video]) == :not_approved(0, lock_unasked)
 
   for edit answer in video.answers {
     if edit answer.decision is :consent(figures) {
@@ -169,39 +168,36 @@ test "a consent that was saved without its added delay counts in full" {
     }
   }
 
-  expect judge_these(current, [video], is_frozen: each(true, false)) is :admitted(_)
-}
-
-fn overriding(current: Catalog, request: ChangeRequest, waived: [Name]) -> Verdict {
-  Judgment(Basis { current, requests: [request], is_frozen: false, waived }).verdict
+  expect verdict(current, [video], is_frozen: each(true, false)) is :admitted(_)
 }
 
 test "only an override lets a message be late, and only one that it names" {
   current = catalog_of([lock])
   huge = above_lock(current, 1, 1_001, ["body"])
-  expect overriding(current, huge, []) == :not_approved(0, [Problem(:late, lock)])
-  expect overriding(current, huge, ["m1"]) == :not_approved(0, [Problem(:late, lock)])
-  :admitted(late) = overriding(current, huge, ["lock"]) else panic("refused")
+  expect verdict(current, [huge]) == :not_approved(0, [Problem(:late, lock)])
+  expect verdict(current, [huge], waived: ["m1"]) == :not_approved(0, [Problem(:late, lock)])
+  :admitted(late) = verdict(current, [huge], waived: ["lock"]) else panic("refused")
 
   // It may stay late, but each further microsecond needs another override.
   renumbering = replacing(late.entries[0].message, sample("m1", "media", 2, 1_001))
-  expect verdict(late, [renumbering]) is :admitted(_)
-  expect judge_these(late, [above_lock(late, 2, 1, ["body"])])
+  expect verdict(late, all_agreed(late, [renumbering])) is :admitted(_)
+  expect verdict(late, [above_lock(late, 2, 1, ["body"])])
     == :not_approved(0, [Problem(:late, lock)])
 }
 
 test "an overridden team hasn't agreed, so it's asked about any further delay" {
   current = catalog_of([lock])
-  :admitted(next) = overriding(current, above_lock(current, 1, 500), ["lock"]) else panic("refused")
-  expect judge_these(next, [above_lock(next, 2, 1)]) == :not_approved(0, lock_unasked)
+  :admitted(next) =
+    verdict(current, [above_lock(current, 1, 500)], waived: ["lock"]) else panic("refused")
+  expect verdict(next, [above_lock(next, 2, 1)]) == :not_approved(0, lock_unasked)
 }
 
 test "no override admits a late safety message, or an overloaded wire" {
   current = catalog_of([brake])
-  expect overriding(current, above_lock(current, 1, 900), ["brake"]) is :admitted(_)
-  expect overriding(current, above_lock(current, 1, 901, ["chassis"]), ["brake", "m1"])
+  expect verdict(current, [above_lock(current, 1, 900)], waived: ["brake"]) is :admitted(_)
+  expect verdict(current, [above_lock(current, 1, 901, ["chassis"])], waived: ["brake", "m1"])
     == :not_approved(0, [Problem(:unsafe, brake)])
-  expect overriding(current, above_lock(current, 1, 1_000_000), ["brake", "m1"])
+  expect verdict(current, [above_lock(current, 1, 1_000_000)], waived: ["brake", "m1"])
     is :not_approved(0, [Problem { kind: :overloaded, .. }])
 }
 
@@ -209,24 +205,23 @@ test "a safety message isn't made late by one request while another drops its ma
   current = catalog_of([brake])
   unmarked = Message { ..brake, transmission_us: 200, is_safety: false }
   requests = [asking(replacing(brake, unmarked)), above_lock(current, 1, 801)]
-  expect Judgment(Basis { current, requests, is_frozen: false, waived: ["brake"] }).verdict
-    == :incompatible([Problem(:unsafe, brake)])
+  expect verdict(current, requests, waived: ["brake"]) == :incompatible([Problem(:unsafe, brake)])
 }
 
 test "after the freeze, a team is asked about a single microsecond" {
   current = catalog_of([lock])
-  expect judge_these(current, [above_lock(current, 1, 1)], is_frozen: true)
+  expect verdict(current, [above_lock(current, 1, 1)], is_frozen: true)
     == :not_approved(0, lock_unasked)
   (first, second) = (above_lock(current, 1, 1, ["body"]), above_lock(current, 2, 1, ["body"]))
-  expect judge_these(current, [first], is_frozen: true) is :admitted(_)
-  expect judge_these(current, [first, second], is_frozen: true) is :incompatible(_)
+  expect verdict(current, [first], is_frozen: true) is :admitted(_)
+  expect verdict(current, [first, second], is_frozen: true) is :incompatible(_)
 }
 
 test "after the freeze, a team isn't asked about a loss from before it" {
   start = catalog_of([lock])
   current = merged(start, [above_lock(start, 1, 50)])
   renumbering = asking(replacing(current.entries[0].message, sample("m1", "media", 2, 50)))
-  expect judge_these(current, [agreed(renumbering, current, ["media"])], is_frozen: true)
+  expect verdict(current, [agreed(renumbering, current, ["media"])], is_frozen: true)
     is :admitted(_)
 }
 
@@ -336,7 +331,7 @@ test "the board admits just what a plain model does" (steps: List<Step>) {
     if before == after { continue }
     teams: List<Name> = if step.is_asked { all_teams } else { [team] }
     request = agreed(asking(Change { before, after }), current, teams)
-    outcome = judge_these(current, [request], step.is_frozen)
+    outcome = verdict(current, [request], step.is_frozen)
     expected = plain_merge(model, step)
     expect (outcome is :admitted(_)) == (expected is not none)
     if outcome is :admitted(next) and expected is some(next_model) {

@@ -4,7 +4,7 @@ import ./change { Change }
 import ./change_request { Answer, ChangeRequest, Stamp }
 import ./consent
 import ./impact
-import ./merge { Basis, Judgment }
+import ./merge { Basis, Judgment, Verdict }
 import ./message { Message, Priority }
 import ./seat { Name }
 import ./timing { Interval, Transmission }
@@ -52,9 +52,17 @@ pub fn first_request(messages: [Message]) -> ChangeRequest {
   agreed(request, Catalog.empty(), all_teams)
 }
 
+pub fn verdict(
+  current: Catalog,
+  requests: [ChangeRequest],
+  is_frozen: Bool = false,
+  waived: [Name] = [],
+) -> Verdict {
+  Judgment(Basis { current, requests, is_frozen, waived }).verdict
+}
+
 pub fn merged(current: Catalog, requests: [ChangeRequest]) -> Catalog {
-  :admitted(next) = Judgment(Basis { current, requests, is_frozen: false }).verdict
-    else panic("the merge was refused")
+  :admitted(next) = verdict(current, requests) else panic("the merge was refused")
   next
 }
 
