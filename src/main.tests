@@ -1,265 +1,22 @@
-// These tests run the real server on a simulated network, disk and clock.
+// The tests in scenes/ run the real server on a simulated network, disk and clock. Each file there
+// has one subject.
 import json
 import tasks
 import server/access_test { Customer }
 import server/request_search
 import server/scenarios { anonymous, kill, start }
 import server/two_worlds
+import ./clients {
+  Board, Figures, add, allowance, architect, brake, brake_and_lock_board, brake_and_volume_board,
+  change, clear_errors, consent, delays_at, engineer, file, file_and_merge, filed, log_in, merge,
+  merged_delays, merges_delaying, message, object, overriding, plan, problems_at, remove,
+  roomy_brake, roomy_brake_board, set_errors, sign_up, undo, version, volume,
+}
 import ./play { play }
 import ./views { CalledIn }
-import ./clients {
-  Board, Figures, add, allowance, architect, roomy_brake_board, brake, roomy_brake, change, message,
-  clear_errors, set_errors, consent, delays_at, object, engineer, file, file_and_merge, filed,
-  log_in, merge, merged_delays, merges_delaying, brake_and_lock_board, overriding, plan,
-  problems_at, remove, sign_up, brake_and_volume_board, undo, version, volume,
-}
 
-fn with_server(scene: fn()) {
+pub fn with_server(scene: fn()) {
   scenarios.run(main, settings: ["ADMIN_NAME=admin", "ADMIN_PASSWORD=admin password"], scene)
-}
-
-test "the admin, and nobody else, gives a member a seat" with scenarios {
-  with_server(() => {
-    (admin, ann) = (log_in("admin"), sign_up("ann"))
-    expect ann.put("/people/ann", `{"role":"architect"}`).status() == 403
-    expect admin.put("/people/nobody", `{"role":"architect"}`).status() == 404
-    expect admin.put("/people/ann", `{"role":"engineer"}`).status() == 400
-    expect admin.put("/people/ann", `{"role":"engineer","team":"Brakes"}`).status() == 400
-    seated = admin.put("/people/ann", `{"role":"engineer","team":"brakes"}`)
-    expect seated.body == `{"name":"ann","seat":{"role":"engineer","team":"brakes"}}`
-  })
-}
-
-test "a member whose name is an email address can have a seat" with scenarios {
-  with_server(() => {
-    admin = log_in("admin")
-    ann = engineer(admin, "ann@example.com", "body")
-    expect ann.get("/catalog").status() == 200
-    expect admin.delete("/people/ann@example.com").status() == 204
-  })
-}
-
-test "the admin lists the seats, which survive a crash, and takes one away" with scenarios {
-  with_server(() => {
-    (admin, ann) = (log_in("admin"), sign_up("ann"))
-    expect admin.put("/people/ann", `{"role":"architect"}`).status() == 200
-    kill()
-    start([])
-    first = admin.get("/people?limit=1")
-    expect first.json_at("people") == `[{"name":"admin","seat":null}]`
-    expect admin.get("/people?from={first.text_at("next")}").json_at("people")
-      == `[{"name":"ann","seat":{"role":"architect"}}]`
-    expect ann.get("/people").status() == 403 and ann.delete("/people/ann").status() == 403
-    expect admin.delete("/people/ann").status() == 204
-    expect admin.get("/people").json_at("people.1.seat") == "null"
-  })
-}
-
-fn start_with_admin(name: Str) {
-  start(["ADMIN_NAME={name}", "ADMIN_PASSWORD={name} password"])
-}
-
-test "a start that adds an admin dismisses the earlier one for good" with scenarios {
-  with_server(() => {
-    Board { admin, arch, media, .. } = brake_and_volume_board()
-    expect admin.put("/people/admin", `{"role":"engineer","team":"body"}`).status() == 200
-    for at, name in ["boss", "admin", "mo", ""] {
-      start_with_admin(name)
-      boss = log_in("boss")
-      _ = architect(boss, "new{at}")
-      for other in [admin, log_in("admin"), media] {
-        expect other.get("/people").status() == 403
-        expect other.put("/people/admin", `{"role":"architect"}`).status() == 403
-        expect other.delete("/people/arch").status() == 403
-      }
-
-      // The old admin is still an engineer.
-      for team in [admin, media] {
-        id = filed(team, [add(message("{team.name}{at}", 901 + version(arch), 1))])
-        expect merge(arch, [id]).status() == 201
-      }
-    }
-  })
-}
-
-type Account = admin | boss | chief | ann
-type Restart = with_no_name | naming(Account) | with_short_password(Account) | joining(Account)
-
-test "whatever the starts, the one admin is the last that a start added" (steps: [Restart; 6])
-    with scenarios {
-  with_server(() => {
-    var the_admin = Account.admin, sessions = Map.of_pairs([(Account.admin, log_in("admin"))])
-    for step in steps {
-      kill()
-      match step {
-        :with_no_name => start_with_admin("")
-        :with_short_password(named) => start(["ADMIN_NAME={named}", "ADMIN_PASSWORD=short"])
-        :naming(named) => {
-          start_with_admin(named.name)
-          if not sessions.has(named) { the_admin = named }
-          _ = sessions.get_or_insert_by(named, () => log_in(named.name))
-        }
-        :joining(named) => {
-          start([])
-          _ = sessions.get_or_insert_by(named, () => sign_up(named.name))
-        }
-      }
-
-      for account, earlier in sessions {
-        for client in [earlier, log_in(account.name)] {
-          expect client.get("/people").status() == if account == the_admin { 200 } else { 403 }
-          expect client.delete("/people/admin").status()
-            == if account == the_admin { 204 } else { 403 }
-        }
-      }
-    }
-  })
-}
-
-test "a request is filed in whole microseconds, and shown with its review" with scenarios {
-  with_server(() => {
-    ann = engineer(log_in("admin"), "ann", "chassis")
-    reply = ann.post(
-      "/requests",
-      """
-        \{"title":"Brakes","changes":[\{"action":"add","name":"brake","priority":1,"is_safety":true,
-        "transmission_us":134.2,"period_us":999.9,"deadline_us":134.9}]}
-        """,
-    )
-
-    expect reply.status() == 201 and reply.text_at("filed.by") == "ann"
-    expect reply.int_at("changes.0.after.period_us") == 999
-    expect reply.int_at("review.delays.0.delay_us") == 135
-    expect reply.int_at("review.delays.0.margin_us") == -1
-    expect reply.text_at("review.problems.0.problem") == "unsafe"
-    expect reply.json_at("review.is_approved") == "false"
-    expect ann.get("/requests/{reply.text_at("id")}").body == reply.body
-  })
-}
-
-test "a request that makes no sense isn't filed" with scenarios {
-  with_server(() => {
-    ann = engineer(log_in("admin"), "ann", "body")
-    expect file(ann, []).status() == 400
-    expect file(ann, [add(message("lock", 1, transmission_us: 0))]).status() == 400
-    clash = file(ann, [add(message("lock", 1)), add(message("horn", 1))])
-    expect clash.status() == 409 and clash.text_at("problems.0.problem") == "priority_taken"
-    full = file(ann, [add(message("lock", 1, 600_000)), add(message("horn", 2, 600_000))])
-    expect full.status() == 409 and full.text_at("problems.0.problem") == "overloaded"
-    missing = file(ann, [add(message("lock", 1)), change(message("horn", 2))])
-    expect missing.text_at("error") == "no_such_message"
-    expect missing.text_at("field") == "changes[1].name"
-  })
-}
-
-test "anyone on its team withdraws a request, once" with scenarios {
-  with_server(() => {
-    admin = log_in("admin")
-    (ann, al) = (engineer(admin, "ann", "body"), engineer(admin, "al", "body"))
-    path = "/requests/{filed(ann, [add(message("lock", 1))])}/withdraw"
-    expect engineer(admin, "bo", "chassis").post(path, "").status() == 403
-    expect al.post(path, "").text_at("status") == "withdrawn"
-    expect ann.post(path, "").text_at("error") == "closed"
-  })
-}
-
-test "a team has at most 200 requests open" with scenarios {
-  with_server(() => {
-    ann = engineer(log_in("admin"), "ann", "body")
-    ids = List.filled_by(200, _ => filed(ann, [add(message("lock", 1))]))
-    expect file(ann, [add(message("lock", 1))]).text_at("error") == "over_quota"
-    expect ann.post("/requests/{ids[0]}/withdraw", "").status() == 200
-    expect file(ann, [add(message("lock", 1))]).status() == 201
-  })
-}
-
-test "requests are listed by status, a page at a time, to those who have a seat" with scenarios {
-  with_server(() => {
-    admin = log_in("admin")
-    ann = engineer(admin, "ann", "body")
-    ids = List.filled_by(3, _ => filed(ann, [add(message("lock", 1))]))
-    _ = ann.post("/requests/{ids[1]}/withdraw", "")
-    first = ann.get("/requests?limit=1")
-    second = ann.get("/requests?limit=1&from={first.text_at("next")}")
-    expect first.text_at("requests.0.id") == ids[0] and second.text_at("requests.0.id") == ids[2]
-    expect second.json_at("next") == "null"
-    expect ann.get("/requests?status=withdrawn").text_at("requests.0.id") == ids[1]
-    expect ann.get("/requests?status=lost").status() == 400
-
-    _ = admin.delete("/people/ann")
-    expect ann.get("/requests").status() == 403 and admin.get("/requests").status() == 403
-  })
-}
-
-test "an architect merges a request into the catalog, which survives a crash" with scenarios {
-  with_server(() => {
-    Board { arch, body, admin, .. } = brake_and_lock_board()
-    id = filed(body, [remove("lock"), add(message("horn", 5, transmission_us: 40))])
-    expect merge(body, [id]).status() == 403
-    expect admin.post("/merges", plan(1, [id])).status() == 403
-    expect merge(arch, [id, id]).status() == 400 and merge(arch, ["lost"]).status() == 404
-    expect arch.post("/merges", plan(0, [id])).text_at("error") == "stale_catalog"
-    expect merge(arch, [id]).int_at("catalog_version") == 2
-    expect merge(arch, [id]).text_at("error") == "closed"
-
-    kill()
-    start([])
-    catalog = body.get("/catalog")
-    expect catalog.int_at("messages.size") == 2 and catalog.text_at("messages.0.name") == "horn"
-    expect catalog.int_at("messages.1.delay_us") == 140
-    expect catalog.int_at("messages.1.margin_us") == 2_060
-    expect body.get("/requests/{id}").text_at("status") == "merged"
-    expect body.get("/merges").text_at("merges.0.requests.0") == id
-  })
-}
-
-test "a team can't touch another's message, or overwrite a change to its own" with scenarios {
-  with_server(() => {
-    Board { arch, body, .. } = brake_and_lock_board()
-    expect file(body, [remove("brake")]).status() == 403
-    expect file(body, [change(message("brake", 30))]).status() == 403
-    expect file(body, [add(message("brake", 30))]).text_at("problems.0.problem") == "name_taken"
-    expect file(body, [change(message("lock", 20, 100, 1_200))]).text_at("error") == "unchanged"
-
-    first = filed(body, [change(message("lock", 21))])
-    second = filed(body, [change(message("lock", 22))])
-    expect merge(arch, [first]).status() == 201
-    expect body.get("/requests/{second}").text_at("review.problems.0.problem") == "outdated"
-    expect merge(arch, [second]).text_at("problems.0.problem") == "outdated"
-  })
-}
-
-test "of two merges at once from the same catalog, only one succeeds" with scenarios {
-  with_server(() => {
-    Board { arch, media, .. } = brake_and_lock_board()
-    ids = [
-      filed(media, [add(message("radio", 30, 1))]),
-      filed(media, [add(message("clock", 31, 1))]),
-    ]
-    statuses = simulate(only: [], () => tasks.map_index(2, i => {
-      arch.post("/merges", plan(1, [ids[i]])).status()
-    }))
-
-    expect statuses.sorted() == [201, 409]
-    expect version(arch) == 2 and arch.get("/catalog").int_at("messages.size") == 3
-    added = if statuses[0] == 201 { "radio" } else { "clock" }
-    expect merged_delays(arch, 2) == [("lock", 200, 201, 999), (added, none, 201, 99_799)]
-  })
-}
-
-test "whatever fails, an acknowledged merge is kept, and a retry doesn't repeat it" with scenarios {
-  with_server(() => {
-    Board { arch, media, .. } = brake_and_lock_board()
-    id = filed(media, [add(message("radio", 30, 1))])
-    retrying = arch.with_header("idempotency-key", "k")
-    reply = simulate(() => retrying.post("/merges", plan(1, [id])))
-    is_merged = arch.get("/requests/{id}").text_at("status") == "merged"
-    expect is_merged == (version(arch) == 2)
-    if reply.end is :status(201) { expect is_merged }
-
-    expect retrying.post("/merges", plan(1, [id])).status() == 201
-    expect version(arch) == 2 and arch.get("/merges").int_at("merges.size") == 2
-  })
 }
 
 test "every delayed team is called in, and one that loses too much has to consent" with scenarios {
@@ -288,82 +45,6 @@ test "every delayed team is called in, and one that loses too much has to consen
     expect object(chassis, id).json_at("review.is_approved") == "true"
     expect merge(arch, [id]).status() == 201
     expect object(body, id).text_at("error") == "closed"
-  })
-}
-
-test "requests approved separately are checked together, and a team is asked again" with scenarios {
-  with_server(() => {
-    Board { arch, body, media, .. } = brake_and_lock_board()
-    ids = [
-      filed(media, [add(message("radio", 15, 100))]),
-      filed(media, [add(message("clock", 16, 100))]),
-    ]
-    for id in ids {
-      expect consent(body, id).json_at("review.is_approved") == "true"
-    }
-
-    refused = merge(arch, ids)
-    expect refused.text_at("message") == "the requests can't be merged together"
-    expect refused.text_at("problems.0.team") == "body" and version(arch) == 1
-
-    expect merge(arch, [ids[0]]).status() == 201
-    expect merge(arch, [ids[1]]).text_at("problems.0.problem") == "needs_consent"
-    _ = consent(body, ids[1])
-    expect merge(arch, [ids[1]]).status() == 201
-  })
-}
-
-test "requests aren't merged together if that delays a team that none calls in" with scenarios {
-  with_server(() => {
-    admin = log_in("admin")
-    (arch, chassis) = (architect(admin, "arch"), engineer(admin, "cy", "chassis"))
-    media = engineer(admin, "mo", "media")
-    _ = merge(arch, [
-      filed(chassis, [add(message("brake", 10))]),
-      filed(media, [add(message("map", 90, 300))]),
-    ])
-
-    // The brake waits once for the map, above it or below. With both changes it waits twice.
-    raised = filed(media, [change(message("map", 5, 300))])
-    added = filed(media, [add(message("video", 95, 300))])
-    expect chassis.get("/inbox").json_at("requests") == "[]"
-    waived = overriding(1, [raised, added], ["brake"])
-    refused = arch.post("/merges", each(plan(1, [raised, added]), waived))
-    expect refused.status() == 409 and refused.text_at("problems.0.problem") == "not_called_in"
-    expect refused.text_at("problems.0.name") == "brake"
-
-    expect merge(arch, [raised]).status() == 201
-    expect chassis.get("/inbox").int_at("requests.0.delays.0.delay_us") == 700
-    expect merge(arch, [added]).status() == 201
-  })
-}
-
-test "a request that calls a team in is no cover for others that don't" with scenarios {
-  with_server(() => {
-    admin = log_in("admin")
-    (arch, chassis) = (architect(admin, "arch"), engineer(admin, "cy", "chassis"))
-    media = engineer(admin, "mo", "media")
-    _ = merge(arch, [
-      filed(chassis, [add(message("brake", 10))]),
-      filed(media, [add(message("map", 90, 300))]),
-    ])
-
-    // As above, these two take the brake from 400 to 700, and neither is in chassis's inbox.
-    raised = filed(media, [change(message("map", 5, 300))])
-    added = filed(media, [add(message("video", 95, 300))])
-    cover = match each(0..3) {
-      0 => filed(chassis, [add(message("tyre", 99, 1))])
-      1 => filed(chassis, [change(message("brake", 10, deadline_us: 90_000))])
-      else => filed(media, [add(message("clock", 7, 1))])
-    }
-
-    refused = merge(arch, [raised, added, cover])
-    expect refused.status() == 409 and refused.text_at("problems.0.problem") == "not_called_in"
-    expect refused.text_at("problems.0.name") == "brake"
-
-    for id in [cover, raised] { expect merge(arch, [id]).status() == 201 }
-    expect chassis.get("/inbox").text_at("requests.0.id") == added
-    expect merge(arch, [added]).status() == 201
   })
 }
 
@@ -456,26 +137,6 @@ test "a team is asked about its own request, once other merges have made it wors
     expect media.get("/inbox").text_at("requests.0.id") == radio
     expect merge(arch, [radio]).text_at("problems.0.name") == "radio"
     expect consent(media, radio).json_at("review.is_approved") == "true"
-  })
-}
-
-test "an override is recorded, and never makes a safety message late" with scenarios {
-  with_server(() => {
-    Board { arch, chassis, body, media, .. } = brake_and_lock_board()
-    too_long = filed(media, [add(message("video", 1, transmission_us: 2_001))])
-    for team in [chassis, body] { _ = consent(team, too_long) }
-    refused = arch.post("/merges", overriding(1, [too_long], ["video", "brake", "lock"]))
-    expect refused.int_at("problems.size") == 1
-      and refused.text_at("problems.0.problem") == "unsafe"
-
-    id = filed(media, [add(message("video", 1, transmission_us: 2_000))])
-    _ = object(body, id)
-    expect arch.post("/merges", overriding(1, [id], [])).status() == 400
-    expect arch.post("/merges", overriding(1, [id], ["lock"])).text_at("problems.0.name") == "brake"
-    expect arch.post("/merges", overriding(1, [id], ["lock", "brake"])).status() == 201
-    expect body.get("/catalog").int_at("messages.1.margin_us") == 0
-    expect body.get("/merges").json_at("merges.0.override")
-      == `{"reason":"Launch date.","messages":["lock","brake"]}`
   })
 }
 
