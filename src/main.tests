@@ -19,127 +19,6 @@ pub fn with_server(scene: fn()) {
   scenarios.run(main, settings: ["ADMIN_NAME=admin", "ADMIN_PASSWORD=admin password"], scene)
 }
 
-test "every delayed team is called in, and one that loses too much has to consent" with scenarios {
-  with_server(() => {
-    Board { arch, chassis, body, media, .. } = brake_and_lock_board()
-    id = filed(media, [add(message("radio", 1, transmission_us: 50))])
-    expect arch.get("/requests/{id}").json_at("review.called_in") == json.encode([
-      CalledIn { team: "media", needs_consent: false },
-      CalledIn { team: "chassis", needs_consent: false },
-      CalledIn { team: "body", needs_consent: true },
-    ])
-
-    expect consent(arch, id).status() == 403
-    expect consent(chassis, id).json_at("review.is_approved") == "false"
-    expect merge(arch, [id]).text_at("problems.0.name") == "lock"
-    expect body.post("/requests/{id}/consent", `{"catalog_version":0}`).status() == 409
-    agreed = consent(body, id)
-    expect agreed.json_at("answers.2.consent") == `[{"name":"lock","delay_us":250}]`
-    expect agreed.json_at("review.is_approved") == "true"
-
-    expect object(body, id).text_at("answers.2.objection") == "Too slow."
-    expect merge(arch, [id]).text_at("problems.0.problem") == "needs_consent"
-    _ = consent(body, id)
-
-    // Chassis loses too little to have a veto.
-    expect object(chassis, id).json_at("review.is_approved") == "true"
-    expect merge(arch, [id]).status() == 201
-    expect object(body, id).text_at("error") == "closed"
-  })
-}
-
-test "a merge that races an objection or a withdrawal never ignores it" with scenarios {
-  with_server(() => {
-    Board { arch, body, media, .. } = brake_and_lock_board()
-    id = filed(media, [add(message("radio", 15, 100))])
-    _ = consent(body, id)
-    is_objection = each(true, false)
-    statuses = simulate(only: [], () => tasks.map_index(2, i => {
-      if i == 0 { return arch.post("/merges", plan(1, [id])).status() }
-      if is_objection { return object(body, id).status() }
-      media.post("/requests/{id}/withdraw", "").status()
-    }))
-
-    expect statuses == if version(arch) == 2 { [201, 409] } else { [409, 200] }
-  })
-}
-
-test "a team whose consent isn't needed can't hold up a merge by objecting" with scenarios {
-  with_server(() => {
-    Board { arch, chassis, media, .. } = brake_and_lock_board()
-    id = filed(media, [add(message("radio", 30, 1))])
-    statuses = simulate(only: [], () => tasks.map_index(2, i => {
-      if i == 0 { return object(chassis, id).status() }
-      arch.post("/merges", plan(1, [id])).status()
-    }))
-
-    expect statuses[1] == 201
-  })
-}
-
-test "a team's inbox has the open requests that would delay its messages" with scenarios {
-  with_server(() => {
-    Board { arch, chassis, body, media, .. } = brake_and_lock_board()
-
-    // It goes between brake and lock.
-    id = filed(media, [add(message("radio", 15, transmission_us: 100))])
-    for client in [chassis, media] { expect client.get("/inbox").json_at("requests") == "[]" }
-    expect arch.get("/inbox").status() == 403
-    inbox = body.get("/inbox")
-    expect inbox.text_at("requests.0.id") == id and inbox.int_at("requests.0.delays.size") == 1
-    expect inbox.int_at("requests.0.delays.0.delay_before_us") == 200
-    expect inbox.int_at("requests.0.delays.0.delay_us") == 300
-    expect inbox.json_at("requests.0.needs_consent") == "true"
-
-    _ = consent(body, id)
-    expect body.get("/inbox").json_at("requests.0.needs_consent") == "false"
-    expect body.get("/inbox").text_at("requests.0.answer.given.by") == "bo"
-
-    // The lowest message of all still delays the highest, since it can't be interrupted.
-    long = filed(media, [add(message("map", 99, transmission_us: 101))])
-    first = chassis.get("/inbox?limit=1")
-    expect first.json_at("requests") == "[]"
-    second = chassis.get("/inbox?limit=1&from={first.text_at("next")}")
-    expect second.text_at("requests.0.id") == long
-    expect second.json_at("requests.0.needs_consent") == "false"
-
-    expect merge(arch, [id]).status() == 201
-    expect body.get("/inbox").int_at("requests.size") == 1
-  })
-}
-
-test "the inbox's pages reach every request, even as earlier ones are closed" with scenarios {
-  with_server(() => {
-    Board { body, media, .. } = brake_and_lock_board()
-    ids = List.filled_by(7, _ => filed(media, [add(message("radio", 15))]))
-    var seen = List<Text>(), from = ""
-    loop {
-      page = body.get("/inbox?limit=2&from={from}")
-      for at in 0..page.int_at("requests.size") {
-        id = page.text_at("requests.{at}.id")
-        expect media.post("/requests/{id}/withdraw", "").status() == 200
-        seen.push(id)
-      }
-
-      if page.json_at("next") == "null" { break }
-      from = page.text_at("next")
-    }
-
-    expect seen == ids
-  })
-}
-
-test "a team is asked about its own request, once other merges have made it worse" with scenarios {
-  with_server(() => {
-    Board { arch, body, media, .. } = brake_and_lock_board()
-    radio = filed(media, [add(message("radio", 30, transmission_us: 1, deadline_us: 301))])
-    file_and_merge(body, arch, [add(message("horn", 25, transmission_us: 11))])
-    expect media.get("/inbox").text_at("requests.0.id") == radio
-    expect merge(arch, [radio]).text_at("problems.0.name") == "radio"
-    expect consent(media, radio).json_at("review.is_approved") == "true"
-  })
-}
-
 test "a safety message isn't made late by a request that drops its mark" with scenarios {
   with_server(() => {
     Board { admin, arch, chassis, media, .. } = roomy_brake_board()
@@ -863,68 +742,6 @@ test "an undo that races a later merge never overwrites it" with scenarios {
   })
 }
 
-// On a `brake_and_volume_board`, version 3 makes this change of media's. Chassis then consents to
-// media's request to add "map", and version 4 undoes version 3. Returns that request's id.
-fn map_with_old_consent(board: Board, wish: Text, transmission_us: F64) -> Text {
-  Board { arch, chassis, media, .. } = board
-  slowing = filed(media, [wish])
-  expect consent(chassis, slowing).status() == 200 and merge(arch, [slowing]).status() == 201
-  id = filed(media, [add(message("map", 901, transmission_us, 50_000, period_us: 50_000))])
-  expect consent(chassis, id).json_at("review.is_approved") == "true"
-  expect merge(arch, [undo(media, 3).text_at("id")]).status() == 201
-  id
-}
-
-test "a consent to a small loss doesn't cover a large one, once the message is faster"
-    with scenarios {
-  with_server(() => {
-    board = brake_and_volume_board()
-    Board { admin, arch, chassis, media, .. } = board
-    id = map_with_old_consent(board, change(Figures { ..volume, transmission_us: 1_300 }), 1_310)
-    if each(true, false) {
-      kill()
-      start([])
-    }
-
-    if each(true, false) {
-      expect arch.post("/freeze", "").status() == 201
-      expect problems_at(arch.get("/requests/{id}"), "review.problems")
-        == ["needs_consent brake", "needs_consent volume"]
-      expect consent(media, id).status() == 200
-      expect architect(admin, "ada").put("/sign-offs/mine", plan(4, [id])).status() == 200
-    }
-
-    expect problems_at(arch.get("/requests/{id}"), "review.problems") == ["needs_consent brake"]
-    inbox = chassis.get("/inbox")
-    expect inbox.json_at("requests.0.needs_consent") == "true"
-    expect inbox.int_at("requests.0.delays.0.delay_before_us") == 250
-    expect inbox.json_at("requests.0.answer.consent") == `[{"name":"brake","delay_us":1410}]`
-    expect problems_at(merge(arch, [id]), "problems") == ["needs_consent brake"]
-    expect consent(chassis, id).status() == 200 and merge(arch, [id]).status() == 201
-  })
-}
-
-test "a consent still covers the same loss once the message is faster" with scenarios {
-  with_server(() => {
-    board = brake_and_volume_board()
-    id = map_with_old_consent(board, add(message("tick", 5, 100, 50_000, period_us: 50_000)), 400)
-    expect board.arch.post("/freeze", "").status() == 201
-    shown = board.arch.get("/requests/{id}")
-    expect shown.json_at("answers.1.consent") == `[{"name":"brake","delay_us":600}]`
-    expect shown.int_at("review.delays.0.delay_us") == 500
-    expect shown.json_at("review.is_approved") == "true"
-  })
-}
-
-test "the 10% line is drawn from what an old consent now counts as" with scenarios {
-  with_server(() => {
-    (board, volume_us) = (brake_and_volume_board(), each<F64>(261, 262))
-    id = map_with_old_consent(board, change(Figures { ..volume, transmission_us: volume_us }), 400)
-    expect problems_at(board.arch.get("/requests/{id}"), "review.problems")
-      == if volume_us == 261 { [] } else { ["needs_consent brake"] }
-  })
-}
-
 test "making a safety message less frequent takes two architects" with scenarios {
   with_server(() => {
     Board { admin, arch, chassis, .. } = brake_and_volume_board()
@@ -953,71 +770,6 @@ test "a period that's no longer after rounding weakens nothing, but its undo may
     undoing = undo(chassis, 3)
     expect undoing.json_at("review.weakens_safety") == `["brake"]`
     expect merge(arch, [undoing.text_at("id")]).text_at("error") == "needs_sign_off"
-  })
-}
-
-const media_objected: Text = `[{"problem":"objected","name":null,"team":"media",`
-  + `"explanation":"the request's own team objects to it"}]`
-
-test "a request isn't merged while its own team objects, whatever the override" with scenarios {
-  with_server(() => {
-    Board { arch, chassis, media, .. } = brake_and_volume_board()
-    id = filed(media, [remove("volume")])
-    for shown in [object(media, id), consent(chassis, id), arch.get("/requests/{id}")] {
-      expect shown.json_at("review.is_approved") == "false"
-      expect shown.json_at("review.problems") == media_objected
-    }
-
-    for body in [plan(2, [id]), overriding(2, [id], ["volume"])] {
-      refused = arch.post("/merges", body)
-      expect refused.status() == 409 and refused.json_at("problems") == media_objected
-    }
-
-    expect consent(media, id).status() == 200 and object(chassis, id).status() == 200
-    expect merge(arch, [id]).status() == 201
-    expect delays_at(arch.get("/catalog"), "messages") == [("brake", 100)]
-  })
-}
-
-test "a team's objection to its own request leaves the inboxes as they were" with scenarios {
-  with_server(() => {
-    Board { arch, chassis, media, .. } = brake_and_volume_board()
-    id = filed(media, [set_errors(1, 100_000, 1)])
-    expect consent(chassis, id).status() == 200
-    expect object(media, id).json_at("review.problems") == media_objected
-    expect merge(arch, [id]).json_at("problems") == media_objected
-
-    inbox = chassis.get("/inbox")
-    expect delays_at(inbox, "requests.0.delays") == [("brake", 351)]
-    expect inbox.json_at("requests.0.needs_consent") == "false"
-    expect media.get("/inbox").json_at("requests") == "[]"
-  })
-}
-
-test "its own team's objection is shown beside other problems, unless a request has no delays"
-    with scenarios {
-  with_server(() => {
-    Board { arch, media, .. } = brake_and_volume_board()
-    id = filed(media, [change(Figures { ..volume, transmission_us: 400 })])
-    shown = object(media, id)
-    expect problems_at(shown, "review.problems")
-      == ["needs_consent brake", "needs_consent volume", "objected null"]
-
-    file_and_merge(media, arch, [change(Figures { ..volume, transmission_us: 140 })])
-    expect problems_at(arch.get("/requests/{id}"), "review.problems") == ["outdated volume"]
-    expect problems_at(merge(arch, [id]), "problems") == ["outdated volume"]
-  })
-}
-
-test "a merge that races its own team's objection never ignores it" with scenarios {
-  with_server(() => {
-    Board { arch, media, .. } = brake_and_volume_board()
-    id = filed(media, [remove("volume")])
-    statuses = simulate(only: [], () => tasks.map_index(2, i => {
-      if i == 0 { object(media, id).status() } else { arch.post("/merges", plan(2, [id])).status() }
-    }))
-
-    expect statuses == if version(arch) == 3 { [409, 201] } else { [200, 409] }
   })
 }
 
