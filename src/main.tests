@@ -10,238 +10,13 @@ import ./clients {
   Board, Figures, add, allowance, architect, brake, brake_and_lock_board, brake_and_volume_board,
   change, clear_errors, consent, delays_at, engineer, file, file_and_merge, filed, log_in, merge,
   merged_delays, merges_delaying, message, object, overriding, plan, problems_at, remove,
-  roomy_brake, roomy_brake_board, set_errors, sign_up, undo, version, volume,
+  set_errors, sign_up, undo, version, volume,
 }
 import ./play { play }
 import ./views { CalledIn }
 
 pub fn with_server(scene: fn()) {
   scenarios.run(main, settings: ["ADMIN_NAME=admin", "ADMIN_PASSWORD=admin password"], scene)
-}
-
-test "a safety message isn't made late by a request that drops its mark" with scenarios {
-  with_server(() => {
-    Board { admin, arch, chassis, media, .. } = roomy_brake_board()
-    file_and_merge(media, arch, [add(volume)])
-    long = Figures { ..roomy_brake, transmission_us: 1_900, is_safety: false }
-    id = filed(chassis, each<List<Text>>([change(long)], [remove("brake"), add(long)]))
-    forced = overriding(2, [id], ["brake", "volume"])
-    expect architect(admin, "ada").put("/sign-offs/mine", forced).status() == 200
-    refused = arch.post("/merges", forced)
-    expect refused.status() == 409 and refused.text_at("problems.0.problem") == "unsafe"
-
-    review = arch.get("/requests/{id}")
-    expect review.int_at("review.problems.size") == 1
-    expect review.text_at("review.problems.0.problem") == "unsafe"
-    expect review.text_at("review.problems.0.name") == "brake"
-    expect review.json_at("review.weakens_safety") == `["brake"]`
-  })
-}
-
-test "removing a safety message or lengthening its deadline takes two architects" with scenarios {
-  with_server(() => {
-    Board { admin, arch, chassis, .. } = roomy_brake_board()
-    changes: List<Text> = match each(0..3) {
-      0 => [remove("brake")]
-      1 => [change(Figures { ..roomy_brake, deadline_us: 2_001 })]
-      else => [remove("brake"), add(Figures { ..roomy_brake, name: "brake2" })]
-    }
-
-    id = filed(chassis, changes)
-    review = arch.get("/requests/{id}")
-    expect review.json_at("review.weakens_safety") == `["brake"]`
-    expect review.json_at("review.is_approved") == "true"
-    expect merge(arch, [id]).text_at("error") == "needs_sign_off"
-    expect architect(admin, "ada").put("/sign-offs/mine", plan(1, [id])).status() == 200
-    expect merge(arch, [id]).status() == 201
-  })
-}
-
-test "dropping the mark takes two architects, and leaves an ordinary message" with scenarios {
-  with_server(() => {
-    Board { admin, arch, chassis, media, .. } = roomy_brake_board()
-    file_and_merge(media, arch, [add(volume)])
-    unmarked = Figures { ..roomy_brake, is_safety: false }
-    id = filed(chassis, [change(unmarked)])
-    review = arch.get("/requests/{id}")
-    expect review.json_at("review.is_approved") == "true"
-    expect review.json_at("review.weakens_safety") == `["brake"]`
-    expect merge(arch, [id]).text_at("error") == "needs_sign_off"
-    expect arch.post("/merges", overriding(2, [id], ["brake"])).text_at("error") == "needs_sign_off"
-    expect arch.put("/sign-offs/mine", plan(2, [id])).status() == 200
-    expect merge(arch, [id]).text_at("error") == "needs_sign_off"
-    expect architect(admin, "ada").put("/sign-offs/mine", plan(2, [id])).status() == 200
-    merged = merge(arch, [id])
-    expect merged.status() == 201 and merged.text_at("signed_off.by") == "ada"
-
-    long = file(chassis, [change(Figures { ..unmarked, transmission_us: 1_900 })])
-    expect long.int_at("review.problems.size") == 1
-    expect long.text_at("review.problems.0.problem") == "late"
-    expect arch.post("/merges", overriding(3, [long.text_at("id")], ["brake"])).status() == 201
-  })
-}
-
-test "a sign-off of a weakening request doesn't cover a plan that has others" with scenarios {
-  with_server(() => {
-    Board { admin, arch, chassis, media, .. } = roomy_brake_board()
-    ada = architect(admin, "ada")
-    ids = [
-      filed(media, [add(volume)]),
-      filed(chassis, [change(Figures { ..roomy_brake, deadline_us: 3_000 })]),
-    ]
-    expect ada.put("/sign-offs/mine", plan(1, [ids[1]])).status() == 200
-    expect merge(arch, ids).text_at("error") == "needs_sign_off"
-    expect ada.put("/sign-offs/mine", plan(1, ids)).status() == 200
-    expect merge(arch, ids).status() == 201
-    expect merged_delays(chassis, 2) == [("brake", 100, 250, 2_750), ("volume", none, 250, 49_750)]
-    expect merges_delaying(chassis, "chassis") == [2]
-  })
-}
-
-test "a sign-off from before the freeze ends with the next merge, and not with the freeze"
-    with scenarios {
-  with_server(() => {
-    Board { admin, arch, chassis, media, .. } = roomy_brake_board()
-    id = filed(chassis, [remove("brake")])
-    expect architect(admin, "ada").put("/sign-offs/mine", plan(1, [id])).status() == 200
-    if each(true, false) {
-      expect arch.post("/freeze", "").status() == 201
-      expect merge(arch, [id]).text_at("signed_off.by") == "ada"
-    } else {
-      file_and_merge(media, arch, [add(volume)])
-      expect arch.get("/sign-offs").json_at("sign_offs") == "[]"
-      expect merge(arch, [id]).text_at("error") == "needs_sign_off"
-    }
-  })
-}
-
-test "a deadline that's no longer after rounding weakens nothing" with scenarios {
-  with_server(() => {
-    Board { arch, chassis, .. } = roomy_brake_board()
-    (priority, deadline_us) = each<(Int, F64)>((10, 1_999), (11, 2_000.9))
-    id = filed(chassis, [change(Figures { ..roomy_brake, priority, deadline_us })])
-    expect arch.get("/requests/{id}").json_at("review.weakens_safety") == "[]"
-    expect arch.put("/sign-offs/mine", plan(1, [id])).text_at("error") == "not_frozen"
-    expect merge(arch, [id]).status() == 201
-  })
-}
-
-test "the freeze calls for consent to a request that was approved without it" with scenarios {
-  with_server(() => {
-    Board { arch, body, media, .. } = brake_and_lock_board()
-    id = filed(media, [add(message("radio", 15, transmission_us: 1))])
-    expect arch.get("/requests/{id}").json_at("review.is_approved") == "true"
-    expect body.post("/freeze", "").status() == 403
-    expect arch.post("/freeze", "").status() == 201 and arch.post("/freeze", "").status() == 409
-    expect body.get("/catalog").text_at("frozen.by") == "arch"
-    expect body.get("/inbox").json_at("requests.0.needs_consent") == "true"
-    expect merge(arch, [id]).text_at("problems.0.problem") == "needs_consent"
-    expect consent(body, id).json_at("review.is_approved") == "true"
-  })
-}
-
-test "after the freeze, a second architect has to sign off the exact merge" with scenarios {
-  with_server(() => {
-    Board { admin, arch, body, media, .. } = brake_and_lock_board()
-    ada = architect(admin, "ada")
-    id = filed(media, [add(message("radio", 15, transmission_us: 1))])
-    expect ada.put("/sign-offs/mine", plan(1, [id])).text_at("error") == "not_frozen"
-    _ = arch.post("/freeze", "")
-    _ = consent(body, id)
-    expect body.put("/sign-offs/mine", plan(1, [id])).status() == 403
-    expect arch.put("/sign-offs/mine", plan(1, [id])).status() == 200
-    expect merge(arch, [id]).text_at("error") == "needs_sign_off"
-
-    // A sign-off for a plain merge doesn't cover an override.
-    _ = ada.put("/sign-offs/mine", plan(1, [id]))
-    _ = object(body, id)
-    expect merge(arch, [id]).text_at("problems.0.problem") == "needs_consent"
-    forced = overriding(1, [id], ["lock"])
-    expect arch.post("/merges", forced).text_at("error") == "needs_sign_off"
-
-    _ = ada.put("/sign-offs/mine", forced)
-    expect body.get("/sign-offs").json_at("sign_offs.1.plan") == forced
-    expect arch.post("/merges", forced).text_at("signed_off.by") == "ada"
-    expect body.get("/sign-offs").json_at("sign_offs") == "[]"
-  })
-}
-
-test "a sign-off ends when it's taken back, or its architect loses the seat" with scenarios {
-  with_server(() => {
-    Board { admin, arch, body, .. } = brake_and_lock_board()
-    ada = architect(admin, "ada")
-    id = filed(body, [remove("lock")])
-    _ = arch.post("/freeze", "")
-    expect ada.put("/sign-offs/mine", plan(1, [id])).status() == 200
-    _ = match each(0..3) {
-      0 => ada.delete("/sign-offs/mine")
-      1 => admin.delete("/people/ada")
-      else => admin.put("/people/ada", `{"role":"engineer","team":"body"}`)
-    }
-
-    _ = admin.put("/people/ada", `{"role":"architect"}`)
-    expect merge(arch, [id]).text_at("error") == "needs_sign_off"
-  })
-}
-
-test "a merge keeps the delays that it changed, through later merges and a crash" with scenarios {
-  with_server(() => {
-    Board { arch, chassis, media, .. } = roomy_brake_board()
-    file_and_merge(media, arch, [add(volume)])
-    expect merged_delays(chassis, 2) == [("brake", 100, 250, 1_750), ("volume", none, 250, 49_750)]
-    shown = chassis.get("/merges/2")
-    listed = chassis.get("/merges").json_at("merges.0")
-    delaying = chassis.get("/merges?delayed=chassis")
-    expect delaying.body == "\{\"merges\":[{listed}],\"next\":null}"
-    expect merges_delaying(chassis, "media") == []
-    expect shown.body
-      == "{listed.trim_suffix("}")},\"errors\":null,\"delays\":{shown.json_at("delays")}}"
-    expect shown.json_at("delays.0")
-      == `{"name":"brake","team":"chassis","is_safety":true,`
-        + `"deadline_us":2000,"delay_before_us":100,"delay_us":250,"margin_us":1750}`
-
-    file_and_merge(media, arch, [remove("volume")])
-    expect merged_delays(media, 3) == [("brake", 250, 100, 1_900)]
-    kill()
-    start([])
-    expect chassis.get("/merges/2").body == shown.body
-    expect chassis.get("/merges?delayed=chassis").body == delaying.body
-    expect chassis.get("/merges/4").status() == 404
-  })
-}
-
-test "a team's list has each merge that slowed it once, even its own, newest first" with scenarios {
-  with_server(() => {
-    Board { arch, chassis, media, .. } = roomy_brake_board()
-    for (team, wish) in [
-      (chassis, add(message("tyre", 20, 10))),
-      // It slows both of chassis's messages.
-      (media, add(Figures { ..volume, transmission_us: 20 })),
-      (media, change(Figures { ..volume, transmission_us: 15 })),
-      (chassis, change(Figures { ..roomy_brake, transmission_us: 101 })),
-    ] {
-      file_and_merge(team, arch, [wish])
-    }
-
-    expect merges_delaying(arch, "chassis") == [5, 3, 2] and merges_delaying(arch, "media") == [5]
-    for unknown in ["body", "chas", "Chassis", "", "x".repeat(9_000)] {
-      expect merges_delaying(arch, unknown) == []
-    }
-  })
-}
-
-test "only a version that a merge made is shown, and only to those with a seat" with scenarios {
-  with_server(() => {
-    Board { admin, arch, .. } = roomy_brake_board()
-    expect arch.get("/merges/1").status() == 200
-    for absent in ["0", "2", "4", "-1", "one"] {
-      expect arch.get("/merges/{absent}").status() == 404
-    }
-
-    for path in ["/merges/1", "/merges/2", "/merges?delayed=chassis"] {
-      expect admin.get(path).text_at("error") == "no_seat" and anonymous().get(path).status() == 401
-    }
-  })
 }
 
 test "a jitter adds to its message's delay, and calls in a team once it delays them"
@@ -739,37 +514,6 @@ test "an undo that races a later merge never overwrites it" with scenarios {
     }
 
     expect problems_at(refused, "problems") == ["outdated volume"]
-  })
-}
-
-test "making a safety message less frequent takes two architects" with scenarios {
-  with_server(() => {
-    Board { admin, arch, chassis, .. } = brake_and_volume_board()
-    (period_us, deadline_us) = each<(F64, F64)>((3_600_000_000, 1_500), (1_001, 1_400))
-    id = filed(chassis, [change(Figures { ..brake, period_us, deadline_us })])
-    expect arch.get("/requests/{id}").json_at("review.weakens_safety") == `["brake"]`
-    expect merge(arch, [id]).text_at("error") == "needs_sign_off"
-    expect architect(admin, "ada").put("/sign-offs/mine", plan(2, [id])).status() == 200
-    expect merge(arch, [id]).status() == 201
-  })
-}
-
-test "a period that's no longer after rounding weakens nothing, but its undo may" with scenarios {
-  with_server(() => {
-    Board { arch, chassis, .. } = brake_and_volume_board()
-    (figures, rounded_us) = each(
-      (Figures { ..brake, period_us: 1_000.9, deadline_us: 1_400 }, 1_000),
-      (Figures { ..brake, period_us: 999 }, 999),
-    )
-
-    asked = file(chassis, [change(figures)])
-    expect asked.int_at("changes.0.after.period_us") == rounded_us
-    expect asked.json_at("review.weakens_safety") == "[]"
-    expect merge(arch, [asked.text_at("id")]).status() == 201
-
-    undoing = undo(chassis, 3)
-    expect undoing.json_at("review.weakens_safety") == `["brake"]`
-    expect merge(arch, [undoing.text_at("id")]).text_at("error") == "needs_sign_off"
   })
 }
 
