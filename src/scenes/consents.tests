@@ -3,7 +3,7 @@ import json
 import server/scenarios { kill, start }
 import ../clients {
   Board, Figures, add, architect, brake_and_lock_board, brake_and_volume_board, change, consent,
-  filed, merge, message, object, plan, problems_at, undo, volume,
+  delays_at, filed, merge, message, object, plan, problems_at, undo, volume,
 }
 import ../main { with_server }
 import ../views { CalledIn }
@@ -46,6 +46,23 @@ test "every delayed team is called in, and one that loses too much has to consen
     expect object(chassis, id).json_at("review.is_approved") == "true"
     expect merge(arch, [id]).status() == 201
     expect object(body, id).text_at("error") == "closed"
+  })
+}
+
+test "a consent stands after its engineer has lost the seat" with scenarios {
+  with_server(() => {
+    Board { admin, arch, chassis, media, .. } = brake_and_volume_board()
+    id = filed(media, [change(Figures { ..volume, transmission_us: 400 })])
+    expect consent(chassis, id).status() == 200 and admin.delete("/people/cy").status() == 204
+    refused = chassis.get("/requests/{id}")
+    expect refused.status() == 403 and refused.text_at("error") == "no_seat"
+
+    shown = arch.get("/requests/{id}")
+    expect shown.text_at("answers.1.team") == "chassis"
+    expect shown.text_at("answers.1.given.by") == "cy"
+    expect shown.json_at("answers.1.consent") == `[{"name":"brake","delay_us":500}]`
+    expect merge(arch, [id]).status() == 201
+    expect delays_at(arch.get("/catalog"), "messages") == [("brake", 500), ("volume", 500)]
   })
 }
 

@@ -1,8 +1,8 @@
 // Messages that may be queued late.
 import server/scenarios
 import ../clients {
-  Board, Figures, add, brake, brake_and_volume_board, change, delays_at, file, file_and_merge,
-  filed, merge, merges_delaying, problems_at, remove, volume,
+  Board, Figures, add, brake, brake_and_volume_board, change, delays_at, engineer, file,
+  file_and_merge, filed, log_in, merge, merges_delaying, message, problems_at, remove, volume,
 }
 import ../main { with_server }
 
@@ -66,5 +66,25 @@ test "a jitter weakens nothing, but may make its message late" with scenarios {
     for wrong in [-1.0, 3_600_000_001] {
       expect file(chassis, [change(Figures { ..brake, jitter_us: wrong })]).status() == 400
     }
+  })
+}
+
+test "a jitter of one bit's time shows that a message with no margin is unsafe" with scenarios {
+  with_server(() => {
+    chassis = engineer(log_in("admin"), "cy", "chassis")
+    messages = [
+      message("hi", 1, 100, 1_000, period_us: 251),
+      Figures { ..brake, deadline_us: 350 },
+      Figures { ..volume, name: "lo" },
+    ]
+
+    exact = file(chassis, messages.map(add))
+    expect exact.json_at("review.is_approved") == "true"
+    expect delays_at(exact, "review.delays")[1] == ("brake", 350)
+
+    // At 500 kbit/s, a bit takes 2 µs.
+    with_bit_time = file(chassis, messages.map(it => add(Figures { ..it, jitter_us: 2 })))
+    expect delays_at(with_bit_time, "review.delays")[1] == ("brake", 452)
+    expect problems_at(with_bit_time, "review.problems") == ["unsafe brake"]
   })
 }

@@ -2,8 +2,9 @@
 import tasks
 import server/scenarios { kill, start }
 import ../clients {
-  Board, add, architect, brake_and_lock_board, change, consent, engineer, filed, log_in, merge,
-  merged_delays, message, object, overriding, plan, remove, version,
+  Board, Figures, add, architect, brake_and_lock_board, brake_and_volume_board, change, consent,
+  delays_at, engineer, file, file_and_merge, filed, log_in, merge, merged_delays, message, object,
+  overriding, plan, problems_at, remove, version, volume,
 }
 import ../main { with_server }
 
@@ -26,6 +27,17 @@ test "an architect merges a request into the catalog, which survives a crash" wi
     expect catalog.int_at("messages.1.margin_us") == 2_060
     expect body.get("/requests/{id}").text_at("status") == "merged"
     expect body.get("/merges").text_at("merges.0.requests.0") == id
+  })
+}
+
+test "a plan has at most 20 requests" with scenarios {
+  with_server(() => {
+    Board { arch, media, .. } = brake_and_volume_board()
+    ids = List.filled_by(21, n => filed(media, [add(message("m{n}", 901 + n, 1, 1_000_000))]))
+    expect merge(arch, ids).status() == 400
+    expect merge(arch, ids[..20]).status() == 201
+    delays = delays_at(arch.get("/catalog"), "messages")
+    expect delays[..2] == [("brake", 250), ("volume", 251)] and delays[21] == ("m19", 270)
   })
 }
 
@@ -155,5 +167,22 @@ test "an override is recorded, and never makes a safety message late" with scena
     expect body.get("/catalog").int_at("messages.1.margin_us") == 0
     expect body.get("/merges").json_at("merges.0.override")
       == `{"reason":"Launch date.","messages":["lock","brake"]}`
+  })
+}
+
+test "a safety message with no margin shuts out another team's, despite an override"
+    with scenarios {
+  with_server(() => {
+    Board { arch, chassis, media, .. } = brake_and_volume_board()
+    file_and_merge(media, arch, [change(Figures { ..volume, deadline_us: 250, is_safety: true })])
+    airbag = message("airbag", 5, 100, 1_000, is_safety: true, period_us: 10_000)
+    asked = file(chassis, [add(airbag)])
+    expect delays_at(asked, "review.delays")[2] == ("volume", 350)
+    id = asked.text_at("id")
+    expect consent(media, id).status() == 200
+    for body in [plan(3, [id]), overriding(3, [id], ["volume"])] {
+      refused = arch.post("/merges", body)
+      expect refused.status() == 409 and problems_at(refused, "problems") == ["unsafe volume"]
+    }
   })
 }

@@ -50,6 +50,17 @@ test "the admin lists the seats, which survive a crash, and takes one away" with
   })
 }
 
+test "logging out ends just that session, even after a restart" with scenarios {
+  with_server(() => {
+    (first, second) = (brake_and_volume_board().media, log_in("mo"))
+    expect first.post("/logout", "").status() == 204
+    expect first.get("/catalog").status() == 401 and second.get("/catalog").status() == 200
+    kill()
+    start([])
+    expect first.get("/catalog").status() == 401 and second.get("/catalog").status() == 200
+  })
+}
+
 test "a start that adds an admin dismisses the earlier one for good" with scenarios {
   with_server(() => {
     Board { admin, arch, media, .. } = brake_and_volume_board()

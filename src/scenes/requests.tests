@@ -1,7 +1,8 @@
 // Filing, listing and withdrawing requests.
 import server/scenarios
 import ../clients {
-  Board, add, brake_and_lock_board, change, engineer, file, filed, log_in, merge, message, remove,
+  Board, add, brake_and_lock_board, brake_and_volume_board, change, engineer, file, file_and_merge,
+  filed, log_in, merge, merged_delays, message, problems_at, remove, undo, volume,
 }
 import ../main { with_server }
 
@@ -57,6 +58,23 @@ test "a team can't touch another's message, or overwrite a change to its own" wi
   })
 }
 
+test "a name passes to another team only once its removal is merged" with scenarios {
+  with_server(() => {
+    Board { arch, chassis, media, .. } = brake_and_volume_board()
+    removal = filed(media, [remove("volume")])
+    early = file(chassis, [add(volume)])
+    expect early.status() == 409 and problems_at(early, "problems") == ["name_taken volume"]
+    expect merge(arch, [removal]).int_at("catalog_version") == 3
+
+    file_and_merge(chassis, arch, [add(volume)])
+    expect merged_delays(arch, 4) == [("brake", 100, 250, 1_250), ("volume", none, 250, 49_750)]
+    expect arch.get("/merges/4").text_at("delays.1.team") == "chassis"
+    (again, undoing) = (file(media, [remove("volume")]), undo(media, 3))
+    expect again.status() == 403 and again.text_at("error") == "other_team"
+    expect undoing.status() == 409 and problems_at(undoing, "problems") == ["name_taken volume"]
+  })
+}
+
 test "anyone on its team withdraws a request, once" with scenarios {
   with_server(() => {
     admin = log_in("admin")
@@ -93,5 +111,15 @@ test "requests are listed by status, a page at a time, to those who have a seat"
 
     _ = admin.delete("/people/ann")
     expect ann.get("/requests").status() == 403 and admin.get("/requests").status() == 403
+  })
+}
+
+test "a page of requests, merges or the inbox has a limit of 1 to 100" with scenarios {
+  with_server(() => {
+    Board { media, .. } = brake_and_volume_board()
+    for path in ["/requests", "/merges", "/inbox"] {
+      expect [0, 101, 100].map(limit => media.get("{path}?limit={limit}").status())
+        == [400, 400, 200]
+    }
   })
 }

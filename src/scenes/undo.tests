@@ -149,6 +149,24 @@ test "an undo doesn't bring back a late message in place of a safety message" wi
   })
 }
 
+test "an undo revives a request that its merge had outdated, with its consents" with scenarios {
+  with_server(() => {
+    Board { arch, chassis, media, .. } = brake_and_volume_board()
+    first = filed(media, [change(Figures { ..volume, transmission_us: 400 })])
+    expect consent(chassis, first).status() == 200
+    instead = filed(media, [change(Figures { ..volume, transmission_us: 390 })])
+    expect consent(chassis, instead).status() == 200 and merge(arch, [instead]).status() == 201
+    refused = consent(chassis, first)
+    expect refused.status() == 409 and refused.text_at("error") == "refused"
+    expect problems_at(refused, "problems") == ["outdated volume"]
+
+    expect merge(arch, [undo(media, 3).text_at("id")]).status() == 201
+    expect arch.get("/requests/{first}").json_at("review.is_approved") == "true"
+    expect merge(arch, [first]).status() == 201
+    expect delays_at(arch.get("/catalog"), "messages") == [("brake", 500), ("volume", 500)]
+  })
+}
+
 test "an undo that clashes with a later merge isn't filed" with scenarios {
   with_server(() => {
     Board { arch, chassis, media, .. } = brake_and_volume_board()
