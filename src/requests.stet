@@ -13,6 +13,7 @@ import ./consent
 import ./impact
 import ./message { Draft, Message }
 import ./paging { Paging }
+import ./problem { Origin }
 import ./review { Review }
 import ./seat { Name }
 import ./state { State }
@@ -49,7 +50,7 @@ fn file(caller: SignedIn<Text>, request: Request, new: NewRequest) -> Response {
       })
     }
 
-    file_changes(edit state, edit tx, team, new.title, changes)
+    file_changes(edit state, edit tx, team, new.title, changes, :filing)
   })
 }
 
@@ -67,11 +68,11 @@ pub fn file_changes(
   team: Name,
   title: Sentence,
   changes: [Change],
+  origin: Origin,
 ) -> Response {
   // A request is filed whatever its delays are, so long as there are delays to discuss.
   impacts = impact.forecast(state.catalog(), changes) catch problem {
-    // Changes that were typed in come from today's catalog, so only an undo can be outdated here.
-    return views.refusal("the changes don't fit the catalog", [problem], :undone_merge)
+    return views.refusal("the changes don't fit the catalog", [problem], origin)
   }
 
   id = tx.new_id()

@@ -34,7 +34,7 @@ fn file(caller: SignedIn<Text>, request: Request, catalog_version: Int, new: New
 
     changes = changes_for(state, catalog_version, team)
     requests.require_quota(state, team)
-    requests.file_changes(edit state, edit tx, team, new.title, changes)
+    requests.file_changes(edit state, edit tx, team, new.title, changes, :undone_merge)
   })
 }
 
