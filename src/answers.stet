@@ -9,7 +9,7 @@ import ./consent
 import ./impact
 import ./paging { Paging }
 import ./requests
-import ./review { Review }
+import ./review { Review, Terms }
 import ./seat { Name }
 import ./state { State }
 import ./views { AnswerView, DelayView }
@@ -143,7 +143,8 @@ fn give_consent(caller: SignedIn<Text>, request: Request, id: Str, sent: Consent
     figures = consent.figures_for(team, impacts)
     asked.set_answer(Answer { team, given: access.stamp(tx), decision: :consent(figures) })
     state.requests.put(id, asked)
-    http.json_of(200, views.request_view(state, id, asked, Review.of(impacts, state.terms(asked))))
+    review = Review.of(impacts, Terms(asked, state.is_frozen()))
+    http.json_of(200, views.request_view(state, id, asked, review))
   })
 }
 

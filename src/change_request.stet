@@ -31,7 +31,7 @@ pub data ChangeRequest {
 }
 
 // The request's own team, if that objects to it.
-pub fn ChangeRequest.vetoed_by(self) -> Name? {
+pub fn ChangeRequest.objected_by(self) -> Name? {
   if @answers.any(it => it.team == @team and it.decision is :objection(_)) { @team } else { none }
 }
 

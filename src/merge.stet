@@ -33,17 +33,6 @@ pub fn Basis.needs_sign_off(self) -> Bool {
   })
 }
 
-fn Basis.terms(self, answers: [Answer], vetoed_by: Name?) -> Terms {
-  claim result.answers == answers and result.is_frozen == @is_frozen and result.waived == @waived
-  claim result.vetoed_by == vetoed_by
-
-  Terms { answers, vetoed_by, is_frozen: @is_frozen, waived: @waived }
-}
-
-fn Basis.terms_for(self, request: ChangeRequest) -> Terms {
-  @terms(request.answers, request.vetoed_by())
-}
-
 pub type Verdict =
   | admitted(Catalog)
   | not_approved(at: Size, problems: List<Problem>)  // the request at this position, by itself
@@ -135,7 +124,7 @@ pub spec fn is_admissible(basis: Basis, next: Catalog) -> Bool {
     and change.is_allowance_applied(basis.current.errors, changes_in(basis.requests), next.errors)
     and catalog.is_timed(next.entries, next.errors)
     and next.is_calculated()
-    and every request in basis.requests { request.vetoed_by() is none }
+    and every request in basis.requests { request.objected_by() is none }
     and keeps_safety_in_time(basis.current, next)
     and calls_in_the_delayed(basis, next)
     and keeps_margins(basis, next)
@@ -212,7 +201,7 @@ pub fn judge(basis: Basis) -> (Verdict, Workings?) {
   for at, request in basis.requests {
     invariant alone.size == at and proposal.begins_with(alone)
 
-    review = Review(basis.current, request.changes, basis.terms_for(request))
+    review = Review(basis.current, request.changes, Terms(request, basis.is_frozen, basis.waived))
     if not review.problems.is_empty() { return (:not_approved(at, review.problems), none) }
     alone.push(review.impacts)
   }
@@ -237,14 +226,16 @@ fn review_plan(basis: Basis, expected: Forecasts) -> Verdict {
   // No request rides along on another's consents, or on the room that another makes.
   claim if result is :admitted(_) {
     every request in basis.requests {
-      Review(basis.current, request.changes, basis.terms_for(request)).problems.is_empty()
+      Review(basis.current, request.changes, Terms(request, basis.is_frozen, basis.waived)).problems
+        .is_empty()
     }
   }
 
   var consents = List<Answer>()
   for at, request in basis.requests {
     invariant every done in basis.requests[..at] {
-      Review(basis.current, done.changes, basis.terms_for(done)).problems.is_empty()
+      Review(basis.current, done.changes, Terms(done, basis.is_frozen, basis.waived)).problems
+        .is_empty()
     }
 
     invariant every message: Message, delay: Int {
@@ -253,13 +244,21 @@ fn review_plan(basis: Basis, expected: Forecasts) -> Verdict {
       }
     }
 
-    alone = Review.of(expected.alone[at], basis.terms_for(request))
-    prove alone == Review(basis.current, request.changes, basis.terms_for(request))
+    alone = Review.of(expected.alone[at], Terms(request, basis.is_frozen, basis.waived))
+    prove alone
+      == Review(basis.current, request.changes, Terms(request, basis.is_frozen, basis.waived))
     if not alone.problems.is_empty() { return :not_approved(at, alone.problems) }
     consents.append(consent.still_needed(request.answers, alone.impacts))
   }
 
-  together = Review.of(expected.together, basis.terms(consents, vetoed_by: none))
+  terms = Terms {
+    answers: consents,
+    objected_by: none,
+    is_frozen: basis.is_frozen,
+    waived: basis.waived,
+  }
+
+  together = Review.of(expected.together, terms)
   if not together.problems.is_empty() { return :incompatible(together.problems) }
 
   entries = together.impacts.map(it => entry_for(it, consents))

@@ -14,7 +14,7 @@ import ./impact
 import ./message { Draft, Message }
 import ./paging { Paging }
 import ./problem { Origin }
-import ./review { Review }
+import ./review { Review, Terms }
 import ./seat { Name }
 import ./state { State }
 import ./timing { Allowance }
@@ -82,7 +82,8 @@ pub fn file_changes(
   answers = [Answer { team, given: filed, decision: :consent(consent.figures_for(team, impacts)) }]
   asked = ChangeRequest { title, team, filed, changes, answers }
   state.requests.insert(id, asked)
-  Created(views.request_view(state, id, asked, Review.of(impacts, state.terms(asked)))).respond()
+  review = Review.of(impacts, Terms(asked, state.is_frozen()))
+  Created(views.request_view(state, id, asked, review)).respond()
 }
 
 fn change_for(current: Catalog, team: Name, wish: Wish) -> Change {

@@ -1,7 +1,7 @@
 // Whether some changes are fit to merge. A review is never stored, since each merge can change it.
 import ./catalog { Catalog }
 import ./change { Change }
-import ./change_request { Answer }
+import ./change_request { Answer, ChangeRequest }
 import ./consent
 import ./impact { Impact }
 import ./problem { Problem }
@@ -10,8 +10,20 @@ import ./seat { Name }
 // There are no impacts if the changes don't apply, or if some delay has no bound.
 pub data Review { impacts: List<Impact>, problems: List<Problem> }
 
-// What the changes are judged by. `waived` is the messages that an architect's override names.
-pub data Terms { answers: List<Answer>, vetoed_by: Name?, is_frozen: Bool, waived: List<Name> = [] }
+// What the changes are judged by.
+pub data Terms {
+  answers: List<Answer>,
+  objected_by: Name?,  // the request's own team, if that objects
+  is_frozen: Bool,
+  waived: List<Name>,  // the messages that an architect's override names
+}
+
+pub fn Terms.new(request: ChangeRequest, is_frozen: Bool, waived: [Name] = []) -> Terms {
+  claim result.answers == request.answers and result.objected_by == request.objected_by()
+  claim result.is_frozen == is_frozen and result.waived == waived
+
+  Terms { answers: request.answers, objected_by: request.objected_by(), is_frozen, waived }
+}
 
 pub fn Review.new(current: Catalog, changes: [Change], terms: Terms) -> Review {
   claim if impact.forecast(current, changes) returns impacts {
@@ -21,7 +33,7 @@ pub fn Review.new(current: Catalog, changes: [Change], terms: Terms) -> Review {
   }
 
   claim if result.problems.is_empty() { impact.is_forecast(current, changes, result.impacts) }
-  claim if result.problems.is_empty() { terms.vetoed_by is none }
+  claim if result.problems.is_empty() { terms.objected_by is none }
   claim if result.problems.is_empty() {
     every effect in result.impacts {
       deadline_problem(effect, terms) is none and consent_problem(effect, terms) is none
@@ -46,7 +58,10 @@ pub fn Review.of(impacts: [Impact], terms: Terms) -> Review {
   missed_deadlines = impacts.filter_map(effect => deadline_problem(effect, terms))
   missing_consents = impacts.filter_map(effect => consent_problem(effect, terms))
   var problems = missed_deadlines + missing_consents
-  if terms.vetoed_by is some(team) { problems.push(Problem { kind: :objected, name: none, team }) }
+  if terms.objected_by is some(team) {
+    problems.push(Problem { kind: :objected, name: none, team })
+  }
+
   Review { impacts, problems }
 }
 

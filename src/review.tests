@@ -3,8 +3,7 @@ import ./samples { first_request, sample }
 
 fn first_review(messages: [Message]) -> Review {
   request = first_request(messages)
-  terms = Terms { answers: request.answers, vetoed_by: none, is_frozen: false }
-  Review(Catalog.empty(), request.changes, terms)
+  Review(Catalog.empty(), request.changes, Terms(request, is_frozen: false))
 }
 
 test "a review gives every message's delay, in order of priority" {

@@ -64,11 +64,7 @@ pub fn State.is_frozen(self) -> Bool { @frozen is not none }
 // Only an open request has a review.
 pub fn State.review(self, request: ChangeRequest) -> Review? {
   if request.status is not :open { return none }
-  Review(@catalog(), request.changes, @terms(request))
-}
-
-pub fn State.terms(self, request: ChangeRequest) -> Terms {
-  Terms { answers: request.answers, vetoed_by: request.vetoed_by(), is_frozen: @is_frozen() }
+  Review(@catalog(), request.changes, Terms(request, @is_frozen()))
 }
 
 pub fn State.record_merge(edit self, record: Merge, next: Catalog) {
@@ -171,14 +167,15 @@ pub State is saved_state.Stored {
     kept_own_answers = tx.keeps_rule("a team answers only for itself", own_answers)
     proved require kept_own_answers
 
-    unopposed = requests.all_changes(before.requests, (_, was, now) => match (was, now) {
+    not_objected = requests.all_changes(before.requests, (_, was, now) => match (was, now) {
       (some(asked), some(later)) if asked.status is :open and later.status is :merged =>
         asked.answers.all(answer => answer.team != asked.team or answer.decision is :consent(_))
       else => true
     })
 
-    kept_unopposed = tx.keeps_rule("no request is merged while its own team objects", unopposed)
-    proved require kept_unopposed
+    kept_not_objected =
+      tx.keeps_rule("no request is merged while its own team objects", not_objected)
+    proved require kept_not_objected
 
     by_architect = merges.all_changes(before.merges, (_, was, _) => {
       was is none and before.is_architect(tx.user_id)
