@@ -3,7 +3,7 @@ import error
 import server/http { Request, Response, SignedIn }
 import server/saved_state { Tx }
 import ./change_request { Stamp }
-import ./seat { Name }
+import ./name { Name }
 import ./state { database, State }
 
 // The board's routes reach the data only through these three functions, as package.stet requires.

@@ -7,10 +7,10 @@ import ./access
 import ./change_request { Answer, ChangeRequest, Sentence }
 import ./consent
 import ./impact
+import ./name { Name }
 import ./paging { Paging }
 import ./requests
 import ./review { Review, Terms }
-import ./seat { Name }
 import ./state { State }
 import ./views { AnswerView, DelayView }
 

@@ -3,7 +3,7 @@
 import server/store
 import ./change
 import ./message { Message }
-import ./seat { Name }
+import ./name { Name }
 import ./timing { Allowance }
 
 // `agreed_delay` is what a loss of margin is counted from. It's the delay that the message's team

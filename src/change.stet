@@ -1,8 +1,8 @@
 // Changes to a list of messages, and to the allowance for errors.
 import ./allowance { AllowanceChange }
 import ./message { Message }
+import ./name { Name }
 import ./problem { Problem }
-import ./seat { Name }
 import ./timing { Allowance }
 
 pub const max_messages = 1_000

@@ -1,3 +1,4 @@
+import ./name { Name }
 import ./samples { adding, removing, replacing, sample }
 
 const lock: Message = sample("lock", "body", 10)

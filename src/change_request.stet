@@ -2,7 +2,7 @@
 import json { Json }
 import ./change { Change }
 import ./message { Message }
-import ./seat { Name }
+import ./name { Name }
 
 pub type Sentence = Text
   where not it.is_blank() and it.size <= 2_000, "must have some text, and at most 2,000 bytes"

@@ -6,7 +6,7 @@ import ./catalog { Catalog }
 import ./change_request { Accepted, Answer, ChangeRequest }
 import ./impact { Impact }
 import ./message { Message }
-import ./seat { Name }
+import ./name { Name }
 
 const tolerated_loss_percent = 10
 

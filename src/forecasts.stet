@@ -3,8 +3,8 @@ import ./catalog { Catalog }
 import ./change { Change }
 import ./impact { Impact }
 import ./message { Message }
+import ./name { Name }
 import ./problem { Problem }
-import ./seat { Name }
 
 // A catalog, and what each of a plan's requests would change in it.
 pub data Proposal { current: Catalog, requests: List<List<Change>> }

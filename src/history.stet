@@ -1,6 +1,17 @@
-// What a merge did to the delays. It's saved with the merge, since only the latest catalog is kept.
+// The record of a merge. It has the delays that it changed, since only the latest catalog is kept.
 import ./catalog { Catalog }
+import ./change_request { Stamp }
 import ./message { Message }
+import ./plan { Plan }
+import ./timing { Allowance }
+
+pub data Merge {
+  merged: Stamp,
+  plan: Plan,
+  signed_off: Stamp? = none,
+  delays: List<DelayChange>? = none,  // none only if it was saved before merges kept them
+  errors: Allowance? = none,          // the allowance as the merge left it
+}
 
 // One message as the merge left it. `before` goes by name, so it's none only if the name is new.
 pub data DelayChange { message: Message, before: Size?, after: Size }
@@ -37,4 +48,18 @@ pub spec fn are_delay_changes(current: Catalog, next: Catalog, delays: [DelayCha
         every was in current.entries { was.message.name != kept.message.name }
       }
     }
+}
+
+pub spec fn Merge.has_slowed(self, team: Str) -> Bool {
+  @delays is some(delays) and any kept in delays { kept.message.team == team and kept.is_slower() }
+}
+
+// Such a record shows a team slowed just if one of its messages takes longer than its name did.
+pub proof fn shows_each_slowed_team(record: Merge, current: Catalog, next: Catalog, team: Text) {
+  require record.delays is some(delays) and are_delay_changes(current, next, delays)
+  claim record.has_slowed(team) == any entry in next.entries {
+    entry.message.team == team and any was in current.entries {
+      was.message.name == entry.message.name and entry.delay > was.delay
+    }
+  }
 }

@@ -2,8 +2,8 @@
 import ./catalog { Catalog, Entry }
 import ./change { Change }
 import ./message { Message }
+import ./name { Name }
 import ./problem { Problem }
-import ./seat { Name }
 import ./timing
 
 // One message as it would be. `before` is its entry now, or none if the message is new or changed.

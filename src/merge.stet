@@ -6,9 +6,9 @@ import ./consent
 import ./forecasts { Forecasts, Proposal, Workings }
 import ./impact { Impact }
 import ./message { Message }
+import ./name { Name }
 import ./problem { Problem }
 import ./review { Review, Terms }
-import ./seat { Name }
 import ./timing
 
 // Everything that a verdict depends on.

@@ -2,7 +2,7 @@ import ./samples {
   adding, agreed, all_teams, asking, catalog_of, merged, removing, replacing, sample, verdict,
 }
 import ./message { Message }
-import ./seat { Name }
+import ./name { Name }
 
 const brake: Message = sample("brake", "chassis", 10, deadline_us: 1_000, is_safety: true)
 
@@ -263,6 +263,7 @@ test "an earlier judgment gives a later basis the verdict that a fresh one would
   }
 
   waived: List<Name> = if is_overridden { ["lock", "map", "radio", "clock", "video"] } else { [] }
+
   first = Basis {
     current,
     requests: answered(current, changes, [:consent; 4]),

@@ -6,10 +6,10 @@ import server/http { Created, Reply, Request, Response, SignedIn }
 import server/verbs { Verbs }
 import ./access
 import ./change_request { Stamp }
-import ./history
+import ./history { Merge }
 import ./merge { Basis, Judgment }
 import ./paging { Paging }
-import ./plan { Merge, Override, Plan }
+import ./plan { Override, Plan }
 import ./requests
 import ./state { State }
 import ./timing { Allowance }

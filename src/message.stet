@@ -1,6 +1,6 @@
 // A message on the wire, and how the figures that a team gives become whole microseconds.
 import json { Json }
-import ./seat { Name }
+import ./name { Name }
 import ./timing { Interval, Jitter, Stream, Transmission }
 
 // As with a CAN identifier, the lower number goes first, and it has up to 29 bits.

@@ -8,8 +8,8 @@ import ./clients {
   merges_delaying, object, overriding, plan, remove, set_errors, undo,
 }
 import ./message { Message }
+import ./name { Name }
 import ./plain_board { Asked, PlainBoard }
-import ./seat { Name }
 import ./timing { Allowance }
 
 const teams: List<Name> = ["body", "chassis", "media"]

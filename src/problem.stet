@@ -1,6 +1,6 @@
 // What can stand between a request and the catalog.
 import ./message { Message }
-import ./seat { Name }
+import ./name { Name }
 
 pub table Kind   | explanation: Str {
   outdated       | "the message has changed"

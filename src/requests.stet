@@ -12,10 +12,10 @@ import ./change_request { Answer, ChangeRequest, Sentence, Stamp, Status }
 import ./consent
 import ./impact
 import ./message { Draft, Message }
+import ./name { Name }
 import ./paging { Paging }
 import ./problem { Origin }
 import ./review { Review, Terms }
-import ./seat { Name }
 import ./state { State }
 import ./timing { Allowance }
 import ./views { RequestView }

@@ -4,8 +4,8 @@ import ./change { Change }
 import ./change_request { Answer, ChangeRequest }
 import ./consent
 import ./impact { Impact }
+import ./name { Name }
 import ./problem { Problem }
-import ./seat { Name }
 
 // There are no impacts if the changes don't apply, or if some delay has no bound.
 pub data Review { impacts: List<Impact>, problems: List<Problem> }

@@ -6,7 +6,7 @@ import ./consent
 import ./impact
 import ./merge { Basis, Judgment, Verdict }
 import ./message { Message, Priority }
-import ./seat { Name }
+import ./name { Name }
 import ./timing { Interval, Transmission }
 
 // The period is so long that a delay is just the message's own transmission, those of all the

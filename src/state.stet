@@ -5,12 +5,13 @@ import ./catalog { Catalog }
 import ./change
 import ./change_request { Answer, ChangeRequest, Stamp }
 import ./consent
-import ./history
+import ./history { Merge }
 import ./impact
 import ./merge { Basis }
-import ./plan { Merge, Plan, SignOff }
+import ./name { Name }
+import ./plan { Plan, SignOff }
 import ./review { Review, Terms }
-import ./seat { Name, Seat }
+import ./seat { Seat }
 
 // The admin's role in the server library. The admin gives out seats, and has no other say.
 pub const admin_role = 1

@@ -3,6 +3,7 @@
 import ./change { Change }
 import ./change_request { Stamp, Status }
 import ./message { Message }
+import ./name { Name }
 import ./samples { adding, catalog_of, removing, sample }
 import ./seat { Engineer }
 import ./timing { Allowance }

@@ -6,8 +6,8 @@ import server/verbs { Verbs }
 import ./access
 import ./change { Change }
 import ./change_request { ChangeRequest, Sentence }
+import ./name { Name }
 import ./requests { max_changes }
-import ./seat { Name }
 import ./state { State }
 
 pub fn add_routes(edit router: http.Router<Text>) {

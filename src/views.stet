@@ -7,9 +7,9 @@ import ./change_request { Answer, ChangeRequest, Stamp, Status }
 import ./history { DelayChange }
 import ./impact { Impact }
 import ./message { Message }
+import ./name { Name }
 import ./problem { Kind, Origin, Problem }
 import ./review { Review }
-import ./seat { Name }
 import ./state { State }
 import ./timing { Allowance }
 
