@@ -7,9 +7,9 @@ import ./access
 import ./change_request { Answer, ChangeRequest, Sentence }
 import ./consent
 import ./impact
+import ./lookups
 import ./name { Name }
 import ./paging { Paging }
-import ./requests
 import ./review { Review, Terms }
 import ./state { State }
 import ./views { AnswerView, DelayView }
@@ -70,7 +70,7 @@ fn inbox(state: State, member_id: Str, paging: Paging) -> Inbox {
   page = open_ids(state, paging)
   var found = List<Summons>()
   for id in page.items {
-    if summons(state, team, id, requests.open_request(state, id)) is some(due) { found.push(due) }
+    if summons(state, team, id, lookups.open_request(state, id)) is some(due) { found.push(due) }
   }
 
   Inbox { catalog_version: state.catalog().version, requests: found, next: page.next }
@@ -134,8 +134,8 @@ fn give_consent(caller: SignedIn<Text>, request: Request, id: Str, sent: Consent
   claim before impact.forecast(current, _) { current.version == sent.catalog_version }
 
   access.write_as_engineer(caller, request, (state, tx, team) => {
-    var asked = requests.open_request(state, id)
-    current = requests.catalog_at(state, sent.catalog_version)
+    var asked = lookups.open_request(state, id)
+    current = lookups.catalog_at(state, sent.catalog_version)
     impacts = impact.forecast(current, asked.changes) catch problem {
       return views.refusal("the request has no delays to consent to", [problem])
     }
@@ -154,7 +154,7 @@ data Objection is Json { reason: Sentence }
 // needs no catalog version, so it's never too stale.
 fn object(caller: SignedIn<Text>, request: Request, id: Str, sent: Objection) -> Response {
   access.write_as_engineer(caller, request, (state, tx, team) => {
-    var asked = requests.open_request(state, id)
+    var asked = lookups.open_request(state, id)
     asked.set_answer(Answer { team, given: access.stamp(tx), decision: :objection(sent.reason) })
     state.requests.put(id, asked)
     http.json_of(200, views.request_view(state, id, asked, state.review(asked)))

@@ -5,7 +5,7 @@ import json { Json }
 import server/http { Request, Response, SignedIn }
 import server/verbs { Verbs }
 import ./access
-import ./merges
+import ./lookups
 import ./plan { Plan, SignOff }
 
 pub fn add_routes(edit router: http.Router<Text>) {
@@ -40,7 +40,7 @@ fn list(caller: SignedIn<Text>, request: Request) -> SignOffs {
 // An architect has one sign-off at a time, since the next merge would make any others stale.
 fn sign_off(caller: SignedIn<Text>, request: Request, plan: Plan) -> Response {
   access.write_as_architect(caller, request, (state, tx) => {
-    basis = merges.basis_for(state, plan)  // It refuses whatever a merge would at once.
+    basis = lookups.basis_for(state, plan)  // It refuses whatever a merge would at once.
     if not basis.needs_sign_off() {
       fail error.conflict("this merge needs no sign-off before the freeze", code: "not_frozen")
     }

@@ -7,10 +7,10 @@ import server/verbs { Verbs }
 import ./access
 import ./change_request { Stamp }
 import ./history { Merge }
-import ./merge { Basis, Judgment }
+import ./lookups
+import ./merge { Judgment }
 import ./paging { Paging }
 import ./plan { Override, Plan }
-import ./requests
 import ./state { State }
 import ./timing { Allowance }
 import ./views { CatalogView, DelayView }
@@ -93,7 +93,7 @@ fn merge_requests(caller: SignedIn<Text>, request: Request, plan: Plan) -> Respo
   // Refusals are left to the write, which first has to see whether this repeats an earlier call.
   judged: Judgment? = access.read_board(caller, request, state => {
     if not state.is_architect(caller.id) { return none }
-    basis = basis_for(state, plan) catch _ { return none }
+    basis = lookups.basis_for(state, plan) catch _ { return none }
     Judgment(basis)
   }) catch error.Error { status: 403, .. } {
     none
@@ -101,7 +101,7 @@ fn merge_requests(caller: SignedIn<Text>, request: Request, plan: Plan) -> Respo
 
   access.write_as_architect(caller, request, (state, tx) => {
     // Whatever happened in the meantime, a plan that the board now allows is merged.
-    claim if basis_for(old state, plan) returns saved
+    claim if lookups.basis_for(old state, plan) returns saved
         and merge.judge(saved) returns (:admitted(next), _)
         and (not saved.needs_sign_off()
           or (old state).second_sign_off(old tx.user_id, plan) is not none) {
@@ -111,13 +111,13 @@ fn merge_requests(caller: SignedIn<Text>, request: Request, plan: Plan) -> Respo
     // Whatever has been answered in the meantime, a plan that passed takes no more calculation.
     claim if judged is some(early)
         and early.verdict is :admitted(_)
-        and basis_for(old state, plan) returns saved
+        and lookups.basis_for(old state, plan) returns saved
         and saved.current == early.basis.current
         and saved.requests.map(it => it.changes) == early.basis.requests.map(it => it.changes) {
       timing.worst_delays never called
     }
 
-    basis = basis_for(state, plan)
+    basis = lookups.basis_for(state, plan)
 
     // To refuse if the basis has changed would let any team block the merge, by answering often.
     verdict = if judged is some(early) { early.verdict_on(basis) } else { Judgment(basis).verdict }
@@ -141,16 +141,4 @@ fn merge_requests(caller: SignedIn<Text>, request: Request, plan: Plan) -> Respo
       }
     }
   })
-}
-
-// Fails unless the plan is for open requests and the current catalog.
-pub fn basis_for(state: State, plan: Plan) -> Basis {
-  claim if succeeds { state.is_basis(plan, result) }
-
-  Basis {
-    current: requests.catalog_at(state, plan.catalog_version),
-    requests: plan.requests.map(id => requests.open_request(state, id)),
-    is_frozen: state.is_frozen(),
-    waived: plan.waived(),
-  }
 }

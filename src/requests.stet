@@ -11,6 +11,7 @@ import ./change { Change }
 import ./change_request { Answer, ChangeRequest, Sentence, Stamp, Status }
 import ./consent
 import ./impact
+import ./lookups
 import ./message { Draft, Message }
 import ./name { Name }
 import ./paging { Paging }
@@ -157,32 +158,10 @@ fn show(caller: SignedIn<Text>, request: Request, id: Str) -> RequestView {
 
 fn withdraw(caller: SignedIn<Text>, request: Request, id: Str) -> Response {
   access.write_as_engineer(caller, request, (state, _, team) => {
-    var asked = open_request(state, id)
+    var asked = lookups.open_request(state, id)
     access.require_team(team, asked.team)
     asked.status = :withdrawn
     state.requests.put(id, asked)
     http.json_of(200, views.request_view(state, id, asked, none))
   })
-}
-
-pub fn open_request(state: State, id: Str) -> ChangeRequest {
-  asked = error.found(state.requests.get(id))
-  if asked.status is not :open {
-    fail error.conflict("the request is already {asked.status}", code: "closed")
-  }
-
-  asked
-}
-
-// A decision is about the figures that its maker saw, and those depend on the catalog.
-pub fn catalog_at(state: State, version: Int) -> Catalog {
-  claim succeeds == (state.catalog().version == version)
-  claim if succeeds { result == state.catalog() }
-
-  current = state.catalog()
-  if current.version != version {
-    fail error.conflict("the catalog is at version {current.version}", code: "stale_catalog")
-  }
-
-  current
 }
