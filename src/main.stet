@@ -15,6 +15,7 @@ import ./freeze
 import ./merges
 import ./people
 import ./requests
+import ./sign_offs
 import ./state { admin_role, database }
 import ./undo
 
@@ -22,6 +23,7 @@ fn add_routes(edit router: http.Router<Text>) {
   accounts.add_routes(edit router)
   people.add_routes(edit router)
   freeze.add_routes(edit router)
+  sign_offs.add_routes(edit router)
 
   // A merge or an inbox reviews many requests, which on the fullest wire takes seconds.
   router.with(http.Options { cpu: 30s }, group => {
