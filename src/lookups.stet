@@ -1,9 +1,9 @@
 // Finds what a call names on the board. Each fails with the reply to send if that isn't there, or
 // has moved on.
 import error
+import ./basis { Basis }
 import ./catalog { Catalog }
 import ./change_request { ChangeRequest }
-import ./merge { Basis }
 import ./plan { Plan }
 import ./state { State }
 

@@ -1,6 +1,8 @@
 import ./samples {
   adding, agreed, all_teams, asking, catalog_of, merged, removing, replacing, sample, verdict,
 }
+import ./change { Change }
+import ./change_request { ChangeRequest }
 import ./message { Message }
 import ./name { Name }
 

@@ -1,10 +1,11 @@
 // Messages, requests and catalogs for the other tests.
+import ./basis { Basis }
 import ./catalog { Catalog }
 import ./change { Change }
 import ./change_request { Answer, ChangeRequest, Stamp }
 import ./consent
 import ./impact
-import ./merge { Basis, Judgment, Verdict }
+import ./merge { Judgment, Verdict }
 import ./message { Message, Priority }
 import ./name { Name }
 import ./timing { Interval, Transmission }

@@ -1,13 +1,14 @@
 // The stored data, and the rules that every change to it has to follow.
 import server/saved_state { Tx }
 import server/store
+import ./admissible
+import ./basis { Basis }
 import ./catalog { Catalog }
 import ./change
 import ./change_request { Answer, ChangeRequest, Stamp }
 import ./consent
 import ./history { Merge }
 import ./impact
-import ./merge { Basis }
 import ./name { Name }
 import ./plan { Plan, SignOff }
 import ./review { Review, Terms }
@@ -300,7 +301,7 @@ spec fn is_judged(before: State, after: State) -> Bool {
     and record.delays is some(delays)
     and history.are_delay_changes(before.catalog(), next, delays)
     and any basis: Basis {
-      before.is_basis(record.plan, basis) and merge.is_admissible(basis, next)
+      before.is_basis(record.plan, basis) and admissible.is_admissible(basis, next)
     }
 }
 
