@@ -3,8 +3,10 @@
 import ./basis { Basis }
 import ./catalog { Catalog, Entry }
 import ./change
+import ./change_request { ChangeRequest }
 import ./consent
 import ./message { Message }
+import ./review { Review, Terms }
 
 // Catalog's own claims say that no safety message is late. This is about the step to it.
 pub spec fn is_admissible(basis: Basis, next: Catalog) -> Bool {
@@ -75,6 +77,17 @@ spec fn is_no_slower(current: Catalog, entry: Entry) -> Bool {
 }
 
 pub spec fn messages_in(listed: Catalog) -> [Message] { listed.entries.map(entry => entry.message) }
+
+// No request rides along on another's consents, or on the room that another makes.
+pub spec fn are_approved(basis: Basis) -> Bool {
+  every request in basis.requests { is_approved(basis, request) }
+}
+
+pub spec fn is_approved(basis: Basis, request: ChangeRequest) -> Bool {
+  terms = Terms(request, basis.is_frozen, basis.waived)
+  Review(basis.current, request.changes, terms) returns _
+    and Review(basis.current, request.changes, terms).problems.is_empty()
+}
 
 // The merge is admissible, and weakens nothing unless a second architect has to sign it off.
 pub spec fn is_sound(basis: Basis, next: Catalog) -> Bool {

@@ -14,10 +14,10 @@ pub data Basis {
 }
 
 pub fn Basis.proposal(self) -> Proposal {
-  claim result.current == @current and result.requests == @requests.map(it => it.changes)
-  claim forecasts.changes_in(result.requests) == @changes()
+  claim result.current == @current and result.change_lists == @requests.map(it => it.changes)
+  claim forecasts.changes_in(result.change_lists) == @changes()
 
-  Proposal { current: @current, requests: @requests.map(it => it.changes) }
+  Proposal { current: @current, change_lists: @requests.map(it => it.changes) }
 }
 
 pub spec fn Basis.changes(self) -> [Change] { @requests.flat_map(it => it.changes) }

@@ -1,11 +1,23 @@
 // Decides whether some requests may be merged, and works out the catalog that results.
-import ./admissible { is_sound }
+//
+// A plan is judged in four steps, and the first that finds a problem refuses it.
+//
+//   Step                                  Calculates delays          Reads the answers
+//   1. Each request passes by itself.     once for each request      yes
+//   2. They all pass together.            once                       yes
+//   3. Each delayed team was called in.   up to once for each team   no
+//   4. The next catalog is built.         no                         yes
+//
+// `calculate` does all of the calculating, which may take many seconds, and returns it as
+// Forecasts. Those don't depend on the answers, so if one arrives, `reread` only repeats the
+// reading. Either is followed by `conclude`, which calculates nothing.
+import ./admissible { are_approved, is_sound }
 import ./basis { Basis }
 import ./catalog { Catalog, Entry }
 import ./change
 import ./change_request { Answer }
 import ./consent
-import ./forecasts { Forecasts, Workings }
+import ./forecasts { Forecasts }
 import ./impact { Impact }
 import ./message { Message }
 import ./problem { Problem }
@@ -17,120 +29,151 @@ pub type Verdict =
   | not_approved(at: Size, problems: List<Problem>)  // the request at this position, by itself
   | incompatible(List<Problem>)                      // Each is approved, but not all together.
 
-// A verdict, and what it was reached on. Only `judge` can have made it.
-pub type Judgment { pub readonly basis: Basis, pub readonly verdict: Verdict, workings: Workings? }
-  claim (@verdict, @workings) == judge(@basis)
-  claim if @verdict is :admitted(next) { is_sound(@basis, next) and @workings is not none }
-  claim if @workings is some(worked) { worked.forecasts.proposal == @basis.proposal() }
+// A verdict, and what it was reached on. It has no forecasts if step 1 or 2 refused the plan.
+pub type Judgment {
+  pub readonly basis: Basis,
+  pub readonly verdict: Verdict,
+  forecasts: Forecasts?,
+}
+  claim if @verdict is :admitted(next) { is_sound(@basis, next) and are_approved(@basis) }
+  claim if @verdict is :admitted(_) { @forecasts is not none }
+  claim if calculate(@basis) returns found { @forecasts == found }
+  claim if @forecasts is some(kept) {
+    kept.proposal == @basis.proposal()
+      and passes(@basis, kept)
+      and @verdict == conclude(@basis, kept, joint_terms(@basis, kept.alone))
+  }
 
 pub fn Judgment.new(take basis: Basis) -> Judgment {
   claim result.basis == old basis
 
-  (verdict, workings) = judge(basis)
-  Judgment { basis, verdict, workings }
+  found = calculate(basis) catch refusal {
+    return Judgment { basis, verdict: refusal, forecasts: none }
+  }
+
+  verdict = conclude(basis, found, joint_terms(basis, found.alone))
+  Judgment { basis, verdict, forecasts: found }
 }
 
-// The verdict on a later basis. If that has the same catalog and changes, the workings still apply.
+// The verdict on a later basis. If that has the same catalog and changes, the forecasts still hold.
 pub fn Judgment.verdict_on(self, later: Basis) -> Verdict {
-  claim if result is :admitted(next) { is_sound(later, next) }
-  claim if judge(later) returns (fresh, _) and fresh is :admitted(_) { result == fresh }
+  claim if result is :admitted(next) { is_sound(later, next) and are_approved(later) }
+  claim if Judgment(later) returns fresh and fresh.verdict is :admitted(_) {
+    result == fresh.verdict
+  }
+
   claim if @verdict is :admitted(_) and @basis.proposal() == later.proposal() {
     timing.worst_delays never called
   }
 
   if later == @basis { return @verdict }
-  if @workings is some(worked) and worked.forecasts.proposal == later.proposal() {
-    // To judge it afresh would only make these same workings again.
-    prove if judge(later) returns (_, some(fresh)) { worked == fresh }
-    return review_plan(later, worked.forecasts).unless(worked.unseen)
+  if @forecasts is some(kept) and kept.proposal == later.proposal() {
+    // To calculate them afresh would only make these same forecasts again.
+    prove if calculate(later) returns fresh { kept == fresh }
+    return reread(later, kept)
   }
 
-  judge(later).0
+  Judgment(later).verdict
 }
 
-// This stops calculating as soon as the plan is refused, and so may have no workings to return.
-pub fn judge(basis: Basis) -> (Verdict, Workings?) {
-  claim if result.0 is :admitted(next) { is_sound(basis, next) and result.1 is not none }
-  claim if result.1 is some(worked) {
-    worked.forecasts.proposal == basis.proposal()
-      and result.0 == review_plan(basis, worked.forecasts).unless(worked.unseen)
+// Takes steps 1 and 2, and calculates for step 3. To spare the rest of the calculations, it fails
+// with the verdict as soon as the plan is refused.
+fn calculate(basis: Basis) -> Forecasts fails Verdict {
+  claim if succeeds {
+    result.proposal == basis.proposal() and passes(basis, result)
   }
+
+  claim if fails refusal { refusal is not :admitted(_) }
 
   proposal = basis.proposal()
   var alone = List<List<Impact>>()
   for at, request in basis.requests {
     invariant alone.size == at and proposal.begins_with(alone)
+    invariant every done in basis.requests[..at] { admissible.is_approved(basis, done) }
 
     review = Review(basis.current, request.changes, Terms(request, basis.is_frozen, basis.waived))
-    if not review.problems.is_empty() { return (:not_approved(at, review.problems), none) }
+    if not review.problems.is_empty() { fail Verdict.not_approved(at, review.problems) }
     alone.push(review.impacts)
   }
 
-  expected = Forecasts(proposal, alone) catch problem { return (:incompatible([problem]), none) }
-  verdict = review_plan(basis, expected)
-  if verdict is not :admitted(_) { return (verdict, none) }
-
-  workings = Workings(expected)
-  (verdict.unless(workings.unseen), workings)
+  together = Review(basis.current, proposal.changes(), joint_terms(basis, alone))
+  if not together.problems.is_empty() { fail Verdict.incompatible(together.problems) }
+  Forecasts(proposal, alone, together.impacts)
 }
 
-fn Verdict.unless(take self, unseen: [Problem]) -> Verdict {
-  if self is :admitted(_) and not unseen.is_empty() { :incompatible(unseen) } else { self }
+// Judges the plan by its answers as they are now, and by delays that were calculated earlier.
+fn reread(basis: Basis, kept: Forecasts) -> Verdict {
+  proved require kept.proposal == basis.proposal()
+  claim if passes(basis, kept) {
+    result == conclude(basis, kept, joint_terms(basis, kept.alone))
+  } else {
+    result is not :admitted(_)
+  }
+
+  for at, request in basis.requests {
+    invariant every done in basis.requests[..at] { admissible.is_approved(basis, done) }
+
+    terms = Terms(request, basis.is_frozen, basis.waived)
+    review = Review.of(kept.alone[at], terms)
+    prove review == Review(basis.current, request.changes, terms)
+    if not review.problems.is_empty() { return :not_approved(at, review.problems) }
+  }
+
+  terms = joint_terms(basis, kept.alone)
+  together = Review.of(kept.together, terms)
+  if not together.problems.is_empty() { return :incompatible(together.problems) }
+  conclude(basis, kept, terms)
 }
 
-// The verdict, provided that every delayed team was called in.
-fn review_plan(basis: Basis, expected: Forecasts) -> Verdict {
-  proved require expected.proposal == basis.proposal()
-  claim if result is :admitted(next) and expected.are_announced() { is_sound(basis, next) }
+// The plan passes steps 1 and 2.
+spec fn passes(basis: Basis, found: Forecasts) -> Bool {
+  are_approved(basis)
+    and joint_terms(basis, found.alone) returns _
+    and joint_terms(basis, found.alone).are_met_by(found.together)
+}
 
-  // No request rides along on another's consents, or on the room that another makes.
-  claim if result is :admitted(_) {
-    every request in basis.requests {
-      Review(basis.current, request.changes, Terms(request, basis.is_frozen, basis.waived)).problems
-        .is_empty()
+// What the requests are judged by together. Each brings just the consents that it needs by itself.
+fn joint_terms(basis: Basis, alone: [List<Impact>]) -> Terms {
+  proved require alone.size == basis.requests.size and basis.proposal().begins_with(alone)
+  claim result.is_frozen == basis.is_frozen and result.waived == basis.waived
+  claim every message: Message, delay: Int {
+    if consent.has_accepted(result.answers, message, basis.current.delay_of(message), delay) {
+      consent.has_agreed(basis.current, basis.requests, message, delay)
     }
   }
 
-  var consents = List<Answer>()
+  var answers = List<Answer>()
   for at, request in basis.requests {
-    invariant every done in basis.requests[..at] {
-      Review(basis.current, done.changes, Terms(done, basis.is_frozen, basis.waived)).problems
-        .is_empty()
-    }
-
     invariant every message: Message, delay: Int {
-      if consent.has_accepted(consents, message, basis.current.delay_of(message), delay) {
+      if consent.has_accepted(answers, message, basis.current.delay_of(message), delay) {
         consent.has_agreed(basis.current, basis.requests, message, delay)
       }
     }
 
-    alone = Review.of(expected.alone[at], Terms(request, basis.is_frozen, basis.waived))
-    prove alone
-      == Review(basis.current, request.changes, Terms(request, basis.is_frozen, basis.waived))
-    if not alone.problems.is_empty() { return :not_approved(at, alone.problems) }
-    consents.append(consent.still_needed(request.answers, alone.impacts))
+    answers.append(consent.still_needed(request.answers, alone[at]))
   }
 
-  terms = Terms {
-    answers: consents,
-    objected_by: none,
-    is_frozen: basis.is_frozen,
-    waived: basis.waived,
-  }
+  Terms { answers, objected_by: none, is_frozen: basis.is_frozen, waived: basis.waived }
+}
 
-  together = Review.of(expected.together, terms)
-  if not together.problems.is_empty() { return :incompatible(together.problems) }
+// Takes steps 3 and 4, for a plan that has passed the first two on these terms.
+fn conclude(basis: Basis, found: Forecasts, terms: Terms) -> Verdict {
+  proved require found.proposal == basis.proposal() and passes(basis, found)
+  proved require terms == joint_terms(basis, found.alone)
+  claim if result is :admitted(next) { is_sound(basis, next) }
 
-  entries = together.impacts.map(it => entry_for(it, consents))
-  prove entries.map(it => it.message.stream()) == together.impacts.map(it => it.message.stream())
-  errors = change.apply_to_allowance(basis.current.errors, expected.proposal.changes()) catch _ {
+  if not found.not_called_in.is_empty() { return :incompatible(found.not_called_in) }
+
+  entries = found.together.map(it => entry_for(it, terms.answers))
+  prove entries.map(it => it.message.stream()) == found.together.map(it => it.message.stream())
+  errors = change.apply_to_allowance(basis.current.errors, found.proposal.changes()) catch _ {
     panic("the joint review found that the changes apply")
   }
 
   next = basis.current.followed_by(entries, errors)
-  prove admissible.messages_in(next) == together.impacts.map(it => it.message)
+  prove admissible.messages_in(next) == found.together.map(it => it.message)
   prove next.is_calculated()
-  prove every effect in together.impacts {
+  prove every effect in found.together {
     basis.waived.has(effect.message.name)
       or consent.is_respected(
         basis.current, basis.requests, effect.message, effect.delay, basis.is_frozen,
@@ -139,10 +182,7 @@ fn review_plan(basis: Basis, expected: Forecasts) -> Verdict {
 
   prove admissible.keeps_margins(basis, next)
   prove admissible.keeps_deadlines(basis, next)
-  prove if expected.are_announced() { is_sound(basis, next) } by {
-    admissible.needs_two_to_weaken(basis, next)
-  }
-
+  prove is_sound(basis, next) by { admissible.needs_two_to_weaken(basis, next) }
   :admitted(next)
 }
 

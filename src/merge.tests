@@ -324,7 +324,7 @@ fn plain_merge(model: Map<Int, Modeled>, step: Step) -> Map<Int, Modeled>? {
   next
 }
 
-// The claims on `judge` would hold if it refused everything. This shows that it doesn't.
+// The claims on `Judgment` would hold if it refused everything. This shows that it doesn't.
 test "the board admits just what a plain model does" (steps: List<Step>) {
   var current = Catalog.empty(), model = Map<Int, Modeled>()
   for step in steps {

@@ -102,7 +102,8 @@ fn merge_requests(caller: SignedIn<Text>, request: Request, plan: Plan) -> Respo
   access.write_as_architect(caller, request, (state, tx) => {
     // Whatever happened in the meantime, a plan that the board now allows is merged.
     claim if lookups.basis_for(old state, plan) returns saved
-        and merge.judge(saved) returns (:admitted(next), _)
+        and Judgment(saved) returns fresh
+        and fresh.verdict is :admitted(next)
         and (not saved.needs_sign_off()
           or (old state).second_sign_off(old tx.user_id, plan) is not none) {
       succeeds and result.status == 201 and state.catalog() == next

@@ -25,6 +25,12 @@ pub fn Terms.new(request: ChangeRequest, is_frozen: Bool, waived: [Name] = []) -
   Terms { answers: request.answers, objected_by: request.objected_by(), is_frozen, waived }
 }
 
+pub spec fn Terms.are_met_by(self, impacts: [Impact]) -> Bool {
+  @objected_by is none and every effect in impacts {
+    deadline_problem(effect, self) is none and consent_problem(effect, self) is none
+  }
+}
+
 pub fn Review.new(current: Catalog, changes: [Change], terms: Terms) -> Review {
   claim if impact.forecast(current, changes) returns impacts {
     result.impacts == impacts
@@ -33,12 +39,7 @@ pub fn Review.new(current: Catalog, changes: [Change], terms: Terms) -> Review {
   }
 
   claim if result.problems.is_empty() { impact.is_forecast(current, changes, result.impacts) }
-  claim if result.problems.is_empty() { terms.objected_by is none }
-  claim if result.problems.is_empty() {
-    every effect in result.impacts {
-      deadline_problem(effect, terms) is none and consent_problem(effect, terms) is none
-    }
-  }
+  claim if result.problems.is_empty() { terms.are_met_by(result.impacts) }
 
   // A message that's a safety message now is reported if it would be late, whatever its new mark.
   claim every effect in result.impacts {
