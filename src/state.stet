@@ -71,6 +71,8 @@ pub fn State.review(self, request: ChangeRequest) -> Review? {
 
 pub fn State.record_merge(edit self, record: Merge, next: Catalog) {
   claim @catalogs.row(current_key) == next and @merges.row(next.version) == record
+  claim @merges.differs_only_at(old @merges, next.version)
+  claim every id: Text { @sign_offs.row(id) is none }
   claim every id: Text {
     if record.plan.requests.has(id) and (old @requests).row(id) is some(request) {
       @requests.row(id) == ChangeRequest { ..request, status: :merged }
@@ -122,119 +124,85 @@ pub fn State.team_of(self, member_id: Str) -> Name? {
   if @seats.get(member_id) is some(:engineer(engineer)) { engineer.team } else { none }
 }
 
+// A change that breaks one of these rules isn't saved. `keeps_rule` checks that as the server runs,
+// and the `proved require` after it has `stet prove` show that no route can break the rule. They
+// take two lines and a variable because a `proved require` never runs, so it can't hold the call.
+// A helper for the pair would hide the rules from `stet review`, and make them all one claim.
 pub State is saved_state.Stored {
   keeps_members = true
 
   fn rules(before: State, after: State, edit tx: Tx) {
     // A new table won't compile until it's listed here.
-    State { seats, requests, merges, frozen, sign_offs, catalogs } = after
+    State { seats: _, requests: _, merges: _, frozen: _, sign_offs: _, catalogs: _ } = after
     team = before.team_of(tx.user_id)
 
-    by_admin = seats.all_changes(before.seats, (_, _, _) => tx.role >= admin_role)
-    kept_by_admin = tx.keeps_rule("only the admin gives out seats", by_admin)
-    proved require kept_by_admin
+    var kept = tx.keeps_rule("only the admin gives out seats", keeps_seats(before, after, tx.role))
+    proved require kept
 
-    filed_by_owner = requests.all_changes(before.requests, (_, was, now) => match (was, now) {
-      (none, some(new)) => new.team == team and new.changes.all(it => it.is_within(new.team))
-      else => true
-    })
+    kept =
+      tx.keeps_rule("a team asks to change only its own messages", is_filed_by(before, after, team))
+    proved require kept
 
-    kept_filed_by_owner =
-      tx.keeps_rule("a team asks to change only its own messages", filed_by_owner)
-    proved require kept_filed_by_owner
-
-    is_fixed = requests.all_changes(before.requests, (_, was, now) => match (was, now) {
-      (none, _) => true
-      (some(_), none) => false
-      (some(earlier), some(later)) => later == earlier
-        or (earlier.status is :open
-          and later == ChangeRequest { ..earlier, status: later.status, answers: later.answers })
-    })
-
-    kept_is_fixed =
-      tx.keeps_rule("a request's changes are fixed, and a closed request stays as it is", is_fixed)
-    proved require kept_is_fixed
-
-    withdrawn_by_owner = requests.all_changes(before.requests, (_, was, now) => {
-      now?.status != :withdrawn or was?.status == :withdrawn or now?.team == team
-    })
-
-    kept_withdrawn_by_owner = tx.keeps_rule("only its team withdraws a request", withdrawn_by_owner)
-    proved require kept_withdrawn_by_owner
-
-    own_answers = requests.all_changes(before.requests, (_, was, now) => {
-      others_answers(was, team) == others_answers(now, team)
-    })
-
-    kept_own_answers = tx.keeps_rule("a team answers only for itself", own_answers)
-    proved require kept_own_answers
-
-    not_objected = requests.all_changes(before.requests, (_, was, now) => match (was, now) {
-      (some(asked), some(later)) if asked.status is :open and later.status is :merged =>
-        asked.answers.all(answer => answer.team != asked.team or answer.decision is :consent(_))
-      else => true
-    })
-
-    kept_not_objected =
-      tx.keeps_rule("no request is merged while its own team objects", not_objected)
-    proved require kept_not_objected
-
-    by_architect = merges.all_changes(before.merges, (_, was, _) => {
-      was is none and before.is_architect(tx.user_id)
-    })
-
-    kept_by_architect =
-      tx.keeps_rule("only an architect merges, and a merge's record is kept", by_architect)
-    proved require kept_by_architect
-
-    is_one_step = merges.all_changes(
-      before.merges,
-      (version, _, _) => is_merge(before, after, version),
+    kept = tx.keeps_rule(
+      "a request's changes are fixed, and a closed request stays as it is",
+      are_requests_fixed(before, after),
     )
-      and catalogs.all_changes(before.catalogs, (_, _, _) => merges.size() > before.merges.size())
-      and requests.all_changes(before.requests, (id, was, now) => {
-        now?.status != :merged
-          or was?.status == :merged
-          or (merges.get(before.catalog().version + 1) is some(record)
-            and record.plan.requests.has(id))
-      })
+    proved require kept
+
+    kept = tx.keeps_rule("only its team withdraws a request", is_withdrawn_by(before, after, team))
+    proved require kept
+
+    kept = tx.keeps_rule("a team answers only for itself", is_answered_by(before, after, team))
+    proved require kept
+
+    kept = tx.keeps_rule(
+      "no request is merged while its own team objects",
+      merges_nothing_objected(before, after),
+    )
+    proved require kept
+
+    kept = tx.keeps_rule(
+      "only an architect merges, and a merge's record is kept",
+      is_merged_by_architect(before, after, tx.user_id),
+    )
+    proved require kept
 
     // `is_judged` says this too, in the form that's proved.
-    tx.guard_rule("the catalog changes by just what the merged requests asked for", is_one_step)
-
-    is_final =
-      frozen == before.frozen or (before.frozen is none and before.is_architect(tx.user_id))
-    kept_is_final =
-      tx.keeps_rule("only an architect freezes the design, and nobody undoes that", is_final)
-    proved require kept_is_final
-
-    own_sign_off = sign_offs.all_changes(before.sign_offs, (id, _, now) => {
-      now is none or (id == tx.user_id and before.is_architect(id))
-    })
-
-    kept_own_sign_off = tx.keeps_rule("an architect signs off only in their own name", own_sign_off)
-    proved require kept_own_sign_off
-
-    // This is also true of a change that merges nothing.
-    is_signed_off = merges.all_new_values(
-      before.merges,
-      record => record.plan,
-      plan => before.second_sign_off(tx.user_id, plan) is not none,
+    tx.guard_rule(
+      "the catalog changes by just what the merged requests asked for",
+      is_one_step(before, after),
     )
 
-    by_two = before.frozen is none or is_signed_off
-    kept_by_two = tx.keeps_rule("after the freeze, a merge takes two architects", by_two)
-    proved require kept_by_two
+    kept = tx.keeps_rule(
+      "only an architect freezes the design, and nobody undoes that",
+      keeps_freeze(before, after, tx.user_id),
+    )
+    proved require kept
 
-    weakened_by_two = is_signed_off or after.catalog().keeps_safety_of(before.catalog())
-    kept_weakened_by_two =
-      tx.keeps_rule("weakening a safety message takes two architects", weakened_by_two)
-    proved require kept_weakened_by_two
+    kept = tx.keeps_rule(
+      "an architect signs off only in their own name",
+      is_signed_by(before, after, tx.user_id),
+    )
+    proved require kept
 
-    relaxed_by_two = is_signed_off or after.catalog().keeps_allowance_of(before.catalog())
-    kept_relaxed_by_two =
-      tx.keeps_rule("relaxing the allowance for errors takes two architects", relaxed_by_two)
-    proved require kept_relaxed_by_two
+    by_two = has_second_architect(before, after, tx.user_id)
+    kept = tx.keeps_rule(
+      "after the freeze, a merge takes two architects",
+      by_two or before.frozen is none,
+    )
+    proved require kept
+
+    kept = tx.keeps_rule(
+      "weakening a safety message takes two architects",
+      by_two or after.catalog().keeps_safety_of(before.catalog()),
+    )
+    proved require kept
+
+    kept = tx.keeps_rule(
+      "relaxing the allowance for errors takes two architects",
+      by_two or after.catalog().keeps_allowance_of(before.catalog()),
+    )
+    proved require kept
 
     // These are only proved, since checking them would take a second calculation while writers
     // wait.
@@ -245,8 +213,69 @@ pub State is saved_state.Stored {
   }
 }
 
+fn keeps_seats(before: State, after: State, role: Int) -> Bool {
+  after.seats.all_changes(before.seats, (_, _, _) => role >= admin_role)
+}
+
+fn is_filed_by(before: State, after: State, team: Name?) -> Bool {
+  after.requests.all_changes(before.requests, (_, was, now) => match (was, now) {
+    (none, some(new)) => new.team == team and new.changes.all(it => it.is_within(new.team))
+    else => true
+  })
+}
+
+fn are_requests_fixed(before: State, after: State) -> Bool {
+  after.requests.all_changes(before.requests, (_, was, now) => match (was, now) {
+    (none, _) => true
+    (some(_), none) => false
+    (some(earlier), some(later)) => later == earlier
+      or (earlier.status is :open
+        and later == ChangeRequest { ..earlier, status: later.status, answers: later.answers })
+  })
+}
+
+fn is_withdrawn_by(before: State, after: State, team: Name?) -> Bool {
+  after.requests.all_changes(before.requests, (_, was, now) => {
+    now?.status != :withdrawn or was?.status == :withdrawn or now?.team == team
+  })
+}
+
+fn is_answered_by(before: State, after: State, team: Name?) -> Bool {
+  after.requests.all_changes(before.requests, (_, was, now) => {
+    others_answers(was, team) == others_answers(now, team)
+  })
+}
+
 fn others_answers(request: ChangeRequest?, team: Name?) -> List<Answer> {
   (request else return []).answers.filter(answer => answer.team != team)
+}
+
+// This doesn't call `objected_by`, so that it would notice a mistake there.
+fn merges_nothing_objected(before: State, after: State) -> Bool {
+  after.requests.all_changes(before.requests, (_, was, now) => match (was, now) {
+    (some(asked), some(later)) if asked.status is :open and later.status is :merged =>
+      asked.answers.all(answer => answer.team != asked.team or answer.decision is :consent(_))
+    else => true
+  })
+}
+
+fn is_merged_by_architect(before: State, after: State, user_id: Str) -> Bool {
+  after.merges.all_changes(before.merges, (_, was, _) => {
+    was is none and before.is_architect(user_id)
+  })
+}
+
+// The catalog changes, and a request is merged, only with a new record of a merge.
+fn is_one_step(before: State, after: State) -> Bool {
+  State { requests, merges, catalogs, .. } = after
+  merges.all_changes(before.merges, (version, _, _) => is_merge(before, after, version))
+    and catalogs.all_changes(before.catalogs, (_, _, _) => merges.size() > before.merges.size())
+    and requests.all_changes(before.requests, (id, was, now) => {
+      now?.status != :merged
+        or was?.status == :merged
+        or (merges.get(before.catalog().version + 1) is some(record)
+          and record.plan.requests.has(id))
+    })
 }
 
 // Whether the merge that made this version leads from the one State to the other.
@@ -266,6 +295,25 @@ fn is_merge(before: State, after: State, version: Int) -> Bool {
     and next.version == version
     and next.messages() == asked_for
     and next.errors == errors
+}
+
+fn keeps_freeze(before: State, after: State, user_id: Str) -> Bool {
+  after.frozen == before.frozen or (before.frozen is none and before.is_architect(user_id))
+}
+
+fn is_signed_by(before: State, after: State, user_id: Str) -> Bool {
+  after.sign_offs.all_changes(before.sign_offs, (id, _, now) => {
+    now is none or (id == user_id and before.is_architect(id))
+  })
+}
+
+// This is also true of a change that merges nothing.
+fn has_second_architect(before: State, after: State, user_id: Str) -> Bool {
+  after.merges.all_new_values(
+    before.merges,
+    record => record.plan,
+    plan => before.second_sign_off(user_id, plan) is not none,
+  )
 }
 
 // The basis is what's saved: the catalog that the plan was made for, each of the plan's requests
