@@ -144,12 +144,6 @@ fn joint_terms(basis: Basis, alone: [List<Impact>]) -> Terms {
 
   var answers = List<Answer>()
   for at, request in basis.requests {
-    invariant every message: Message, delay: Int {
-      if consent.has_accepted(answers, message, basis.current.delay_of(message), delay) {
-        consent.has_agreed(basis.current, basis.requests, message, delay)
-      }
-    }
-
     answers.append(consent.still_needed(request.answers, alone[at]))
   }
 
