@@ -1,45 +1,89 @@
 # Vehicle Message Change Board
 
-An HTTP service that reviews changes to the messages on a car's shared control network. A team files
-a request. The board calculates every message's worst-case delay, calls in each team that would be
-delayed, and asks for the consent of those that lose too much margin. An architect then merges
-approved requests into the catalog. NOTES.md has the rules, and the choices that the spec left open.
+A car's controllers share one wire. Messages of higher priority go first, and one that has started
+can't be interrupted, so any team's new message can make another team's late. This HTTP service
+keeps the catalog of those messages, and reviews every change to it.
+
+1. A team files a request to add, change or remove its messages.
+2. The board calculates every message's worst-case delay, and calls in each team that would be
+   delayed. A message's margin is the time that's left between its delay and its deadline.
+3. A team has to consent if one of its messages would lose over 10% of the margin that the team last
+   agreed to. After the design is frozen, it has to consent to any added delay.
+4. An architect merges approved requests into the catalog. They may override a missing consent, but
+   nobody can merge a catalog in which a safety message would be late.
+
+[How sure it is](#how-sure-it-is) says what's proved and what's only tested. NOTES.md has the rules
+that must always hold, and the choices that the spec left open.
 
 ## Running it
 
-    stet build
-    ADMIN_NAME=admin ADMIN_PASSWORD='the admin password' tmp/main
+Build the server, and start it with a name and a password for its admin:
+
+```sh
+stet build
+ADMIN_NAME=admin ADMIN_PASSWORD='the admin password' tmp/main
+```
 
 It listens on `HOST` and `PORT` (127.0.0.1:8080), and keeps its data in `DATA` (data/). People sign
 up by themselves, and the admin gives each a seat, as an architect or as a team's engineer.
 
+This example takes two requests through a new board. Run it in bash, in a second terminal. It needs
+curl and Python 3.
+
 ```sh
-call() { curl -s -X "$2" "127.0.0.1:8080$3" -H "Authorization: Bearer $1" ${4:+--json} ${4:+"$4"}; }
-field() { python3 -c "import json, sys; print(json.load(sys.stdin)['$1'])"; }
-token() { curl -s "127.0.0.1:8080/$1" -d "name=$2" -d "password=the $2 password" | field token; }
+# `call TOKEN METHOD PATH [BODY]` calls the board, and `pick` prints some fields of its reply.
+call() { curl -s -X "$2" "127.0.0.1:8080$3" -H "Authorization: Bearer $1" ${4:+--json "$4"}; }
+pick() { python3 -c 'import functools, json, sys
+reply, step = json.load(sys.stdin), lambda it, key: it[int(key) if key.isdigit() else key]
+print(*(functools.reduce(step, path.split("."), reply) for path in sys.argv[1:]))' "$@"; }
+token() { curl -s "127.0.0.1:8080/$1" -d "name=$2" -d "password=the $2 password" | pick token; }
 
+# The admin seats an architect, and an engineer for each of two teams.
 admin=$(token login admin) arch=$(token join arch) cy=$(token join cy) mo=$(token join mo)
-call $admin PUT /people/arch '{"role": "architect"}'
-call $admin PUT /people/cy '{"role": "engineer", "team": "chassis"}'
-call $admin PUT /people/mo '{"role": "engineer", "team": "media"}'
+call $admin PUT /people/arch '{"role": "architect"}' >/dev/null
+call $admin PUT /people/cy '{"role": "engineer", "team": "chassis"}' >/dev/null
+call $admin PUT /people/mo '{"role": "engineer", "team": "media"}' >/dev/null
 
+# Chassis asks for a safety message, and the architect merges it.
 id=$(call $cy POST /requests '{"title": "Brakes", "changes": [{"action": "add", "name": "brake",
   "priority": 10, "transmission_us": 134.4, "period_us": 5000, "deadline_us": 1000,
-  "is_safety": true}]}' | field id)
-call $arch POST /merges '{"catalog_version": 0, "requests": ["'$id'"]}'
+  "is_safety": true}]}' | pick id)
+call $arch POST /merges '{"catalog_version": 0, "requests": ["'$id'"]}' >/dev/null
+echo "1. Delay and margin:" $(call $cy GET /catalog | pick messages.0.{name,delay_us,margin_us})
 
-# This has a lower priority, but can't be interrupted, so it takes the brake from 135 to 405 µs.
+# Media asks for a message of lower priority, which needs chassis's consent.
 id=$(call $mo POST /requests '{"title": "Volume", "changes": [{"action": "add", "name": "volume",
   "priority": 900, "transmission_us": 270, "period_us": 50000, "deadline_us": 50000,
-  "is_safety": false}]}' | field id)
-call $cy GET /inbox
-call $cy POST /requests/$id/consent '{"catalog_version": 1}'
-call $arch POST /merges '{"catalog_version": 1, "requests": ["'$id'"]}'
-call $mo GET /catalog
-call $cy GET '/merges?delayed=chassis'
-call $cy GET /merges/2
-call $mo POST /merges/2/undo '{"title": "Take the volume out again"}'
+  "is_safety": false}]}' | pick id)
+plan='{"catalog_version": 1, "requests": ["'$id'"]}'
+echo "2. Chassis's inbox, before and after:" \
+  $(call $cy GET /inbox | pick requests.0.delays.0.{name,delay_before_us,delay_us})
+echo "3. Refused:" $(call $arch POST /merges "$plan" | pick problems.0.{problem,team})
+call $cy POST /requests/$id/consent '{"catalog_version": 1}' >/dev/null
+echo "4. Merged as version:" $(call $arch POST /merges "$plan" | pick catalog_version)
+echo "5. Delay and margin:" $(call $cy GET /catalog | pick messages.0.{name,delay_us,margin_us})
 ```
+
+It prints this:
+
+```text
+1. Delay and margin: brake 135 865
+2. Chassis's inbox, before and after: brake 135 405
+3. Refused: needs_consent chassis
+4. Merged as version: 2
+5. Delay and margin: brake 405 595
+```
+
+By itself the brake takes 135 µs, which is its 134.4 rounded up (1). The volume can't be interrupted
+once it has started, so the brake may have to wait for all 270 µs of it (2). That's over 10% of the
+brake's margin, so the merge is refused (3) until chassis consents (4). The brake then still has
+595 µs to spare (5).
+
+**To allow for a real wire's bit time,** add one bit's time to every message's `jitter_us`. The
+board doesn't do that for you, and without it a delay can be too short by a whole message. At
+500 kbit/s a bit takes 2 µs. Suppose that `brake` takes 100 µs, and waits for a lower message of
+150 µs and then for a higher one of 100 µs whose period is 251 µs. With no jitter its delay is
+350 µs. With a jitter of 2 on all three, the higher one can come twice, and the delay is 452 µs.
 
 **To replace the admin,** restart with an `ADMIN_NAME` that no account has, and an `ADMIN_PASSWORD`
 of at least 8 characters. That dismisses every earlier admin for good. They're then ordinary
@@ -54,7 +98,8 @@ accounts, even with a token that they already hold.
 
 | Route | Who | What it does |
 |-|-|-|
-| `POST /join`, `/login`, `/logout` | anyone | `name` and `password` give a bearer `token` |
+| `POST /join`, `/login` | anyone | `name` and `password` give a bearer `token` |
+| `POST /logout` | anyone with a token | Ends that token, and leaves the person's others |
 | `GET /people`, `PUT` or `DELETE /people/:name` | admin | Lists, gives or removes seats |
 | `GET /catalog` | any seat | Its `version`, its allowance for `errors`, and each message with its delay and margin |
 | `POST /requests` | engineer | Files a `title` and `changes` |
@@ -74,9 +119,9 @@ accounts, even with a token that they already hold.
 | `GET /sign-offs` | any seat | The plans that are signed off |
 | `GET /healthz` | anyone | Whether the server is up |
 
-- **A change** has the `action` `add` or `change` and all of the fields above, or `remove` and a
-  `name`, or `set_errors` or `clear_errors`. A lower `priority` goes first. Times may have up to
-  nine decimal places: a transmission time, a jitter or a recovery is rounded up, and a period, a
+- **A change** has the `action` `add` or `change` and all of the fields in the example, or `remove`
+  and a `name`, or `set_errors` or `clear_errors`. A lower `priority` goes first. Times may have up
+  to nine decimal places: a transmission time, a jitter or a recovery is rounded up, and a period, a
   deadline or an interval down.
 - **A delay** runs from when a message falls due until it has been sent, by the
   [revised analysis of CAN](src/timing.stet). Its margin is what's left of its deadline.
@@ -162,8 +207,24 @@ requests stay as they are.
 
 ## How sure it is
 
-The numbers are those of the rules in NOTES.md. The proofs take the server library's word for who is
-signed in, and for storing rows and sending JSON. They don't cover how long a reply takes.
+**In short, these are proved:**
+- No safety message in the catalog has a calculated delay past its deadline, whatever an architect
+  overrides.
+- No message takes longer than its calculated delay, on a model of the wire that has no bit time,
+  while jitter and errors stay within the catalog's figures.
+- A message that a merge slows keeps 90% of the margin that its team agreed to, and all of it after
+  the freeze, unless a recorded override names that message.
+- Only an architect changes the catalog, and only by what the merged requests asked for. It takes
+  two after the freeze, to weaken a safety message, or to relax the allowance for errors. The admin
+  is trusted to give those seats to different people.
+
+**It's only tested that the board admits what it should,** that its delays are no longer than they
+need be, and that it copes with races, crashes and the largest sizes. So is much of what its replies
+show. The proofs take the server library's word for who is signed in, and for storing rows and
+sending JSON. They don't cover how long a reply takes.
+
+`stet prove` checks the proofs, and `stet test --scripts` runs the tests. The rest of this section
+is the full list, with the limits of each point. Its numbers are those of the rules in NOTES.md.
 
 **Proved of the timing** (1, 2):
 - No catalog can be made in which a safety message's calculated delay exceeds its deadline, or two
@@ -172,7 +233,7 @@ signed in, and for storing rows and sending JSON. They don't cover how long a re
   messages are queued and spoiled, while jitter and errors stay within the catalog's figures. That's
   for the model of the wire in [src/wire.stet](src/wire.stet), which has no bit time: a message
   competes if it's queued at any moment before the wire falls free. Teams have to allow for a real
-  wire's bit time in their figures.
+  wire's bit time, by adding one bit's time to every message's jitter.
 - `GET /catalog` shows those delays, and that allowance. Its margins are only tested.
 - A team's figures are rounded toward the worse case, by less than a microsecond.
 

@@ -1,4 +1,4 @@
-// Steps that the scenes in main.tests share.
+// Steps that the tests in scenes/ share.
 import json { Json }
 import server/scenarios { Reply, TestClient, anonymous, as_user }
 
