@@ -53,10 +53,10 @@ These are the ones that neither SPEC.md nor README.md gives.
 
 ### Messages and the wire
 - One team can shut out another's safety message, and no architect can overrule it. A team says
-  whether its own message is a safety message, and marking one calls in no other team and needs no
-  sign-off. If it leaves that message no margin, any request that would delay it is `unsafe`. A team
-  can also fill the wire with a message of low priority, so that a later request is `overloaded`.
-  Only that team can ask to take either back.
+  whether its own message is a safety message. Marking one calls in no other team, and needs no
+  sign-off before the freeze. If it leaves that message no margin, any request that would delay it
+  is `unsafe`. A team can also fill the wire with a message of low priority, so that a later request
+  is `overloaded`. Only that team can ask to take either back.
 - A message can't move between teams. One team removes it, and once that's merged the other adds it.
 - A delay equal to the deadline is in time. A deadline may be longer than the period.
 - A message that an override made late may stay so, but needs another to be changed or made later.
